@@ -1,0 +1,77 @@
+// The command line. README.md describes each command.
+import cli
+import io
+import system
+import time
+import zone
+import ./depot
+import ./parts { Code, Part }
+import ./store
+
+// Queues failed parts, and files RMA claims for them with their vendors' portals.
+data Options {
+  data: cli.File?,  // the folder that holds the queue (default: data)
+  command: Command,
+}
+
+Options is cli.Cli { data as "--data FOLDER", command as "COMMAND" }
+
+type Command =
+  | scan(serial: Text, part_number: Text, failure_code: Text, purchased: time.Date)  // queue a part
+  | remove(serials: Serials)  // take parts that have no claim out of the queue
+
+type Serials = List<Text> where it.size > 0
+
+// A mistake in what the technician entered.
+type Mistake { message: Text }
+
+Mistake is Shown {
+  fn text(self) -> Text { @message }
+}
+
+fn code(text: Str, name: Str) -> Code {
+  parts.parse_code(text) else fail Mistake { message: "a {name} must be ASCII, with no spaces" }
+}
+
+fn scan(folder: Path, part: Part, today: time.Date) {
+  // If this were queued, the part would be filed under a false date once that day came.
+  if part.purchased > today {
+    fail Mistake { message: "{part.purchased} is in the future" }
+  }
+
+  store.change(folder, (edit queue) => queue.add(part))
+  Console.print("queued {part.serial}")
+}
+
+fn remove(folder: Path, serials: [Code]) {
+  store.change(folder, (edit queue) => for serial in serials { queue.remove(serial) })
+  for serial in serials { Console.print("removed {serial}") }
+}
+
+fn run(options: Options) -> u8 {
+  folder: Path = options.data?.path() else "data"
+  match options.command {
+    :scan(serial, part_number, failure_code, purchased) => {
+      part = Part {
+        serial: code(serial, "serial"),
+        part_number: code(part_number, "part number"),
+        failure_code: code(failure_code, "failure code"),
+        purchased,
+      }
+
+      scan(folder, part, zone.local(system.time_zone()).to_local(Clock.now()).date)
+    }
+    :remove(serials) => remove(folder, serials.map(serial => code(serial, "serial")))
+  }
+
+  0
+}
+
+fn main() -> u8 {
+  options = cli.read<Options>("rma") catch e { return cli.report(e) }
+  run(options) catch e {
+    message: Text = "{e}"
+    exit_code: u8 = if e is Mistake(_) | depot.Problem(_) { 1 } else { 2 }
+    io.report(exit_code, "rma: {system.unquoted_line(message)}")
+  }
+}
