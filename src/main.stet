@@ -1,24 +1,31 @@
 // The command line. README.md describes each command.
 import cli
 import io
+import settings
 import system
 import time
 import zone
 import ./depot
 import ./parts { Code, Part }
+import ./report
 import ./store
+import ./vendors { Vendor }
 
 // Queues failed parts, and files RMA claims for them with their vendors' portals.
 data Options {
-  data: cli.File?,  // the folder that holds the queue (default: data)
+  data: cli.File?,     // the folder that holds the queue (default: data)
+  vendors: cli.File?,  // the vendors' portals and terms (default: vendors.json)
   command: Command,
 }
 
-Options is cli.Cli { data as "--data FOLDER", command as "COMMAND" }
+Options is cli.Cli {
+  data as "--data FOLDER", vendors as "--vendors FILE", command as "COMMAND"
+}
 
 type Command =
   | scan(serial: Text, part_number: Text, failure_code: Text, purchased: time.Date)  // queue a part
   | remove(serials: Serials)  // take parts that have no claim out of the queue
+  | report  // print the daily report
 
 type Serials = List<Text> where it.size > 0
 
@@ -48,8 +55,24 @@ fn remove(folder: Path, serials: [Code]) {
   for serial in serials { Console.print("removed {serial}") }
 }
 
+fn load_vendors() -> List<Vendor> {
+  all_vendors = settings.load(() => {
+    file: Path = cli.given<Options>().vendors?.path() else "vendors.json"
+    settings.read_json<List<Vendor>>(file)
+  })
+
+  vendors.check_all(all_vendors)
+  all_vendors
+}
+
+fn print_report(folder: Path, today: time.Date) {
+  all_vendors = load_vendors()
+  io.write_stdout(report.render(store.load(folder), all_vendors, today))
+}
+
 fn run(options: Options) -> u8 {
   folder: Path = options.data?.path() else "data"
+  today = zone.local(system.time_zone()).to_local(Clock.now()).date
   match options.command {
     :scan(serial, part_number, failure_code, purchased) => {
       part = Part {
@@ -59,9 +82,10 @@ fn run(options: Options) -> u8 {
         purchased,
       }
 
-      scan(folder, part, zone.local(system.time_zone()).to_local(Clock.now()).date)
+      scan(folder, part, today)
     }
     :remove(serials) => remove(folder, serials.map(serial => code(serial, "serial")))
+    :report => print_report(folder, today)
   }
 
   0

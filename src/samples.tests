@@ -1,0 +1,14 @@
+// Values that several modules' tests use.
+import time { Date }
+import ./parts { Code, Part }
+import ./warranty
+
+pub fn date(text: Str) -> Date { Date.read(text) else panic("that's a date") }
+
+pub fn drive(serial: Code, purchased: Str = "2026-06-01") -> Part {
+  Part { serial, part_number: "HD-4T", failure_code: "E12", purchased: date(purchased) }
+}
+
+pub fn drive_terms(days: warranty.Days = 365) -> warranty.Terms {
+  warranty.Terms { days: Map.of_pairs([("HD-4T", days)]), excluded_failures: ["DROPPED"] }
+}

@@ -1,0 +1,57 @@
+// The vendors file: where each vendor's portal is, what it allows, and the vendor's warranty terms.
+import error
+import json { Json }
+import settings
+import system { Setting }
+import web
+import ./parts { Code, Part }
+import ./warranty
+
+// A name also names the vendor's files in the data folder.
+pub type Name = Text where is_name(it), "must be lower-case letters, digits and dashes"
+
+fn is_name(text: Str) -> Bool {
+  not text.is_empty() and text.bytes.all(byte => byte is 'a'..='z' | '0'..='9' | '-')
+}
+
+pub type Count = Int where 1 <= it <= 0x7fff_ffff  // The top is the most that a limiter can count.
+pub type Seconds = Int where it >= 1
+
+pub data Vendor {
+  name: Name,
+  portal: Setting,
+  requests_per_minute: Count,
+  parts_per_claim: Count,
+  timeout_seconds: Seconds = 10,
+  // How long after we give up on a request the portal may still act on it, or its search may still
+  // miss what it did.
+  settle_seconds: Seconds = 60,
+  warranty: warranty.Terms,
+}
+
+pub Vendor is Json
+
+pub fn Vendor.site(self) -> web.Site {
+  url = settings.parse_url(@portal) else fail error.other("{@name}'s portal isn't an HTTP address")
+  web.site(url)
+}
+
+// Fails unless each portal has one limiter, and each part one vendor.
+pub fn check_all(vendors: [Vendor]) {
+  var names = Set<Name>(), portals = Set<Text>(), part_numbers = Set<Code>()
+  for vendor in vendors {
+    address = vendor.site().address_of("/claims") else panic("a plain path has an address")
+    if not names.add(vendor.name) { fail error.other("two vendors are named {vendor.name}") }
+    if not portals.add(address) {
+      fail error.other("another vendor has the portal of {vendor.name}")
+    }
+
+    for part_number, _ in vendor.warranty.days {
+      if not part_numbers.add(part_number) { fail error.other("two vendors list {part_number}") }
+    }
+  }
+}
+
+pub fn vendor_of(vendors: [Vendor], part: Part) -> read Vendor? {
+  vendors.first_where(vendor => vendor.warranty.days.has(part.part_number))
+}
