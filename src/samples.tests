@@ -1,6 +1,7 @@
 // Values that several modules' tests use.
 import time { Date }
 import ./parts { Code, Part }
+import ./vendors { Vendor }
 import ./warranty
 
 pub fn date(text: Str) -> Date { Date.read(text) else panic("that's a date") }
@@ -11,4 +12,15 @@ pub fn drive(serial: Code, purchased: Str = "2026-06-01") -> Part {
 
 pub fn drive_terms(days: warranty.Days = 365) -> warranty.Terms {
   warranty.Terms { days: Map.of_pairs([("HD-4T", days)]), excluded_failures: ["DROPPED"] }
+}
+
+pub fn acme(requests_per_minute: vendors.Count = 3) -> Vendor {
+  Vendor {
+    name: "acme",
+    portal: "http://portal:80",
+    requests_per_minute,
+    parts_per_claim: 2,
+    settle_seconds: 30,
+    warranty: drive_terms(),
+  }
 }
