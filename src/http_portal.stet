@@ -1,0 +1,115 @@
+// Speaks to a portal by the HTTP API in README.md.
+import json { Json }
+import web
+import ./pacing { Aftermath, Pacer }
+import ./parts { Code, Part }
+import ./portal { ClaimNumber, Portal, Trouble }
+import ./vendors { Vendor }
+
+pub type HttpPortal { api: web.Client, pacer: Pacer }
+
+pub fn HttpPortal.open(folder: Path, vendor: Vendor) -> HttpPortal {
+  // The client must never repeat a request by itself, since the pacer wouldn't count that. So it
+  // has no `retry`, and no pooled connections, on which it would resend a read that was cut off.
+  api = web.Client {
+    site: vendor.site(),
+    timeout: Duration.from_seconds(vendor.timeout_seconds),
+    network: web.Network { reuse: :never },
+  }
+
+  HttpPortal { api, pacer: Pacer.open(folder, vendor) }
+}
+
+// None of these lists has a default, so that a reply such as {} can't pass for "unclaimed".
+data SearchRequest is Json { serials: List<Code> }
+data Claim is Json { claim_number: ClaimNumber, serials: List<Text> }
+data SearchReply is Json { claims: List<Claim> }
+data ClaimRequest is Json { parts: List<Part> }
+data ClaimReply is Json { claim_number: ClaimNumber }
+data Objection is Json { serial: Text, reason: Text }
+data RefusalReply is Json { refused: List<Objection> }
+
+pub HttpPortal is Portal {
+  fn settle(self) -> Portal.settle {
+    @pacer.settle() catch e { return :trouble(Trouble { message: "{e}" }) }
+    :settled
+  }
+
+  fn wait_for_turn(self) -> Portal.wait_for_turn {
+    @pacer.wait_for_turn() catch e { return :trouble(Trouble { message: "{e}" }) }
+    :ready
+  }
+
+  fn search(edit self, serials: [Code]) -> Portal.search {
+    body = json.encode(SearchRequest { serials })
+    request = web.Request { method: "POST", body: :json(body), effect: :reads }
+    reply = read_reply<SearchReply>(@send("/search", request)) catch e { return :trouble(e) }
+    :found(claims_by_serial(reply.claims))
+  }
+
+  fn file(edit self, claimed: [Part]) -> Portal.file {
+    body = json.encode(ClaimRequest { parts: claimed })
+    request = web.Request { method: "POST", body: :json(body), effect: :once }
+    sent = @send("/claims", request) catch e { return :perhaps_filed(e) }
+    if objections(sent, claimed) is some(reasons) { return :refused(reasons) }
+    reply = read_reply<ClaimReply>(sent) catch e {
+      return if sent.shows_not_done() { :not_filed(e) } else { :perhaps_filed(e) }
+    }
+
+    :filed(reply.claim_number)
+  }
+}
+
+fn HttpPortal.send(edit self, path: Url, request: web.Request) -> web.SendResult {
+  @pacer.send(() => {
+    sent = @api.send(path, request)
+    aftermath = aftermath_of(sent, Clock.now())
+    (sent, aftermath)
+  }) catch e {
+    fail Trouble { message: "{e}" }
+  }
+}
+
+fn aftermath_of(sent: web.SendResult, now: Moment) -> Aftermath {
+  :response(response) = sent else return Aftermath { may_act_later: not sent.shows_not_done() }
+  unstated_wait: Duration? = if response.status == 429 { pacing.window } else { none }
+  Aftermath {
+    may_act_later: not response.ok() and not response.shows_not_done(),
+    requested_wait: response.retry_after(now, limit: forever) else unstated_wait,
+  }
+}
+
+fn read_reply<T: Json + Owned>(sent: web.SendResult) -> T {
+  :response(response) = sent else {
+    is_lasting =
+      sent is :invalid(_) | :too_large(_, _) or sent is :not_sent(why) and why.is_lasting()
+    fail Trouble { message: sent.describe(), is_passing: not is_lasting }
+  }
+
+  if not response.ok() {
+    is_passing = response.status is 408 | 429 | 500..=599
+    fail Trouble { message: "the portal answered with status {response.status}", is_passing }
+  }
+
+  json.decode<T>(response.body) catch e {
+    fail Trouble { message: "the portal's answer can't be read: {e}", is_passing: true }
+  }
+}
+
+// Returns none unless this is a refusal of at least one of the claimed parts.
+fn objections(sent: web.SendResult, claimed: [Part]) -> Map<Text, Text>? {
+  :response(response) = sent else return none
+  if response.status != 422 { return none }
+  reply = try json.try_decode<RefusalReply>(try response.body.utf8())
+  reasons = Map.of(reply.refused, one => (parts.normalize(one.serial), one.reason))
+  if claimed.any(part => reasons.has(part.serial)) { reasons } else { none }
+}
+
+fn claims_by_serial(claims: [Claim]) -> Map<Text, ClaimNumber> {
+  var numbers = Map<Text, ClaimNumber>()
+  for found in claims {
+    for serial in found.serials { numbers[parts.normalize(serial)] = found.claim_number }
+  }
+
+  numbers
+}

@@ -1,0 +1,132 @@
+// These tests script a portal's bytes and timing, on simulated sockets.
+import client
+import fake_net
+import system { FakeDisk }
+import test_peers { Step, response_steps, with_peers }
+import ./samples { acme, drive }
+
+with fake_net, Http = client.new_pool(), Fs, Disk, FileInfo, FileControl = FakeDisk.new()
+
+data Heard { second: Int, request: Text }
+
+// Runs `story` against a portal that gives these replies in order, and returns what it heard.
+fn with_script(replies: [List<Step>], story: concurrent fn(edit HttpPortal)) -> List<Heard> {
+  var heard = List<Heard>()
+  outcome = with_peers(
+    1h,
+    [test_peers.Server { port: 80 }],
+    [],
+    (event, received) => {
+      request = test_peers.read_http_message(edit received) else return []
+      heard.push(Heard { second: event.at_ms / 1000, request })
+      replies.get(heard.size - 1) else panic("the portal got a request too many")
+    },
+    () => {
+      var connection = HttpPortal.open("data", acme()) catch e { panic("{e}") }
+      story(edit connection)
+    },
+  )
+  expect outcome.result is not none and outcome.unfinished_steps.is_empty()
+  expect heard.size == replies.size
+  heard
+}
+
+fn reply(status: Int, body: Str) -> List<Step> { response_steps(5, status, body) }
+
+fn asks_to_wait(status: Int, wait: Str) -> List<Step> {
+  [test_peers.send(5, "HTTP/1.1 {status} Busy\r\nretry-after: {wait}\r\ncontent-length: 0\r\n\r\n")]
+}
+
+const silence: List<Step> = []
+const no_claims = `{"claims":[]}`
+
+test "a claim is filed, and then a search finds it" {
+  replies = [
+    reply(201, `{"claim_number":"RMA-7"}`),
+    reply(200, `{"claims":[{"claim_number":"RMA-7","serials":[" a1"]}]}`),
+  ]
+  heard = with_script(replies, (edit connection) => with Portal = edit connection {
+    expect Portal.file([drive("A1")]) == :filed("RMA-7")
+    expect Portal.search(["A1", "A2"]) is :found(claims) and claims.keys() == ["A1"]
+  })
+
+  expect heard[0].request.starts_with("POST /claims ")
+  expect heard[0].request.ends_with(
+    `{"parts":[{"serial":"A1","part_number":"HD-4T","failure_code":"E12","purchased":"2026-06-01"}]}`
+  )
+  expect heard[1].request.starts_with("POST /search ")
+  expect heard[1].request.ends_with(`{"serials":["A1","A2"]}`)
+}
+
+test "a claim with no clear answer may have been filed, and is left to settle" {
+  hang_up: List<Step> = [Step { action: :close }]
+  (answer, next_second) = each(
+    (silence, 40),
+    (hang_up, 30),
+    (reply(500, ""), 30),
+    (reply(504, ""), 30),
+    (reply(201, "<html>"), 30),
+    (reply(201, `{"claim_number":""}`), 30),
+  )
+  heard = with_script([answer, reply(200, no_claims)], (edit connection) => {
+    with Portal = edit connection {
+      expect Portal.file([drive("A1")]) is :perhaps_filed(Trouble { is_passing: true, .. })
+      expect Portal.settle() == :settled
+      expect Portal.search(["A1"]) is :found(_)
+    }
+  })
+
+  expect heard[1].second == next_second
+}
+
+test "a portal that throttles gets the wait that it asks for, or else a whole window" {
+  (answer, next_second) = each(
+    (asks_to_wait(429, "90"), 91),
+    (asks_to_wait(503, "90"), 91),
+    (reply(429, ""), 61),
+    (asks_to_wait(429, "soon"), 61),
+  )
+  heard = with_script([answer, reply(200, no_claims)], (edit connection) => {
+    with Portal = edit connection {
+      expect Portal.file([drive("A1")]) is :not_filed(Trouble { is_passing: true, .. })
+      expect Portal.search(["A1"]) is :found(_)
+    }
+  })
+
+  expect heard[1].second == next_second
+}
+
+test "a very long wait ends the run's work, whether it's given as seconds or as a date" {
+  wait = each("3600", "99999999999999999999", "Fri, 31 Dec 9999 23:59:59 GMT")
+  _ = with_script([asks_to_wait(429, wait)], (edit connection) => with Portal = edit connection {
+    expect Portal.search(["A1"]) is :trouble(_)
+    expect Portal.search(["A1"]) is :trouble(trouble)
+      and not trouble.is_passing
+      and trouble.message.contains("asked us to wait")
+  })
+
+  expect Pacer.open("data", acme()).wait_for_turn() fails pacing.LongWait { .. }
+}
+
+test "a refusal counts only if it names one of the parts" {
+  refusal = reply(422, `{"refused":[{"serial":"a2","reason":"seal broken"}]}`)
+  _ = with_script([refusal, refusal], (edit connection) => with Portal = edit connection {
+    expect Portal.file([drive("A1"), drive("A2")]) is :refused(reasons)
+      and reasons.get("A2") == "seal broken"
+    expect Portal.file([drive("A1")]) is :not_filed(Trouble { is_passing: false, .. })
+  })
+}
+
+test "a search that fails never shows a serial as unclaimed" {
+  answer = each(
+    silence,
+    reply(404, no_claims),
+    reply(500, no_claims),
+    reply(200, "\{}"),
+    reply(200, `{"claims":null}`),
+    reply(200, `{"claims":[{"claim_number":"RMA-7"}]}`),
+  )
+  _ = with_script([answer], (edit connection) => with Portal = edit connection {
+    expect Portal.search(["A1"]) is :trouble(_)
+  })
+}
