@@ -1,8 +1,18 @@
 // The depot's queue: every part that has been scanned, and how far its claim has got.
 import json { Json }
+import time { Date }
 import ./parts { Code, Part }
+import ./portal { ClaimNumber }
+import ./vendors { Name, Vendor }
 
-pub type Status = queued
+// A warranty's verdict isn't saved, since it changes with the date and with the vendors file.
+pub type Status =
+  | queued
+  | sent(vendor: Name)  // It's in a claim that this vendor's portal may or may not have filed.
+  | filed(Filing)
+  | refused(vendor: Name, reason: Text)
+
+pub data Filing { vendor: Name, claim_number: ClaimNumber, recorded: Date }
 
 pub data Entry { part: Part, status: Status }
 
@@ -14,13 +24,14 @@ pub Queue is Json { is_saved = true }
 
 pub fn Queue.new() -> Queue { Queue {} }
 
-pub type Problem = already_scanned(Code) | not_scanned(Code)
+pub type Problem = already_scanned(Code) | not_scanned(Code) | claimed(Code)
 
 pub Problem is Shown {
   fn text(self) -> Text {
     match self {
       :already_scanned(serial) => "{serial} has already been scanned"
       :not_scanned(serial) => "{serial} isn't in the queue"
+      :claimed(serial) => "{serial} has been sent to its vendor, so it has to stay in the queue"
     }
   }
 }
@@ -31,6 +42,47 @@ pub fn Queue.add(edit self, part: Part) {
 }
 
 pub fn Queue.remove(edit self, serial: Code) {
-  if not @entries.has(serial) { fail Problem.not_scanned(serial) }
+  entry = @entries.get(serial) else fail Problem.not_scanned(serial)
+  if entry.status is :sent(_) | :filed(_) { fail Problem.claimed(serial) }
   @entries.retain((other, _) => other != serial)
+}
+
+// Returns the serials whose claim this vendor's portal hasn't answered.
+pub fn Queue.unconfirmed(self, vendor: Name) -> List<Code> {
+  @entries.filter_map((serial, entry) => if entry.status == :sent(vendor) { serial } else { none })
+}
+
+// Returns the serials for this vendor's next claim. Those whose warranties end soonest go first.
+pub fn Queue.next_claim(self, vendor: Vendor, today: Date) -> List<Code> {
+  var ready = List<(Int, Code)>()
+  for serial, entry in @entries {
+    if entry.status is :queued and vendor.warranty.check(entry.part, today) is :covered(days_left) {
+      ready.push((days_left, serial))
+    }
+  }
+
+  ready.sort_by_int(((days_left, _)) => days_left)
+  ready.first_items(vendor.parts_per_claim).map(((_, serial)) => serial)
+}
+
+// Marks these serials as sent, and returns their parts. It leaves out any that has stopped being
+// ready since it was chosen, because it was removed or its warranty ended.
+pub fn Queue.start_claim(edit self, vendor: Vendor, serials: [Code], today: Date) -> List<Part> {
+  var claimed = List<Part>()
+  for serial in serials {
+    edit entry = @entries.get(serial) else continue
+    if entry.status is :queued and vendor.warranty.check(entry.part, today) is :covered(_) {
+      entry.status = :sent(vendor.name)
+      claimed.push(entry.part)
+    }
+  }
+
+  claimed
+}
+
+// Records what this vendor's portal said of a serial. A part that was only queued may have been
+// removed since we asked, or scanned again and sent to another vendor, and is then left alone.
+pub fn Queue.record(edit self, vendor: Name, serial: Code, status: Status) {
+  edit entry = @entries.get(serial) else return
+  if entry.status is :queued or entry.status == :sent(vendor) { entry.status = status }
 }

@@ -1,12 +1,18 @@
 // The command line. README.md describes each command.
 import cli
+import client
 import io
 import settings
 import system
+import tasks
 import time
-import zone
+import web
+import zone { Zone }
 import ./depot
+import ./filer { Filer }
+import ./http_portal { HttpPortal }
 import ./parts { Code, Part }
+import ./portal { Portal }
 import ./report
 import ./store
 import ./vendors { Vendor }
@@ -25,6 +31,7 @@ Options is cli.Cli {
 type Command =
   | scan(serial: Text, part_number: Text, failure_code: Text, purchased: time.Date)  // queue a part
   | remove(serials: Serials)  // take parts that have no claim out of the queue
+  | file  // file claims for the queued parts
   | report  // print the daily report
 
 type Serials = List<Text> where it.size > 0
@@ -65,6 +72,24 @@ fn load_vendors() -> List<Vendor> {
   all_vendors
 }
 
+// The vendors are served side by side, and trouble with one doesn't stop the others.
+fn file_claims(folder: Path, time_zone: Zone) -> u8 {
+  finished = tasks.map(load_vendors(), vendor => {
+    {
+      with Portal = HttpPortal.open(folder, vendor) {
+        Filer { folder, vendor, time_zone }.file_all()
+      }
+    } catch e {
+      complain("{vendor.name} isn't finished: {e}")
+      return false
+    }
+
+    true
+  })
+
+  if finished.has(false) { 3 } else { 0 }
+}
+
 fn print_report(folder: Path, today: time.Date) {
   all_vendors = load_vendors()
   io.write_stdout(report.render(store.load(folder), all_vendors, today))
@@ -72,7 +97,8 @@ fn print_report(folder: Path, today: time.Date) {
 
 fn run(options: Options) -> u8 {
   folder: Path = options.data?.path() else "data"
-  today = zone.local(system.time_zone()).to_local(Clock.now()).date
+  time_zone = zone.local(system.time_zone())
+  today = time_zone.to_local(Clock.now()).date
   match options.command {
     :scan(serial, part_number, failure_code, purchased) => {
       part = Part {
@@ -85,17 +111,21 @@ fn run(options: Options) -> u8 {
       scan(folder, part, today)
     }
     :remove(serials) => remove(folder, serials.map(serial => code(serial, "serial")))
+    :file => return file_claims(folder, time_zone)
     :report => print_report(folder, today)
   }
 
   0
 }
 
+fn complain(message: Str) { Log.line("rma: {system.unquoted_line(message)}") }
+
 fn main() -> u8 {
   options = cli.read<Options>("rma") catch e { return cli.report(e) }
-  run(options) catch e {
-    message: Text = "{e}"
-    exit_code: u8 = if e is Mistake(_) | depot.Problem(_) { 1 } else { 2 }
-    io.report(exit_code, "rma: {system.unquoted_line(message)}")
+  with web.Http = client.new_pool(quiet: true) {
+    run(options) catch e {
+      complain("{e}")
+      if e is Mistake(_) | depot.Problem(_) { 1 } else { 2 }
+    }
   }
 }

@@ -24,6 +24,9 @@ fn standing(entry: Entry, all_vendors: [Vendor], today: Date) -> (Group, Text) {
         :refused(reason) => (:refused, reason.text())
       }
     }
+    :sent(vendor) => (:waiting, "sent to {vendor}, but not confirmed")
+    :filed(filing) => (:filed, "{filing.vendor} claim {filing.claim_number}, {filing.recorded}")
+    :refused(vendor, reason) => (:refused, "{vendor} refused it: {reason}")
   }
 }
 

@@ -1,0 +1,151 @@
+// Files the queued parts of one vendor, a claim at a time.
+//
+// Each claim starts with a search, whether or not it has been sent before. That finds a claim whose
+// answer was lost, and also one that somebody filed by hand.
+import printf
+import tasks
+import time { Date }
+import zone { Zone }
+import ./depot { Filing, Status }
+import ./parts { Code, Part }
+import ./portal { ClaimNumber, Portal, Trouble }
+import ./store
+import ./vendors { Vendor }
+
+// After this many failures in a row, the work is left to a later run.
+const max_attempts = 5
+
+pub data Filer { folder: Path, vendor: Vendor, time_zone: Zone }
+
+pub fn Filer.file_all(self) {
+  while retrying(() => @file_next_claim()) {}
+}
+
+// Repeats a step while it fails with passing trouble. The pacer adds the portal's own waits.
+fn retrying<T: Owned, E>(step: fn() -> T fails Trouble | E) -> T {
+  var attempt = 1
+  loop {
+    return step() catch Trouble(trouble) {
+      if not trouble.is_passing or attempt == max_attempts { fail trouble }
+      if tasks.sleep(1s * attempt) is not :woke { fail interrupted() }
+      attempt += 1
+      continue
+    }
+  }
+}
+
+// Returns false if there was nothing left to do.
+fn Filer.file_next_claim(self) -> Bool {
+  serials = @choose_serials()
+  if serials.is_empty() { return false }
+
+  claims = search(serials)
+  @record_search(serials, claims)
+  unclaimed = serials.filter(serial => not claims.has(serial))
+  if unclaimed.is_empty() { return true }
+
+  // The wait comes first, so that the warranties are checked on the day that the claim is sent.
+  wait_for_turn()
+  claimed = @start_claim(unclaimed, @today())
+  if not claimed.is_empty() { @send_claim(claimed) }
+  true
+}
+
+// A claim that's in doubt is cleared up before any other is started.
+fn Filer.choose_serials(self) -> List<Code> {
+  queue = store.load(@folder)
+  unconfirmed = queue.unconfirmed(@vendor.name)
+  if unconfirmed.is_empty() { return queue.next_claim(@vendor, @today()) }
+
+  // A search that came sooner could miss a claim that's still on its way.
+  settle()
+  unconfirmed
+}
+
+fn Filer.record_search(self, serials: [Code], claims: Map<Text, ClaimNumber>) {
+  store.change(
+    @folder,
+    (edit queue) => for serial in serials {
+      status: Status = if claims.get(serial) is some(number) { @filed_as(number) } else { :queued }
+      queue.record(@vendor.name, serial, status)
+    },
+  )
+
+  for serial in serials {
+    if claims.get(serial) is some(number) { @say("found {serial} in claim {number}") }
+  }
+}
+
+// This is saved before the claim is sent, so that a run that dies leaves the parts in doubt.
+fn Filer.start_claim(self, serials: [Code], today: Date) -> List<Part> {
+  store.change(@folder, (edit queue) => queue.start_claim(@vendor, serials, today))
+}
+
+fn Filer.send_claim(self, claimed: [Part]) {
+  match Portal.file(claimed) {
+    :filed(number) => {
+      @record_answer(claimed, _ => @filed_as(number))
+      for part in claimed { @say("filed {part.serial} in claim {number}") }
+    }
+    :refused(reasons) => {
+      @record_answer(claimed, serial => {
+        if reasons.get(serial) is some(reason) { :refused(@vendor.name, reason) } else { :queued }
+      })
+
+      for part in claimed {
+        if reasons.get(part.serial) is some(reason) { @say("refused {part.serial}: {reason}") }
+      }
+    }
+    :not_filed(trouble) => {
+      @record_answer(claimed, _ => :queued)
+      fail trouble
+    }
+    :perhaps_filed(trouble) => fail trouble
+    :timed_out | :canceled | :malformed => fail interrupted()
+  }
+}
+
+fn Filer.record_answer(self, claimed: [Part], status_of: fn(Code) -> Status) {
+  store.change(
+    @folder,
+    (edit queue) => for part in claimed {
+      queue.record(@vendor.name, part.serial, status_of(part.serial))
+    },
+  )
+}
+
+fn Filer.filed_as(self, claim_number: ClaimNumber) -> Status {
+  :filed(Filing { vendor: @vendor.name, claim_number, recorded: @today() })
+}
+
+fn Filer.today(self) -> Date { @time_zone.to_local(Clock.now()).date }
+
+fn Filer.say(self, news: Str) {
+  Console.print("{@vendor.name}: {printf.replace_control_chars(news)}")
+}
+
+fn search(serials: [Code]) -> Map<Text, ClaimNumber> {
+  match Portal.search(serials) {
+    :found(claims) => claims
+    :trouble(trouble) => fail trouble
+    :timed_out | :canceled | :malformed => fail interrupted()
+  }
+}
+
+fn settle() {
+  match Portal.settle() {
+    :settled => {}
+    :trouble(trouble) => fail trouble
+    :timed_out | :canceled | :malformed => fail interrupted()
+  }
+}
+
+fn wait_for_turn() {
+  match Portal.wait_for_turn() {
+    :ready => {}
+    :trouble(trouble) => fail trouble
+    :timed_out | :canceled | :malformed => fail interrupted()
+  }
+}
+
+fn interrupted() -> Trouble { Trouble { message: "the work was interrupted" } }
