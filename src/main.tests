@@ -1,10 +1,70 @@
 // These tests run the real main on a simulated machine. Each begins on 2027-03-01 at 09:00 UTC.
+import json { Json }
 import server/scenarios {
-  CommandResult, check_all_or_nothing, check_concurrent, peer_address, read_file, run_command,
+  Behavior, CommandResult, FakeResponse, PeerRequest, Peers, check_all_or_nothing, check_concurrent,
+  peer_address, read_file, run_command, set_peer, set_peer_behavior, start_command, wait,
   write_file,
 }
 
-with scenarios
+// ## The fake portals
+
+// A portal files whatever it's sent, so the rules that protect it are checked at every request.
+type FakePortal {
+  claims: List<Claim> = [],
+  arrivals: List<MonotonicTime> = [],
+  searched: List<Text> = [],       // the serials of the last request, if that was a search
+  throttle_for: Duration? = none,  // the wait to ask for at the next claim
+  closed_until: MonotonicTime = MonotonicTime.distant_past(),
+}
+
+data Claim is Json { claim_number: Text, serials: List<Text> }
+data Search is Json { serials: List<Text> }
+data NewClaim is Json { parts: List<Part> }
+data Claims is Json { claims: List<Claim> }
+
+shared type FakePortals { acme: FakePortal = FakePortal {}, bolt: FakePortal = FakePortal {} }
+
+FakePortals is Peers {
+  fn respond(edit self, request: PeerRequest) -> FakeResponse {
+    edit fake = if request.peer == "acme" { @acme } else { @bolt }
+    fake.respond(request) catch e { panic("the request can't be read: {e}") }
+  }
+}
+
+fn FakePortal.respond(edit self, request: PeerRequest) -> FakeResponse {
+  now = Clock.monotonic()
+  @arrivals.push(now)
+  expect @arrivals.count(at => now - at <= 1m) <= 3
+  expect now >= @closed_until
+
+  searched = replace(edit @searched, [])
+  match request.route {
+    ["POST", "search"] => {
+      @searched = json.decode<Search>(request.body).serials
+      found = @claims.filter(one => one.serials.any(serial => @searched.has(serial)))
+      FakeResponse { body: json.encode(Claims { claims: found }) }
+    }
+    ["POST", "claims"] => {
+      serials: List<Text> = json.decode<NewClaim>(request.body).parts.map(part => part.serial)
+      expect serials.all(serial => searched.has(serial) and not @serials().has(serial))
+      if @throttle_for.take() is some(pause) {
+        @closed_until = now + pause
+        return FakeResponse { status: 429, headers: [("retry-after", "{pause.seconds()}")] }
+      }
+
+      filed = Claim { claim_number: "{request.peer.upper_ascii()}-{@claims.size + 1}", serials }
+      @claims.push(filed)
+      FakeResponse { status: 201, body: json.encode(filed) }
+    }
+    else => FakeResponse { status: 404 }
+  }
+}
+
+fn FakePortal.serials(self) -> List<Text> { @claims.flat_map(one => one.serials) }
+
+with scenarios, Peers = FakePortals {}
+
+// ## Running the tool
 
 fn vendors_file() -> Text {
   """
@@ -142,5 +202,120 @@ test "a mistake in the vendors file stops the run" {
     write_file("vendors.json", vendors_file().replace(right, wrong))
     run = run_command("report")
     expect run.exit_code == 2 and run.stderr.contains(message)
+  })
+}
+
+// ## Filing
+
+// Checks that just these drives are claimed, and that the queue has the portal's number for each.
+fn expect_filed(serials: [Text]) {
+  expect Peers.acme.serials().sorted() == serials
+  lines = run_command("report").stdout.lines()
+  for one in Peers.acme.claims {
+    for serial in one.serials {
+      expect lines.any(line => {
+        line.starts_with("  {serial} ") and line.contains("acme claim {one.claim_number},")
+      })
+    }
+  }
+}
+
+test "each covered part is filed with its own vendor, and then stays in the queue" {
+  with_depot(() => {
+    scan_drives(["A1", "A2", "A3"])
+    _ = run_command("scan A4 HD-4T E12 2026-02-28")
+    _ = run_command("scan B1 MB-X9 E40 2025-03-01")
+
+    run = run_command("file")
+    expect run.exit_code == 0 and run.stderr == ""
+    expect run.stdout.lines().sorted() == [
+      "acme: filed A1 in claim ACME-1",
+      "acme: filed A2 in claim ACME-1",
+      "acme: filed A3 in claim ACME-2",
+      "bolt: filed B1 in claim BOLT-1",
+    ]
+    expect_filed(["A1", "A2", "A3"])
+    expect run_command("file") == CommandResult {}
+    expect run_command("remove A1")
+      == refusal("A1 has been sent to its vendor, so it has to stay in the queue")
+  })
+}
+
+test "a claim whose answer comes too late is found by a search" {
+  with_depot(() => {
+    scan_drives(["A1"])
+    set_peer_behavior("acme", Behavior { path: "/claims", delay: 20s })
+    expect run_command("file") == CommandResult { stdout: "acme: found A1 in claim ACME-1\n" }
+    set_peer("acme", :ok)
+    expect_filed(["A1"])
+  })
+}
+
+test "a portal that's down doesn't hold up the others" {
+  with_depot(() => {
+    scan_drives(["A1"])
+    _ = run_command("scan B1 MB-X9 E40 2026-07-01")
+    set_peer("acme", :status(500))
+    expect run_command("file") == CommandResult {
+      exit_code: 3,
+      stdout: "bolt: filed B1 in claim BOLT-1\n",
+      stderr: "rma: acme isn't finished: the portal answered with status 500\n",
+    }
+  })
+}
+
+test "a portal's wait is honored by this run, or if it's long, by later ones" {
+  with_depot(() => {
+    scan_drives(["A1"])
+    Peers.acme.throttle_for = 2m
+    expect run_command("file").exit_code == 0
+
+    scan_drives(["A2"])
+    Peers.acme.throttle_for = 1h
+    for _ in 0..2 {
+      run = run_command("file")
+      expect run.exit_code == 3 and run.stderr.contains("the portal asked us to wait until")
+    }
+
+    wait(58m)
+    expect run_command("file").exit_code == 0
+    expect_filed(["A1", "A2"])
+  })
+}
+
+test "after a kill, a part that was sent can't be removed, and the next run finds its claim" {
+  with_depot(() => {
+    scan_drives(["A1"])
+    set_peer_behavior("acme", Behavior { path: "/claims", delay: 8s })
+    filing = start_command("file")
+    wait(2s)
+    filing.signal(:kill)
+    set_peer("acme", :ok)
+
+    expect run_command("remove A1").exit_code == 1
+    expect run_command("report").stdout.contains("sent to acme, but not confirmed")
+    expect run_command("file") == CommandResult { stdout: "acme: found A1 in claim ACME-1\n" }
+  })
+}
+
+test "whatever fails, each part ends up in one claim" {
+  with_depot(() => {
+    scan_drives(["A1", "A2", "A3"])
+    _ = simulate(() => run_command("file"))
+    expect run_command("file").exit_code == 0
+    expect_filed(["A1", "A2", "A3"])
+  })
+}
+
+test "two filers and a technician can work at once against a flaky portal" {
+  with_depot(() => {
+    scan_drives(["A1", "A2", "A3"])
+    set_peer("acme", :flaky(30))
+    commands: [Str] = ["file", "file", "scan A4 HD-4T E12 2026-06-01"]
+    _ = simulate(only: [], () => tasks.map(commands, command => run_command(command)))
+
+    set_peer("acme", :ok)
+    expect run_command("file").exit_code == 0
+    expect_filed(["A1", "A2", "A3", "A4"])
   })
 }
