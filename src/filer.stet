@@ -3,35 +3,18 @@
 // Each claim starts with a search, whether or not it has been sent before. That finds a claim whose
 // answer was lost, and also one that somebody filed by hand.
 import printf
-import tasks
 import time { Date }
 import zone { Zone }
 import ./depot { Filing, Status }
 import ./parts { Code, Part }
-import ./portal { ClaimNumber, Portal, Trouble }
+import ./portal { ClaimNumber, Portal, interrupted, retrying }
 import ./store
 import ./vendors { Vendor }
-
-// After this many failures in a row, the work is left to a later run.
-const max_attempts = 5
 
 pub data Filer { folder: Path, vendor: Vendor, time_zone: Zone }
 
 pub fn Filer.file_all(self) {
   while retrying(() => @file_next_claim()) {}
-}
-
-// Repeats a step while it fails with passing trouble. The pacer adds the portal's own waits.
-fn retrying<T: Owned, E>(step: fn() -> T fails Trouble | E) -> T {
-  var attempt = 1
-  loop {
-    return step() catch Trouble(trouble) {
-      if not trouble.is_passing or attempt == max_attempts { fail trouble }
-      if tasks.sleep(1s * attempt) is not :woke { fail interrupted() }
-      attempt += 1
-      continue
-    }
-  }
 }
 
 // Returns false if there was nothing left to do.
@@ -147,5 +130,3 @@ fn wait_for_turn() {
     :timed_out | :canceled | :malformed => fail interrupted()
   }
 }
-
-fn interrupted() -> Trouble { Trouble { message: "the work was interrupted" } }

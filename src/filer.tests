@@ -1,6 +1,8 @@
 // These tests give the filer a portal that keeps its claims in memory.
 import clock { FakeClock }
 import system { FakeDisk }
+import tasks
+import ./portal { Trouble }
 import ./samples { acme, drive }
 
 shared type FakePortal {
@@ -21,6 +23,8 @@ FakePortal is Portal {
   }
 
   fn search(self, _serials: [Code]) -> Portal.search { :found(@claims) }
+
+  fn list(self, _cursor: Str?) -> Portal.list { panic("the filer doesn't list claims") }
 
   fn file(edit self, claimed: [Part]) -> Portal.file {
     @claim_count += 1

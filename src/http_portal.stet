@@ -3,7 +3,7 @@ import json { Json }
 import web
 import ./pacing { Aftermath, Pacer }
 import ./parts { Code, Part }
-import ./portal { ClaimNumber, Portal, Trouble }
+import ./portal { ClaimNumber, Page, Portal, Trouble }
 import ./vendors { Vendor }
 
 pub type HttpPortal { api: web.Client, pacer: Pacer }
@@ -24,6 +24,7 @@ pub fn HttpPortal.open(folder: Path, vendor: Vendor) -> HttpPortal {
 data SearchRequest is Json { serials: List<Code> }
 data Claim is Json { claim_number: ClaimNumber, serials: List<Text> }
 data SearchReply is Json { claims: List<Claim> }
+data ListReply is Json { claims: List<Claim>, next: Text? }
 data ClaimRequest is Json { parts: List<Part> }
 data ClaimReply is Json { claim_number: ClaimNumber }
 data Objection is Json { serial: Text, reason: Text }
@@ -57,6 +58,12 @@ pub HttpPortal is Portal {
     }
 
     :filed(reply.claim_number)
+  }
+
+  fn list(edit self, cursor: Str?) -> Portal.list {
+    path: Url = if cursor is some(after) { "/claims?after={after}" } else { "/claims" }
+    reply = read_reply<ListReply>(@send(path, web.Request {})) catch e { return :trouble(e) }
+    :page(Page { claims: claims_by_serial(reply.claims), next: reply.next })
   }
 }
 

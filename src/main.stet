@@ -32,9 +32,15 @@ type Command =
   | scan(serial: Text, part_number: Text, failure_code: Text, purchased: time.Date)  // queue a part
   | remove(serials: Serials)  // take parts that have no claim out of the queue
   | file  // file claims for the queued parts
-  | report  // print the daily report
+  | report(ReportOptions)  // print the daily report
 
 type Serials = List<Text> where it.size > 0
+
+data ReportOptions {
+  since: time.Date?,  // list the parts that were filed on or after this date (default: today)
+}
+
+ReportOptions is cli.Cli { since as "--since DATE" }
 
 // A mistake in what the technician entered.
 type Mistake { message: Text }
@@ -90,9 +96,24 @@ fn file_claims(folder: Path, time_zone: Zone) -> u8 {
   if finished.has(false) { 3 } else { 0 }
 }
 
-fn print_report(folder: Path, today: time.Date) {
+fn list_claims(folder: Path, vendor: Vendor) -> report.Listing {
+  claims = {
+    with Portal = HttpPortal.open(folder, vendor) { portal.all_claims() }
+  } catch e {
+    complain("{vendor.name}'s portal couldn't be checked: {e}")
+    return report.Listing { vendor: vendor.name, claims: none }
+  }
+
+  report.Listing { vendor: vendor.name, claims }
+}
+
+fn print_report(folder: Path, since: time.Date, today: time.Date) -> u8 {
   all_vendors = load_vendors()
-  io.write_stdout(report.render(store.load(folder), all_vendors, today))
+  listings = tasks.map(all_vendors, vendor => list_claims(folder, vendor))
+
+  // The queue is read last, so that a part that was scanned and filed meanwhile isn't unknown.
+  io.write_stdout(report.render(store.load(folder), all_vendors, listings, since, today))
+  if listings.any(listing => listing.claims is none) { 3 } else { 0 }
 }
 
 fn run(options: Options) -> u8 {
@@ -112,7 +133,7 @@ fn run(options: Options) -> u8 {
     }
     :remove(serials) => remove(folder, serials.map(serial => code(serial, "serial")))
     :file => return file_claims(folder, time_zone)
-    :report => print_report(folder, today)
+    :report(chosen) => return print_report(folder, chosen.since else today, today)
   }
 
   0

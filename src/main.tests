@@ -14,13 +14,14 @@ type FakePortal {
   arrivals: List<MonotonicTime> = [],
   searched: List<Text> = [],       // the serials of the last request, if that was a search
   throttle_for: Duration? = none,  // the wait to ask for at the next claim
+  objection: Text? = none,         // a serial to refuse
   closed_until: MonotonicTime = MonotonicTime.distant_past(),
 }
 
 data Claim is Json { claim_number: Text, serials: List<Text> }
 data Search is Json { serials: List<Text> }
 data NewClaim is Json { parts: List<Part> }
-data Claims is Json { claims: List<Claim> }
+data Claims is Json { claims: List<Claim>, next: Text? = none }
 
 shared type FakePortals { acme: FakePortal = FakePortal {}, bolt: FakePortal = FakePortal {} }
 
@@ -52,9 +53,21 @@ fn FakePortal.respond(edit self, request: PeerRequest) -> FakeResponse {
         return FakeResponse { status: 429, headers: [("retry-after", "{pause.seconds()}")] }
       }
 
+      if @objection is some(serial) and serials.has(serial) {
+        body = `{"refused":[{"serial":"SERIAL","reason":"seal broken"}]}`.replace("SERIAL", serial)
+        return FakeResponse { status: 422, body }
+      }
+
       filed = Claim { claim_number: "{request.peer.upper_ascii()}-{@claims.size + 1}", serials }
       @claims.push(filed)
       FakeResponse { status: 201, body: json.encode(filed) }
+    }
+    ["GET", "claims"] => {
+      start = (request.query.get("after") else "claim #0").trim_prefix("claim #").to_int()
+        else panic("that's not a cursor")
+      page = @claims[start..].first_items(2)
+      next: Text? = if start + 2 < @claims.size { "claim #{start + 2}" } else { none }
+      FakeResponse { body: json.encode(Claims { claims: page, next }) }
     }
     else => FakeResponse { status: 404 }
   }
@@ -164,7 +177,7 @@ test "each part that can't be filed is reported with its reason" {
     expected = """
       RMA report for 2027-03-01
 
-      Filed: 0
+      Filed since 2027-03-01: 0
 
       Refused: 3
         A2  HD-4T   E12      2026-02-27  the warranty ended 2 days ago
@@ -175,8 +188,64 @@ test "each part that can't be filed is reported with its reason" {
         A1  HD-4T  E12  2026-06-01  not yet sent to acme, 92 days left
         B1  MB-X9  E40  2025-03-01  not yet sent to bolt, 0 days left
 
+      Unknown to the depot: 0
+
       """
     expect run_command("report") == CommandResult { stdout: expected }
+  })
+}
+
+test "the report lists the serials that only a portal knows, from every page" {
+  with_depot(() => {
+    scan_drives(["A1"])
+    for n in 1..=9 {
+      Peers.acme.claims.push(Claim { claim_number: "OLD-{n}", serials: ["a1"] })
+    }
+
+    Peers.acme.claims[0].serials.push("X1")
+    Peers.acme.claims[8].serials.push("X2")
+    Peers.bolt.claims.push(Claim { claim_number: "OLD\u{1b}[2J", serials: ["Y 1"] })
+    expected = """
+      Unknown to the depot: 3
+        X1   acme claim OLD-1
+        X2   acme claim OLD-9
+        Y 1  bolt claim OLD\u{fffd}[2J
+
+      """
+    run = run_command("report")
+    expect run.exit_code == 0 and run.stdout.ends_with(expected)
+  })
+}
+
+test "a portal that can't be listed is named, and the rest of the report is printed" {
+  with_depot(() => {
+    scan_drives(["A1"])
+    circle = Behavior { body: `{"claims":[],"next":"claim #0"}` }
+    set_peer_behavior("acme", each(circle, Behavior { response: :status(500) }))
+    run = run_command("report")
+    expect run.exit_code == 3 and run.stdout.contains("Waiting: 1")
+    expect run.stdout.ends_with("  (acme's portal couldn't be checked)\n")
+  })
+}
+
+test "a filed part is listed on its day, and a refused one until it's removed" {
+  with_depot(() => {
+    scan_drives(["A1", "A2"])
+    Peers.acme.objection = "A2"
+    expect run_command("file").stdout
+      == "acme: refused A2: seal broken\nacme: filed A1 in claim ACME-1\n"
+
+    wait(24h)
+    next_day = run_command("report").stdout
+    expect next_day.contains("Filed since 2027-03-02: 0")
+    expect next_day.contains(
+      "Refused: 1\n  A2  HD-4T  E12  2026-06-01  acme refused it: seal broken"
+    )
+    expect run_command("report --since 2027-03-01").stdout
+      .contains(": 1\n  A1  HD-4T  E12  2026-06-01  acme claim ACME-1, 2027-03-01\n")
+
+    expect run_command("remove A2").exit_code == 0
+    expect run_command("report").stdout.contains("Refused: 0")
   })
 }
 
@@ -210,7 +279,7 @@ test "a mistake in the vendors file stops the run" {
 // Checks that just these drives are claimed, and that the queue has the portal's number for each.
 fn expect_filed(serials: [Text]) {
   expect Peers.acme.serials().sorted() == serials
-  lines = run_command("report").stdout.lines()
+  lines = run_command("report --since 2020-01-01").stdout.lines()
   for one in Peers.acme.claims {
     for serial in one.serials {
       expect lines.any(line => {
@@ -307,11 +376,11 @@ test "whatever fails, each part ends up in one claim" {
   })
 }
 
-test "two filers and a technician can work at once against a flaky portal" {
+test "two filers, a report and a scan can work at once against a flaky portal" {
   with_depot(() => {
     scan_drives(["A1", "A2", "A3"])
     set_peer("acme", :flaky(30))
-    commands: [Str] = ["file", "file", "scan A4 HD-4T E12 2026-06-01"]
+    commands: [Str] = ["file", "file", "report", "scan A4 HD-4T E12 2026-06-01"]
     _ = simulate(only: [], () => tasks.map(commands, command => run_command(command)))
 
     set_peer("acme", :ok)

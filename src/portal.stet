@@ -1,4 +1,5 @@
 // What can be asked of one vendor's portal.
+import tasks
 import ./parts { Code, Part }
 
 pub type ClaimNumber = Text where not it.is_blank(), "can't be blank"
@@ -9,6 +10,9 @@ pub data Trouble { message: Text, is_passing: Bool = false }
 pub Trouble is Shown {
   fn text(self) -> Text { @message }
 }
+
+// Some of the portal's claims, by serial, and the cursor for the rest if there are more.
+pub data Page { claims: Map<Text, ClaimNumber>, next: Text? }
 
 // Serials in the portal's answers have been through `parts.normalize`. Each request waits for its
 // turn, and is sent at most once.
@@ -26,4 +30,48 @@ pub port Portal {
   // that the portal objects to, and there's at least one.
   file(parts: [Part]) within forever
     -> filed(ClaimNumber) | refused(Map<Text, Text>) | not_filed(Trouble) | perhaps_filed(Trouble)
+
+  // Returns a page of all the claims that the portal has. The first has no cursor.
+  list(cursor: Str?) within forever -> page(Page) | trouble(Trouble)
+}
+
+// After this many failures in a row, the work is left to a later run.
+const max_attempts = 5
+
+// Repeats a step while it fails with passing trouble. The pacer adds the portal's own waits.
+pub fn retrying<T: Owned, E>(step: fn() -> T fails Trouble | E) -> T {
+  var attempt = 1
+  loop {
+    return step() catch Trouble(trouble) {
+      if not trouble.is_passing or attempt == max_attempts { fail trouble }
+      if tasks.sleep(1s * attempt) is not :woke { fail interrupted() }
+      attempt += 1
+      continue
+    }
+  }
+}
+
+pub fn interrupted() -> Trouble { Trouble { message: "the work was interrupted" } }
+
+// Returns the claim of every serial that the portal knows about.
+pub fn all_claims() -> Map<Text, ClaimNumber> {
+  var claims = Map<Text, ClaimNumber>(), cursor: Text? = none, seen_cursors = Set<Text>()
+  loop {
+    page = retrying(() => read_page(cursor))
+    for serial, number in page.claims { claims[serial] = number }
+    next = page.next else return claims
+    if not seen_cursors.add(next) {
+      fail Trouble { message: "the portal's list goes in a circle" }
+    }
+
+    cursor = next
+  }
+}
+
+fn read_page(cursor: Str?) -> Page {
+  match Portal.list(cursor) {
+    :page(page) => page
+    :trouble(trouble) => fail trouble
+    :timed_out | :canceled | :malformed => fail interrupted()
+  }
 }

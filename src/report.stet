@@ -2,14 +2,12 @@
 import time { Date }
 import unicode
 import ./depot { Entry, Queue }
-import ./vendors { Vendor }
+import ./parts { Code }
+import ./portal { ClaimNumber }
+import ./vendors { Name, Vendor }
 import ./warranty
 
-table Group | title: Str {
-  filed     | "Filed"
-  refused   | "Refused"
-  waiting   | "Waiting"
-}
+type Group = filed | refused | waiting
 
 // Returns the group that a part is in, and why.
 fn standing(entry: Entry, all_vendors: [Vendor], today: Date) -> (Group, Text) {
@@ -30,9 +28,21 @@ fn standing(entry: Entry, all_vendors: [Vendor], today: Date) -> (Group, Text) {
   }
 }
 
-pub fn render(queue: Queue, all_vendors: [Vendor], today: Date) -> Text {
+// What one vendor's portal knows about. `claims` is none if the portal couldn't be asked.
+pub data Listing { vendor: Name, claims: Map<Text, ClaimNumber>? }
+
+pub fn render(
+  queue: Queue,
+  all_vendors: [Vendor],
+  listings: [Listing],
+  since: Date,
+  today: Date,
+) -> Text {
   var rows = Map<Group, List<List<Text>>>()
   for serial, entry in queue.entries {
+    // A refused part is listed until somebody removes it, so that it can't be overlooked.
+    if entry.status is :filed(filing) and filing.recorded < since { continue }
+
     (group, note) = standing(entry, all_vendors, today)
     part = entry.part
     row: List<Text> = [serial, part.part_number, part.failure_code, "{part.purchased}", note]
@@ -40,8 +50,30 @@ pub fn render(queue: Queue, all_vendors: [Vendor], today: Date) -> Text {
   }
 
   var text = "RMA report for {today}\n"
-  for group in Group.all { text.add(section(group.title, rows.get(group) else [])) }
+  text.add(section("Filed since {since}", rows.get(:filed) else []))
+  text.add(section("Refused", rows.get(:refused) else []))
+  text.add(section("Waiting", rows.get(:waiting) else []))
+  text.add(section("Unknown to the depot", unknown_serials(queue, listings)))
+  for listing in listings {
+    if listing.claims is none {
+      text.add("  ({listing.vendor}'s portal couldn't be checked)\n")
+    }
+  }
+
   text
+}
+
+fn unknown_serials(queue: Queue, listings: [Listing]) -> List<List<Text>> {
+  var rows = List<List<Text>>()
+  for listing in listings {
+    claims = listing.claims else continue
+    for serial, number in claims {
+      is_known = Code.of(serial) is some(code) and queue.entries.has(code)
+      if not is_known { rows.push([serial, "{listing.vendor} claim {number}"]) }
+    }
+  }
+
+  rows
 }
 
 // A cell may hold a portal's text, which the table makes safe to show.
