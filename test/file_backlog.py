@@ -1,0 +1,69 @@
+#!/usr/bin/env python3
+# Has the built program file a large backlog with the demo portal, over real sockets. The first run
+# is killed while a claim is in doubt, and the second meets more timeouts.
+import collections
+import datetime
+import json
+import os
+import pathlib
+import subprocess
+import sys
+import threading
+import time
+
+sys.dont_write_bytecode = True
+sys.path.insert(0, str(pathlib.Path(__file__).resolve().parent.parent / "demo"))
+from portal import Portal
+
+PARTS = int(os.environ.get("PARTS", 10_000))
+LIMIT = 10_000
+program = os.environ["PROGRAM"]
+
+portal = Portal(int(os.environ["PORT"]), requests_per_minute=LIMIT, silent_every=20)
+threading.Thread(target=portal.serve_forever, daemon=True).start()
+vendor = {
+    "name": "acme",
+    "portal": f"http://127.0.0.1:{portal.server_port}",
+    "requests_per_minute": LIMIT,
+    "parts_per_claim": 200,
+    "timeout_seconds": 2,
+    "settle_seconds": 2,
+    "warranty": {"days": {"HD-4T": 365}},
+}
+pathlib.Path("vendors.json").write_text(json.dumps([vendor]))
+
+# Every tenth part is out of warranty. Writing the queue is much quicker than scanning each part.
+entries = {}
+for n in range(PARTS):
+    age = datetime.timedelta(days=400 if n % 10 == 0 else 1 + n % 300)
+    serial, purchased = f"BULK-{n}", str(datetime.date.today() - age)
+    part = {"serial": serial, "part_number": "HD-4T", "failure_code": "E12", "purchased": purchased}
+    entries[serial] = {"part": part, "status": "queued"}
+os.mkdir("data")
+pathlib.Path("data/queue.json").write_text(json.dumps({"entries": entries}))
+
+
+def run(*arguments):
+    return subprocess.run([program, *arguments], check=True, stdout=subprocess.PIPE, text=True).stdout
+
+
+yesterday = str(datetime.date.today() - datetime.timedelta(days=1))
+run("scan", "sn-1", "hd-4t", "nff", yesterday)
+
+first = subprocess.Popen([program, "file"], stdout=subprocess.DEVNULL)
+while len(portal.claims) < 20:
+    assert first.poll() is None, "the first run ended early"
+    time.sleep(0.01)
+first.kill()
+first.wait()
+
+assert "acme: found BULK-" in run("file")
+claimed = collections.Counter(serial for claim in portal.claims[1:] for serial in claim["serials"])
+assert claimed == {f"BULK-{n}": 1 for n in range(PARTS) if n % 10 != 0}
+assert portal.throttled == 0
+
+report = run("report", "--since", yesterday)
+assert f"Filed since {yesterday}: {len(claimed)}\n" in report
+assert f"Refused: {PARTS - len(claimed) + 1}\n" in report
+assert "acme refused it: no fault found" in report
+assert report.endswith("Waiting: 0\n\nUnknown to the depot: 1\n  SN-0042  acme claim RMA-1\n")
