@@ -41,10 +41,15 @@ pub fn Queue.add(edit self, part: Part) {
   @entries[part.serial] = Entry { part, status: :queued }
 }
 
-pub fn Queue.remove(edit self, serial: Code) {
-  entry = @entries.get(serial) else fail Problem.not_scanned(serial)
-  if entry.status is :sent(_) | :filed(_) { fail Problem.claimed(serial) }
-  @entries.retain((other, _) => other != serial)
+// Removes all of these parts, or else none.
+pub fn Queue.remove(edit self, serials: [Code]) {
+  for serial in serials {
+    entry = @entries.get(serial) else fail Problem.not_scanned(serial)
+    if entry.status is :sent(_) | :filed(_) { fail Problem.claimed(serial) }
+  }
+
+  unwanted = Set.of(serials)
+  @entries.retain((serial, _) => not unwanted.has(serial))
 }
 
 // Returns the serials whose claim this vendor's portal hasn't answered.

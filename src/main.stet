@@ -64,7 +64,7 @@ fn scan(folder: Path, part: Part, today: time.Date) {
 }
 
 fn remove(folder: Path, serials: [Code]) {
-  store.change(folder, (edit queue) => for serial in serials { queue.remove(serial) })
+  store.change(folder, (edit queue) => queue.remove(serials))
   for serial in serials { Console.print("removed {serial}") }
 }
 
