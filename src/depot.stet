@@ -19,6 +19,20 @@ pub data Entry { part: Part, status: Status }
 pub type Queue { pub readonly entries: Map<Code, Entry> = Map() }
   // A serial has one entry, and so it has at most one claim.
   claim every serial, entry in @entries { entry.part.serial == serial }
+  // A filed part keeps its claim for good, and one that may have been filed can't be forgotten.
+  claim every method {
+    every serial, entry in old @entries {
+      match entry.status {
+        :filed(_) => @entries.get(serial) == entry
+        :sent(_) => @entries.has(serial)
+        :queued | :refused(_, _) => true
+      }
+    }
+  }
+  // A part leaves the queue only if somebody removes it, and what was scanned never changes.
+  claim every method except [remove] {
+    every serial, entry in old @entries { @entries.get(serial)?.part == entry.part }
+  }
 
 pub Queue is Json { is_saved = true }
 
@@ -37,12 +51,19 @@ pub Problem is Shown {
 }
 
 pub fn Queue.add(edit self, part: Part) {
+  claim fails == (old @entries).has(part.serial)
+  claim if succeeds { @entries.get(part.serial) == Entry { part, status: :queued } }
+
   if @entries.has(part.serial) { fail Problem.already_scanned(part.serial) }
   @entries[part.serial] = Entry { part, status: :queued }
 }
 
 // Removes all of these parts, or else none.
 pub fn Queue.remove(edit self, serials: [Code]) {
+  claim every serial, entry in old @entries {
+    @entries.get(serial) == if succeeds and serials.has(serial) { none } else { entry }
+  }
+
   for serial in serials {
     entry = @entries.get(serial) else fail Problem.not_scanned(serial)
     if entry.status is :sent(_) | :filed(_) { fail Problem.claimed(serial) }
@@ -73,6 +94,17 @@ pub fn Queue.next_claim(self, vendor: Vendor, today: Date) -> List<Code> {
 // Marks these serials as sent, and returns their parts. It leaves out any that has stopped being
 // ready since it was chosen, because it was removed or its warranty ended.
 pub fn Queue.start_claim(edit self, vendor: Vendor, serials: [Code], today: Date) -> List<Part> {
+  claim every part in result {
+    serials.has(part.serial) and vendor.warranty.covers(part, today)
+  }
+
+  claim every part in result {
+    (old @entries).get(part.serial) == Entry { part, status: :queued }
+      and @entries.get(part.serial) == Entry { part, status: :sent(vendor.name) }
+  }
+
+  claim every part in result { result.count(other => other.serial == part.serial) == 1 }
+
   var claimed = List<Part>()
   for serial in serials {
     edit entry = @entries.get(serial) else continue

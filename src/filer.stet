@@ -19,6 +19,27 @@ pub fn Filer.file_all(self) {
 
 // Returns false if there was nothing left to do.
 fn Filer.file_next_claim(self) -> Bool {
+  // Each claim has a search of its own, which showed every one of its serials to be unclaimed.
+  claim Portal.file.calls.size <= 1
+  claim before Portal.file(claimed) {
+    last Portal.search(searched) returned :found(claims)
+      and every part in claimed { searched.has(part.serial) and not claims.has(part.serial) }
+  }
+
+  // Its parts are under warranty, by a date that was read after the wait for its turn.
+  claim before Portal.file(claimed) {
+    last Filer.today returned today
+      and every part in claimed { @vendor.warranty.covers(part, today) }
+  }
+
+  claim before Portal.file(_) {
+    Portal.wait_for_turn returned :ready
+      and after Portal.wait_for_turn() returned _ { Filer.today called }
+  }
+
+  // They were marked as sent, on disk, beforehand.
+  claim before Portal.file(claimed) { last Filer.start_claim returned marked and marked == claimed }
+
   serials = @choose_serials()
   if serials.is_empty() { return false }
 

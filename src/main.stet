@@ -17,6 +17,9 @@ import ./report
 import ./store
 import ./vendors { Vendor }
 
+// This is the only way to file a claim, so its rules hold for the whole program.
+claim never uses Portal.file except [filer.Filer.file_next_claim]
+
 // Queues failed parts, and files RMA claims for them with their vendors' portals.
 data Options {
   data: cli.File?,     // the folder that holds the queue (default: data)
