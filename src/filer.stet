@@ -102,9 +102,16 @@ fn Filer.send_claim(self, claimed: [Part]) {
     }
     :not_filed(trouble) => {
       @record_answer(claimed, _ => :queued)
+      for part in claimed { @say("couldn't file {part.serial}: {trouble}") }
       fail trouble
     }
-    :perhaps_filed(trouble) => fail trouble
+    :perhaps_filed(trouble) => {
+      for part in claimed {
+        @say("sent {part.serial}, but it isn't confirmed: {trouble}")
+      }
+
+      fail trouble
+    }
     :timed_out | :canceled | :malformed => fail interrupted()
   }
 }

@@ -314,7 +314,12 @@ test "a claim whose answer comes too late is found by a search" {
   with_depot(() => {
     scan_drives(["A1"])
     set_peer_behavior("acme", Behavior { path: "/claims", delay: 20s })
-    expect run_command("file") == CommandResult { stdout: "acme: found A1 in claim ACME-1\n" }
+    expected = """
+      acme: sent A1, but it isn't confirmed: no response in time
+      acme: found A1 in claim ACME-1
+
+      """
+    expect run_command("file") == CommandResult { stdout: expected }
     set_peer("acme", :ok)
     expect_filed(["A1"])
   })
@@ -364,6 +369,30 @@ test "after a kill, a part that was sent can't be removed, and the next run find
     expect run_command("remove A1").exit_code == 1
     expect run_command("report").stdout.contains("sent to acme, but not confirmed")
     expect run_command("file") == CommandResult { stdout: "acme: found A1 in claim ACME-1\n" }
+  })
+}
+
+test "a part that's in doubt isn't sent to another vendor that takes over its part number" {
+  with_depot(() => {
+    scan_drives(["A1"])
+    set_peer_behavior("acme", Behavior { path: "/claims", response: :status(500) })
+    expect run_command("file").exit_code == 3
+
+    set_peer("acme", :ok)
+    write_file("vendors.json", vendors_file().replace(`"acme"`, `"apex"`))
+    expect run_command("file") == CommandResult {}
+    expect run_command("report").stdout.contains("sent to acme, which has to be put back")
+  })
+}
+
+test "a claim that's turned away with no reason names its parts, which can be removed" {
+  with_depot(() => {
+    scan_drives(["A1"])
+    set_peer_behavior("acme", Behavior { path: "/claims", response: :status(400) })
+    run = run_command("file")
+    expect run.exit_code == 3
+    expect run.stdout == "acme: couldn't file A1: the portal answered with status 400\n"
+    expect run_command("remove A1").exit_code == 0
   })
 }
 

@@ -22,7 +22,10 @@ fn standing(entry: Entry, all_vendors: [Vendor], today: Date) -> (Group, Text) {
         :refused(reason) => (:refused, reason.text())
       }
     }
-    :sent(vendor) => (:waiting, "sent to {vendor}, but not confirmed")
+    :sent(name) if all_vendors.any(vendor => vendor.name == name) => {
+      (:waiting, "sent to {name}, but not confirmed")
+    }
+    :sent(name) => (:waiting, "sent to {name}, which has to be put back in the vendors file")
     :filed(filing) => (:filed, "{filing.vendor} claim {filing.claim_number}, {filing.recorded}")
     :refused(vendor, reason) => (:refused, "{vendor} refused it: {reason}")
   }
