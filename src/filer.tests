@@ -146,3 +146,17 @@ test "a claim that's in doubt is still looked for after its warranty ends, but i
   file_all()
   expect statuses() == ["LATE", "queued"]
 }
+
+test "nothing is sent if a wait doesn't run to its end" {
+  scan([drive("A1")])
+  stop = Trouble { message: "stop" }
+  Portal.wait_for_turn.answer_next(each(:trouble(stop), :canceled))
+  expect file_all() fails Trouble { .. }
+  expect statuses() == ["queued"] and Portal.file never called
+
+  Portal.file.answer_next(each(:perhaps_filed(stop), :malformed))
+  expect file_all() fails Trouble { .. }
+  Portal.settle.answer_next(each(:trouble(stop), :canceled))
+  expect file_all() fails Trouble { .. }
+  expect statuses() == ["sent"] and Portal.file.calls.size == 1
+}

@@ -1,0 +1,46 @@
+import ./depot { Filing, Status }
+import ./parts
+import ./samples { acme, date, drive }
+
+// Each way that a part can stand, and the heading that it belongs under.
+table Case    | purchased: Str | heading: Str {
+  covered     | "2026-03-01"   | "Waiting"
+  expired     | "2026-02-28"   | "Refused"
+  future      | "2027-03-02"   | "Refused"
+  in_doubt    | "2026-02-28"   | "Waiting"
+  filed       | "2026-02-28"   | "Filed"
+  turned_down | "2026-03-01"   | "Refused"
+}
+
+test "every part is listed once, in its own group, whatever the portal wrote" (
+  cases: List<Case>,
+  reason: Text,
+) {
+  today = date("2027-03-01")
+  var queue = Queue.new()
+  for n, case in cases {
+    serial = parts.parse_code("SN-{n}") else panic("that's a code")
+    queue.add(drive(serial, case.purchased))
+    status: Status = match case {
+      :covered | :expired | :future => :queued
+      :in_doubt => :sent("acme")
+      :filed => :filed(Filing { vendor: "acme", claim_number: "RMA\n{reason}", recorded: today })
+      :turned_down => :refused("acme", "no\n\n{reason}")
+    }
+
+    queue.record("acme", serial, status)
+  }
+
+  text = render(queue, [acme()], [], since: today, today: today)
+  for heading in ["Filed", "Refused", "Waiting"] {
+    group = text.split_text("\n\n").first_where(group => group.starts_with(heading))
+      else panic("the report has each group")
+    listed: List<Text> = group.lines()[1..].map(line => line.trim().cut(' ').0)
+    var expected = List<Text>()
+    for n, case in cases {
+      if case.heading == heading { expected.push("SN-{n}") }
+    }
+
+    expect listed == expected
+  }
+}
