@@ -130,3 +130,13 @@ test "a search that fails never shows a serial as unclaimed" {
     expect Portal.search(["A1"]) is :trouble(_)
   })
 }
+
+test "a search that's cut off isn't sent again behind the pacer's back" {
+  head = "HTTP/1.1 200 OK\r\ncontent-length: {no_claims.size}\r\n\r\n"
+  stay_connected: List<Step> = [test_peers.send(5, head + no_claims)]
+  hang_up: List<Step> = [Step { action: :close }]
+  _ = with_script([stay_connected, hang_up], (edit connection) => with Portal = edit connection {
+    expect Portal.search(["A1"]) is :found(_)
+    expect Portal.search(["A1"]) is :trouble(_)
+  })
+}
