@@ -4,6 +4,8 @@
 - **What is the portal's API?** The spec gives none, so README.md defines one, with no sign-in.
 - **How late can a portal act on a request that timed out?** No search can rule out a claim that is
   still on its way. Each vendor has a `settle_seconds`, and rule 1 depends on it being long enough.
+- **Does anyone else use the depot's portal accounts?** Their claims are found by the search, unless
+  one is filed between our search and our claim. Their requests aren't counted against the limit.
 - **Is the last day of a term covered?** We say yes. The purchase date is day 0, so a 365-day term
   covers days 0 to 365. The day that counts is the one on which the claim is sent, not the scan's.
 - **Can two vendors use the same serial?** We say no: a serial names one part in the whole depot,
@@ -16,3 +18,24 @@
 4. No scanned part goes missing: it's filed, or it's reported with the reason why it isn't.
 5. A portal never gets more requests than its limit in any window, even from several runs.
 6. When a portal asks us to wait, it gets no request until that time is over.
+
+## Other rules
+- Serials, part numbers and failure codes are ASCII with no spaces, and their case is ignored.
+- A second scan of a serial is turned away, and so is a purchase date in the future.
+- Dates are in the machine's time zone, or TZ's.
+- Warranties are checked afresh at each run, so mending vendors.json frees the parts that it refused.
+  A portal's refusal stands until the part is removed and scanned again.
+- A part that's filed, or sent and not yet confirmed, can't be removed.
+- The parts whose warranties end soonest are filed first.
+- A queued part that a search finds already claimed is recorded as filed, under that claim's number.
+- A part's filing date is the day on which we learned its claim number.
+- After a request with no clear answer, or a run that died during one, that portal gets no request
+  for `settle_seconds`.
+- A 429 with no readable Retry-After means a wait of one minute.
+- A run leaves a portal for a later run after five failures in a row, after an answer that a retry
+  wouldn't change, or when it's asked to wait for over five minutes. The other vendors go on.
+- One run at a time talks to each portal, so `report` waits for a `file` that's under way.
+- Between runs, counts and waits are kept in data/portals/, under the vendor's name and by the wall
+  clock. Renaming a vendor or setting the clock forward can cut one short, and so can a crash in the
+  instant before a wait is saved. None of those can cause a second claim.
+- A part that's in doubt stays with the vendor that it was sent to, whatever vendors.json says later.
