@@ -2,6 +2,7 @@
 //
 // Each claim starts with a search, whether or not it has been sent before. That finds a claim whose
 // answer was lost, and also one that somebody filed by hand.
+import io
 import printf
 import time { Date }
 import zone { Zone }
@@ -37,8 +38,14 @@ fn Filer.file_next_claim(self) -> Bool {
       and after Portal.wait_for_turn() returned _ { Filer.today called }
   }
 
-  // They were marked as sent, on disk, beforehand.
-  claim before Portal.file(claimed) { last Filer.start_claim returned marked and marked == claimed }
+  // The queue marked just these parts as sent, and a save has succeeded since.
+  claim before Portal.file(claimed) {
+    last depot.Queue.start_claim returned marked and marked == claimed
+  }
+
+  claim before Portal.file(_) {
+    after depot.Queue.start_claim(_, _, _, _) returned _ { io.save returned _ }
+  }
 
   serials = @choose_serials()
   if serials.is_empty() { return false }
