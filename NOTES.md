@@ -31,7 +31,8 @@
 - A part's filing date is the day on which we learned its claim number.
 - After a request with no clear answer, or a run that died during one, that portal gets no request
   for `settle_seconds`.
-- A 429 with no readable Retry-After means a wait of one minute.
+- A 429 with no readable Retry-After means a wait of one minute. So does an answer whose headers
+  are lost, which happens if they break off, or if the body of a 2xx does.
 - A run leaves a portal for a later run after five failures in a row, after an answer that a retry
   wouldn't change, or when it's asked to wait for over five minutes. The other vendors go on.
 - One run at a time talks to each portal, so `report` waits for a `file` that's under way.

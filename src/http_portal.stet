@@ -69,7 +69,8 @@ pub HttpPortal is Portal {
 
 fn HttpPortal.send(edit self, path: Url, request: web.Request) -> web.SendResult {
   @pacer.send(() => {
-    sent = @api.send(path, request)
+    // With `truncate_body`, an error whose body breaks off still has its Retry-After.
+    sent = @api.send(path, web.Request { ..request, truncate_body: true })
     aftermath = aftermath_of(sent, Clock.now())
     (sent, aftermath)
   }) catch e {
@@ -78,7 +79,14 @@ fn HttpPortal.send(edit self, path: Url, request: web.Request) -> web.SendResult
 }
 
 fn aftermath_of(sent: web.SendResult, now: Moment) -> Aftermath {
-  :response(response) = sent else return Aftermath { may_act_later: not sent.shows_not_done() }
+  :response(response) = sent else {
+    // If there's a status, the headers that came with it were lost, and they may have had a wait.
+    return Aftermath {
+      may_act_later: not sent.shows_not_done(),
+      requested_wait: if sent.status() is none { none } else { pacing.window },
+    }
+  }
+
   unstated_wait: Duration? = if response.status == 429 { pacing.window } else { none }
   Aftermath {
     may_act_later: not response.ok() and not response.shows_not_done(),
@@ -98,6 +106,7 @@ fn read_reply<T: Json + Owned>(sent: web.SendResult) -> T {
     fail Trouble { message: "the portal answered with status {response.status}", is_passing }
   }
 
+  if response.truncated { fail Trouble { message: "the portal's answer is too large" } }
   json.decode<T>(response.body) catch e {
     fail Trouble { message: "the portal's answer can't be read: {e}", is_passing: true }
   }

@@ -140,3 +140,22 @@ test "a search that's cut off isn't sent again behind the pacer's back" {
     expect Portal.search(["A1"]) is :trouble(_)
   })
 }
+
+test "a wait is honored even if the answer that asks for it breaks off" {
+  (head, next_second) = each(
+    ("HTTP/1.1 429 Busy\r\nretry-after: 90\r\ncontent-length: 50\r\n\r\nslow", 91),
+    ("HTTP/1.1 503 Busy\r\nretry-after: 90\r\ncontent-length: 50\r\n\r\nslow", 91),
+    ("HTTP/1.1 429 Busy\r\ncontent-length: 50\r\n\r\nslow", 61),
+    ("HTTP/1.1 429 Busy\r\nretry-af", 61),
+    ("HTTP/1.1 201 Created\r\nretry-after: 45\r\ncontent-length: 50\r\n\r\n\{", 61),
+  )
+  broken: List<Step> = [test_peers.send(5, head), Step { action: :close }]
+  heard = with_script([broken, reply(200, no_claims)], (edit connection) => {
+    with Portal = edit connection {
+      expect Portal.file([drive("A1")]) is :not_filed(_) | :perhaps_filed(_)
+      expect Portal.search(["A1"]) is :found(_)
+    }
+  })
+
+  expect heard[1].second == next_second
+}
