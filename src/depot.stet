@@ -14,7 +14,14 @@ pub type Status =
 
 pub data Filing { vendor: Name, claim_number: ClaimNumber, recorded: Date }
 
-pub data Entry { part: Part, status: Status }
+// The failed requests that a part was in. A portal doesn't say which part it failed on, if any.
+pub data Setback {
+  failures: Size,
+  reason: Text,      // why the latest one failed
+  batch_size: Size,  // how many parts were in it
+}
+
+pub data Entry { part: Part, status: Status, setback: Setback? = none }
 
 pub type Queue { pub readonly entries: Map<Code, Entry> = Map() }
   // A serial has one entry, and so it has at most one claim.
@@ -99,8 +106,10 @@ pub fn Queue.start_claim(edit self, vendor: Vendor, serials: [Code], today: Date
   }
 
   claim every part in result {
-    (old @entries).get(part.serial) == Entry { part, status: :queued }
-      and @entries.get(part.serial) == Entry { part, status: :sent(vendor.name) }
+    (old @entries).get(part.serial) is some(entry)
+      and entry.part == part
+      and entry.status is :queued
+      and @entries.get(part.serial) == Entry { ..entry, status: :sent(vendor.name) }
   }
 
   claim every part in result { result.count(other => other.serial == part.serial) == 1 }
@@ -121,5 +130,19 @@ pub fn Queue.start_claim(edit self, vendor: Vendor, serials: [Code], today: Date
 // removed since we asked, or scanned again and sent to another vendor, and is then left alone.
 pub fn Queue.record(edit self, vendor: Name, serial: Code, status: Status) {
   edit entry = @entries.get(serial) else return
-  if entry.status is :queued or entry.status == :sent(vendor) { entry.status = status }
+  if entry.is_open_to(vendor) { entry.status = status }
 }
+
+// Records that a request about these serials failed.
+pub fn Queue.record_failure(edit self, vendor: Name, serials: [Code], reason: Str) {
+  for serial in serials {
+    edit entry = @entries.get(serial) else continue
+    if entry.is_open_to(vendor) {
+      entry.setback = Setback { failures: entry.failures() + 1, reason, batch_size: serials.size }
+    }
+  }
+}
+
+fn Entry.is_open_to(self, vendor: Name) -> Bool { @status is :queued or @status == :sent(vendor) }
+
+fn Entry.failures(self) -> Size { @setback?.failures else 0 }

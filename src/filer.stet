@@ -8,7 +8,7 @@ import time { Date }
 import zone { Zone }
 import ./depot { Filing, Status }
 import ./parts { Code, Part }
-import ./portal { ClaimNumber, Portal, interrupted, retrying }
+import ./portal { ClaimNumber, Portal, Trouble, interrupted, retrying }
 import ./store
 import ./vendors { Vendor }
 
@@ -50,7 +50,7 @@ fn Filer.file_next_claim(self) -> Bool {
   serials = @choose_serials()
   if serials.is_empty() { return false }
 
-  claims = search(serials)
+  claims = @search(serials)
   @record_search(serials, claims)
   unclaimed = serials.filter(serial => not claims.has(serial))
   if unclaimed.is_empty() { return true }
@@ -109,10 +109,12 @@ fn Filer.send_claim(self, claimed: [Part]) {
     }
     :not_filed(trouble) => {
       @record_answer(claimed, _ => :queued)
+      @record_failure(claimed.map(part => part.serial), trouble)
       for part in claimed { @say("couldn't file {part.serial}: {trouble}") }
       fail trouble
     }
     :perhaps_filed(trouble) => {
+      @record_failure(claimed.map(part => part.serial), trouble)
       for part in claimed {
         @say("sent {part.serial}, but it isn't confirmed: {trouble}")
       }
@@ -132,6 +134,14 @@ fn Filer.record_answer(self, claimed: [Part], status_of: fn(Code) -> Status) {
   )
 }
 
+fn Filer.record_failure(self, serials: [Code], trouble: Trouble) {
+  if not trouble.suspects_parts { return }
+  store.change(
+    @folder,
+    (edit queue) => queue.record_failure(@vendor.name, serials, trouble.message),
+  )
+}
+
 fn Filer.filed_as(self, claim_number: ClaimNumber) -> Status {
   :filed(Filing { vendor: @vendor.name, claim_number, recorded: @today() })
 }
@@ -142,10 +152,13 @@ fn Filer.say(self, news: Str) {
   Console.print("{@vendor.name}: {printf.replace_control_chars(news)}")
 }
 
-fn search(serials: [Code]) -> Map<Text, ClaimNumber> {
+fn Filer.search(self, serials: [Code]) -> Map<Text, ClaimNumber> {
   match Portal.search(serials) {
     :found(claims) => claims
-    :trouble(trouble) => fail trouble
+    :trouble(trouble) => {
+      @record_failure(serials, trouble)
+      fail trouble
+    }
     :timed_out | :canceled | :malformed => fail interrupted()
   }
 }

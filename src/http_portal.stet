@@ -95,20 +95,39 @@ fn aftermath_of(sent: web.SendResult, now: Moment) -> Aftermath {
 }
 
 fn read_reply<T: Json + Owned>(sent: web.SendResult) -> T {
+  suspects_parts = may_depend_on_parts(sent)
   :response(response) = sent else {
     is_lasting =
       sent is :invalid(_) | :too_large(_, _) or sent is :not_sent(why) and why.is_lasting()
-    fail Trouble { message: sent.describe(), is_passing: not is_lasting }
+    fail Trouble { message: sent.describe(), is_passing: not is_lasting, suspects_parts }
   }
 
   if not response.ok() {
     is_passing = response.status is 408 | 429 | 500..=599
-    fail Trouble { message: "the portal answered with status {response.status}", is_passing }
+    message = "the portal answered with status {response.status}"
+    fail Trouble { message, is_passing, suspects_parts }
   }
 
-  if response.truncated { fail Trouble { message: "the portal's answer is too large" } }
+  if response.truncated {
+    fail Trouble { message: "the portal's answer is too large", suspects_parts }
+  }
+
   json.decode<T>(response.body) catch e {
-    fail Trouble { message: "the portal's answer can't be read: {e}", is_passing: true }
+    fail Trouble {
+      message: "the portal's answer can't be read: {e}",
+      is_passing: true,
+      suspects_parts,
+    }
+  }
+}
+
+// A failure says nothing about the parts if they never reached the portal, or if it was just busy.
+fn may_depend_on_parts(sent: web.SendResult) -> Bool {
+  match sent {
+    :not_sent(_) | :invalid(_) | :canceled(_) => false
+    :response(response) if response.status == 503 => response.header("retry-after") is none
+    :response(_) | :too_large(_, _) | :truncated(_, _) => sent.status() is not some(408 | 429)
+    :lost(_) | :timed_out => true
   }
 }
 

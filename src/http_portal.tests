@@ -159,3 +159,21 @@ test "a wait is honored even if the answer that asks for it breaks off" {
 
   expect heard[1].second == next_second
 }
+
+test "the parts are suspected of any failure, unless the portal was busy or never got them" {
+  (answer, is_suspected) = each(
+    (reply(400, ""), true),
+    (reply(500, ""), true),
+    (reply(503, ""), true),
+    (reply(200, "<html>"), true),
+    (silence, true),
+    (reply(408, ""), false),
+    (reply(429, ""), false),
+    (asks_to_wait(503, "5"), false),
+  )
+  _ = with_script([answer], (edit connection) => with Portal = edit connection {
+    expect Portal.search(["A1"]) is :trouble(trouble) and trouble.suspects_parts == is_suspected
+  })
+
+  expect not may_depend_on_parts(:not_sent(:denied))
+}

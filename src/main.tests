@@ -392,7 +392,24 @@ test "a claim that's turned away with no reason names its parts, which can be re
     run = run_command("file")
     expect run.exit_code == 3
     expect run.stdout == "acme: couldn't file A1: the portal answered with status 400\n"
+    expect run_command("report").stdout.contains(
+      "with acme, 92 days left; it was last tried by itself: the portal answered with status 400\n"
+    )
     expect run_command("remove A1").exit_code == 0
+  })
+}
+
+test "the report says why a search failed, unless the portal was only busy" {
+  with_depot(() => {
+    scan_drives(["A1", "A2"])
+    (status, note): (u16, Str) = each(
+      (403, "it was last tried with 1 other part: the portal answered with status 403"),
+      (429, "not yet sent to acme, 92 days left"),
+    )
+    set_peer("acme", :status(status))
+    expect run_command("file").exit_code == 3
+    set_peer("acme", :ok)
+    expect run_command("report").stdout.contains("{note}\n")
   })
 }
 

@@ -5,7 +5,11 @@ import ./parts { Code, Part }
 pub type ClaimNumber = Text where not it.is_blank(), "can't be blank"
 
 // Why a request didn't do its job. If the trouble is passing, it's worth trying again in this run.
-pub data Trouble { message: Text, is_passing: Bool = false }
+pub data Trouble {
+  message: Text,
+  is_passing: Bool = false,
+  suspects_parts: Bool = false,  // one of the parts in the request may be the cause
+}
 
 pub Trouble is Shown {
   fn text(self) -> Text { @message }

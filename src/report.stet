@@ -1,7 +1,7 @@
 // The daily report.
 import time { Date }
 import unicode
-import ./depot { Entry, Queue }
+import ./depot { Entry, Queue, Setback }
 import ./parts { Code }
 import ./portal { ClaimNumber }
 import ./vendors { Name, Vendor }
@@ -16,19 +16,28 @@ fn standing(entry: Entry, all_vendors: [Vendor], today: Date) -> (Group, Text) {
       vendor = vendors.vendor_of(all_vendors, entry.part)
         else return (:refused, warranty.Refusal.unlisted_part.text())
       match vendor.warranty.check(entry.part, today) {
-        :covered(left) => {
-          (:waiting, "not yet sent to {vendor.name}, {left.with_noun("day", "days")} left")
+        :covered(days) => {
+          left = "{days.with_noun("day", "days")} left"
+          setback = entry.setback else return (:waiting, "not yet sent to {vendor.name}, {left}")
+          (:waiting, "not yet filed with {vendor.name}, {left}; {describe(setback)}")
         }
         :refused(reason) => (:refused, reason.text())
       }
     }
     :sent(name) if all_vendors.any(vendor => vendor.name == name) => {
-      (:waiting, "sent to {name}, but not confirmed")
+      setback = entry.setback else return (:waiting, "sent to {name}, but not confirmed")
+      (:waiting, "sent to {name}, but not confirmed; {describe(setback)}")
     }
     :sent(name) => (:waiting, "sent to {name}, which has to be put back in the vendors file")
     :filed(filing) => (:filed, "{filing.vendor} claim {filing.claim_number}, {filing.recorded}")
     :refused(vendor, reason) => (:refused, "{vendor} refused it: {reason}")
   }
+}
+
+fn describe(setback: Setback) -> Text {
+  others = (setback.batch_size - 1).with_noun("other part", "other parts")
+  company = if setback.batch_size == 1 { "by itself" } else { "with {others}" }
+  "it was last tried {company}: {setback.reason}"
 }
 
 // What one vendor's portal knows about. `claims` is none if the portal couldn't be asked.
