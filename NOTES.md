@@ -26,15 +26,20 @@
 - Warranties are checked afresh at each run, so mending vendors.json frees the parts that it refused.
   A portal's refusal stands until the part is removed and scanned again.
 - A part that's filed, or sent and not yet confirmed, can't be removed.
-- The parts whose warranties end soonest are filed first.
+- The parts whose warranties end soonest are filed first, except for those that keep failing.
+- A portal doesn't say which part made a search or a claim fail, so the failure counts against all
+  of them, unless the portal was busy or out of reach. From their second failure on, they go behind
+  the parts that have failed less, in claims half as large each time.
+- A part that the portal keeps failing on stays waiting, and each run tries it again.
 - A queued part that a search finds already claimed is recorded as filed, under that claim's number.
 - A part's filing date is the day on which we learned its claim number.
 - After a request with no clear answer, or a run that died during one, that portal gets no request
   for `settle_seconds`.
 - A 429 with no readable Retry-After means a wait of one minute. So does an answer whose headers
   are lost, which happens if they break off, or if the body of a 2xx does.
-- A run leaves a portal for a later run after five failures in a row, after an answer that a retry
-  wouldn't change, or when it's asked to wait for over five minutes. The other vendors go on.
+- A run leaves a portal for a later run after five failures in a row, when it can't send to it at
+  all, or when it's asked to wait for over five minutes. The other vendors go on. A part that's
+  turned away by itself, with an answer that a retry wouldn't change, is left for a later run too.
 - One run at a time talks to each portal, so `report` waits for a `file` that's under way.
 - Between runs, counts and waits are kept in data/portals/, under the vendor's name and by the wall
   clock. Renaming a vendor or setting the clock forward can cut one short, and so can a crash in the

@@ -85,17 +85,53 @@ pub fn Queue.unconfirmed(self, vendor: Name) -> List<Code> {
   @entries.filter_map((serial, entry) => if entry.status == :sent(vendor) { serial } else { none })
 }
 
-// Returns the serials for this vendor's next claim. Those whose warranties end soonest go first.
-pub fn Queue.next_claim(self, vendor: Vendor, today: Date) -> List<Code> {
-  var ready = List<(Int, Code)>()
+// Some parts to search for together, and then to claim. Either all are in doubt, or none is.
+pub data Batch { serials: List<Code>, is_in_doubt: Bool }
+
+// Only parts of the same rank share a batch, and the lowest rank goes first.
+data Rank { strikes: Int, is_queued: Bool, batch_limit: Int }
+Rank is Ordered
+
+// A portal may fail on every request that has one certain part. So parts that keep failing go
+// behind the others, in batches half as large each time, until that one is left by itself.
+fn Entry.rank(self, vendor: Vendor) -> Rank {
+  is_queued = @status is :queued
+
+  // One failure is most likely chance, and isn't held against them.
+  if @setback is some(setback) and setback.failures > 1 {
+    half = setback.batch_size.ceil_div(2).clamp(1, vendor.parts_per_claim)
+    return Rank { strikes: setback.failures - 1, is_queued, batch_limit: half }
+  }
+
+  Rank { strikes: 0, is_queued, batch_limit: vendor.parts_per_claim }
+}
+
+data Candidate { serial: Code, rank: Rank, days_left: Int }
+
+// Returns this vendor's next batch. Within a rank, the warranties that end soonest go first.
+pub fn Queue.next_batch(self, vendor: Vendor, today: Date, set_aside: [Code] = []) -> Batch? {
+  var candidates = List<Candidate>()
   for serial, entry in @entries {
-    if entry.status is :queued and vendor.warranty.check(entry.part, today) is :covered(days_left) {
-      ready.push((days_left, serial))
+    if entry.days_left(vendor, today) is some(days_left) and not set_aside.has(serial) {
+      candidates.push(Candidate { serial, rank: entry.rank(vendor), days_left })
     }
   }
 
-  ready.sort_by_int(((days_left, _)) => days_left)
-  ready.first_items(vendor.parts_per_claim).map(((_, serial)) => serial)
+  rank = (try candidates.min_by(candidate => candidate.rank)).rank
+  candidates.retain(candidate => candidate.rank == rank)
+  candidates.sort_by_int(candidate => candidate.days_left)
+  serials = candidates.first_items(rank.batch_limit).map(candidate => candidate.serial)
+  Batch { serials, is_in_doubt: not rank.is_queued }
+}
+
+// Returns none unless there's something to ask of this vendor's portal. A part that's in doubt has
+// to be searched for even if its warranty has ended.
+fn Entry.days_left(self, vendor: Vendor, today: Date) -> Int? {
+  if not @is_open_to(vendor.name) { return none }
+  match vendor.warranty.check(@part, today) {
+    :covered(days_left) => days_left
+    :refused(_) => if @status is :queued { none } else { 0 }
+  }
 }
 
 // Marks these serials as sent, and returns their parts. It leaves out any that has stopped being

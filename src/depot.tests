@@ -6,7 +6,7 @@ test "a part that's removed after it was chosen isn't claimed, and doesn't come 
   var queue = Queue.new()
   queue.add(drive("A1"))
   queue.add(drive("A2"))
-  chosen = queue.next_claim(acme(), today)
+  chosen = queue.next_batch(acme(), today)?.serials else []
 
   queue.remove(["A1"])
   queue.record("acme", "A1", :queued)

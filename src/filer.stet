@@ -6,7 +6,7 @@ import io
 import printf
 import time { Date }
 import zone { Zone }
-import ./depot { Filing, Status }
+import ./depot { Batch, Filing, Status }
 import ./parts { Code, Part }
 import ./portal { ClaimNumber, Portal, Trouble, interrupted, retrying }
 import ./store
@@ -15,11 +15,27 @@ import ./vendors { Vendor }
 pub data Filer { folder: Path, vendor: Vendor, time_zone: Zone }
 
 pub fn Filer.file_all(self) {
-  while retrying(() => @file_next_claim()) {}
+  var set_aside = Map<Code, Trouble>()
+  while retrying(() => @file_next_batch(edit set_aside)) {}
+  if set_aside.values().first() is some(trouble) { fail trouble }
 }
 
-// Returns false if there was nothing left to do.
-fn Filer.file_next_claim(self) -> Bool {
+// Returns false if there was nothing left to do. A part that the portal turns away by itself is set
+// aside for the rest of the run.
+fn Filer.file_next_batch(self, edit set_aside: Map<Code, Trouble>) -> Bool {
+  batch = store.load(@folder).next_batch(@vendor, @today(), set_aside.keys()) else return false
+  @file_batch(batch) catch Trouble(trouble) {
+    if trouble.is_passing or not trouble.suspects_parts { fail trouble }
+
+    // These parts would only be turned away again, but other batches may not be.
+    if batch.serials is [serial] { set_aside[serial] = trouble }
+    fail Trouble { ..trouble, is_passing: true }
+  }
+
+  true
+}
+
+fn Filer.file_batch(self, batch: Batch) {
   // Each claim has a search of its own, which showed every one of its serials to be unclaimed.
   claim Portal.file.calls.size <= 1
   claim before Portal.file(claimed) {
@@ -47,30 +63,19 @@ fn Filer.file_next_claim(self) -> Bool {
     after depot.Queue.start_claim(_, _, _, _) returned _ { io.save returned _ }
   }
 
-  serials = @choose_serials()
-  if serials.is_empty() { return false }
+  // A search that came sooner could miss a claim that's still on its way.
+  if batch.is_in_doubt { settle() }
 
+  serials = batch.serials
   claims = @search(serials)
   @record_search(serials, claims)
   unclaimed = serials.filter(serial => not claims.has(serial))
-  if unclaimed.is_empty() { return true }
+  if unclaimed.is_empty() { return }
 
   // The wait comes first, so that the warranties are checked on the day that the claim is sent.
   wait_for_turn()
   claimed = @start_claim(unclaimed, @today())
   if not claimed.is_empty() { @send_claim(claimed) }
-  true
-}
-
-// A claim that's in doubt is cleared up before any other is started.
-fn Filer.choose_serials(self) -> List<Code> {
-  queue = store.load(@folder)
-  unconfirmed = queue.unconfirmed(@vendor.name)
-  if unconfirmed.is_empty() { return queue.next_claim(@vendor, @today()) }
-
-  // A search that came sooner could miss a claim that's still on its way.
-  settle()
-  unconfirmed
 }
 
 fn Filer.record_search(self, serials: [Code], claims: Map<Text, ClaimNumber>) {

@@ -2,7 +2,6 @@
 import clock { FakeClock }
 import system { FakeDisk }
 import tasks
-import ./portal { Trouble }
 import ./samples { acme, drive }
 
 shared type FakePortal {
@@ -10,9 +9,12 @@ shared type FakePortal {
   claim_count: Int = 0,
   answers_to_lose: Int = 0,
   turn_takes: Duration = 0s,
+  faults: Map<Text, Portal.file> = Map(),  // the answer to any claim that has this serial in it
 }
 
 const no_answer = Trouble { message: "timed out", is_passing: true }
+const status_400 = Trouble { message: "status 400", suspects_parts: true }
+const status_500 = Trouble { message: "status 500", is_passing: true, suspects_parts: true }
 
 FakePortal is Portal {
   fn settle(self) -> Portal.settle { :settled }
@@ -27,6 +29,10 @@ FakePortal is Portal {
   fn list(self, _cursor: Str?) -> Portal.list { panic("the filer doesn't list claims") }
 
   fn file(edit self, claimed: [Part]) -> Portal.file {
+    for part in claimed {
+      if @faults.get(part.serial) is some(answer) { return answer }
+    }
+
     @claim_count += 1
     for part in claimed {
       expect not @claims.has(part.serial)
@@ -47,8 +53,9 @@ fn scan(scanned: [Part]) {
   store.change("data", (edit queue) => for part in scanned { queue.add(part) })
 }
 
-fn file_all() {
-  Filer { folder: "data", vendor: acme(), time_zone: Zone.new_utc() }.file_all()
+fn file_all(parts_per_claim: vendors.Count = 2) {
+  vendor = Vendor { ..acme(), parts_per_claim }
+  Filer { folder: "data", vendor, time_zone: Zone.new_utc() }.file_all()
 }
 
 fn statuses() -> List<Text> {
@@ -159,4 +166,71 @@ test "nothing is sent if a wait doesn't run to its end" {
   Portal.settle.answer_next(each(:trouble(stop), :canceled))
   expect file_all() fails Trouble { .. }
   expect statuses() == ["sent"] and Portal.file.calls.size == 1
+}
+
+// ## Parts that a portal fails on
+
+fn numbered_drives(count: Size) -> List<Part> {
+  List.filled_by(count, n => drive(parts.parse_code("A{n}") else panic("that's a code")))
+}
+
+fn claimed_serials() -> List<List<Code>> {
+  Portal.file.calls.map(call => call.args.parts.map(part => part.serial))
+}
+
+test "a claim that fails once keeps its place, and after that it's halved and goes behind" {
+  scan(numbered_drives(5))
+  failures = each(1, 2)
+  for _ in 0..failures { Portal.file.answer_next(:perhaps_filed(status_500)) }
+  file_all(parts_per_claim: 4)
+
+  expect claimed_serials().map(serials => serials.join(" "))
+    == if failures == 1 {
+      ["A0 A1 A2 A3", "A0 A1 A2 A3", "A4"]
+    } else {
+      ["A0 A1 A2 A3", "A0 A1 A2 A3", "A4", "A0 A1", "A2 A3"]
+    }
+}
+
+test "one run picks a single bad part out of a large claim, in few requests" {
+  scan(numbered_drives(64))
+  bad = each(0, 21, 63)
+  Portal.faults["A{bad}"] = each(:not_filed(status_400), :perhaps_filed(status_500))
+  expect file_all(parts_per_claim: 200) fails Trouble { .. }
+  expect Portal.claims.size == 63 and not Portal.claims.has("A{bad}")
+
+  // That's two tries of the whole claim, two at each halving, and five more of the bad part.
+  expect Portal.claim_count == 6 and Portal.file.calls.size <= 2 + 2 * 6 + 5
+}
+
+test "a portal that turns every claim away gets five in a run, however long the queue" {
+  scan(numbered_drives(20))
+  for n in 0..20 { Portal.faults["A{n}"] = :not_filed(status_400) }
+  expect file_all() fails Trouble { message: "status 400", .. }
+  expect Portal.file.calls.size == 5
+}
+
+type Condition = sound | turned_away | breaks_portal
+type Conditions = List<Condition> where it.size <= 8
+type ClaimSize = Int where 1 <= it <= 5
+
+test "however many parts the portal fails on, all the others are filed in the end" (
+  conditions: Conditions,
+  parts_per_claim: ClaimSize,
+) {
+  scan(numbered_drives(conditions.size))
+  for n, condition in conditions {
+    match condition {
+      :sound => {}
+      :turned_away => Portal.faults["A{n}"] = :not_filed(status_400)
+      :breaks_portal => Portal.faults["A{n}"] = :perhaps_filed(status_500)
+    }
+  }
+
+  for _ in conditions {
+    file_all(parts_per_claim) catch Trouble(_) {}
+  }
+
+  expect statuses().map(status => status.starts_with("RMA-"))
+    == conditions.map(condition => condition is :sound)
 }

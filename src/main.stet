@@ -18,7 +18,7 @@ import ./store
 import ./vendors { Vendor }
 
 // This is the only way to file a claim, so its rules hold for the whole program.
-claim never uses Portal.file except [filer.Filer.file_next_claim]
+claim never uses Portal.file except [filer.Filer.file_batch]
 
 // Queues failed parts, and files RMA claims for them with their vendors' portals.
 data Options {

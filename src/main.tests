@@ -15,8 +15,12 @@ type FakePortal {
   searched: List<Text> = [],       // the serials of the last request, if that was a search
   throttle_for: Duration? = none,  // the wait to ask for at the next claim
   objection: Text? = none,         // a serial to refuse
+  fault: Fault? = none,
   closed_until: MonotonicTime = MonotonicTime.distant_past(),
 }
+
+// The portal answers this status to every request for this path that has this serial in it.
+data Fault { path: Text, serial: Text, status: u16 }
 
 data Claim is Json { claim_number: Text, serials: List<Text> }
 data Search is Json { serials: List<Text> }
@@ -39,6 +43,12 @@ fn FakePortal.respond(edit self, request: PeerRequest) -> FakeResponse {
   expect now >= @closed_until
 
   searched = replace(edit @searched, [])
+  if @fault is some(fault)
+      and request.route == ["POST", fault.path]
+      and request.body.contains("\"{fault.serial}\"") {
+    return FakeResponse { status: fault.status }
+  }
+
   match request.route {
     ["POST", "search"] => {
       @searched = json.decode<Search>(request.body).serials
@@ -401,7 +411,7 @@ test "a claim that's turned away with no reason names its parts, which can be re
 
 test "the report says why a search failed, unless the portal was only busy" {
   with_depot(() => {
-    scan_drives(["A1", "A2"])
+    scan_drives(["A1", "A2", "A3", "A4", "A5", "A6"])
     (status, note): (u16, Str) = each(
       (403, "it was last tried with 1 other part: the portal answered with status 403"),
       (429, "not yet sent to acme, 92 days left"),
@@ -410,6 +420,26 @@ test "the report says why a search failed, unless the portal was only busy" {
     expect run_command("file").exit_code == 3
     set_peer("acme", :ok)
     expect run_command("report").stdout.contains("{note}\n")
+  })
+}
+
+test "a part that the portal always fails on doesn't hold up the others" {
+  with_depot(() => {
+    scan_drives(["A1", "A2", "A3", "A4"])
+    status: u16 = each(400, 500)
+    Peers.acme.fault = Fault { path: each("claims", "search"), serial: "A1", status }
+    expect run_command("file").exit_code == 3
+    expect_filed(["A2", "A3", "A4"])
+
+    scan_drives(["A5"])
+    expect run_command("file").exit_code == 3
+    expect_filed(["A2", "A3", "A4", "A5"])
+    expect run_command("report").stdout
+      .contains("; it was last tried by itself: the portal answered with status {status}\n")
+
+    Peers.acme.fault = none
+    expect run_command("file").exit_code == 0
+    expect_filed(["A1", "A2", "A3", "A4", "A5"])
   })
 }
 
