@@ -30,7 +30,8 @@
 - A portal doesn't say which part made a search or a claim fail, so the failure counts against all
   of them, unless the portal was busy or out of reach. From their second failure on, they go behind
   the parts that have failed less, in claims half as large each time.
-- A part that the portal keeps failing on stays waiting, and each run tries it again.
+- A part that the portal keeps failing on stays waiting, and each run tries it again. A run that gives
+  up on it first searches for any claim that's in doubt, so that the part can be removed.
 - A queued part that a search finds already claimed is recorded as filed, under that claim's number.
 - A part's filing date is the day on which we learned its claim number.
 - After a request with no clear answer, or a run that died during one, that portal gets no request

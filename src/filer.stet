@@ -15,6 +15,30 @@ import ./vendors { Vendor }
 pub data Filer { folder: Path, vendor: Vendor, time_zone: Zone }
 
 pub fn Filer.file_all(self) {
+  @file_batches() catch Trouble(trouble) {
+    // A part can't be removed while it's in doubt, and one that breaks the portal would always be.
+    if trouble.suspects_parts {
+      while retrying(() => @clear_up_doubt()) {}
+    }
+
+    fail trouble
+  }
+}
+
+// Returns false if nothing was in doubt.
+fn Filer.clear_up_doubt(self) -> Bool {
+  unconfirmed = store.load(@folder).unconfirmed(@vendor.name)
+  if unconfirmed.is_empty() { return false }
+
+  _ = @look_up(Batch {
+    serials: unconfirmed.first_items(@vendor.parts_per_claim),
+    is_in_doubt: true,
+  })
+
+  true
+}
+
+fn Filer.file_batches(self) {
   var set_aside = Map<Code, Trouble>()
   while retrying(() => @file_next_batch(edit set_aside)) {}
   if set_aside.values().first() is some(trouble) { fail trouble }
@@ -63,19 +87,23 @@ fn Filer.file_batch(self, batch: Batch) {
     after depot.Queue.start_claim(_, _, _, _) returned _ { io.save returned _ }
   }
 
-  // A search that came sooner could miss a claim that's still on its way.
-  if batch.is_in_doubt { settle() }
-
-  serials = batch.serials
-  claims = @search(serials)
-  @record_search(serials, claims)
-  unclaimed = serials.filter(serial => not claims.has(serial))
+  unclaimed = @look_up(batch)
   if unclaimed.is_empty() { return }
 
   // The wait comes first, so that the warranties are checked on the day that the claim is sent.
   wait_for_turn()
   claimed = @start_claim(unclaimed, @today())
   if not claimed.is_empty() { @send_claim(claimed) }
+}
+
+// Searches for these parts, records what was found, and returns the serials that are unclaimed.
+fn Filer.look_up(self, batch: Batch) -> List<Code> {
+  // A search that came sooner could miss a claim that's still on its way.
+  if batch.is_in_doubt { settle() }
+
+  claims = @search(batch.serials)
+  @record_search(batch.serials, claims)
+  batch.serials.filter(serial => not claims.has(serial))
 }
 
 fn Filer.record_search(self, serials: [Code], claims: Map<Text, ClaimNumber>) {

@@ -41,7 +41,7 @@ FakePortal is Portal {
 
     if @answers_to_lose == 0 { return :filed("RMA-{@claim_count}") }
     @answers_to_lose -= 1
-    :perhaps_filed(no_answer)
+    :perhaps_filed(Trouble { ..no_answer, suspects_parts: true })
   }
 }
 
@@ -203,6 +203,16 @@ test "one run picks a single bad part out of a large claim, in few requests" {
   expect Portal.claim_count == 6 and Portal.file.calls.size <= 2 + 2 * 6 + 5
 }
 
+test "a run that gives up still looks for its last claim, and tries that search again" {
+  scan([drive("A1")])
+  for _ in 0..4 { Portal.file.answer_next(:perhaps_filed(status_500)) }
+  Portal.answers_to_lose = 1
+  for _ in 0..5 { Portal.search.answer_next(:found(Map())) }
+  Portal.search.answer_next(:trouble(status_500))
+  expect file_all() fails Trouble { .. }
+  expect statuses() == ["RMA-1"] and Portal.file.calls.size == 5
+}
+
 test "a portal that turns every claim away gets five in a run, however long the queue" {
   scan(numbered_drives(20))
   for n in 0..20 { Portal.faults["A{n}"] = :not_filed(status_400) }
@@ -231,6 +241,7 @@ test "however many parts the portal fails on, all the others are filed in the en
     file_all(parts_per_claim) catch Trouble(_) {}
   }
 
-  expect statuses().map(status => status.starts_with("RMA-"))
-    == conditions.map(condition => condition is :sound)
+  for n, status in statuses() {
+    expect if conditions[n] is :sound { status.starts_with("RMA-") } else { status == "queued" }
+  }
 }

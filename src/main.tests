@@ -367,14 +367,19 @@ test "a portal's wait is honored by this run, or if it's long, by later ones" {
   })
 }
 
+// Leaves a claim that the portal has filed in doubt.
+fn kill_during_claim() {
+  set_peer_behavior("acme", Behavior { path: "/claims", delay: 8s })
+  filing = start_command("file")
+  wait(2s)
+  filing.signal(:kill)
+  set_peer("acme", :ok)
+}
+
 test "after a kill, a part that was sent can't be removed, and the next run finds its claim" {
   with_depot(() => {
     scan_drives(["A1"])
-    set_peer_behavior("acme", Behavior { path: "/claims", delay: 8s })
-    filing = start_command("file")
-    wait(2s)
-    filing.signal(:kill)
-    set_peer("acme", :ok)
+    kill_during_claim()
 
     expect run_command("remove A1").exit_code == 1
     expect run_command("report").stdout.contains("sent to acme, but not confirmed")
@@ -385,10 +390,8 @@ test "after a kill, a part that was sent can't be removed, and the next run find
 test "a part that's in doubt isn't sent to another vendor that takes over its part number" {
   with_depot(() => {
     scan_drives(["A1"])
-    set_peer_behavior("acme", Behavior { path: "/claims", response: :status(500) })
-    expect run_command("file").exit_code == 3
+    kill_during_claim()
 
-    set_peer("acme", :ok)
     write_file("vendors.json", vendors_file().replace(`"acme"`, `"apex"`))
     expect run_command("file") == CommandResult {}
     expect run_command("report").stdout.contains("sent to acme, which has to be put back")
@@ -440,6 +443,35 @@ test "a part that the portal always fails on doesn't hold up the others" {
     Peers.acme.fault = none
     expect run_command("file").exit_code == 0
     expect_filed(["A1", "A2", "A3", "A4", "A5"])
+  })
+}
+
+test "a part that the portal always fails on can be removed" {
+  with_depot(() => {
+    scan_drives(["A1", "A2"])
+    Peers.acme.fault = Fault { path: "claims", serial: "A1", status: each(400, 500) }
+    expect run_command("file").exit_code == 3
+    expect run_command("remove A1").exit_code == 0
+    expect run_command("file") == CommandResult {}
+    expect_filed(["A2"])
+  })
+}
+
+test "a part in doubt that can't be searched for stays in doubt, and doesn't hold up the others" {
+  with_depot(() => {
+    scan_drives(["A1"])
+    kill_during_claim()
+    scan_drives(["A2"])
+    status: u16 = each(400, 500)
+    Peers.acme.fault = Fault { path: "search", serial: "A1", status }
+    expect run_command("file").stdout == "acme: filed A2 in claim ACME-2\n"
+    expect run_command("remove A1").exit_code == 1
+    expect run_command("report").stdout.contains(
+      "not confirmed; it was last tried by itself: the portal answered with status {status}\n"
+    )
+
+    Peers.acme.fault = none
+    expect run_command("file") == CommandResult { stdout: "acme: found A1 in claim ACME-1\n" }
   })
 }
 
