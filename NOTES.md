@@ -6,6 +6,10 @@
   still on its way. Each vendor has a `settle_seconds`, and rule 1 depends on it being long enough.
 - **Does anyone else use the depot's portal accounts?** Their claims are found by the search, unless
   one is filed between our search and our claim. Their requests aren't counted against the limit.
+- **How might a portal spell a serial?** We allow for case, and for spaces around it. If a search
+  returns a claim in which we can't find any of the serials that we asked about, we take it that the
+  portal spells one differently, and the part waits with that reason. So a portal whose search also
+  returns near matches would hold up parts that have no claim.
 - **Is the last day of a term covered?** We say yes. The purchase date is day 0, so a 365-day term
   covers days 0 to 365. The day that counts is the one on which the claim is sent, not the scan's.
 - **Can two vendors use the same serial?** We say no: a serial names one part in the whole depot,

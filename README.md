@@ -41,7 +41,7 @@ vendors.json, or the file that `--vendors` names, is a list like [the demo's](de
 ## The portal's API
 | Request | Answer |
 |-|-|
-| `POST /search` `{"serials": […]}` | `{"claims": [{"claim_number", "serials": […]}]}`, with every claim that has one of them |
+| `POST /search` `{"serials": […]}` | `{"claims": [{"claim_number", "serials": […]}]}`, with every claim that has one of them, and no other |
 | `POST /claims` `{"parts": [{"serial", "part_number", "failure_code", "purchased"}]}` | `{"claim_number"}`, or status 422 and `{"refused": [{"serial", "reason"}]}`, which files nothing |
 | `GET /claims`, then `?after=NEXT` | `{"claims": […], "next"}`, with no `next` on the last page |
 

@@ -87,37 +87,50 @@ fn Filer.file_batch(self, batch: Batch) {
     after depot.Queue.start_claim(_, _, _, _) returned _ { io.save returned _ }
   }
 
-  unclaimed = @look_up(batch)
-  if unclaimed.is_empty() { return }
+  if not @look_up(batch) { return }
 
   // The wait comes first, so that the warranties are checked on the day that the claim is sent.
   wait_for_turn()
-  claimed = @start_claim(unclaimed, @today())
+  claimed = @start_claim(batch.serials, @today())
   if not claimed.is_empty() { @send_claim(claimed) }
 }
 
-// Searches for these parts, records what was found, and returns the serials that are unclaimed.
-fn Filer.look_up(self, batch: Batch) -> List<Code> {
+// Searches for these parts, records the answer, and returns true if none of them has a claim.
+fn Filer.look_up(self, batch: Batch) -> Bool {
   // A search that came sooner could miss a claim that's still on its way.
   if batch.is_in_doubt { settle() }
 
   claims = @search(batch.serials)
-  @record_search(batch.serials, claims)
-  batch.serials.filter(serial => not claims.has(serial))
+  if batch.serials.any(serial => claims.has(serial)) {
+    // The others need another search, since these claims may have them under another spelling.
+    @record_found(batch.serials, claims)
+    return false
+  }
+
+  if batch.is_in_doubt { @record_unclaimed(batch.serials) }
+  true
 }
 
-fn Filer.record_search(self, serials: [Code], claims: Map<Text, ClaimNumber>) {
+fn Filer.record_found(self, serials: [Code], claims: Map<Text, ClaimNumber>) {
   store.change(
     @folder,
     (edit queue) => for serial in serials {
-      status: Status = if claims.get(serial) is some(number) { @filed_as(number) } else { :queued }
-      queue.record(@vendor.name, serial, status)
+      if claims.get(serial) is some(number) {
+        queue.record(@vendor.name, serial, @filed_as(number))
+      }
     },
   )
 
   for serial in serials {
     if claims.get(serial) is some(number) { @say("found {serial} in claim {number}") }
   }
+}
+
+fn Filer.record_unclaimed(self, serials: [Code]) {
+  store.change(
+    @folder,
+    (edit queue) => for serial in serials { queue.record(@vendor.name, serial, :queued) },
+  )
 }
 
 // This is saved before the claim is sent, so that a run that dies leaves the parts in doubt.

@@ -45,7 +45,16 @@ pub HttpPortal is Portal {
     body = json.encode(SearchRequest { serials })
     request = web.Request { method: "POST", body: :json(body), effect: :reads }
     reply = read_reply<SearchReply>(@send("/search", request)) catch e { return :trouble(e) }
-    :found(claims_by_serial(reply.claims))
+    found = claims_by_serial(reply.claims)
+
+    // The portal takes this claim for a match, so it may spell a serial in a way that we don't
+    // know.
+    if reply.claims.first() is some(stray) and not serials.any(serial => found.has(serial)) {
+      message = "a search found claim {stray.claim_number}, but under another serial"
+      return :trouble(Trouble { message, suspects_parts: true })
+    }
+
+    :found(found)
   }
 
   fn file(edit self, claimed: [Part]) -> Portal.file {

@@ -125,6 +125,9 @@ test "a search that fails never shows a serial as unclaimed" {
     reply(200, "\{}"),
     reply(200, `{"claims":null}`),
     reply(200, `{"claims":[{"claim_number":"RMA-7"}]}`),
+    reply(200, `{"claims":[{"claim_number":"RMA-7","serials":[]}]}`),
+    reply(200, `{"claims":[{"claim_number":"RMA-7","serials":["A1\u00a0"]}]}`),
+    reply(200, `{"claims":[{"claim_number":"RMA-7","serials":["A-001"]}]}`),
   )
   _ = with_script([answer], (edit connection) => with Portal = edit connection {
     expect Portal.search(["A1"]) is :trouble(_)

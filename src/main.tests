@@ -16,6 +16,7 @@ type FakePortal {
   throttle_for: Duration? = none,  // the wait to ask for at the next claim
   objection: Text? = none,         // a serial to refuse
   fault: Fault? = none,
+  drops_dashes: Bool = false,  // from the serials in a search's answer
   closed_until: MonotonicTime = MonotonicTime.distant_past(),
 }
 
@@ -52,7 +53,13 @@ fn FakePortal.respond(edit self, request: PeerRequest) -> FakeResponse {
   match request.route {
     ["POST", "search"] => {
       @searched = json.decode<Search>(request.body).serials
-      found = @claims.filter(one => one.serials.any(serial => @searched.has(serial)))
+      var found = @claims.filter(one => one.serials.any(serial => @searched.has(serial)))
+      if @drops_dashes {
+        for edit one in found {
+          one.serials = one.serials.map(serial => serial.replace("-", ""))
+        }
+      }
+
       FakeResponse { body: json.encode(Claims { claims: found }) }
     }
     ["POST", "claims"] => {
@@ -384,6 +391,24 @@ test "after a kill, a part that was sent can't be removed, and the next run find
     expect run_command("remove A1").exit_code == 1
     expect run_command("report").stdout.contains("sent to acme, but not confirmed")
     expect run_command("file") == CommandResult { stdout: "acme: found A1 in claim ACME-1\n" }
+  })
+}
+
+test "a serial that the portal spells in its own way isn't claimed again" {
+  with_depot(() => {
+    scan_drives(["A1", "A-2"])
+    Peers.acme.drops_dashes = true
+    if each(true, false) {
+      kill_during_claim()
+    } else {
+      Peers.acme.claims.push(Claim { claim_number: "ACME-1", serials: ["A1", "A-2"] })
+    }
+
+    run = run_command("file")
+    expect run.exit_code == 3 and run.stdout == "acme: found A1 in claim ACME-1\n"
+    expect Peers.acme.claims.size == 1
+    expect run_command("report").stdout
+      .contains("by itself: a search found claim ACME-1, but under another serial\n")
   })
 }
 

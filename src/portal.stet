@@ -27,7 +27,8 @@ pub port Portal {
   // Waits until the next request would be sent at once.
   wait_for_turn() within forever -> ready | trouble(Trouble)
 
-  // Finds the claim of each of these serials that has one.
+  // Finds the claim of each of these serials that has one. It may miss one that the portal spells
+  // oddly, but only if it finds another.
   search(serials: [Code]) within forever -> found(Map<Text, ClaimNumber>) | trouble(Trouble)
 
   // Files one claim for all of these parts, or for none. A refusal has the reason for each part
