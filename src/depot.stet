@@ -40,6 +40,17 @@ pub type Queue { pub readonly entries: Map<Code, Entry> = Map() }
   claim every method except [remove] {
     every serial, entry in old @entries { @entries.get(serial)?.part == entry.part }
   }
+  // Only `record` takes a part out of doubt, or gives it a claim number.
+  claim every method except [record] {
+    every serial, entry in old @entries {
+      if entry.status is :sent(_) { @entries.get(serial)?.status == entry.status }
+    }
+  }
+  claim every method except [record] {
+    every serial, entry in @entries {
+      if entry.status is :filed(_) { (old @entries).get(serial) == entry }
+    }
+  }
 
 pub Queue is Json { is_saved = true }
 
@@ -67,6 +78,10 @@ pub fn Queue.add(edit self, part: Part) {
 
 // Removes all of these parts, or else none.
 pub fn Queue.remove(edit self, serials: [Code]) {
+  claim succeeds == every serial in serials {
+    (old @entries).get(serial)?.status is some(:queued | :refused(_, _))
+  }
+
   claim every serial, entry in old @entries {
     @entries.get(serial) == if succeeds and serials.has(serial) { none } else { entry }
   }
@@ -165,12 +180,26 @@ pub fn Queue.start_claim(edit self, vendor: Vendor, serials: [Code], today: Date
 // Records what this vendor's portal said of a serial. A part that was only queued may have been
 // removed since we asked, or scanned again and sent to another vendor, and is then left alone.
 pub fn Queue.record(edit self, vendor: Name, serial: Code, status: Status) {
+  claim every other: Code {
+    other == serial or @entries.get(other) == (old @entries).get(other)
+  }
+
+  claim @entries.get(serial) == match (old @entries).get(serial) {
+    some(entry) if entry.status is :queued or entry.status == :sent(vendor) => Entry {
+      ..entry,
+      status,
+    }
+    else => (old @entries).get(serial)
+  }
+
   edit entry = @entries.get(serial) else return
   if entry.is_open_to(vendor) { entry.status = status }
 }
 
 // Records that a request about these serials failed.
 pub fn Queue.record_failure(edit self, vendor: Name, serials: [Code], reason: Str) {
+  claim every serial, entry in old @entries { @entries.get(serial)?.status == entry.status }
+
   for serial in serials {
     edit entry = @entries.get(serial) else continue
     if entry.is_open_to(vendor) {

@@ -64,7 +64,8 @@ fn Filer.file_batch(self, batch: Batch) {
   claim Portal.file.calls.size <= 1
   claim before Portal.file(claimed) {
     last Portal.search(searched) returned :found(claims)
-      and every part in claimed { searched.has(part.serial) and not claims.has(part.serial) }
+      and every part in claimed { searched.has(part.serial) }
+      and every serial in searched { not claims.has(serial) }
   }
 
   // Its parts are under warranty, by a date that was read after the wait for its turn.
@@ -97,6 +98,22 @@ fn Filer.file_batch(self, batch: Batch) {
 
 // Searches for these parts, records the answer, and returns true if none of them has a claim.
 fn Filer.look_up(self, batch: Batch) -> Bool {
+  claim never uses Portal.file
+  claim before Portal.search(_) { not batch.is_in_doubt or Portal.settle returned :settled }
+
+  // A part is recorded as filed only under the number that the search gave for it. It's queued
+  // again only if the search came after the wait to settle, and found nothing.
+  claim before depot.Queue.record(_, vendor, serial, status) {
+    vendor == @vendor.name
+      and last Portal.search(searched) returned :found(claims)
+      and searched.has(serial)
+      and match status {
+        :filed(filing) => filing.vendor == vendor and claims.get(serial) == filing.claim_number
+        :queued => batch.is_in_doubt and every other in searched { not claims.has(other) }
+        :sent(_) | :refused(_, _) => false
+      }
+  }
+
   // A search that came sooner could miss a claim that's still on its way.
   if batch.is_in_doubt { settle() }
 
@@ -139,6 +156,29 @@ fn Filer.start_claim(self, serials: [Code], today: Date) -> List<Part> {
 }
 
 fn Filer.send_claim(self, claimed: [Part]) {
+  // A part leaves doubt here only by a clear answer to its own claim, which is recorded as it came.
+  claim before depot.Queue.record(_, vendor, serial, status) {
+    vendor == @vendor.name
+      and last Portal.file(sent) returned answer
+      and sent.any(part => part.serial == serial)
+      and match answer {
+        :filed(number) =>
+          status is :filed(filing) and filing.vendor == vendor and filing.claim_number == number
+        :refused(reasons) => match reasons.get(serial) {
+          some(reason) => status == :refused(vendor, reason)
+          none => status is :queued
+        }
+        :not_filed(_) => status is :queued
+        :perhaps_filed(_) | :timed_out | :canceled | :malformed => false
+      }
+  }
+
+  claim if succeeds {
+    every part in claimed {
+      any depot.Queue.record(_, _, serial, _) returned _ { serial == part.serial }
+    }
+  }
+
   match Portal.file(claimed) {
     :filed(number) => {
       @record_answer(claimed, _ => @filed_as(number))

@@ -11,6 +11,7 @@ import zone { Zone }
 import ./depot
 import ./filer { Filer }
 import ./http_portal { HttpPortal }
+import ./pacing
 import ./parts { Code, Part }
 import ./portal { Portal }
 import ./report
@@ -19,6 +20,10 @@ import ./vendors { Vendor }
 
 // This is the only way to file a claim, so its rules hold for the whole program.
 claim never uses Portal.file except [filer.Filer.file_batch]
+
+// These are the only ways for a part to leave doubt or get a claim number.
+claim never uses depot.Queue.record except [filer.Filer.look_up, filer.Filer.send_claim]
+claim never uses files except [files.read, store.change, pacing.Pacer.open, pacing.Pacer.save]
 
 // Queues failed parts, and files RMA claims for them with their vendors' portals.
 data Options {
