@@ -3,7 +3,7 @@ import json { Json }
 import time { Date }
 import ./parts { Code, Part }
 import ./portal { ClaimNumber }
-import ./vendors { Name, Vendor }
+import ./vendors { Count, Name, Vendor }
 
 // A warranty's verdict isn't saved, since it changes with the date and with the vendors file.
 pub type Status =
@@ -97,6 +97,10 @@ pub fn Queue.remove(edit self, serials: [Code]) {
 
 // Returns the serials whose claim this vendor's portal hasn't answered.
 pub fn Queue.unconfirmed(self, vendor: Name) -> List<Code> {
+  claim every serial: Code {
+    result.has(serial) == (@entries.get(serial)?.status == :sent(vendor))
+  }
+
   @entries.filter_map((serial, entry) => if entry.status == :sent(vendor) { serial } else { none })
 }
 
@@ -104,7 +108,7 @@ pub fn Queue.unconfirmed(self, vendor: Name) -> List<Code> {
 pub data Batch { serials: List<Code>, is_in_doubt: Bool }
 
 // Only parts of the same rank share a batch, and the lowest rank goes first.
-data Rank { strikes: Int, is_queued: Bool, batch_limit: Int }
+data Rank { strikes: Int, is_queued: Bool, batch_limit: Count }
 Rank is Ordered
 
 // A portal may fail on every request that has one certain part. So parts that keep failing go
@@ -125,6 +129,53 @@ data Candidate { serial: Code, rank: Rank, days_left: Int }
 
 // Returns this vendor's next batch. Within a rank, the warranties that end soonest go first.
 pub fn Queue.next_batch(self, vendor: Vendor, today: Date, set_aside: [Code] = []) -> Batch? {
+  // No part that has work to be done is overlooked.
+  claim (result is none) == every serial, entry in @entries {
+    set_aside.has(serial) or not entry.is_pending(vendor, today)
+  }
+
+  claim if result is some(batch) {
+    1 <= batch.serials.size <= vendor.parts_per_claim and every serial in batch.serials {
+      @entries.get(serial) is some(entry)
+        and entry.is_pending(vendor, today)
+        and not set_aside.has(serial)
+        and batch.is_in_doubt == (entry.status is :sent(_))
+    }
+  }
+
+  // A part that keeps failing holds up none that has failed less, and its batches keep shrinking.
+  claim if result is some(batch) {
+    every serial in batch.serials {
+      if @entries.get(serial)?.setback is some(setback) and setback.failures > 1 {
+        batch.serials.size <= max((setback.batch_size + 1) / 2, 1)
+          and every other, entry in @entries {
+            if entry.is_pending(vendor, today) and not set_aside.has(other) {
+              entry.setback is some(its_own) and its_own.failures >= setback.failures
+            }
+          }
+      }
+    }
+  }
+
+  chosen = foremost(@candidates(vendor, today, set_aside))
+  rank = (try chosen.first()).rank
+  Batch { serials: chosen.map(candidate => candidate.serial), is_in_doubt: not rank.is_queued }
+}
+
+fn Queue.candidates(self, vendor: Vendor, today: Date, set_aside: [Code]) -> List<Candidate> {
+  claim every candidate in result {
+    @entries.get(candidate.serial) is some(entry)
+      and entry.is_pending(vendor, today)
+      and not set_aside.has(candidate.serial)
+      and candidate.rank == entry.rank(vendor)
+  }
+
+  claim every serial, entry in @entries {
+    if entry.is_pending(vendor, today) and not set_aside.has(serial) {
+      any candidate in result { candidate.serial == serial }
+    }
+  }
+
   var candidates = List<Candidate>()
   for serial, entry in @entries {
     if entry.days_left(vendor, today) is some(days_left) and not set_aside.has(serial) {
@@ -132,16 +183,42 @@ pub fn Queue.next_batch(self, vendor: Vendor, today: Date, set_aside: [Code] = [
     }
   }
 
-  rank = (try candidates.min_by(candidate => candidate.rank)).rank
-  candidates.retain(candidate => candidate.rank == rank)
-  candidates.sort_by_int(candidate => candidate.days_left)
-  serials = candidates.first_items(rank.batch_limit).map(candidate => candidate.serial)
-  Batch { serials, is_in_doubt: not rank.is_queued }
+  candidates
+}
+
+// Returns as many of the lowest rank as fit in a batch.
+fn foremost(candidates: [Candidate]) -> List<Candidate> {
+  claim result.is_empty() == candidates.is_empty()
+  claim every chosen in result {
+    candidates.has(chosen)
+      and chosen.rank == result[0].rank
+      and result.size <= chosen.rank.batch_limit
+  }
+
+  claim every chosen in result {
+    every other in candidates { chosen.rank.strikes <= other.rank.strikes }
+  }
+
+  lowest = candidates.min_by(candidate => candidate.rank) else return []
+  var peers = candidates.filter(candidate => candidate.rank == lowest.rank)
+  peers.sort_by_int(candidate => candidate.days_left)
+  copy peers.first_items(lowest.rank.batch_limit)
+}
+
+// Whether a part is waiting to be filed with this vendor, or to be searched for at its portal.
+pub spec fn Entry.is_pending(self, vendor: Vendor, today: Date) -> Bool {
+  match @status {
+    :queued => vendor.warranty.covers(@part, today)
+    :sent(name) => name == vendor.name
+    :filed(_) | :refused(_, _) => false
+  }
 }
 
 // Returns none unless there's something to ask of this vendor's portal. A part that's in doubt has
 // to be searched for even if its warranty has ended.
 fn Entry.days_left(self, vendor: Vendor, today: Date) -> Int? {
+  claim (result is not none) == @is_pending(vendor, today)
+
   if not @is_open_to(vendor.name) { return none }
   match vendor.warranty.check(@part, today) {
     :covered(days_left) => days_left
@@ -165,8 +242,33 @@ pub fn Queue.start_claim(edit self, vendor: Vendor, serials: [Code], today: Date
 
   claim every part in result { result.count(other => other.serial == part.serial) == 1 }
 
+  claim every serial in serials {
+    if (old @entries).get(serial) is some(entry)
+        and entry.status is :queued
+        and vendor.warranty.covers(entry.part, today) {
+      result.has(entry.part)
+    }
+  }
+
   var claimed = List<Part>()
-  for serial in serials {
+  for at, serial in serials {
+    invariant every part in claimed {
+      (old @entries).get(part.serial) is some(entry)
+        and entry.part == part
+        and entry.status is :queued
+        and @entries.get(part.serial) == Entry { ..entry, status: :sent(vendor.name) }
+    }
+
+    invariant every other, entry in old @entries {
+      @entries.get(other) == entry or claimed.has(entry.part)
+    }
+
+    invariant every done in serials[..at] {
+      if @entries.get(done) is some(entry) and entry.status is :queued {
+        not vendor.warranty.covers(entry.part, today)
+      }
+    }
+
     edit entry = @entries.get(serial) else continue
     if entry.status is :queued and vendor.warranty.check(entry.part, today) is :covered(_) {
       entry.status = :sent(vendor.name)
@@ -199,13 +301,38 @@ pub fn Queue.record(edit self, vendor: Name, serial: Code, status: Status) {
 // Records that a request about these serials failed.
 pub fn Queue.record_failure(edit self, vendor: Name, serials: [Code], reason: Str) {
   claim every serial, entry in old @entries { @entries.get(serial)?.status == entry.status }
+  claim every serial, entry in old @entries {
+    @entries.get(serial) is some(now)
+      and if serials.has(serial) and (entry.status is :queued or entry.status == :sent(vendor)) {
+        now.has_failed_since(entry, reason, serials.size)
+      } else {
+        now == entry
+      }
+  }
 
-  for serial in serials {
+  for at, serial in serials {
+    invariant every other, entry in old @entries {
+      @entries.get(other) is some(now)
+        and now.status == entry.status
+        and if serials[..at].has(other) and entry.is_open_to(vendor) {
+          now.has_failed_since(entry, reason, serials.size)
+        } else {
+          now == entry
+        }
+    }
+
     edit entry = @entries.get(serial) else continue
     if entry.is_open_to(vendor) {
       entry.setback = Setback { failures: entry.failures() + 1, reason, batch_size: serials.size }
     }
   }
+}
+
+spec fn Entry.has_failed_since(self, earlier: Entry, reason: Str, batch_size: Int) -> Bool {
+  @setback is some(setback)
+    and setback.reason == reason
+    and setback.batch_size == batch_size
+    and setback.failures > (earlier.setback?.failures else 0)
 }
 
 fn Entry.is_open_to(self, vendor: Name) -> Bool { @status is :queued or @status == :sent(vendor) }

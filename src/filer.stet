@@ -39,6 +39,13 @@ fn Filer.clear_up_doubt(self) -> Bool {
 }
 
 fn Filer.file_batches(self) {
+  // A run only says that it's finished once the queue has nothing left for this vendor.
+  claim if succeeds {
+    last depot.Queue.next_batch(_, vendor, _, set_aside) returned none
+      and identical(vendor, @vendor)
+      and set_aside.is_empty()
+  }
+
   var set_aside = Map<Code, Trouble>()
   while retrying(() => @file_next_batch(edit set_aside)) {}
   if set_aside.values().first() is some(trouble) { fail trouble }
