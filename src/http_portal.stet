@@ -42,6 +42,23 @@ pub HttpPortal is Portal {
   }
 
   fn search(edit self, serials: [Code]) -> Portal.search {
+    // The portal is asked about just these serials.
+    claim before HttpPortal.send(_, _, request) {
+      request.body is :json(body) and json.spells(body, SearchRequest { serials })
+    }
+
+    // What's found is what the body of a successful answer says. None of these serials is reported
+    // as unclaimed unless it's missing there, and all of them only if the answer has no claims.
+    claim if result is :found(found) {
+      last HttpPortal.send returned :response(response)
+        and 200 <= response.status <= 299
+        and any reply: SearchReply {
+          json.means(json.unmarked(response.body), reply)
+            and is_index_of(found, reply.claims)
+            and (reply.claims.is_empty() or any serial in serials { found.has(serial) })
+        }
+    }
+
     body = json.encode(SearchRequest { serials })
     request = web.Request { method: "POST", body: :json(body), effect: :reads }
     reply = read_reply<SearchReply>(@send("/search", request)) catch e { return :trouble(e) }
@@ -58,12 +75,29 @@ pub HttpPortal is Portal {
   }
 
   fn file(edit self, claimed: [Part]) -> Portal.file {
+    // The portal is sent these parts, once.
+    claim HttpPortal.send.calls.size <= 1
+    claim before HttpPortal.send(_, _, request) {
+      request.body is :json(body) and json.spells(body, ClaimRequest { parts: claimed })
+    }
+
+    claim if result is :filed(number) {
+      last HttpPortal.send returned :response(response)
+        and 200 <= response.status <= 299
+        and json.means(json.unmarked(response.body), ClaimReply { claim_number: number })
+    }
+
+    // A claim counts as not filed only if it never left, or if the portal turned it away.
+    claim if result is :not_filed(_) | :refused(_) {
+      last HttpPortal.send returned sent and is_turned_away(sent)
+    }
+
     body = json.encode(ClaimRequest { parts: claimed })
     request = web.Request { method: "POST", body: :json(body), effect: :once }
     sent = @send("/claims", request) catch e { return :perhaps_filed(e) }
     if objections(sent, claimed) is some(reasons) { return :refused(reasons) }
     reply = read_reply<ClaimReply>(sent) catch e {
-      return if sent.shows_not_done() { :not_filed(e) } else { :perhaps_filed(e) }
+      return if did_nothing(sent) { :not_filed(e) } else { :perhaps_filed(e) }
     }
 
     :filed(reply.claim_number)
@@ -73,6 +107,14 @@ pub HttpPortal is Portal {
     path: Url = if cursor is some(after) { "/claims?after={after}" } else { "/claims" }
     reply = read_reply<ListReply>(@send(path, web.Request {})) catch e { return :trouble(e) }
     :page(Page { claims: claims_by_serial(reply.claims), next: reply.next })
+  }
+}
+
+spec fn is_turned_away(sent: web.SendResult) -> Bool {
+  match sent {
+    :not_sent(_) | :invalid(_) => true
+    :response(response) if response.status == 503 => response.header("retry-after") is not none
+    else => sent.status() is some(400..=499)
   }
 }
 
@@ -91,19 +133,34 @@ fn aftermath_of(sent: web.SendResult, now: Moment) -> Aftermath {
   :response(response) = sent else {
     // If there's a status, the headers that came with it were lost, and they may have had a wait.
     return Aftermath {
-      may_act_later: not sent.shows_not_done(),
+      may_act_later: not did_nothing(sent),
       requested_wait: if sent.status() is none { none } else { pacing.window },
     }
   }
 
   unstated_wait: Duration? = if response.status == 429 { pacing.window } else { none }
   Aftermath {
-    may_act_later: not response.ok() and not response.shows_not_done(),
+    may_act_later: not response.ok() and not did_nothing(sent),
     requested_wait: response.retry_after(now, limit: forever) else unstated_wait,
   }
 }
 
+// The client's own rule also trusts some other server errors, which the portal's API doesn't.
+fn did_nothing(sent: web.SendResult) -> Bool {
+  if sent is :response(response) and response.status >= 500 {
+    return response.status == 503 and response.header("retry-after") is not none
+  }
+
+  sent.shows_not_done()
+}
+
 fn read_reply<T: Json + Owned>(sent: web.SendResult) -> T {
+  claim if succeeds {
+    sent is :response(response)
+      and 200 <= response.status <= 299
+      and (json.means(json.unmarked(response.body), result) or not json.is_lossless<T>())
+  }
+
   suspects_parts = may_depend_on_parts(sent)
   :response(response) = sent else {
     is_lasting =
@@ -150,10 +207,45 @@ fn objections(sent: web.SendResult, claimed: [Part]) -> Map<Text, Text>? {
 }
 
 fn claims_by_serial(claims: [Claim]) -> Map<Text, ClaimNumber> {
+  claim is_index_of(result, claims)
+
   var numbers = Map<Text, ClaimNumber>()
-  for found in claims {
-    for serial in found.serials { numbers[parts.normalize(serial)] = found.claim_number }
+  for at, found in claims {
+    invariant has_only(numbers, claims)
+    invariant every done in claims[..at] { has_all(numbers, done.serials) }
+
+    for place, serial in found.serials {
+      invariant has_only(numbers, claims)
+      invariant every done in claims[..at] { has_all(numbers, done.serials) }
+      invariant has_all(numbers, found.serials[..place])
+
+      numbers[parts.normalize(serial)] = found.claim_number
+    }
   }
 
   numbers
+}
+
+// Whether `numbers` has every serial in these claims, however it's spelled there, and gives each
+// serial that it has the number of a claim that it's in.
+spec fn is_index_of(numbers: Map<Text, ClaimNumber>, claims: [Claim]) -> Bool {
+  has_only(numbers, claims) and every found in claims { has_all(numbers, found.serials) }
+}
+
+spec fn has_all(numbers: Map<Text, ClaimNumber>, spellings: [Text]) -> Bool {
+  every text in spellings {
+    every serial: Code {
+      if parts.spells(text, serial) { numbers.has(serial) }
+    }
+  }
+}
+
+spec fn has_only(numbers: Map<Text, ClaimNumber>, claims: [Claim]) -> Bool {
+  every serial: Code {
+    if numbers.get(serial) is some(number) {
+      any found in claims {
+        found.claim_number == number and any text in found.serials { parts.spells(text, serial) }
+      }
+    }
+  }
 }

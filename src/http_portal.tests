@@ -64,6 +64,7 @@ test "a claim with no clear answer may have been filed, and is left to settle" {
     (silence, 40),
     (hang_up, 30),
     (reply(500, ""), 30),
+    (reply(503, ""), 30),
     (reply(504, ""), 30),
     (reply(201, "<html>"), 30),
     (reply(201, `{"claim_number":""}`), 30),
@@ -179,4 +180,12 @@ test "the parts are suspected of any failure, unless the portal was busy or neve
   })
 
   expect not may_depend_on_parts(:not_sent(:denied))
+}
+
+test "of the server's errors, only a 503 that asks for a wait shows that nothing was filed" {
+  status = each(500..512)
+  _ = with_script([asks_to_wait(status, "5")], (edit connection) => with Portal = edit connection {
+    answer = Portal.file([drive("A1")])
+    expect if status == 503 { answer is :not_filed(_) } else { answer is :perhaps_filed(_) }
+  })
 }

@@ -11,7 +11,19 @@ fn is_code(text: Str) -> Bool {
 }
 
 // Spells a code as the queue does. Use it on whatever a person types or a portal sends.
-pub fn normalize(text: Str) -> Text { text.trim().upper_ascii() }
+pub fn normalize(text: Str) -> Text {
+  claim every code: Code { (result == code) == spells(text, code) }
+
+  text.trim().upper_ascii()
+}
+
+// Whether the text is this code, with any of its letters in lower case and any spaces around it.
+pub spec fn spells(text: Str, code: Code) -> Bool {
+  bare = text.trim()
+  bare.size == code.size and every i in 0..code.size {
+    bare[i] == code[i] or (code[i] is 'A'..='Z' and bare[i] == code[i] + ('a' - 'A'))
+  }
+}
 
 pub fn parse_code(text: Str) -> Code? { Code.of(normalize(text)) }
 
