@@ -1,6 +1,7 @@
 // Speaks to a portal by the HTTP API in README.md.
 import json { Json }
 import web
+import ./allowance
 import ./pacing { Aftermath, Pacer }
 import ./parts { Code, Part }
 import ./portal { ClaimNumber, Page, Portal, Trouble }
@@ -37,7 +38,7 @@ pub HttpPortal is Portal {
   }
 
   fn wait_for_turn(self) -> Portal.wait_for_turn {
-    @pacer.wait_for_turn() catch e { return :trouble(Trouble { message: "{e}" }) }
+    _ = @pacer.wait_for_turn() catch e { return :trouble(Trouble { message: "{e}" }) }
     :ready
   }
 
@@ -134,11 +135,11 @@ fn aftermath_of(sent: web.SendResult, now: Moment) -> Aftermath {
     // If there's a status, the headers that came with it were lost, and they may have had a wait.
     return Aftermath {
       may_act_later: not did_nothing(sent),
-      requested_wait: if sent.status() is none { none } else { pacing.window },
+      requested_wait: if sent.status() is none { none } else { allowance.window },
     }
   }
 
-  unstated_wait: Duration? = if response.status == 429 { pacing.window } else { none }
+  unstated_wait: Duration? = if response.status == 429 { allowance.window } else { none }
   Aftermath {
     may_act_later: not response.ok() and not did_nothing(sent),
     requested_wait: response.retry_after(now, limit: forever) else unstated_wait,

@@ -6,15 +6,10 @@
 import error
 import io
 import json { Json }
-import rate_limit
 import tasks
 import time
-import ./vendors { Vendor }
-
-pub const window = 1m
-
-// Added to each wait, in case the portal's clock is coarser or slower than ours.
-const margin = 1s
+import ./allowance { Allowance, Span, margin }
+import ./vendors { Count, Vendor }
 
 // A run doesn't sit through a longer wait than this. It leaves the work to a later run.
 const patience = 5m
@@ -29,12 +24,34 @@ data Usage {
 
 Usage is Json { is_saved = true }
 
+// `now` and `date` are the same instant, on the two clocks.
+fn Usage.of(
+  allowance: Allowance,
+  now: MonotonicTime,
+  date: Moment,
+  is_request_open: Bool,
+) -> Usage {
+  pause = max(allowance.paused_until - now, 0s)
+  Usage { as_of: date, requests: allowance.used(now), pause, is_request_open }
+}
+
+// A request that was open has to have settled by `now`.
+fn Usage.resume(self, limit: Count, now: MonotonicTime, date: Moment) -> Allowance {
+  saved_at = now - max(date - @as_of, 0s)  // The clock may have been set back.
+  var resumed = if @is_request_open {
+    Allowance.new(limit, min(@requests, limit) + 1, now)
+  } else {
+    Allowance.new(limit, @requests, saved_at)
+  }
+
+  resumed.pause_until(saved_at + @pause)
+  resumed
+}
+
 pub type Pacer {
   file: Path,
   lock: io.Lock,  // Only one run at a time talks to a portal.
-  limit: rate_limit.WindowLimit,
-  counted: rate_limit.Window,
-  paused_until: MonotonicTime,
+  allowance: Allowance,
   settle_time: Duration,
   // By this time, the portal has done all that it ever will for our requests so far.
   settled_at: MonotonicTime,
@@ -53,40 +70,29 @@ pub fn Pacer.open(folder: Path, vendor: Vendor) -> Pacer {
   file: Path = "{folder}/portals/{vendor.name}.json"
   usage = load_usage(file)
 
-  now = Clock.monotonic()
-  elapsed = max(Clock.now() - usage.as_of, 0s)  // The clock may have been set back.
   settle_time = Duration.from_seconds(vendor.settle_seconds)
-  var pacer = Pacer {
-    file,
-    lock,
-    limit: rate_limit.WindowLimit { n: vendor.requests_per_minute, per: window + margin },
-    counted: rate_limit.Window.new(),
-    paused_until: now + (usage.pause - elapsed),
-    settle_time,
-    settled_at: now + settle_time,  // This doesn't depend on the date, or on what was saved.
-  }
 
-  if usage.is_request_open {
-    pacer.settle()
-    pacer.count(usage.requests + 1, Clock.monotonic())
-  } else {
-    pacer.count(usage.requests, now - elapsed)
-  }
+  // This doesn't depend on the date, or on what was saved.
+  settled_at = Clock.monotonic() + settle_time
+  if usage.is_request_open { sleep_until(settled_at) }
 
-  pacer
+  date = Clock.now()
+  allowance = usage.resume(vendor.requests_per_minute, Clock.monotonic(), date)
+  Pacer { file, lock, allowance, settle_time, settled_at }
 }
 
 // Waits until no request so far, by this run or an earlier one, can still take effect.
 pub fn Pacer.settle(self) { sleep_until(@settled_at) }
 
-// Returns once a request may be sent at once. It counts nothing.
-pub fn Pacer.wait_for_turn(self) {
-  pause = @pause_left()
+// Returns the time once a request may be sent at once. It counts nothing.
+pub fn Pacer.wait_for_turn(self) -> MonotonicTime {
+  pause = @allowance.paused_until - Clock.monotonic()
   if pause > patience + margin { fail LongWait { until: Clock.now() + pause } }
-  sleep_until(@paused_until)
 
-  while @counted.remaining(@limit, Clock.monotonic()) == 0 {
-    sleep_until(Clock.monotonic() + @counted.time_until_refill(@limit, Clock.monotonic()))
+  loop {
+    now = Clock.monotonic()
+    if @allowance.is_turn(now) { return now }
+    sleep_until(@allowance.next_chance(now))
   }
 }
 
@@ -98,39 +104,28 @@ pub data Aftermath {
 
 // Makes one request in its turn.
 pub fn Pacer.send<T: Owned>(edit self, request: fn() -> (T, Aftermath)) -> T {
-  @wait_for_turn()
+  sent = @wait_for_turn()
   @save(is_request_open: true)
   (answer, aftermath) = request()
 
-  @settled_at = Clock.monotonic() + @settle_time
-  if aftermath.requested_wait is some(wait) { @paused_until = Clock.monotonic() + wait + margin }
+  // This comes before anything that can fail, so that the request is never left uncounted.
+  now = Clock.monotonic()
+  @settled_at = now + @settle_time
+  @allowance.count(Span { sent, ended: if aftermath.may_act_later { @settled_at } else { now } })
+  if aftermath.requested_wait is some(wait) { @allowance.pause_until(now + wait + margin) }
+
   if aftermath.may_act_later {
     @save(is_request_open: true)
     @settle()
   }
 
-  @count(1, Clock.monotonic())
   @save(is_request_open: false)
   answer
 }
 
-fn Pacer.count(edit self, requests: Int, at: MonotonicTime) {
-  // An earlier run may have had a higher limit, in which case its requests just fill the window.
-  decision = @counted.try_take_many(@limit, at, min(requests, @limit.n)) catch _ {
-    panic("the count is within the limit")
-  }
-
-  if decision is not :allowed {
-    panic("the window is new, or the request waited for its turn")
-  }
-}
-
-fn Pacer.pause_left(self) -> Duration { max(@paused_until - Clock.monotonic(), 0s) }
-
 fn Pacer.save(self, is_request_open: Bool) {
-  requests = @limit.n - @counted.remaining(@limit, Clock.monotonic())
-  pause = @pause_left()
-  io.save(@file, json.encode(Usage { as_of: Clock.now(), requests, pause, is_request_open }))
+  usage = Usage.of(@allowance, Clock.monotonic(), Clock.now(), is_request_open)
+  io.save(@file, json.encode(usage))
 }
 
 fn load_usage(file: Path) -> Usage {
