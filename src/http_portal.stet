@@ -8,6 +8,7 @@ import ./portal { ClaimNumber, Page, Portal, Trouble }
 import ./vendors { Vendor }
 
 pub type HttpPortal { api: web.Client, pacer: Pacer }
+  claim @api.retry is none
 
 pub fn HttpPortal.open(folder: Path, vendor: Vendor) -> HttpPortal {
   // The client must never repeat a request by itself, since the pacer wouldn't count that. So it
@@ -33,6 +34,10 @@ data RefusalReply is Json { refused: List<Objection> }
 
 pub HttpPortal is Portal {
   fn settle(self) -> Portal.settle {
+    claim if result is :settled {
+      last Clock.monotonic returned now and now >= @pacer.settled_at
+    }
+
     @pacer.settle() catch e { return :trouble(Trouble { message: "{e}" }) }
     :settled
   }
@@ -120,14 +125,38 @@ spec fn is_turned_away(sent: web.SendResult) -> Bool {
 }
 
 fn HttpPortal.send(edit self, path: Url, request: web.Request) -> web.SendResult {
-  @pacer.send(() => {
-    // With `truncate_body`, an error whose body breaks off still has its Retry-After.
-    sent = @api.send(path, web.Request { ..request, truncate_body: true })
-    aftermath = aftermath_of(sent, Clock.now())
-    (sent, aftermath)
-  }) catch e {
+  // It makes one request, once the pacer has given it a turn.
+  claim web.Http.send.calls.size <= 1
+  claim before web.Client.send(_, _, _) { Pacer.begin_request returned _ }
+
+  // The pacer is then told how that request ended.
+  claim after web.Client.send(_, _, _) returned _ { Pacer.end_request called }
+  claim before Pacer.end_request(_, turn, aftermath) {
+    last Pacer.begin_request returned turn
+      and last web.Client.send returned sent
+      and any Clock.now() returned now { follows_from(aftermath, sent, now) }
+  }
+
+  turn = @pacer.begin_request() catch e { fail Trouble { message: "{e}" } }
+
+  // With `truncate_body`, an error whose body breaks off still has its Retry-After.
+  sent = @api.send(path, web.Request { ..request, truncate_body: true })
+  @pacer.end_request(turn, aftermath_of(sent, Clock.now())) catch e {
     fail Trouble { message: "{e}" }
   }
+
+  sent
+}
+
+// A request is left to settle unless it was clearly answered, and a wait is taken in full.
+spec fn follows_from(aftermath: Aftermath, sent: web.SendResult, now: Moment) -> Bool {
+  is_done = sent is :response(response) and 200 <= response.status <= 299
+  (aftermath.may_act_later or is_done or is_turned_away(sent))
+    and if sent is :response(response) and response.retry_after(now, forever) is some(wait) {
+      aftermath.requested_wait == wait
+    } else {
+      sent.status() != 429 or aftermath.requested_wait == 60s
+    }
 }
 
 fn aftermath_of(sent: web.SendResult, now: Moment) -> Aftermath {

@@ -51,11 +51,18 @@ fn Usage.resume(self, limit: Count, now: MonotonicTime, date: Moment) -> Allowan
 pub type Pacer {
   file: Path,
   lock: io.Lock,  // Only one run at a time talks to a portal.
-  allowance: Allowance,
-  settle_time: Duration,
+  pub readonly allowance: Allowance,
+  pub readonly settle_time: Duration,
   // By this time, the portal has done all that it ever will for our requests so far.
-  settled_at: MonotonicTime,
+  pub readonly settled_at: MonotonicTime,
 }
+  // No request or wait is forgotten.
+  claim every method {
+    (old @allowance.history).is_prefix_of(@allowance.history)
+      and @allowance.paused_until >= old @allowance.paused_until
+      and @allowance.limit == old @allowance.limit
+      and @settle_time == old @settle_time
+  }
 
 pub data LongWait { until: Moment }
 
@@ -65,6 +72,18 @@ pub LongWait is Shown {
 
 // Waits for any other run to finish with this vendor's portal.
 pub fn Pacer.open(folder: Path, vendor: Vendor) -> Pacer {
+  claim if succeeds {
+    result.allowance.limit.n == vendor.requests_per_minute
+      and result.settle_time == Duration.from_seconds(vendor.settle_seconds)
+  }
+
+  // The run before this one may have been sending until it gave up the lock.
+  claim if succeeds {
+    io.lock returned _ and after io.lock(_, _, _) returned _ {
+      any Clock.monotonic() returned now { result.settled_at == now + result.settle_time }
+    }
+  }
+
   io.make_folders("{folder}/portals")
   lock = io.lock("{folder}/portals/{vendor.name}.lock")
   file: Path = "{folder}/portals/{vendor.name}.json"
@@ -82,7 +101,11 @@ pub fn Pacer.open(folder: Path, vendor: Vendor) -> Pacer {
 }
 
 // Waits until no request so far, by this run or an earlier one, can still take effect.
-pub fn Pacer.settle(self) { sleep_until(@settled_at) }
+pub fn Pacer.settle(self) {
+  claim if succeeds { last Clock.monotonic returned now and now >= @settled_at }
+
+  sleep_until(@settled_at)
+}
 
 // Returns the time once a request may be sent at once. It counts nothing.
 pub fn Pacer.wait_for_turn(self) -> MonotonicTime {
@@ -102,16 +125,43 @@ pub data Aftermath {
   requested_wait: Duration? = none,
 }
 
-// Makes one request in its turn.
-pub fn Pacer.send<T: Owned>(edit self, request: fn() -> (T, Aftermath)) -> T {
-  sent = @wait_for_turn()
-  @save(is_request_open: true)
-  (answer, aftermath) = request()
+// Waits for a request's turn, and returns the time that `end_request` needs.
+pub fn Pacer.begin_request(self) -> MonotonicTime {
+  claim if succeeds {
+    Clock.monotonic returned result
+      and @allowance.is_turn(result)
+      and Pacer.save(is_request_open: true) returned _
+  }
 
-  // This comes before anything that can fail, so that the request is never left uncounted.
+  turn = @wait_for_turn()
+  @save(is_request_open: true)
+  turn
+}
+
+// Counts the request that has just ended, even if it then fails to save the count.
+pub fn Pacer.end_request(edit self, turn: MonotonicTime, aftermath: Aftermath) {
+  proved require @allowance.is_turn(turn)
+  claim any Clock.monotonic() returned now {
+    @settled_at == now + @settle_time
+      and @allowance.history
+        == old @allowance.history
+          + [Span { sent: turn, ended: if aftermath.may_act_later { @settled_at } else { now } }]
+      and if aftermath.requested_wait is some(wait) { @allowance.paused_until >= now + wait }
+  }
+
+  claim if succeeds { Pacer.save(is_request_open: false) returned _ }
+  claim before Pacer.save(pacer, is_request_open) {
+    pacer.allowance.history.size > (old @allowance).history.size
+      and (is_request_open or not aftermath.may_act_later or Pacer.settle returned _)
+  }
+
   now = Clock.monotonic()
   @settled_at = now + @settle_time
-  @allowance.count(Span { sent, ended: if aftermath.may_act_later { @settled_at } else { now } })
+  @allowance.count(Span {
+    sent: turn,
+    ended: if aftermath.may_act_later { @settled_at } else { now },
+  })
+
   if aftermath.requested_wait is some(wait) { @allowance.pause_until(now + wait + margin) }
 
   if aftermath.may_act_later {
@@ -120,7 +170,6 @@ pub fn Pacer.send<T: Owned>(edit self, request: fn() -> (T, Aftermath)) -> T {
   }
 
   @save(is_request_open: false)
-  answer
 }
 
 fn Pacer.save(self, is_request_open: Bool) {

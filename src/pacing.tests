@@ -5,10 +5,15 @@ import ./samples { acme }
 
 with Clock = FakeClock.new(), Fs, Disk, FileInfo, FileControl = FakeDisk.new()
 
+fn Pacer.send(edit self, request: fn() -> Aftermath) {
+  turn = @begin_request()
+  @end_request(turn, request())
+}
+
 // Makes a request that takes no time, and returns how many seconds it waited, before and after.
 fn seconds_to_send(edit pacer: Pacer, aftermath: Aftermath = Aftermath {}) -> Int {
   start = Clock.monotonic()
-  _ = pacer.send(() => (0, aftermath))
+  pacer.send(() => aftermath)
   (Clock.monotonic() - start).seconds()
 }
 
@@ -73,13 +78,13 @@ test "however requests are delayed, the portal sees its limit and its waits kept
     var pacer = new_run(limit)
     for request in run {
       _ = tasks.sleep(100ms * Int(request.idle_tenths))
-      _ = pacer.send(() => {
+      pacer.send(() => {
         expect Clock.monotonic() >= closed_until
         arrivals.push(Clock.monotonic() + 1s * request.travel_seconds)
         if request.is_answered { _ = tasks.sleep(1s * request.travel_seconds) }
         requested_wait = request.requested_wait_seconds.map(seconds => 1s * Int(seconds))
         closed_until = Clock.monotonic() + (requested_wait else 0s)
-        (0, Aftermath { may_act_later: not request.is_answered, requested_wait })
+        Aftermath { may_act_later: not request.is_answered, requested_wait }
       })
     }
   }
