@@ -27,6 +27,7 @@ pub type Allowance {
       and @paused_until >= old @paused_until
       and @limit == old @limit
   }
+  claim every span in @history { span.ended <= @busy_until }
   // The limiter counts at least the requests that ended in the last minute.
   claim @limit.per > 60s and @counted.is_well_formed(@limit)
   claim @counted.last_seen_micros() <= rate_limit.micros_of(@busy_until)
@@ -46,7 +47,9 @@ pub spec fn recent(history: [Span], now: MonotonicTime) -> Int {
 pub fn Allowance.new(per_minute: Count, earlier: Size, ended: MonotonicTime) -> Allowance {
   claim result.limit.n == per_minute and result.busy_until == ended
   claim result.history.size == min(earlier, per_minute)
-  claim every span in result.history { span.ended == ended }
+  claim every now: MonotonicTime {
+    recent(result.history, now) == if now - ended <= 60s { min(earlier, per_minute) } else { 0 }
+  }
 
   limit = rate_limit.WindowLimit { n: per_minute, per: window + margin }
   requests = min(earlier, per_minute)
@@ -93,7 +96,9 @@ pub fn Allowance.pause_until(edit self, end: MonotonicTime) {
 
 // Returns how many requests still count.
 pub fn Allowance.used(self, now: MonotonicTime) -> Size {
-  claim result >= recent(@history, max(now, @busy_until))
+  claim every later: MonotonicTime {
+    if later >= now and later >= @busy_until { result >= recent(@history, later) }
+  }
 
   at = max(now, @busy_until)
   proof rate_limit.used_never_grows(

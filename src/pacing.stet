@@ -24,28 +24,48 @@ data Usage {
 
 Usage is Json { is_saved = true }
 
-// `now` and `date` are the same instant, on the two clocks.
-fn Usage.of(
-  allowance: Allowance,
-  now: MonotonicTime,
-  date: Moment,
-  is_request_open: Bool,
-) -> Usage {
-  pause = max(allowance.paused_until - now, 0s)
-  Usage { as_of: date, requests: allowance.used(now), pause, is_request_open }
+// One instant, on both clocks. Only the wall clock's means anything to another run.
+pub data Instant { now: MonotonicTime, date: Moment }
+
+fn Usage.of(counted: Allowance, at: Instant, is_request_open: Bool) -> Usage {
+  pause = max(counted.paused_until - at.now, 0s)
+  Usage { as_of: at.date, requests: counted.used(at.now), pause, is_request_open }
 }
 
-// A request that was open has to have settled by `now`.
-fn Usage.resume(self, limit: Count, now: MonotonicTime, date: Moment) -> Allowance {
-  saved_at = now - max(date - @as_of, 0s)  // The clock may have been set back.
+// A request that was open has to have settled by this time.
+fn Usage.resume(self, limit: Count, at: Instant) -> Allowance {
+  saved_at = at.now - max(at.date - @as_of, 0s)  // The clock may have been set back.
   var resumed = if @is_request_open {
-    Allowance.new(limit, min(@requests, limit) + 1, now)
+    Allowance.new(limit, min(@requests, limit) + 1, at.now)
   } else {
     Allowance.new(limit, @requests, saved_at)
   }
 
   resumed.pause_until(saved_at + @pause)
   resumed
+}
+
+// A run has all the waits of the one before it, and counts its requests for at least as long.
+pub proof fn carries_over(
+  earlier: Allowance,
+  limit: Count,
+  saved: Instant,
+  resumed: Instant,
+  is_request_open: Bool,
+) {
+  // The wall clock hasn't been set forward.
+  require saved.now <= resumed.now and resumed.date - saved.date <= resumed.now - saved.now
+  require is_request_open or earlier.busy_until <= saved.now
+  require earlier.busy_until <= resumed.now
+  claim if Usage.of(earlier, saved, is_request_open).resume(limit, resumed) returns later {
+    max(later.paused_until, resumed.now) >= earlier.paused_until and every now: MonotonicTime {
+      if now >= resumed.now {
+        open = if is_request_open and now - resumed.now <= 60s { 1 } else { 0 }
+        allowance.recent(later.history, now)
+          >= min(allowance.recent(earlier.history, now) + open, limit)
+      }
+    }
+  }
 }
 
 pub type Pacer {
@@ -77,6 +97,17 @@ pub fn Pacer.open(folder: Path, vendor: Vendor) -> Pacer {
       and result.settle_time == Duration.from_seconds(vendor.settle_seconds)
   }
 
+  // It starts from what was saved, which it reads only once it has the lock.
+  claim before load_usage(_) { io.lock returned _ }
+  claim if succeeds {
+    last load_usage returned saved
+      and last Usage.resume(usage, _, _) returned resumed
+      and usage == saved
+      and identical(resumed, result.allowance)
+  }
+
+  claim before Usage.resume(usage, _, _) { not usage.is_request_open or sleep_until returned _ }
+
   // The run before this one may have been sending until it gave up the lock.
   claim if succeeds {
     io.lock returned _ and after io.lock(_, _, _) returned _ {
@@ -95,9 +126,9 @@ pub fn Pacer.open(folder: Path, vendor: Vendor) -> Pacer {
   settled_at = Clock.monotonic() + settle_time
   if usage.is_request_open { sleep_until(settled_at) }
 
-  date = Clock.now()
-  allowance = usage.resume(vendor.requests_per_minute, Clock.monotonic(), date)
-  Pacer { file, lock, allowance, settle_time, settled_at }
+  resumed =
+    usage.resume(vendor.requests_per_minute, Instant { date: Clock.now(), now: Clock.monotonic() })
+  Pacer { file, lock, allowance: resumed, settle_time, settled_at }
 }
 
 // Waits until no request so far, by this run or an earlier one, can still take effect.
@@ -173,7 +204,17 @@ pub fn Pacer.end_request(edit self, turn: MonotonicTime, aftermath: Aftermath) {
 }
 
 fn Pacer.save(self, is_request_open: Bool) {
-  usage = Usage.of(@allowance, Clock.monotonic(), Clock.now(), is_request_open)
+  claim if succeeds {
+    last Usage.of(counted, _, is_open) returned usage
+      and identical(counted, @allowance)
+      and is_open == is_request_open
+      and last io.save(file, saved, _) returned _
+      and file == @file
+      and saved == json.encode(usage)
+  }
+
+  usage =
+    Usage.of(@allowance, Instant { now: Clock.monotonic(), date: Clock.now() }, is_request_open)
   io.save(@file, json.encode(usage))
 }
 
