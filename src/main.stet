@@ -119,6 +119,13 @@ fn list_claims(folder: Path, vendor: Vendor) -> report.Listing {
 }
 
 fn print_report(folder: Path, since: time.Date, today: time.Date) -> u8 {
+  claim if succeeds {
+    last store.load returned saved
+      and last report.render(queue, _, _, _, _) returned text
+      and identical(queue, saved)
+      and io.write_stdout(text) returned _
+  }
+
   all_vendors = load_vendors()
   listings = tasks.map(all_vendors, vendor => list_claims(folder, vendor))
 

@@ -11,6 +11,9 @@ type Group = filed | refused | waiting
 
 // Returns the group that a part is in, and why.
 fn standing(entry: Entry, all_vendors: [Vendor], today: Date) -> (Group, Text) {
+  claim result.0 == group_of(entry, all_vendors, today)
+  claim gives_reason(result.1, entry, all_vendors, today)
+
   match entry.status {
     :queued => {
       vendor = vendors.vendor_of(all_vendors, entry.part)
@@ -34,6 +37,37 @@ fn standing(entry: Entry, all_vendors: [Vendor], today: Date) -> (Group, Text) {
   }
 }
 
+// A part is waiting just if a filer has work to do on it, or it's in doubt.
+spec fn group_of(entry: Entry, all_vendors: [Vendor], today: Date) -> Group {
+  match entry.status {
+    :filed(_) => :filed
+    :sent(_) => :waiting
+    :refused(_, _) => :refused
+    :queued => if vendors.vendor_of(all_vendors, entry.part) is some(vendor)
+        and entry.is_pending(vendor, today) {
+      :waiting
+    } else {
+      :refused
+    }
+  }
+}
+
+// Whether the note has the part's claim number, or else the reason that's known for its having
+// none.
+spec fn gives_reason(note: Str, entry: Entry, all_vendors: [Vendor], today: Date) -> Bool {
+  has_setback = if entry.setback is some(setback) { note.ends_with(setback.reason) } else { true }
+  match entry.status {
+    :filed(filing) => note.contains(filing.claim_number)
+    :refused(_, reason) => note.ends_with(reason)
+    :sent(name) => has_setback or not all_vendors.any(vendor => vendor.name == name)
+    :queued => match vendors.vendor_of(all_vendors, entry.part)?.warranty.check(entry.part, today) {
+      some(:covered(_)) => has_setback
+      some(:refused(reason)) => note == reason.text()
+      none => note == warranty.Refusal.unlisted_part.text()
+    }
+  }
+}
+
 fn describe(setback: Setback) -> Text {
   others = (setback.batch_size - 1).with_noun("other part", "other parts")
   company = if setback.batch_size == 1 { "by itself" } else { "with {others}" }
@@ -50,21 +84,19 @@ pub fn render(
   since: Date,
   today: Date,
 ) -> Text {
-  var rows = Map<Group, List<List<Text>>>()
-  for serial, entry in queue.entries {
-    // A refused part is listed until somebody removes it, so that it can't be overlooked.
-    if entry.status is :filed(filing) and filing.recorded < since { continue }
+  claim last rows_by_group(listed, _, from, day) returned rows
+    and identical(listed, queue)
+    and from == since
+    and day == today
+    and result.contains(section("Filed since {since}", rows.filed))
+    and result.contains(section("Refused", rows.refused))
+    and result.contains(section("Waiting", rows.waiting))
 
-    (group, note) = standing(entry, all_vendors, today)
-    part = entry.part
-    row: List<Text> = [serial, part.part_number, part.failure_code, "{part.purchased}", note]
-    rows.get_or_insert(group, []).push(row)
-  }
-
+  rows = rows_by_group(queue, all_vendors, since, today)
   var text = "RMA report for {today}\n"
-  text.add(section("Filed since {since}", rows.get(:filed) else []))
-  text.add(section("Refused", rows.get(:refused) else []))
-  text.add(section("Waiting", rows.get(:waiting) else []))
+  text.add(section("Filed since {since}", rows.filed))
+  text.add(section("Refused", rows.refused))
+  text.add(section("Waiting", rows.waiting))
   text.add(section("Unknown to the depot", unknown_serials(queue, listings)))
   for listing in listings {
     if listing.claims is none {
@@ -73,6 +105,58 @@ pub fn render(
   }
 
   text
+}
+
+data Rows {
+  filed: List<List<Text>> = [],
+  refused: List<List<Text>> = [],
+  waiting: List<List<Text>> = [],
+}
+
+fn rows_by_group(queue: Queue, all_vendors: [Vendor], since: Date, today: Date) -> Rows {
+  // Every part has a row in its own group, with its reason, unless it was filed before `since`.
+  claim every serial, entry in queue.entries {
+    not is_due(entry, since) or any row in result.of(group_of(entry, all_vendors, today)) {
+      row.size == 5 and row[0] == serial and gives_reason(row[4], entry, all_vendors, today)
+    }
+  }
+
+  // There are no other rows.
+  claim result.size() == queue.entries.entry_list().count(one => is_due(one.value, since))
+
+  var rows = Rows {}
+  for serial, entry in queue.entries {
+    invariant rows.size() + _rest.entry_list().count(other => is_due(other.value, since))
+      == queue.entries.entry_list().count(other => is_due(other.value, since))
+
+    // A refused part is listed until somebody removes it, so that it can't be overlooked.
+    if entry.status is :filed(filing) and filing.recorded < since { continue }
+
+    (group, note) = standing(entry, all_vendors, today)
+    part = entry.part
+    row: List<Text> = [serial, part.part_number, part.failure_code, "{part.purchased}", note]
+    match group {
+      :filed => rows.filed.push(row)
+      :refused => rows.refused.push(row)
+      :waiting => rows.waiting.push(row)
+    }
+  }
+
+  rows
+}
+
+spec fn is_due(entry: Entry, since: Date) -> Bool {
+  if entry.status is :filed(filing) { filing.recorded >= since } else { true }
+}
+
+spec fn Rows.size(self) -> Int { @filed.size + @refused.size + @waiting.size }
+
+spec fn Rows.of(self, group: Group) -> [List<Text>] {
+  match group {
+    :filed => @filed
+    :refused => @refused
+    :waiting => @waiting
+  }
 }
 
 fn unknown_serials(queue: Queue, listings: [Listing]) -> List<List<Text>> {

@@ -5,6 +5,7 @@ import ./samples { acme, date, drive }
 // Each way that a part can stand, and the heading that it belongs under.
 table Case    | purchased: Str | heading: Str {
   covered     | "2026-03-01"   | "Waiting"
+  held_up     | "2026-03-01"   | "Waiting"
   expired     | "2026-02-28"   | "Refused"
   future      | "2027-03-02"   | "Refused"
   in_doubt    | "2026-02-28"   | "Waiting"
@@ -22,13 +23,14 @@ test "every part is listed once, in its own group, whatever the portal wrote" (
     serial = parts.parse_code("SN-{n}") else panic("that's a code")
     queue.add(drive(serial, case.purchased))
     status: Status = match case {
-      :covered | :expired | :future => :queued
+      :covered | :held_up | :expired | :future => :queued
       :in_doubt => :sent("acme")
       :filed => :filed(Filing { vendor: "acme", claim_number: "RMA\n{reason}", recorded: today })
       :turned_down => :refused("acme", "no\n\n{reason}")
     }
 
     queue.record("acme", serial, status)
+    if case is :held_up { queue.record_failure("acme", [serial], "no\n\n{reason}") }
   }
 
   text = render(queue, [acme()], [], since: today, today: today)

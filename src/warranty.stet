@@ -30,6 +30,16 @@ pub type Verdict = covered(days_left: Int) | refused(Refusal)
 pub fn Terms.check(self, part: Part, today: Date) -> Verdict {
   claim (result is :covered(_)) == @covers(part, today)
 
+  // The reason for a refusal is true, and so is the number of days.
+  claim match result {
+    :covered(days_left) => @last_day(part) == today.day_number() + days_left
+    :refused(:expired(days_ago)) =>
+      days_ago > 0 and @last_day(part) == today.day_number() - days_ago
+    :refused(:not_yet_bought) => part.purchased.day_number() > today.day_number()
+    :refused(:excluded_failure) => @excluded_failures.has(part.failure_code)
+    :refused(:unlisted_part) => not @days.has(part.part_number)
+  }
+
   term = @days.get(part.part_number) else return :refused(:unlisted_part)
   age = time.days_between(part.purchased, today)
   if age < 0 { return :refused(:not_yet_bought) }
@@ -44,4 +54,8 @@ pub spec fn Terms.covers(self, part: Part, today: Date) -> Bool {
   @days.get(part.part_number) is some(term)
     and bought <= today.day_number() <= bought + term
     and not @excluded_failures.has(part.failure_code)
+}
+
+spec fn Terms.last_day(self, part: Part) -> Int? {
+  Int(part.purchased.day_number()) + try @days.get(part.part_number)
 }
