@@ -509,6 +509,17 @@ test "whatever fails, each part ends up in one claim" {
   })
 }
 
+test "whatever fails while a bad part is being picked out, each other part ends up in one claim" {
+  with_depot(() => {
+    scan_drives(["A1", "A2"])
+    Peers.acme.fault = Fault { path: "claims", serial: "A1", status: 500 }
+    _ = simulate(() => run_command("file"))
+    expect run_command("file").exit_code == 3
+    expect run_command("remove A1").exit_code == 0
+    expect_filed(["A2"])
+  })
+}
+
 test "two filers, a report and a scan can work at once against a flaky portal" {
   with_depot(() => {
     scan_drives(["A1", "A2", "A3"])

@@ -1,6 +1,7 @@
 #!/usr/bin/env python3
 # Has the built program file a large backlog with the demo portal, over real sockets. The first run
-# is killed while a claim is in doubt, and the second meets more timeouts.
+# is killed while a claim is in doubt, and the second meets more timeouts, and a part that the portal
+# won't have in any claim.
 import collections
 import datetime
 import json
@@ -19,7 +20,15 @@ PARTS = int(os.environ.get("PARTS", 10_000))
 LIMIT = 10_000
 program = os.environ["PROGRAM"]
 
-portal = Portal(int(os.environ["PORT"]), requests_per_minute=LIMIT, silent_every=20)
+
+class PickyPortal(Portal):
+    def file(self, parts):
+        if any(part["serial"] == "SN-BAD" for part in parts):
+            return 400, {}
+        return super().file(parts)
+
+
+portal = PickyPortal(int(os.environ["PORT"]), requests_per_minute=LIMIT, silent_every=20)
 threading.Thread(target=portal.serve_forever, daemon=True).start()
 vendor = {
     "name": "acme",
@@ -43,8 +52,10 @@ os.mkdir("data")
 pathlib.Path("data/queue.json").write_text(json.dumps({"entries": entries}))
 
 
-def run(*arguments):
-    return subprocess.run([program, *arguments], check=True, stdout=subprocess.PIPE, text=True).stdout
+def run(*arguments, exit_code=0):
+    done = subprocess.run([program, *arguments], stdout=subprocess.PIPE, text=True)
+    assert done.returncode == exit_code, (arguments, done.returncode)
+    return done.stdout
 
 
 yesterday = str(datetime.date.today() - datetime.timedelta(days=1))
@@ -57,7 +68,12 @@ while len(portal.claims) < 20:
 first.kill()
 first.wait()
 
-assert "acme: found BULK-" in run("file")
+run("scan", "sn-bad", "hd-4t", "e12", str(datetime.date.today() - datetime.timedelta(days=100)))
+assert "acme: found BULK-" in run("file", exit_code=3)
+assert "tried by itself: the portal answered with status 400\n" in run("report")
+run("remove", "sn-bad")
+assert run("file") == ""
+
 claimed = collections.Counter(serial for claim in portal.claims[1:] for serial in claim["serials"])
 assert claimed == {f"BULK-{n}": 1 for n in range(PARTS) if n % 10 != 0}
 assert portal.throttled == 0
