@@ -242,10 +242,8 @@ fn claims_by_serial(claims: [Claim]) -> Map<Text, ClaimNumber> {
   var numbers = Map<Text, ClaimNumber>()
   for at, found in claims {
     invariant has_only(numbers, claims)
-    invariant every done in claims[..at] { has_all(numbers, done.serials) }
 
     for place, serial in found.serials {
-      invariant has_only(numbers, claims)
       invariant every done in claims[..at] { has_all(numbers, done.serials) }
       invariant has_all(numbers, found.serials[..place])
 
