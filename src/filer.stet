@@ -15,6 +15,13 @@ import ./vendors { Vendor }
 pub data Filer { folder: Path, vendor: Vendor, time_zone: Zone }
 
 pub fn Filer.file_all(self) {
+  // A run only says that it's finished once the queue has nothing left for this vendor.
+  claim if succeeds {
+    last depot.Queue.next_batch(_, vendor, _, set_aside) returned none
+      and identical(vendor, @vendor)
+      and set_aside.is_empty()
+  }
+
   @file_batches() catch Trouble(trouble) {
     // A part can't be removed while it's in doubt, and one that breaks the portal would always be.
     if trouble.suspects_parts {
@@ -39,13 +46,6 @@ fn Filer.clear_up_doubt(self) -> Bool {
 }
 
 fn Filer.file_batches(self) {
-  // A run only says that it's finished once the queue has nothing left for this vendor.
-  claim if succeeds {
-    last depot.Queue.next_batch(_, vendor, _, set_aside) returned none
-      and identical(vendor, @vendor)
-      and set_aside.is_empty()
-  }
-
   var set_aside = Map<Code, Trouble>()
   while retrying(() => @file_next_batch(edit set_aside)) {}
   if set_aside.values().first() is some(trouble) { fail trouble }

@@ -70,8 +70,7 @@ pub HttpPortal is Portal {
     reply = read_reply<SearchReply>(@send("/search", request)) catch e { return :trouble(e) }
     found = claims_by_serial(reply.claims)
 
-    // The portal takes this claim for a match, so it may spell a serial in a way that we don't
-    // know.
+    // The portal takes this claim for a match, so it may spell a serial in some way of its own.
     if reply.claims.first() is some(stray) and not serials.any(serial => found.has(serial)) {
       message = "a search found claim {stray.claim_number}, but under another serial"
       return :trouble(Trouble { message, suspects_parts: true })
@@ -128,6 +127,11 @@ fn HttpPortal.send(edit self, path: Url, request: web.Request) -> web.SendResult
   // It makes one request, once the pacer has given it a turn.
   claim web.Http.send.calls.size <= 1
   claim before web.Client.send(_, _, _) { Pacer.begin_request returned _ }
+
+  claim before web.Client.send(_, _, call) { call.body == request.body }
+  claim if succeeds {
+    last web.Client.send returned sent and identical(result, sent)
+  }
 
   // The pacer is then told how that request ended.
   claim after web.Client.send(_, _, _) returned _ { Pacer.end_request called }

@@ -106,7 +106,10 @@ pub fn Pacer.open(folder: Path, vendor: Vendor) -> Pacer {
       and identical(resumed, result.allowance)
   }
 
-  claim before Usage.resume(usage, _, _) { not usage.is_request_open or sleep_until returned _ }
+  claim if succeeds {
+    last load_usage returned usage
+      and (not usage.is_request_open or sleep_until(result.settled_at) returned _)
+  }
 
   // The run before this one may have been sending until it gave up the lock.
   claim if succeeds {

@@ -53,5 +53,9 @@ pub fn check_all(vendors: [Vendor]) {
 }
 
 pub fn vendor_of(vendors: [Vendor], part: Part) -> read Vendor? {
+  claim (result is none)
+    == every vendor in vendors { not vendor.warranty.days.has(part.part_number) }
+  claim if result is some(vendor) { vendor.warranty.days.has(part.part_number) }
+
   vendors.first_where(vendor => vendor.warranty.days.has(part.part_number))
 }

@@ -1,7 +1,7 @@
 #!/usr/bin/env python3
 # Has the built program file a large backlog with the demo portal, over real sockets. The first run
-# is killed while a claim is in doubt, and the second meets more timeouts, and a part that the portal
-# won't have in any claim.
+# is killed while a claim is in doubt, and the second meets more timeouts, and a part that the
+# portal won't have in any claim.
 import collections
 import datetime
 import json
