@@ -10,6 +10,9 @@
   returns a claim in which we can't find any of the serials that we asked about, we take it that the
   portal spells one differently, and the part waits with that reason. So a portal whose search also
   returns near matches would hold up parts that have no claim.
+- **Should a part that a portal always fails on ever count as refused?** We say no, since a bare 400
+  or 500 doesn't say that it's the part's fault. It waits with that reason, and `file` exits with 3,
+  until it's filed or removed, or its warranty ends.
 - **Is the last day of a term covered?** We say yes. The purchase date is day 0, so a 365-day term
   covers days 0 to 365. The day that counts is the one on which the claim is sent, not the scan's.
 - **Can two vendors use the same serial?** We say no: a serial names one part in the whole depot,
@@ -34,14 +37,15 @@
 - A portal doesn't say which part made a search or a claim fail, so the failure counts against all
   of them, unless the portal was busy or out of reach. From their second failure on, they go behind
   the parts that have failed less, in claims half as large each time.
-- A part that the portal keeps failing on stays waiting, and each run tries it again. A run that gives
-  up on it first searches for any claim that's in doubt, so that the part can be removed.
+- Each run tries such parts again. Before it gives up on them, it searches for any claim that's in
+  doubt, so that they can be removed.
 - A queued part that a search finds already claimed is recorded as filed, under that claim's number.
 - A part's filing date is the day on which we learned its claim number.
 - After a request with no clear answer, or a run that died during one, that portal gets no request
   for `settle_seconds`.
 - A 429 with no readable Retry-After means a wait of one minute. So does an answer whose headers
-  are lost, which happens if they break off, or if the body of a 2xx does.
+  are lost, which happens if they break off, or if the body of a 2xx does. A longer wait that they
+  asked for is then missed.
 - A run leaves a portal for a later run after five failures in a row, when it can't send to it at
   all, or when it's asked to wait for over five minutes. The other vendors go on. A part that's
   turned away by itself, with an answer that a retry wouldn't change, is left for a later run too.

@@ -21,7 +21,8 @@ claim unanswered.
 
 `report` lists the parts filed today (or `--since DATE`), all that are refused or waiting, with the
 reasons, and the serials that a portal has and the queue doesn't. `remove` takes out parts that were
-refused or mistyped. Any commands may run at once, if they use the same `--data` folder.
+refused or mistyped, or that a portal keeps failing on. Any commands may run at once, if they use the
+same `--data` folder.
 
 The exit code is 1 for a scan or removal that's turned away, 2 for a bad option or file, and 3 if the
 work with some portal couldn't be finished. It's always safe to run `file` again.
@@ -48,16 +49,54 @@ vendors.json, or the file that `--vendors` names, is a list like [the demo's](de
 A 4xx, or a 503 with Retry-After, means that nothing was done. Any answer may have a Retry-After.
 
 ## What's proved, and what's tested
-Proved:
-- Every claim that's sent follows a search of its own, which reported none of its serials as claimed.
-- Every part in it is under warranty on the date that was read after waiting for the portal's turn.
-- A claim is made only of parts that were queued, each once, and they're marked as sent first.
+The numbers are those of the rules in NOTES.md.
+
+**No second claim (1, 2).** Proved:
+- Every claim that's sent follows a search of its own for its serials, whose answer had no claim in
+  it at all, so it doesn't matter how the portal spells them.
+- A claim is made only of parts that were queued, each once. They're marked as sent first, which puts
+  them in doubt, and a save has succeeded since.
+- A part leaves doubt only when the portal answers its claim with a number, a 4xx or a 503 with
+  Retry-After, when that claim never left, when a search finds it, or when a search finds nothing
+  after the wait to settle. That wait ends no sooner than `settle_seconds` after the latest request,
+  or after this run got the portal's lock.
+- The claim number that's recorded for a part is one that the portal's answer gave for it. A search
+  finds it whatever the serial's case, and whatever spaces are around it.
 - A serial has one entry in the queue. No change to the queue alters a filed part or drops one that's
   in doubt, and only `remove` drops any other.
 
-Only tested, against simulated portals with lost answers, late requests, kills, power cuts, disk
-faults and several runs at once:
-- That the portal ends up with each covered serial in exactly one claim. This also takes waiting for
-  a claim to settle, reading the portal's answers and saving the queue, none of which is proved.
-- That request limits and waits are kept, also from one run to the next.
-- The local date, the grouping into claims, and the report.
+These proofs stop at the queue in memory. That it's saved whole, read back and shared safely between
+runs is only tested, and so are the addresses that requests go to. That the portal acts within
+`settle_seconds` is assumed.
+
+**Warranties (3).** It's proved that every part in a claim is under warranty on the date that was read
+after waiting for the portal's turn. Working out the local date is only tested.
+
+**No part goes missing (4).** Proved:
+- The report has a row for every part, except those filed before `--since`, in the right group. The
+  row has the claim number, the portal's or the warranty's reason for a refusal, or the reason that
+  was recorded for a waiting part's latest failure. A warranty's reason is true.
+- The work with a vendor counts as finished only if the queue then had nothing left to send it or ask it.
+- A part that has failed twice or more is never chosen ahead of one that has failed less, and it goes
+  with at most half as many parts as at its latest failure, rounded up.
+
+Only tested: which failures are recorded, that the other parts do get filed and the bad one can be
+removed, the order by warranty, the report's wording and layout, and its unknown serials.
+
+**Limits and waits (5, 6).** Proved:
+- Every request goes through a pacer, which has to give it a turn first and counts it afterwards.
+- In a run, no minute has more requests than the limit, however late each one arrives before it's
+  answered or has settled. That a request which had its turn still fits in the limiter's own count
+  is checked on every call.
+- A run gives no turn until every Retry-After that it has read is over, or for a minute after a 429
+  that has none.
+- The record that a run leaves gives the next one its count and its waits, unless the wall clock is
+  set forward. A request is noted there before it's sent.
+
+Only tested: that the record survives being written and read back, that runs take turns, that each
+portal has one pacer, and that the HTTP client doesn't resend on a connection that it has kept.
+
+**That anything is filed at all** is only tested, since a filer that never sent a request would keep
+the rules above. The tests use simulated portals with lost answers, late requests, parts that always
+fail, kills, power cuts, disk faults and several runs at once, and check that each covered serial ends
+up in exactly one claim.
