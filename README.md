@@ -75,10 +75,11 @@ after waiting for the portal's turn. Working out the local date is only tested.
 **No part goes missing (4).** Proved:
 - The report has a row for every part, except those filed before `--since`, in the right group. The
   row has the claim number, the portal's or the warranty's reason for a refusal, or the reason that
-  was recorded for a waiting part's latest failure. A warranty's reason is true.
+  was recorded for a waiting part's latest failure, unless its vendor has left the vendors file.
+  A warranty's reason is true.
 - The work with a vendor counts as finished only if the queue then had nothing left to send it or ask it.
-- A part that has failed twice or more is never chosen ahead of one that has failed less, and it goes
-  with at most half as many parts as at its latest failure, rounded up.
+- A part that has failed twice or more is never chosen ahead of one that has failed less and is still
+  to be tried in that run. Its next batch is at most half as large as its last, rounded up.
 
 Only tested: which failures are recorded, that the other parts do get filed and the bad one can be
 removed, the order by warranty, the report's wording and layout, and its unknown serials.

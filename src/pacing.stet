@@ -83,6 +83,11 @@ pub type Pacer {
       and @allowance.limit == old @allowance.limit
       and @settle_time == old @settle_time
   }
+  // The wait to settle can start again, but can't be cut short.
+  claim every method {
+    @settled_at == old @settled_at
+      or any Clock.monotonic() returned now { @settled_at == now + @settle_time }
+  }
 
 pub data LongWait { until: Moment }
 
