@@ -18,6 +18,9 @@ type FakePortal {
   fault: Fault? = none,
   drops_dashes: Bool = false,  // from the serials in a search's answer
   closed_until: MonotonicTime = MonotonicTime.distant_past(),
+  filing_takes: Duration = 0s,  // until then, a search misses the claim
+  claim_status: Int = 201,      // of a claim that it files. With 0, it hangs up
+  filed_at: Map<Text, MonotonicTime> = Map(),
 }
 
 // The portal answers this status to every request for this path that has this serial in it.
@@ -54,6 +57,7 @@ fn FakePortal.respond(edit self, request: PeerRequest) -> FakeResponse {
     ["POST", "search"] => {
       @searched = json.decode<Search>(request.body).serials
       var found = @claims.filter(one => one.serials.any(serial => @searched.has(serial)))
+      found.retain(one => (@filed_at.get(one.claim_number) else now) <= now)
       if @drops_dashes {
         for edit one in found {
           one.serials = one.serials.map(serial => serial.replace("-", ""))
@@ -77,7 +81,8 @@ fn FakePortal.respond(edit self, request: PeerRequest) -> FakeResponse {
 
       filed = Claim { claim_number: "{request.peer.upper_ascii()}-{@claims.size + 1}", serials }
       @claims.push(filed)
-      FakeResponse { status: 201, body: json.encode(filed) }
+      @filed_at[filed.claim_number] = now + @filing_takes
+      FakeResponse { status: @claim_status, body: json.encode(filed) }
     }
     ["GET", "claims"] => {
       start = (request.query.get("after") else "claim #0").trim_prefix("claim #").to_int()
@@ -391,6 +396,17 @@ test "after a kill, a part that was sent can't be removed, and the next run find
     expect run_command("remove A1").exit_code == 1
     expect run_command("report").stdout.contains("sent to acme, but not confirmed")
     expect run_command("file") == CommandResult { stdout: "acme: found A1 in claim ACME-1\n" }
+  })
+}
+
+test "a slow claim that's cut off before its timeout isn't filed again" {
+  with_depot(() => {
+    scan_drives(["A1"])
+    Peers.acme.filing_takes = 39s  // The timeout is 10 seconds, and it settles in 30 more.
+    if each(false, true) { kill_during_claim() } else { Peers.acme.claim_status = each(0, 504) }
+
+    expect run_command("file").stdout.ends_with("acme: found A1 in claim ACME-1\n")
+    expect_filed(["A1"])
   })
 }
 
