@@ -9,6 +9,7 @@ import ./vendors { Vendor }
 
 pub type HttpPortal { api: web.Client, pacer: Pacer }
   claim @api.retry is none
+  claim @api.timeout == @pacer.timeout
 
 pub fn HttpPortal.open(folder: Path, vendor: Vendor) -> HttpPortal {
   // The client must never repeat a request by itself, since the pacer wouldn't count that. So it

@@ -72,6 +72,7 @@ pub type Pacer {
   file: Path,
   lock: io.Lock,  // Only one run at a time talks to a portal.
   pub readonly allowance: Allowance,
+  pub readonly timeout: Duration,
   pub readonly settle_time: Duration,
   // By this time, the portal has done all that it ever will for our requests so far.
   pub readonly settled_at: MonotonicTime,
@@ -81,13 +82,11 @@ pub type Pacer {
     (old @allowance.history).is_prefix_of(@allowance.history)
       and @allowance.paused_until >= old @allowance.paused_until
       and @allowance.limit == old @allowance.limit
+      and @timeout == old @timeout
       and @settle_time == old @settle_time
   }
-  // The wait to settle can start again, but can't be cut short.
-  claim every method {
-    @settled_at == old @settled_at
-      or any Clock.monotonic() returned now { @settled_at == now + @settle_time }
-  }
+  // The wait to settle can't be cut short.
+  claim every method { @settled_at >= old @settled_at }
 
 pub data LongWait { until: Moment }
 
@@ -99,6 +98,7 @@ pub LongWait is Shown {
 pub fn Pacer.open(folder: Path, vendor: Vendor) -> Pacer {
   claim if succeeds {
     result.allowance.limit.n == vendor.requests_per_minute
+      and result.timeout == Duration.from_seconds(vendor.timeout_seconds)
       and result.settle_time == Duration.from_seconds(vendor.settle_seconds)
   }
 
@@ -116,10 +116,12 @@ pub fn Pacer.open(folder: Path, vendor: Vendor) -> Pacer {
       and (not usage.is_request_open or sleep_until(result.settled_at) returned _)
   }
 
-  // The run before this one may have been sending until it gave up the lock.
+  // The run before this one may have sent a request just as it gave up the lock.
   claim if succeeds {
     io.lock returned _ and after io.lock(_, _, _) returned _ {
-      any Clock.monotonic() returned now { result.settled_at == now + result.settle_time }
+      any Clock.monotonic() returned now {
+        result.settled_at == now + result.timeout + result.settle_time
+      }
     }
   }
 
@@ -128,6 +130,7 @@ pub fn Pacer.open(folder: Path, vendor: Vendor) -> Pacer {
   file: Path = "{folder}/portals/{vendor.name}.json"
   usage = load_usage(file)
 
+  timeout = Duration.from_seconds(vendor.timeout_seconds)
   settle_time = Duration.from_seconds(vendor.settle_seconds)
 
   // This doesn't depend on the date, or on what was saved.
@@ -136,7 +139,7 @@ pub fn Pacer.open(folder: Path, vendor: Vendor) -> Pacer {
 
   resumed =
     usage.resume(vendor.requests_per_minute, Instant { date: Clock.now(), now: Clock.monotonic() })
-  Pacer { file, lock, allowance: resumed, settle_time, settled_at }
+  Pacer { file, lock, allowance: resumed, timeout, settle_time, settled_at }
 }
 
 // Waits until no request so far, by this run or an earlier one, can still take effect.
@@ -172,6 +175,11 @@ pub fn Pacer.begin_request(self) -> MonotonicTime {
       and Pacer.save(is_request_open: true) returned _
   }
 
+  // A slow save doesn't come out of the portal's time.
+  claim if succeeds {
+    after Pacer.save(_, _) returned _ { Clock.monotonic returned result }
+  }
+
   turn = @wait_for_turn()
   @save(is_request_open: true)
   turn
@@ -180,8 +188,11 @@ pub fn Pacer.begin_request(self) -> MonotonicTime {
 // Counts the request that has just ended, even if it then fails to save the count.
 pub fn Pacer.end_request(edit self, turn: MonotonicTime, aftermath: Aftermath) {
   proved require @allowance.is_turn(turn)
+
+  // However soon the request ended, the portal has until its timeout, and then the time to settle.
+  claim @settled_at >= turn + @timeout + @settle_time
   claim any Clock.monotonic() returned now {
-    @settled_at == now + @settle_time
+    @settled_at >= now + @settle_time
       and @allowance.history
         == old @allowance.history
           + [Span { sent: turn, ended: if aftermath.may_act_later { @settled_at } else { now } }]
