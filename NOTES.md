@@ -42,7 +42,8 @@
 - A queued part that a search finds already claimed is recorded as filed, under that claim's number.
 - A part's filing date is the day on which we learned its claim number.
 - After a request with no clear answer, or a run that died during one, that portal gets no request
-  for `settle_seconds`.
+  until `settle_seconds` after the request's timeout, however soon it broke off. After a death, both
+  are counted from the start of the next run.
 - A 429 with no readable Retry-After means a wait of one minute. So does an answer whose headers
   are lost, which happens if they break off, or if the body of a 2xx does. A longer wait that they
   asked for is then missed.

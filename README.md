@@ -58,8 +58,9 @@ The numbers are those of the rules in NOTES.md.
   them in doubt, and a save has succeeded since.
 - A part leaves doubt only when the portal answers its claim with a number, a 4xx or a 503 with
   Retry-After, when that claim never left, when a search finds it, or when a search finds nothing
-  after the wait to settle. That wait ends no sooner than `settle_seconds` after the latest request,
-  or after this run got the portal's lock.
+  after the wait to settle. That wait ends no sooner than `settle_seconds` after the latest request
+  ended, or after its timeout would have. It also lasts for a timeout and `settle_seconds` after this
+  run got the portal's lock.
 - The claim number that's recorded for a part is one that the portal's answer gave for it. A search
   finds it whatever the serial's case, and whatever spaces are around it.
 - A serial has one entry in the queue. No change to the queue alters a filed part or drops one that's

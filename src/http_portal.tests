@@ -60,14 +60,14 @@ test "a claim is filed, and then a search finds it" {
 
 test "a claim with no clear answer may have been filed, and is left to settle" {
   hang_up: List<Step> = [Step { action: :close }]
-  (answer, next_second) = each(
-    (silence, 40),
-    (hang_up, 30),
-    (reply(500, ""), 30),
-    (reply(503, ""), 30),
-    (reply(504, ""), 30),
-    (reply(201, "<html>"), 30),
-    (reply(201, `{"claim_number":""}`), 30),
+  answer = each(
+    silence,
+    hang_up,
+    reply(500, ""),
+    reply(503, ""),
+    reply(504, ""),
+    reply(201, "<html>"),
+    reply(201, `{"claim_number":""}`),
   )
   heard = with_script([answer, reply(200, no_claims)], (edit connection) => {
     with Portal = edit connection {
@@ -77,7 +77,7 @@ test "a claim with no clear answer may have been filed, and is left to settle" {
     }
   })
 
-  expect heard[1].second == next_second
+  expect heard[1].second == 40  // That's the timeout, and then the time to settle.
 }
 
 test "a portal that throttles gets the wait that it asks for, or else a whole window" {

@@ -134,7 +134,7 @@ pub fn Pacer.open(folder: Path, vendor: Vendor) -> Pacer {
   settle_time = Duration.from_seconds(vendor.settle_seconds)
 
   // This doesn't depend on the date, or on what was saved.
-  settled_at = Clock.monotonic() + settle_time
+  settled_at = Clock.monotonic() + timeout + settle_time
   if usage.is_request_open { sleep_until(settled_at) }
 
   resumed =
@@ -180,9 +180,9 @@ pub fn Pacer.begin_request(self) -> MonotonicTime {
     after Pacer.save(_, _) returned _ { Clock.monotonic returned result }
   }
 
-  turn = @wait_for_turn()
+  _ = @wait_for_turn()
   @save(is_request_open: true)
-  turn
+  @wait_for_turn()  // It's still our turn, so this just reads the clock.
 }
 
 // Counts the request that has just ended, even if it then fails to save the count.
@@ -206,7 +206,7 @@ pub fn Pacer.end_request(edit self, turn: MonotonicTime, aftermath: Aftermath) {
   }
 
   now = Clock.monotonic()
-  @settled_at = now + @settle_time
+  @settled_at = max(@settled_at, max(now, turn + @timeout) + @settle_time)
   @allowance.count(Span {
     sent: turn,
     ended: if aftermath.may_act_later { @settled_at } else { now },

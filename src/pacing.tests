@@ -57,7 +57,8 @@ test "setting the clock back neither frees the window nor lengthens the wait" {
   expect seconds_in_new_run(limit: 1) == 61
 }
 
-// One request in a generated story. An unanswered one may arrive until it has settled.
+// One request in a generated story. An unanswered one may arrive until it has settled, which is 40
+// seconds after it was sent.
 data Request {
   idle_tenths: u8,  // of a second, before it
   travel_seconds: Travel,
@@ -65,7 +66,7 @@ data Request {
   requested_wait_seconds: u8?,
 }
 
-type Travel = Int where 0 <= it <= 29
+type Travel = Int where 0 <= it <= 39
 type Few = Int where 1 <= it <= 4
 
 test "however requests are delayed, the portal sees its limit and its waits kept" (

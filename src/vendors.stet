@@ -23,8 +23,8 @@ pub data Vendor {
   requests_per_minute: Count,
   parts_per_claim: Count,
   timeout_seconds: Seconds = 10,
-  // How long after we give up on a request the portal may still act on it, or its search may still
-  // miss what it did.
+  // How long after a request's timeout the portal may still act on it, or its search may still miss
+  // what it did.
   settle_seconds: Seconds = 60,
   warranty: warranty.Terms,
 }
