@@ -164,6 +164,38 @@ test "a wait is honored even if the answer that asks for it breaks off" {
   expect heard[1].second == next_second
 }
 
+test "a wait is honored by the portal's clock, in any header, and even if it can't be read" {
+  (answer, next_second) = each(
+    (asks_to_wait(429, "Sat, 01 Jan 2000 00:01:30 GMT\r\ndate: Sat, 01 Jan 2000 00:00:00 GMT"), 91),
+    (asks_to_wait(429, "1\r\nretry-after: 90"), 91),
+    (asks_to_wait(503, "soon"), 61),
+  )
+  heard = with_script([answer, reply(200, no_claims)], (edit connection) => {
+    with Portal = edit connection {
+      expect Portal.search(["A1"]) is :trouble(_)
+      expect Portal.search(["A1"]) is :found(_)
+    }
+  })
+
+  expect heard[1].second == next_second
+}
+
+test "a list whose answer breaks off is followed by a wait too" {
+  (head, next_second) = each(
+    ("HTTP/1.1 429 Busy\r\nretry-after: 45\r\ncontent-le", 61),
+    ("HTTP/1.1 200 OK\r\nretry-after: 90\r\ncontent-length: 50\r\n\r\n\{", 91),
+  )
+  broken: List<Step> = [test_peers.send(5, head), Step { action: :close }]
+  heard = with_script([broken, reply(200, no_claims)], (edit connection) => {
+    with Portal = edit connection {
+      expect Portal.list(none) is :trouble(_)
+      expect Portal.list(none) is :page(_)
+    }
+  })
+
+  expect heard[1].second == next_second
+}
+
 test "the parts are suspected of any failure, unless the portal was busy or never got them" {
   (answer, is_suspected) = each(
     (reply(400, ""), true),
