@@ -1,5 +1,6 @@
 // Speaks to a portal by the HTTP API in README.md.
 import json { Json }
+import time
 import web
 import ./allowance
 import ./pacing { Aftermath, Pacer }
@@ -153,15 +154,27 @@ fn HttpPortal.send(edit self, path: Url, request: web.Request) -> web.SendResult
   sent
 }
 
-// A request is left to settle unless it was clearly answered, and a wait is taken in full.
+// A request is left to settle unless it was clearly answered, and every wait is taken in full. One
+// whose length we don't know lasts a minute.
 spec fn follows_from(aftermath: Aftermath, sent: web.SendResult, now: Moment) -> Bool {
   is_done = sent is :response(response) and 200 <= response.status <= 299
-  (aftermath.may_act_later or is_done or is_turned_away(sent))
-    and if sent is :response(response) and response.retry_after(now, forever) is some(wait) {
-      aftermath.requested_wait == wait
-    } else {
-      sent.status() != 429 or aftermath.requested_wait == 60s
-    }
+  wait = aftermath.requested_wait else 0s
+  (aftermath.may_act_later or is_done or is_turned_away(sent)) and match sent {
+    :response(response) => honors(wait, response, now)
+    :lost(:bad_headers) => wait >= 60s
+    else => sent.status() is none or wait >= 60s
+  }
+}
+
+// A wait until a date has to be over by the portal's clock as well as ours.
+spec fn honors(wait: Duration, response: web.Response, now: Moment) -> Bool {
+  values = response.headers.all("retry-after")
+  (response.status != 429 or not values.is_empty() or wait >= 60s) and every value in values {
+    wait >= (time.parse_retry_after(value, now, forever) else 60s)
+      and if response.header("date") is some(date) and time.parse_http(date, now) is some(there) {
+        wait >= (time.parse_retry_after(value, there, forever) else 60s)
+      }
+  }
 }
 
 fn aftermath_of(sent: web.SendResult, now: Moment) -> Aftermath {

@@ -196,6 +196,47 @@ test "a list whose answer breaks off is followed by a wait too" {
   expect heard[1].second == next_second
 }
 
+// One Retry-After header in a generated answer.
+data Wait { seconds: u8, is_date: Bool }
+
+type Waits = List<Wait> where 1 <= it.size <= 3
+type Operation = search | file | list
+
+test "whatever the answer, and wherever it breaks off, the portal gets the wait that it sent" (
+  operation: Operation,
+  waits: Waits,
+  portal_lag_seconds: u8,
+  bytes_lost: u8,
+) {
+  status = each(200, 404, 429, 500, 503)
+  portal_now = Clock.now() - 1s * Int(portal_lag_seconds)
+  var answer = "HTTP/1.1 {status} X\r\ndate: {time.format_http(portal_now)}\r\n"
+  for wait in waits {
+    end = time.format_http(portal_now + 1s * Int(wait.seconds))
+    answer.add("retry-after: {if wait.is_date { end } else { "{wait.seconds}" }}\r\n")
+  }
+
+  body = no_claims.pad_end(100)
+  answer.add("content-length: {body.size}\r\n\r\n{body}")
+  arrived = answer.first_bytes(max(answer.size - bytes_lost, 1))
+  steps: List<Step> = [test_peers.send(5, arrived), Step { action: :close }]
+  heard = with_script([steps, reply(200, no_claims)], (edit connection) => {
+    with Portal = edit connection {
+      match operation {
+        :search => _ = Portal.search(["A1"])
+        :file => _ = Portal.file([drive("A1")])
+        :list => _ = Portal.list(none)
+      }
+
+      expect Portal.search(["A1"]) is :found(_)
+    }
+  })
+
+  longest = waits.map(wait => Int(wait.seconds)).max() else panic("there's at least one")
+  has_headers = bytes_lost <= body.size
+  expect heard[1].second >= if has_headers { longest } else { 60 }
+}
+
 test "the parts are suspected of any failure, unless the portal was busy or never got them" {
   (answer, is_suspected) = each(
     (reply(400, ""), true),
