@@ -4,6 +4,10 @@
 - **What is the portal's API?** The spec gives none, so README.md defines one, with no sign-in.
 - **How late can a portal act on a request that timed out?** No search can rule out a claim that is
   still on its way. Each vendor has a `settle_seconds`, and rule 1 depends on it being long enough.
+- **Is a minute enough for a wait that we couldn't read?** The HTTP client gives us no headers if
+  they break off, or if the body of a redirect does. We then wait a minute, and miss any longer wait
+  that they had. Headers that stall look like any other timeout, and get only the wait to settle.
+  The alternative is a longer wait after every such answer.
 - **Does anyone else use the depot's portal accounts?** Their claims are found by the search, unless
   one is filed between our search and our claim. Their requests aren't counted against the limit.
 - **How might a portal spell a serial?** We allow for case, and for spaces around it. If a search
@@ -44,9 +48,9 @@
 - After a request with no clear answer, or a run that died during one, that portal gets no request
   until `settle_seconds` after the request's timeout, however soon it broke off. After a death, both
   are counted from the start of the next run.
-- A 429 with no readable Retry-After means a wait of one minute. So does an answer whose headers
-  are lost, which happens if they break off, or if the body of a 2xx does. A longer wait that they
-  asked for is then missed.
+- A 429 with no Retry-After means a wait of one minute. So does a Retry-After that can't be read, and
+  an answer whose headers are lost. Of several waits the longest counts, and a wait until a date has
+  to be over by the portal's clock as well as ours.
 - A run leaves a portal for a later run after five failures in a row, when it can't send to it at
   all, or when it's asked to wait for over five minutes. The other vendors go on. A part that's
   turned away by itself, with an answer that a retry wouldn't change, is left for a later run too.

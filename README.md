@@ -90,8 +90,9 @@ removed, the order by warranty, the report's wording and layout, and its unknown
 - In a run, no minute has more requests than the limit, however late each one arrives before it's
   answered or has settled. That a request which had its turn still fits in the limiter's own count
   is checked on every call.
-- A run gives no turn until every Retry-After that it has read is over, or for a minute after a 429
-  that has none.
+- A run gives no turn until every Retry-After that the HTTP client gave it is over, by both clocks if
+  it's a date. It gives none for a minute after one that it can't read, a 429 that has none, or
+  headers that broke off.
 - The record that a run leaves gives the next one its count and its waits, unless the wall clock is
   set forward. A request is noted there before it's sent.
 

@@ -128,30 +128,51 @@ spec fn is_turned_away(sent: web.SendResult) -> Bool {
 fn HttpPortal.send(edit self, path: Url, request: web.Request) -> web.SendResult {
   // It makes one request, once the pacer has given it a turn.
   claim web.Http.send.calls.size <= 1
-  claim before web.Client.send(_, _, _) { Pacer.begin_request returned _ }
+  claim before web.Client.open(_, _, _, _) { Pacer.begin_request returned _ }
 
-  claim before web.Client.send(_, _, call) { call.body == request.body }
-  claim if succeeds {
-    last web.Client.send returned sent and identical(result, sent)
-  }
+  claim before web.Client.open(_, _, call, _) { call.body == request.body }
+  claim if succeeds { last fetch returned sent and identical(result, sent) }
 
   // The pacer is then told how that request ended.
-  claim after web.Client.send(_, _, _) returned _ { Pacer.end_request called }
+  claim after fetch(_, _, _, _) returned _ { Pacer.end_request called }
   claim before Pacer.end_request(_, turn, aftermath) {
     last Pacer.begin_request returned turn
-      and last web.Client.send returned sent
+      and last fetch returned sent
       and any Clock.now() returned now { follows_from(aftermath, sent, now) }
   }
 
   turn = @pacer.begin_request() catch e { fail Trouble { message: "{e}" } }
-
-  // With `truncate_body`, an error whose body breaks off still has its Retry-After.
-  sent = @api.send(path, web.Request { ..request, truncate_body: true })
+  sent = fetch(@api, path, request, @pacer.timeout)
   @pacer.end_request(turn, aftermath_of(sent, Clock.now())) catch e {
     fail Trouble { message: "{e}" }
   }
 
   sent
+}
+
+// Like the client's `send`, but an answer whose body breaks off still has its Retry-After.
+fn fetch(api: web.Client, path: Url, request: web.Request, timeout: Duration) -> web.SendResult {
+  // The result is the client's, or has the status, the headers and the pieces that the client read.
+  claim web.Client.open called
+  claim every web.Client.open(_, _, _, _) failed sent { identical(result, sent) }
+  claim every web.Client.open(_, _, _, _) returned call {
+    result is :response(response)
+      and response.status == call.response.status
+      and response.headers == call.response.headers
+  }
+
+  claim every web.Call.next(_, piece, _) returned has_piece {
+    not has_piece or result is :response(response) and response.body.contains(piece)
+  }
+
+  lenient = web.Request { ..request, truncate_body: true }
+  var call = api.open(path, lenient, time_limit: timeout) catch sent { return sent }
+
+  // This stays `truncated` unless the body is read to its end.
+  var response = web.Response { ..call.response, body: [] }, piece = List<u8>()
+  while call.next(edit piece) catch _ { return :response(response) } { response.body.extend(piece) }
+  response.truncated = call.response.truncated
+  :response(response)
 }
 
 // A request is left to settle unless it was clearly answered, and every wait is taken in full. One
@@ -179,18 +200,33 @@ spec fn honors(wait: Duration, response: web.Response, now: Moment) -> Bool {
 
 fn aftermath_of(sent: web.SendResult, now: Moment) -> Aftermath {
   :response(response) = sent else {
-    // If there's a status, the headers that came with it were lost, and they may have had a wait.
+    // Headers that were lost may have had a wait.
+    has_lost_headers = sent is :lost(:bad_headers) or sent.status() is not none
     return Aftermath {
       may_act_later: not did_nothing(sent),
-      requested_wait: if sent.status() is none { none } else { allowance.window },
+      requested_wait: if has_lost_headers { allowance.window } else { none },
     }
   }
 
-  unstated_wait: Duration? = if response.status == 429 { allowance.window } else { none }
   Aftermath {
     may_act_later: not response.ok() and not did_nothing(sent),
-    requested_wait: response.retry_after(now, limit: forever) else unstated_wait,
+    requested_wait: requested_wait(response, now),
   }
+}
+
+// Returns the longest wait that this answer can mean.
+fn requested_wait(response: web.Response, now: Moment) -> Duration? {
+  claim honors(result else 0s, response, now)
+
+  values = response.headers.all("retry-after")
+  if values.is_empty() and response.status == 429 { return allowance.window }
+
+  portal_now = time.parse_http(response.header("date") else "", now) else now
+  values.map(value => max(read_wait(value, now), read_wait(value, portal_now))).max()
+}
+
+fn read_wait(value: Str, now: Moment) -> Duration {
+  time.parse_retry_after(value, now, limit: forever) else allowance.window
 }
 
 // The client's own rule also trusts some other server errors, which the portal's API doesn't.
@@ -223,7 +259,8 @@ fn read_reply<T: Json + Owned>(sent: web.SendResult) -> T {
   }
 
   if response.truncated {
-    fail Trouble { message: "the portal's answer is too large", suspects_parts }
+    message = "the portal's answer broke off, or is too large"
+    fail Trouble { message, is_passing: true, suspects_parts }
   }
 
   json.decode<T>(response.body) catch e {

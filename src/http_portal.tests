@@ -151,7 +151,7 @@ test "a wait is honored even if the answer that asks for it breaks off" {
     ("HTTP/1.1 503 Busy\r\nretry-after: 90\r\ncontent-length: 50\r\n\r\nslow", 91),
     ("HTTP/1.1 429 Busy\r\ncontent-length: 50\r\n\r\nslow", 61),
     ("HTTP/1.1 429 Busy\r\nretry-af", 61),
-    ("HTTP/1.1 201 Created\r\nretry-after: 45\r\ncontent-length: 50\r\n\r\n\{", 61),
+    ("HTTP/1.1 201 Created\r\nretry-after: 45\r\ncontent-length: 50\r\n\r\n\{", 46),
   )
   broken: List<Step> = [test_peers.send(5, head), Step { action: :close }]
   heard = with_script([broken, reply(200, no_claims)], (edit connection) => {
