@@ -45,7 +45,7 @@ FakePortal is Portal {
   }
 }
 
-// The date is 2027-03-01.
+// It's 09:00 on 2027-03-01.
 with Clock = FakeClock.new(), Portal = FakePortal {}
 with Fs, Disk, FileInfo, FileControl = FakeDisk.new()
 
@@ -140,6 +140,20 @@ test "a warranty that ends during the wait for a turn isn't claimed" {
   scan([drive("A1", "2026-03-01"), drive("A2", "2026-03-02")])
   Portal.turn_takes = 24h
   file_all()
+  expect statuses() == ["queued", "RMA-1"]
+}
+
+test "a warranty that ends while another run holds the queue isn't claimed" {
+  scan([drive("A1", "2026-03-01"), drive("A2", "2026-03-02")])
+  _ = tasks.sleep(15h - 2s)
+  _ = tasks.all(
+    () => file_all(),
+    () => {
+      _lock = io.lock("data/")
+      tasks.sleep(4s)
+    },
+  )
+
   expect statuses() == ["queued", "RMA-1"]
 }
 

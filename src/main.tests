@@ -271,6 +271,37 @@ test "a filed part is listed on its day, and a refused one until it's removed" {
   })
 }
 
+test "a report that waits past midnight judges warranties by the new day" {
+  with_depot(() => {
+    _ = run_command("scan A1 HD-4T E12 2026-03-01")
+    wait(15h - 4s)
+    set_peer_behavior("acme", Behavior { delay: 8s })
+    (run, _) = tasks.all(
+      () => run_command("report"),
+      () => {
+        _ = tasks.sleep(6s)
+        expect run_command("scan A2 HD-4T E12 2027-03-02").exit_code == 0
+      },
+    )
+
+    expected = """
+      RMA report for 2027-03-02
+
+      Filed since 2027-03-01: 0
+
+      Refused: 1
+        A1  HD-4T  E12  2026-03-01  the warranty ended 1 day ago
+
+      Waiting: 1
+        A2  HD-4T  E12  2027-03-02  not yet sent to acme, 365 days left
+
+      Unknown to the depot: 0
+
+      """
+    expect run == CommandResult { stdout: expected }
+  })
+}
+
 test "days are counted in the depot's time zone" {
   files: [(Str, [u8])] = [("vendors.json", "[]")]
   scenarios.run(main, autostart: false, settings: ["TZ=HST10"], files: files, () => {
