@@ -75,7 +75,8 @@ fn Filer.file_batch(self, batch: Batch) {
       and every serial in searched { not claims.has(serial) }
   }
 
-  // Its parts are under warranty, by a date that was read after the wait for its turn.
+  // Its parts are under warranty, by a date that was read after the waits for its turn and for the
+  // queue.
   claim before Portal.file(claimed) {
     last Filer.today returned today
       and every part in claimed { @vendor.warranty.covers(part, today) }
@@ -84,6 +85,10 @@ fn Filer.file_batch(self, batch: Batch) {
   claim before Portal.file(_) {
     Portal.wait_for_turn returned :ready
       and after Portal.wait_for_turn() returned _ { Filer.today called }
+  }
+
+  claim before Portal.file(_) {
+    after io.lock(_, _, _) returned _ { Filer.today called }
   }
 
   // The queue marked just these parts as sent, and a save has succeeded since.

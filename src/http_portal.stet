@@ -45,6 +45,10 @@ pub HttpPortal is Portal {
   }
 
   fn wait_for_turn(self) -> Portal.wait_for_turn {
+    claim if result is :ready {
+      last Clock.monotonic returned now and @pacer.allowance.is_turn(now)
+    }
+
     _ = @pacer.wait_for_turn() catch e { return :trouble(Trouble { message: "{e}" }) }
     :ready
   }

@@ -126,6 +126,11 @@ fn print_report(folder: Path, since: time.Date, today: time.Date) -> u8 {
       and io.write_stdout(text) returned _
   }
 
+  // Its warranties are judged by a date that's no older than its queue.
+  claim before report.render(_, _, _, _, day) {
+    after store.load(_) returned _ { today_in returned day }
+  }
+
   all_vendors = load_vendors()
   listings = tasks.map(all_vendors, vendor => list_claims(folder, vendor))
 
@@ -137,7 +142,7 @@ fn print_report(folder: Path, since: time.Date, today: time.Date) -> u8 {
 fn run(options: Options) -> u8 {
   folder: Path = options.data?.path() else "data"
   time_zone = zone.local(system.time_zone())
-  today = time_zone.to_local(Clock.now()).date
+  today = today_in(time_zone)
   match options.command {
     :scan(serial, part_number, failure_code, purchased) => {
       part = Part {
@@ -156,6 +161,8 @@ fn run(options: Options) -> u8 {
 
   0
 }
+
+fn today_in(time_zone: Zone) -> time.Date { time_zone.to_local(Clock.now()).date }
 
 fn complain(message: Str) { Log.line("rma: {system.unquoted_line(message)}") }
 
