@@ -54,7 +54,8 @@
 - A run leaves a portal for a later run after five failures in a row, when it can't send to it at
   all, or when it's asked to wait for over five minutes. The other vendors go on. A part that's
   turned away by itself, with an answer that a retry wouldn't change, is left for a later run too.
-- One run at a time talks to each portal, so `report` waits for a `file` that's under way.
+- One run at a time talks to each portal, so `report` waits for a `file` that's under way. If
+  midnight passes meanwhile, it's the new day's report, and still lists the old day's filings.
 - Between runs, counts and waits are kept in data/portals/, under the vendor's name and by the wall
   clock. Renaming a vendor or setting the clock forward can cut one short, and so can a crash in the
   instant before a wait is saved. None of those can cause a second claim.

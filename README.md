@@ -71,13 +71,14 @@ runs is only tested, and so are the addresses that requests go to. That the port
 `settle_seconds` is assumed.
 
 **Warranties (3).** It's proved that every part in a claim is under warranty on the date that was read
-after waiting for the portal's turn. Working out the local date is only tested.
+after waiting for the portal's turn and for the queue. Two saves still come between that and the
+request. Working out the local date is only tested.
 
 **No part goes missing (4).** Proved:
 - The report has a row for every part, except those filed before `--since`, in the right group. The
   row has the claim number, the portal's or the warranty's reason for a refusal, or the reason that
   was recorded for a waiting part's latest failure, unless its vendor has left the vendors file.
-  A warranty's reason is true.
+  A warranty's reason is true on a date that was read after the queue was.
 - The work with a vendor counts as finished only if the queue then had nothing left to send it or ask it.
 - A part that has failed twice or more is never chosen ahead of one that has failed less and is still
   to be tried in that run. Its next batch is at most half as large as its last, rounded up.

@@ -104,7 +104,7 @@ fn Filer.file_batch(self, batch: Batch) {
 
   // The wait comes first, so that the warranties are checked on the day that the claim is sent.
   wait_for_turn()
-  claimed = @start_claim(batch.serials, @today())
+  claimed = @start_claim(batch.serials)
   if not claimed.is_empty() { @send_claim(claimed) }
 }
 
@@ -163,8 +163,8 @@ fn Filer.record_unclaimed(self, serials: [Code]) {
 }
 
 // This is saved before the claim is sent, so that a run that dies leaves the parts in doubt.
-fn Filer.start_claim(self, serials: [Code], today: Date) -> List<Part> {
-  store.change(@folder, (edit queue) => queue.start_claim(@vendor, serials, today))
+fn Filer.start_claim(self, serials: [Code]) -> List<Part> {
+  store.change(@folder, (edit queue) => queue.start_claim(@vendor, serials, @today()))
 }
 
 fn Filer.send_claim(self, claimed: [Part]) {

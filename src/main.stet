@@ -118,7 +118,7 @@ fn list_claims(folder: Path, vendor: Vendor) -> report.Listing {
   report.Listing { vendor: vendor.name, claims }
 }
 
-fn print_report(folder: Path, since: time.Date, today: time.Date) -> u8 {
+fn print_report(folder: Path, since: time.Date, time_zone: Zone) -> u8 {
   claim if succeeds {
     last store.load returned saved
       and last report.render(queue, _, _, _, _) returned text
@@ -135,7 +135,8 @@ fn print_report(folder: Path, since: time.Date, today: time.Date) -> u8 {
   listings = tasks.map(all_vendors, vendor => list_claims(folder, vendor))
 
   // The queue is read last, so that a part that was scanned and filed meanwhile isn't unknown.
-  io.write_stdout(report.render(store.load(folder), all_vendors, listings, since, today))
+  latest = store.load(folder)
+  io.write_stdout(report.render(latest, all_vendors, listings, since, today_in(time_zone)))
   if listings.any(listing => listing.claims is none) { 3 } else { 0 }
 }
 
@@ -156,7 +157,7 @@ fn run(options: Options) -> u8 {
     }
     :remove(serials) => remove(folder, serials.map(serial => code(serial, "serial")))
     :file => return file_claims(folder, time_zone)
-    :report(chosen) => return print_report(folder, chosen.since else today, today)
+    :report(chosen) => return print_report(folder, chosen.since else today, time_zone)
   }
 
   0
