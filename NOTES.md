@@ -54,6 +54,8 @@
 - A run leaves a portal for a later run after five failures in a row, when it can't send to it at
   all, or when it's asked to wait for over five minutes. The other vendors go on. A part that's
   turned away by itself, with an answer that a retry wouldn't change, is left for a later run too.
+- Two vendors can't have the same portal. Addresses count as the same if they differ only in http or
+  https, the host's case or final dot, a usual port, percent escapes, a final slash or a query.
 - One run at a time talks to each portal, so `report` waits for a `file` that's under way. If
   midnight passes meanwhile, it's the new day's report, and still lists the old day's filings.
 - Between runs, counts and waits are kept in data/portals/, under the vendor's name and by the wall

@@ -36,13 +36,27 @@ pub fn Vendor.site(self) -> web.Site {
   web.site(url)
 }
 
+// Where a portal is, however its address is spelled, and whether or not it's reached over TLS.
+data Location { host: Text, unusual_port: Int?, path: Text }
+
+fn Vendor.location(self) -> Location {
+  target = @site().destination() else panic("a site that's made from a URL has a host")
+  usual_port = if target.tls { 443 } else { 80 }
+  path = target.path_and_query.cut('?').0.trim_chars("/")
+  Location {
+    host: target.host.lower_ascii().trim_suffix("."),
+    unusual_port: if Int(target.port) == usual_port { none } else { Int(target.port) },
+    path: path.percent_decode() else path,
+  }
+}
+
 // Fails unless each portal has one limiter, and each part one vendor.
 pub fn check_all(vendors: [Vendor]) {
-  var names = Set<Name>(), portals = Set<Text>(), part_numbers = Set<Code>()
+  var names = Set<Name>(), portals = Set<Location>(), part_numbers = Set<Code>()
   for vendor in vendors {
-    address = vendor.site().address_of("/claims") else panic("a plain path has an address")
+    location = vendor.location()
     if not names.add(vendor.name) { fail error.other("two vendors are named {vendor.name}") }
-    if not portals.add(address) {
+    if not portals.add(location) {
       fail error.other("another vendor has the portal of {vendor.name}")
     }
 
