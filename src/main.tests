@@ -547,6 +547,19 @@ test "a part in doubt that can't be searched for stays in doubt, and doesn't hol
   })
 }
 
+test "a part in doubt that can't be searched for doesn't keep a failing part from being removed" {
+  with_depot(() => {
+    scan_drives(["A-1"])
+    kill_during_claim()
+    Peers.acme.drops_dashes = true
+
+    scan_drives(["A2"])
+    Peers.acme.fault = Fault { path: "claims", serial: "A2", status: 500 }
+    for _ in 0..each(3, 2, 1) { expect run_command("file").exit_code == 3 }
+    expect run_command("remove A2").exit_code == 0
+  })
+}
+
 test "whatever fails, each part ends up in one claim" {
   with_depot(() => {
     scan_drives(["A1", "A2", "A3"])
