@@ -9,7 +9,8 @@ shared type FakePortal {
   claim_count: Int = 0,
   answers_to_lose: Int = 0,
   turn_takes: Duration = 0s,
-  faults: Map<Text, Portal.file> = Map(),  // the answer to any claim that has this serial in it
+  faults: Map<Text, Portal.file> = Map(),     // the answer to any claim that has this serial in it
+  search_faults: Map<Text, Trouble> = Map(),  // the same for a search, once the serial has a claim
 }
 
 const no_answer = Trouble { message: "timed out", is_passing: true }
@@ -24,7 +25,15 @@ FakePortal is Portal {
     :ready
   }
 
-  fn search(self, _serials: [Code]) -> Portal.search { :found(@claims) }
+  fn search(self, serials: [Code]) -> Portal.search {
+    for serial in serials {
+      if @claims.has(serial) and @search_faults.get(serial) is some(fault) {
+        return :trouble(fault)
+      }
+    }
+
+    :found(@claims)
+  }
 
   fn list(self, _cursor: Str?) -> Portal.list { panic("the filer doesn't list claims") }
 
@@ -257,5 +266,38 @@ test "however many parts the portal fails on, all the others are filed in the en
 
   for n, status in statuses() {
     expect if conditions[n] is :sound { status.starts_with("RMA-") } else { status == "queued" }
+  }
+}
+
+// A part may be in doubt from the start, or once it's filed, with a search that always fails on it.
+type Snag = no_snag | breaks_portal | stuck(is_passing: Bool) | gets_stuck
+type Snags = List<Snag> where it.size <= 8
+
+test "whichever parts can't be searched for, a run leaves those that break the portal removable" (
+  snags: Snags,
+  parts_per_claim: ClaimSize,
+) {
+  drives = numbered_drives(snags.size)
+  scan(drives)
+  Portal.answers_to_lose = snags.size
+  for n, snag in snags {
+    serial = drives[n].serial
+    match snag {
+      :no_snag => {}
+      :breaks_portal => Portal.faults[serial] = :perhaps_filed(status_500)
+      :gets_stuck => Portal.search_faults[serial] = status_400
+      :stuck(is_passing) => {
+        store.change("data", (edit queue) => queue.record("acme", serial, :sent("acme")))
+        Portal.claims[serial] = "OLD"
+        Portal.search_faults[serial] = if is_passing { status_500 } else { status_400 }
+      }
+    }
+  }
+
+  for _ in snags {
+    file_all(parts_per_claim) catch Trouble(_) {}
+    for n, status in statuses() {
+      if snags[n] is :breaks_portal { expect status == "queued" }
+    }
   }
 }
