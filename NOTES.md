@@ -41,8 +41,8 @@
 - A portal doesn't say which part made a search or a claim fail, so the failure counts against all
   of them, unless the portal was busy or out of reach. From their second failure on, they go behind
   the parts that have failed less, in claims half as large each time.
-- Each run tries such parts again. Before it gives up on them, it searches for any claim that's in
-  doubt, so that they can be removed.
+- Each run tries such parts again. Before it gives up on them, it searches for each claim that it
+  has left in doubt, so that they can be removed.
 - A queued part that a search finds already claimed is recorded as filed, under that claim's number.
 - A part's filing date is the day on which we learned its claim number.
 - After a request with no clear answer, or a run that died during one, that portal gets no request

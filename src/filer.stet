@@ -22,40 +22,52 @@ pub fn Filer.file_all(self) {
       and set_aside.is_empty()
   }
 
-  @file_batches() catch Trouble(trouble) {
+  var failed_claims = List<List<Code>>()
+  @file_batches(edit failed_claims) catch Trouble(trouble) {
     // A part can't be removed while it's in doubt, and one that breaks the portal would always be.
-    if trouble.suspects_parts {
-      while retrying(() => @clear_up_doubt()) {}
-    }
-
+    if trouble.suspects_parts { @clear_up_doubt(failed_claims) }
     fail trouble
   }
 }
 
-// Returns false if nothing was in doubt.
-fn Filer.clear_up_doubt(self) -> Bool {
-  unconfirmed = store.load(@folder).unconfirmed(@vendor.name)
+// Each part is searched for along with the rest of its latest claim and no others, since a search
+// may always fail on some part that's in doubt.
+fn Filer.clear_up_doubt(self, failed_claims: [List<Code>]) {
+  var seen = Set<Code>()
+  for serials in reverse failed_claims {
+    latest = serials.filter(serial => seen.add(serial))
+    {
+      while retrying(() => @look_up_unconfirmed(latest)) {}
+    } catch Trouble(trouble) {
+      if trouble.is_passing or not trouble.suspects_parts { fail trouble }
+    }
+  }
+}
+
+// Returns false if none of these parts was in doubt.
+fn Filer.look_up_unconfirmed(self, serials: [Code]) -> Bool {
+  unconfirmed = store.load(@folder).unconfirmed(@vendor.name).filter(serial => serials.has(serial))
   if unconfirmed.is_empty() { return false }
 
-  _ = @look_up(Batch {
-    serials: unconfirmed.first_items(@vendor.parts_per_claim),
-    is_in_doubt: true,
-  })
-
+  _ = @look_up(Batch { serials: unconfirmed, is_in_doubt: true })
   true
 }
 
-fn Filer.file_batches(self) {
+fn Filer.file_batches(self, edit failed_claims: List<List<Code>>) {
   var set_aside = Map<Code, Trouble>()
-  while retrying(() => @file_next_batch(edit set_aside)) {}
+  while retrying(() => @file_next_batch(edit set_aside, edit failed_claims)) {}
   if set_aside.values().first() is some(trouble) { fail trouble }
 }
 
 // Returns false if there was nothing left to do. A part that the portal turns away by itself is set
 // aside for the rest of the run.
-fn Filer.file_next_batch(self, edit set_aside: Map<Code, Trouble>) -> Bool {
+fn Filer.file_next_batch(
+  self,
+  edit set_aside: Map<Code, Trouble>,
+  edit failed_claims: List<List<Code>>,
+) -> Bool {
   batch = store.load(@folder).next_batch(@vendor, @today(), set_aside.keys()) else return false
-  @file_batch(batch) catch Trouble(trouble) {
+  @file_batch(batch, edit failed_claims) catch Trouble(trouble) {
     if trouble.is_passing or not trouble.suspects_parts { fail trouble }
 
     // These parts would only be turned away again, but other batches may not be.
@@ -66,7 +78,7 @@ fn Filer.file_next_batch(self, edit set_aside: Map<Code, Trouble>) -> Bool {
   true
 }
 
-fn Filer.file_batch(self, batch: Batch) {
+fn Filer.file_batch(self, batch: Batch, edit failed_claims: List<List<Code>>) {
   // Each claim has a search of its own, which showed every one of its serials to be unclaimed.
   claim Portal.file.calls.size <= 1
   claim before Portal.file(claimed) {
@@ -105,7 +117,12 @@ fn Filer.file_batch(self, batch: Batch) {
   // The wait comes first, so that the warranties are checked on the day that the claim is sent.
   wait_for_turn()
   claimed = @start_claim(batch.serials)
-  if not claimed.is_empty() { @send_claim(claimed) }
+  if claimed.is_empty() { return }
+
+  @send_claim(claimed) catch Trouble(trouble) {
+    failed_claims.push(claimed.map(part => part.serial))
+    fail trouble
+  }
 }
 
 // Searches for these parts, records the answer, and returns true if none of them has a claim.
