@@ -118,6 +118,13 @@ test "a refusal counts only if it names one of the parts" {
   })
 }
 
+test "a refusal may begin with a byte-order mark, as any other answer may" {
+  refusal = reply(422, "\u{feff}" + `{"refused":[{"serial":"A1","reason":"seal broken"}]}`)
+  _ = with_script([refusal], (edit connection) => with Portal = edit connection {
+    expect Portal.file([drive("A1")]) is :refused(reasons) and reasons.get("A1") == "seal broken"
+  })
+}
+
 test "a search that fails never shows a serial as unclaimed" {
   answer = each(
     silence,
