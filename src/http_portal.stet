@@ -98,6 +98,14 @@ pub HttpPortal is Portal {
         and json.means(json.unmarked(response.body), ClaimReply { claim_number: number })
     }
 
+    claim if result is :refused(reasons) {
+      last HttpPortal.send returned sent
+        and last objections(read, asked) returned some(found)
+        and identical(read, sent)
+        and asked == claimed
+        and identical(found, reasons)
+    }
+
     // A claim counts as not filed only if it never left, or if the portal turned it away.
     claim if result is :not_filed(_) | :refused(_) {
       last HttpPortal.send returned sent and is_turned_away(sent)
@@ -288,6 +296,33 @@ fn may_depend_on_parts(sent: web.SendResult) -> Bool {
 
 // Returns none unless this is a refusal of at least one of the claimed parts.
 fn objections(sent: web.SendResult, claimed: [Part]) -> Map<Text, Text>? {
+  // Each reason is one that the portal gave for that serial.
+  claim if result is some(reasons) {
+    sent is :response(response) and response.status == 422 and any reply: RefusalReply {
+      json.means(json.unmarked(response.body), reply) and every serial: Code {
+        if reasons.get(serial) is some(reason) {
+          any one in reply.refused { one.reason == reason and parts.spells(one.serial, serial) }
+        }
+      }
+    }
+  }
+
+  // No refusal of a claimed part is overlooked.
+  claim every reply: RefusalReply {
+    if sent is :response(response)
+        and response.status == 422
+        and is_utf8(json.unmarked(response.body))
+        and json.means(json.unmarked(response.body), reply) {
+      every one in reply.refused {
+        every part in claimed {
+          if parts.spells(one.serial, part.serial) {
+            result is some(reasons) and reasons.has(part.serial)
+          }
+        }
+      }
+    }
+  }
+
   :response(response) = sent else return none
   if response.status != 422 { return none }
   reply = try json.try_decode<RefusalReply>(try response.body.utf8())
