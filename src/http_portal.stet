@@ -325,7 +325,7 @@ fn objections(sent: web.SendResult, claimed: [Part]) -> Map<Text, Text>? {
 
   :response(response) = sent else return none
   if response.status != 422 { return none }
-  reply = try json.try_decode<RefusalReply>(try response.body.utf8())
+  reply = json.decode<RefusalReply>(response.body) catch _ { return none }
   reasons = Map.of(reply.refused, one => (parts.normalize(one.serial), one.reason))
   if claimed.any(part => reasons.has(part.serial)) { reasons } else { none }
 }
