@@ -98,6 +98,12 @@ pub HttpPortal is Portal {
         and json.means(json.unmarked(response.body), ClaimReply { claim_number: number })
     }
 
+    // It's refused just if the answer has objections, and with those as its reasons.
+    claim after HttpPortal.send(_, _, _) returned sent {
+      any objections(read, asked) returned _ { identical(read, sent) and asked == claimed }
+    }
+
+    claim every objections(_, _) returned found { found is none or result is :refused(_) }
     claim if result is :refused(reasons) {
       last HttpPortal.send returned sent
         and last objections(read, asked) returned some(found)
