@@ -25,7 +25,8 @@ refused or mistyped, or that a portal keeps failing on. Any commands may run at 
 same `--data` folder.
 
 The exit code is 1 for a scan or removal that's turned away, 2 for a bad option or file, and 3 if the
-work with some portal couldn't be finished. It's always safe to run `file` again.
+work with some portal couldn't be finished. Output that can't be written ends a command with 2, 101
+or 141. It's always safe to run `file` again.
 
 ## Vendors
 vendors.json, or the file that `--vendors` names, is a list like [the demo's](demo/vendors.json).
@@ -35,7 +36,7 @@ vendors.json, or the file that `--vendors` names, is a list like [the demo's](de
 | `name`, `portal` | A short name, and the portal's address |
 | `requests_per_minute`, `parts_per_claim` | The portal's limits |
 | `timeout_seconds` | How long to wait for an answer. The default is 10 |
-| `settle_seconds` | How long after a timeout the portal may still file the claim, or its search still miss it. The default is 60. **If this is too short, a serial can be claimed twice** |
+| `settle_seconds` | How long after a timeout the portal may still file the claim, or its search still miss it. A claim that's cut off sooner gets the rest of its timeout too. The default is 60. **If this is too short, a serial can be claimed twice** |
 | `warranty.days` | The term for each part number, in capitals. A part goes to the vendor that lists it |
 | `warranty.excluded_failures` | Failure codes that aren't covered, in capitals. Optional |
 
@@ -53,7 +54,7 @@ The numbers are those of the rules in NOTES.md.
 
 **No second claim (1, 2).** Proved:
 - Every claim that's sent follows a search of its own for its serials, whose answer had no claim in
-  it at all, so it doesn't matter how the portal spells them.
+  it at all, so it doesn't matter how the answer spells them.
 - A claim is made only of parts that were queued, each once. They're marked as sent first, which puts
   them in doubt, and a save has succeeded since.
 - A part leaves doubt only when the portal answers its claim with a number, a 4xx or a 503 with
@@ -63,28 +64,33 @@ The numbers are those of the rules in NOTES.md.
   run got the portal's lock.
 - The claim number that's recorded for a part is one that the portal's answer gave for it. A search
   finds it whatever the serial's case, and whatever spaces are around it.
-- A serial has one entry in the queue. No change to the queue alters a filed part or drops one that's
-  in doubt, and only `remove` drops any other.
+- A serial has one entry in the queue. None of the queue's operations alters a filed part or drops one
+  that's in doubt, and only `remove` drops any other.
 
-These proofs stop at the queue in memory. That it's saved whole, read back and shared safely between
-runs is only tested, and so are the addresses that requests go to. That the portal acts within
-`settle_seconds` is assumed.
+These proofs stop at the queue in memory. That no command replaces it outright, and that it's saved
+whole, read back and shared safely between runs, is only tested. So are the addresses that requests go
+to, and that the pieces of an answer's body are joined in order. It's assumed that the portal acts
+within `settle_seconds`, and that its search finds a serial that somebody filed in another spelling.
 
 **Warranties (3).** It's proved that every part in a claim is under warranty on the date that was read
 after waiting for the portal's turn and for the queue. Two saves still come between that and the
 request. Working out the local date is only tested.
 
 **No part goes missing (4).** Proved:
-- The report has a row for every part, except those filed before `--since`, in the right group. The
-  row has the claim number, the portal's or the warranty's reason for a refusal, or the reason that
-  was recorded for a waiting part's latest failure, unless its vendor has left the vendors file.
-  A warranty's reason is true on a date that was read after the queue was.
-- The work with a vendor counts as finished only if the queue then had nothing left to send it or ask it.
+- A portal's refusal of a part is noticed if it spells the serial as we do, apart from case and spaces
+  around it, and the reason that's recorded is one that it gave for that serial.
+- A row of the report is made for every part, except those filed before `--since`, in the right
+  group. The row has the claim number, the portal's or the warranty's reason for a refusal, or the
+  reason that was recorded for a waiting part's latest failure, unless its vendor has left the
+  vendors file. A warranty's reason is true on a date that was read after the queue was.
+- The work with a vendor counts as finished only if the queue then had nothing left to send it or
+  ask it.
 - A part that has failed twice or more is never chosen ahead of one that has failed less and is still
   to be tried in that run. Its next batch is at most half as large as its last, rounded up.
 
 Only tested: which failures are recorded, that the other parts do get filed and the bad one can be
-removed, the order by warranty, the report's wording and layout, and its unknown serials.
+removed, the order by warranty, the exit codes, the report's wording, that its tables print each row,
+and its unknown serials.
 
 **Limits and waits (5, 6).** Proved:
 - Every request goes through a pacer, which has to give it a turn first and counts it afterwards.
@@ -97,8 +103,9 @@ removed, the order by warranty, the report's wording and layout, and its unknown
 - The record that a run leaves gives the next one its count and its waits, unless the wall clock is
   set forward. A request is noted there before it's sent.
 
-Only tested: that the record survives being written and read back, that runs take turns, that each
-portal has one pacer, and that the HTTP client doesn't resend on a connection that it has kept.
+Only tested: that the record survives being written and read back, with the right times, that runs
+take turns, that each portal has one pacer, that no wait is longer than it has to be, and that the
+HTTP client doesn't resend on a connection that it has kept.
 
 **That anything is filed at all** is only tested, since a filer that never sent a request would keep
 the rules above. The tests use simulated portals with lost answers, late requests, parts that always
