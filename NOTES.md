@@ -1,46 +1,7 @@
 # Notes
 
 ## Open questions
-- **What is the portal's API?** The spec gives none, so README.md defines one, with no sign-in.
-- **How late can a portal act on a request that timed out?** No search can rule out a claim that is
-  still on its way. Each vendor has a `settle_seconds`, and rule 1 depends on it being long enough.
-- **Is a minute enough for a wait that we couldn't read?** The HTTP client gives us no headers if
-  they break off, or if the body of a redirect does. We then wait a minute, and miss any longer wait
-  that they had. Headers that stall look like any other timeout, and get only the wait to settle.
-  The alternative is a longer wait after every such answer.
-- **Does anyone else use the depot's portal accounts?** Their claims are found by the search, unless
-  one is filed between our search and our claim. Their requests aren't counted against the limit.
-- **How might a portal spell a serial?** We allow for case, and for spaces around it. If a search
-  returns a claim in which we can't find any of the serials that we asked about, we take it that the
-  portal spells one differently, and the part waits with that reason. So a portal whose search also
-  returns near matches would hold up parts that have no claim. If the part was in doubt, it stays so
-  for good: it can't be removed, and every `file` exits with 3. The alternatives are to trust a search
-  for one serial, or to add a command that confirms a claim by hand.
-- **Should a part that a portal always fails on ever count as refused?** We say no, since a bare 400
-  or 500 doesn't say that it's the part's fault. It waits with that reason, and `file` exits with 3,
-  until it's filed or removed, or its warranty ends.
-- **Should an urgent part keep its place when it fails?** We say no. After two failures, even plain
-  timeouts, it goes behind the whole backlog, where its warranty could end. The alternative lets a bad
-  part delay the others.
-- **Should the report show where a portal and the queue disagree?** It lists only the serials that
-  the queue lacks, each with one claim for each portal. It doesn't show a serial that others have put
-  in two claims, or a claim for a part that we list as refused. Nor does the filer search the other
-  vendors' portals before it claims a serial.
-- **Should the daily report go back to the last one?** It starts at midnight, so a part that's filed
-  after one day's report is in the next only with `--since`.
-- **What identifies a portal?** Its counts and waits are kept under the vendor's name, so renaming the
-  vendor drops them, and two names for one host get a limit each. Keeping them under the address
-  would drop them when that changes instead. An id for each portal in vendors.json would survive both.
-- **Can the wall clock be trusted?** Between runs it's all that we have. Setting it forward cuts a
-  wait short. Setting it back lengthens one of over five minutes by as much, until the vendor's .json
-  file in data/portals/ is deleted. Deleting it is also the only way out of a Retry-After of years.
-- **Do several accounts or machines share the data folder?** We suppose not. Only the account that
-  made a portal's lock file can use it, and over NFS or SMB the queue's lock may not hold between
-  machines. Either would need other locks.
-- **Is the last day of a term covered?** We say yes. The purchase date is day 0, so a 365-day term
-  covers days 0 to 365. The day that counts is the one on which the claim is sent, not the scan's.
-- **Can two vendors use the same serial?** We say no: a serial names one part in the whole depot,
-  so a part that fails again after a repair can't be claimed a second time either.
+None.
 
 ## Rules that must always hold
 1. No serial is ever part of two claims, at the portal or in the queue.
@@ -51,6 +12,32 @@
 6. When a portal asks us to wait, it gets no request until that time is over.
 
 ## Other rules
+The owner has decided these:
+- The portal's API is the one in README.md, with no sign-in.
+- A portal acts on a request within `settle_seconds` of its timeout. Rule 1 depends on that.
+- If an answer's headers, or a redirect's body, break off, we wait a minute, and miss any longer wait
+  that they had. Headers that stall look like any other timeout, and get only the wait to settle.
+- Other people's claims are found by the search, unless one is filed between our search and our
+  claim. Their requests aren't counted against the limit. Only the part's own vendor is searched.
+- A portal may change a serial's case, or put spaces around it. If a search returns claims that have
+  none of the serials that we asked about, we take it that the portal spells one differently, and
+  the part waits with that reason. So near matches would hold up parts that have no claim.
+- A part that a portal always fails on never counts as refused. It waits with that reason, and `file`
+  exits with 3, until it's filed or removed, or its warranty ends.
+- An urgent part doesn't keep its place when it fails. After two failures, even plain timeouts, it
+  goes behind the whole backlog, where its warranty could end.
+- The daily report starts at midnight, so a part that's filed after one day's report is in the next
+  only with `--since`.
+- A vendor's name identifies its portal. So two host names for one portal get a limit each.
+- The wall clock is trusted between runs. Setting it back lengthens a wait of over five minutes by as
+  much, until the vendor's .json file in data/portals/ is deleted. Deleting it is also the only way
+  out of a Retry-After of years.
+- The purchase date is day 0 of a term, and its last day is covered, so a 365-day term covers days 0
+  to 365. The day that counts is the one on which the claim is sent, not the scan's.
+- A serial names one part in the whole depot, whatever its vendor. So a part that fails again after a
+  repair can't be claimed a second time.
+
+These are the program's own:
 - Serials, part numbers and failure codes are ASCII with no spaces, and their case is ignored.
 - A second scan of a serial is turned away, and so is a purchase date in the future.
 - Dates are in the machine's time zone, or TZ's.

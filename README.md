@@ -40,6 +40,13 @@ vendors.json, or the file that `--vendors` names, is a list like [the demo's](de
 | `warranty.days` | The term for each part number, in capitals. A part goes to the vendor that lists it |
 | `warranty.excluded_failures` | Failure codes that aren't covered, in capitals. Optional |
 
+## Take care
+- **Renaming a vendor can drop a wait.** A vendor's name identifies its portal, so the count of
+  requests and any wait that the portal asked for stay with the old name.
+- **Setting the clock forward can drop a wait** too, since it's all that one run has from the last.
+- **A data folder serves one account on one machine.** Only the account that made a portal's lock file
+  can use it, and over NFS or SMB the locks may not hold.
+
 ## The portal's API
 | Request | Answer |
 |-|-|
