@@ -16,7 +16,7 @@ type FakePortal {
   throttle_for: Duration? = none,  // the wait to ask for at the next claim
   objection: Text? = none,         // a serial to refuse
   fault: Fault? = none,
-  drops_dashes: Bool = false,  // from the serials in a search's answer
+  drops_dashes: Bool = false,  // from the serials in its answers
   closed_until: MonotonicTime = MonotonicTime.distant_past(),
   filing_takes: Duration = 0s,  // until then, a search misses the claim
   claim_status: Int = 201,      // of a claim that it files. With 0, it hangs up
@@ -58,13 +58,7 @@ fn FakePortal.respond(edit self, request: PeerRequest) -> FakeResponse {
       @searched = json.decode<Search>(request.body).serials
       var found = @claims.filter(one => one.serials.any(serial => @searched.has(serial)))
       found.retain(one => (@filed_at.get(one.claim_number) else now) <= now)
-      if @drops_dashes {
-        for edit one in found {
-          one.serials = one.serials.map(serial => serial.replace("-", ""))
-        }
-      }
-
-      FakeResponse { body: json.encode(Claims { claims: found }) }
+      FakeResponse { body: json.encode(Claims { claims: @respell(found) }) }
     }
     ["POST", "claims"] => {
       serials: List<Text> = json.decode<NewClaim>(request.body).parts.map(part => part.serial)
@@ -89,10 +83,15 @@ fn FakePortal.respond(edit self, request: PeerRequest) -> FakeResponse {
         else panic("that's not a cursor")
       page = @claims[start..].first_items(2)
       next: Text? = if start + 2 < @claims.size { "claim #{start + 2}" } else { none }
-      FakeResponse { body: json.encode(Claims { claims: page, next }) }
+      FakeResponse { body: json.encode(Claims { claims: @respell(page), next }) }
     }
     else => FakeResponse { status: 404 }
   }
+}
+
+fn FakePortal.respell(self, claims: [Claim]) -> List<Claim> {
+  if not @drops_dashes { return copy claims }
+  claims.map(one => Claim { ..one, serials: one.serials.map(serial => serial.replace("-", "")) })
 }
 
 fn FakePortal.serials(self) -> List<Text> { @claims.flat_map(one => one.serials) }
@@ -120,6 +119,10 @@ fn vendors_file() -> Text {
 
 fn with_depot(story: fn()) {
   scenarios.run(main, autostart: false, files: [("vendors.json", vendors_file())], story)
+}
+
+fn set_parts_per_claim(limit: Int) {
+  write_file("vendors.json", vendors_file().replace(`claim": 2`, "claim\": {limit}"))
 }
 
 // Scans drives that are well within their warranty.
@@ -456,6 +459,23 @@ test "a serial that the portal spells in its own way isn't claimed again" {
     expect Peers.acme.claims.size == 1
     expect run_command("report").stdout
       .contains("by itself: a search found claim ACME-1, but under another serial\n")
+  })
+}
+
+test "a claim that timed out is found by the same run, though the portal respells its serials" {
+  with_depot(() => {
+    serials: List<Text> = each(["SN-0", "SN-1", "SN-2"], ["SN-0", "SN1", "SN2"])
+    set_parts_per_claim(3)
+    scan_drives(serials.map(serial => serial[..]))
+    Peers.acme.drops_dashes = true
+    set_peer_behavior("acme", Behavior { path: "/claims", delay: 20s })
+    expect run_command("file").exit_code == 0
+
+    set_peer("acme", :ok)
+    expect_filed(serials)
+    expect Peers.acme.claims.size == 1
+    expect run_command("report").stdout.contains("\n  SN0  acme claim ACME-1\n")
+    expect run_command("file") == CommandResult {}
   })
 }
 
