@@ -5,6 +5,7 @@ import server/scenarios {
   peer_address, read_file, run_command, set_peer, set_peer_behavior, start_command, wait,
   write_file,
 }
+import ./samples { drive }
 
 // ## The fake portals
 
@@ -476,6 +477,35 @@ test "a claim that timed out is found by the same run, though the portal respell
     expect Peers.acme.claims.size == 1
     expect run_command("report").stdout.contains("\n  SN0  acme claim ACME-1\n")
     expect run_command("file") == CommandResult {}
+  })
+}
+
+// A part that's in doubt, and which of the portal's claims has it, if any does.
+data Doubt { is_respelled: Bool, place: Place? }
+
+type Place = Int where 0 <= it <= 2
+type Doubts = List<Doubt> where it.size <= 12
+type ClaimSize = Int where 1 <= it <= 12
+
+test "one run settles every doubt at a portal that answers, each by the part's own claim" (
+  doubts: Doubts,
+  parts_per_claim: ClaimSize,
+) {
+  with_depot(() => {
+    set_parts_per_claim(parts_per_claim)
+    Peers.acme.drops_dashes = true
+    Peers.acme.claims = List.filled_by(3, n => Claim { claim_number: "OLD-{n}", serials: [] })
+    var queue = depot.Queue.new()
+    for n, doubt in doubts {
+      serial = code(if doubt.is_respelled { "SN-{n}" } else { "SN{n}" }, "serial")
+      queue.add(drive(serial))
+      queue.record("acme", serial, :sent("acme"))
+      if doubt.place is some(place) { Peers.acme.claims[place].serials.push(serial) }
+    }
+
+    write_file("data/queue.json", json.encode(queue))
+    expect run_command("file").exit_code == 0
+    expect_filed(queue.entries.map((serial, _) => "{serial}").sorted())
   })
 }
 
