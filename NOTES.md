@@ -20,8 +20,9 @@ The owner has decided these:
 - Other people's claims are found by the search, unless one is filed between our search and our
   claim. Their requests aren't counted against the limit. Only the part's own vendor is searched.
 - A portal may change a serial's case, or put spaces around it. If a search returns claims that have
-  none of the serials that we asked about, we take it that the portal spells one differently, and
-  the part waits with that reason. So near matches would hold up parts that have no claim.
+  none of the serials that we asked about, we take it that the portal spells one differently. Parts
+  in doubt are then searched for one by one, and one whose own search returns such claims is filed
+  under the first. A part that isn't in doubt waits with that reason.
 - A part that a portal always fails on never counts as refused. It waits with that reason, and `file`
   exits with 3, until it's filed or removed, or its warranty ends.
 - An urgent part doesn't keep its place when it fails. After two failures, even plain timeouts, it

@@ -46,6 +46,9 @@ vendors.json, or the file that `--vendors` names, is a list like [the demo's](de
 - **Setting the clock forward can drop a wait** too, since it's all that one run has from the last.
 - **A data folder serves one account on one machine.** Only the account that made a portal's lock file
   can use it, and over NFS or SMB the locks may not hold.
+- **A portal is trusted to return no near matches.** If a search for one part in doubt returns claims,
+  and none has our spelling, the part is recorded under the first. A near match would give it another
+  part's claim. The report still lists the portal's spelling, such as SN0 for SN-0, as unknown.
 
 ## The portal's API
 | Request | Answer |
@@ -70,7 +73,8 @@ The numbers are those of the rules in NOTES.md.
   ended, or after its timeout would have. It also lasts for a timeout and `settle_seconds` after this
   run got the portal's lock.
 - The claim number that's recorded for a part is one that the portal's answer gave for it. A search
-  finds it whatever the serial's case, and whatever spaces are around it.
+  finds it whatever the serial's case, and whatever spaces are around it. A claim that doesn't have
+  the serial counts only if it's the first in the answer to a search for that part alone, in doubt.
 - A serial has one entry in the queue. None of the queue's operations alters a filed part or drops one
   that's in doubt, and only `remove` drops any other.
 

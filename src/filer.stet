@@ -130,31 +130,76 @@ fn Filer.look_up(self, batch: Batch) -> Bool {
   claim never uses Portal.file
   claim before Portal.search(_) { not batch.is_in_doubt or Portal.settle returned :settled }
 
-  // A part is recorded as filed only under the number that the search gave for it. It's queued
-  // again only if the search came after the wait to settle, and found nothing.
+  // A part is recorded as filed only under the number that the search gave for it. A claim that
+  // doesn't have its serial will do only if the part is in doubt, and was searched for by itself.
+  // It's queued again only if the search came after the wait to settle, and found nothing.
   claim before depot.Queue.record(_, vendor, serial, status) {
     vendor == @vendor.name
-      and last Portal.search(searched) returned :found(claims)
+      and last Portal.search(searched) returned answer
       and searched.has(serial)
-      and match status {
-        :filed(filing) => filing.vendor == vendor and claims.get(serial) == filing.claim_number
-        :queued => batch.is_in_doubt and every other in searched { not claims.has(other) }
-        :sent(_) | :refused(_, _) => false
+      and match (answer, status) {
+        (:found(claims), :filed(filing)) =>
+          filing.vendor == vendor and claims.get(serial) == filing.claim_number
+        (:respelled(number), :filed(filing)) => batch.is_in_doubt
+          and searched.size == 1
+          and filing.vendor == vendor
+          and filing.claim_number == number
+        (:found(claims), :queued) => batch.is_in_doubt
+          and every other in searched { not claims.has(other) }
+        else => false
       }
   }
 
   // A search that came sooner could miss a claim that's still on its way.
   if batch.is_in_doubt { settle() }
 
-  claims = @search(batch.serials)
-  if batch.serials.any(serial => claims.has(serial)) {
-    // The others need another search, since these claims may have them under another spelling.
-    @record_found(batch.serials, claims)
-    return false
-  }
+  finding = @search(batch)
+  if finding is :ambiguous { @search_one_by_one(batch.serials) }
+  finding is :unclaimed
+}
 
-  if batch.is_in_doubt { @record_unclaimed(batch.serials) }
-  true
+// A search is ambiguous if it returns claims, but doesn't show which of the parts they're for.
+type Finding = unclaimed | claimed | ambiguous
+
+fn Filer.search(self, batch: Batch) -> Finding {
+  match Portal.search(batch.serials) {
+    // The others need another search, since these claims may have them under another spelling.
+    :found(claims) if batch.serials.any(serial => claims.has(serial)) => {
+      @record_found(batch.serials, claims)
+      :claimed
+    }
+    :found(_) => {
+      if batch.is_in_doubt { @record_unclaimed(batch.serials) }
+      :unclaimed
+    }
+    :respelled(number) if batch.is_in_doubt => {
+      [serial] = batch.serials else return :ambiguous
+      @record_found(batch.serials, Map.of_pairs([(serial, number)]))
+      :claimed
+    }
+    :respelled(number) => {
+      message = "a search found claim {number}, but under another serial"
+      trouble = Trouble { message, suspects_parts: true }
+      @record_failure(batch.serials, trouble)
+      fail trouble
+    }
+    :trouble(trouble) => {
+      @record_failure(batch.serials, trouble)
+      fail trouble
+    }
+    :timed_out | :canceled | :malformed => fail interrupted()
+  }
+}
+
+// These parts are in doubt, and have had the wait to settle.
+fn Filer.search_one_by_one(self, serials: [Code]) {
+  for at, serial in serials {
+    _ = @search(Batch { serials: [serial], is_in_doubt: true }) catch Trouble(trouble) {
+      // Once some have left doubt, this step has done some good, and the next will take the rest.
+      if at > 0 { return }
+      fail trouble
+    }
+  }
 }
 
 fn Filer.record_found(self, serials: [Code], claims: Map<Text, ClaimNumber>) {
@@ -265,17 +310,6 @@ fn Filer.today(self) -> Date { @time_zone.to_local(Clock.now()).date }
 
 fn Filer.say(self, news: Str) {
   Console.print("{@vendor.name}: {printf.replace_control_chars(news)}")
-}
-
-fn Filer.search(self, serials: [Code]) -> Map<Text, ClaimNumber> {
-  match Portal.search(serials) {
-    :found(claims) => claims
-    :trouble(trouble) => {
-      @record_failure(serials, trouble)
-      fail trouble
-    }
-    :timed_out | :canceled | :malformed => fail interrupted()
-  }
 }
 
 fn settle() {

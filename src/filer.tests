@@ -301,3 +301,23 @@ test "whichever parts can't be searched for, a run leaves those that break the p
     }
   }
 }
+
+// ## Serials that a portal respells
+
+test "parts that are searched for one by one settle once, and only failures in a row end the run" {
+  drives = numbered_drives(12)
+  scan(drives)
+  store.change(
+    "data",
+    (edit queue) => for part in drives { queue.record("acme", part.serial, :sent("acme")) },
+  )
+  for n in 0..6 {
+    Portal.search.answer_next(:respelled("ANY"))
+    for _ in 0..2 { Portal.search.answer_next(:respelled("OLD-{n}")) }
+    if n < 5 { Portal.search.answer_next(:trouble(no_answer)) }
+  }
+
+  file_all(parts_per_claim: 12)
+  expect statuses() == List.filled_by(12, n => "OLD-{n / 2}")
+  expect Portal.settle.calls.size == 6 and Portal.file never called
+}

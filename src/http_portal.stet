@@ -71,6 +71,20 @@ pub HttpPortal is Portal {
         }
     }
 
+    claim if result is :respelled(number) {
+      last HttpPortal.send returned :response(response)
+        and 200 <= response.status <= 299
+        and any reply: SearchReply {
+          json.means(json.unmarked(response.body), reply)
+            and reply.claims.first()?.claim_number == number
+            and every serial in serials {
+              every one in reply.claims {
+                every text in one.serials { not parts.spells(text, serial) }
+              }
+            }
+        }
+    }
+
     body = json.encode(SearchRequest { serials })
     request = web.Request { method: "POST", body: :json(body), effect: :reads }
     reply = read_reply<SearchReply>(@send("/search", request)) catch e { return :trouble(e) }
@@ -78,8 +92,7 @@ pub HttpPortal is Portal {
 
     // The portal takes this claim for a match, so it may spell a serial in some way of its own.
     if reply.claims.first() is some(stray) and not serials.any(serial => found.has(serial)) {
-      message = "a search found claim {stray.claim_number}, but under another serial"
-      return :trouble(Trouble { message, suspects_parts: true })
+      return :respelled(stray.claim_number)
     }
 
     :found(found)

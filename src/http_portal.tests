@@ -133,12 +133,17 @@ test "a search that fails never shows a serial as unclaimed" {
     reply(200, "\{}"),
     reply(200, `{"claims":null}`),
     reply(200, `{"claims":[{"claim_number":"RMA-7"}]}`),
-    reply(200, `{"claims":[{"claim_number":"RMA-7","serials":[]}]}`),
-    reply(200, `{"claims":[{"claim_number":"RMA-7","serials":["A1\u00a0"]}]}`),
-    reply(200, `{"claims":[{"claim_number":"RMA-7","serials":["A-001"]}]}`),
   )
   _ = with_script([answer], (edit connection) => with Portal = edit connection {
     expect Portal.search(["A1"]) is :trouble(_)
+  })
+}
+
+test "a search whose claims have none of our spellings gives the first of them" {
+  serials = each("[]", `["A1\u00a0"]`, `["A-001"]`)
+  body = `{"claims":[{"claim_number":"RMA-7","serials":?},{"claim_number":"RMA-2","serials":?}]}`
+  _ = with_script([reply(200, body.replace("?", serials))], (edit connection) => {
+    with Portal = edit connection { expect Portal.search(["A1"]) == :respelled("RMA-7") }
   })
 }
 

@@ -16,7 +16,7 @@ type FakePortal {
   searched: List<Text> = [],       // the serials of the last request, if that was a search
   throttle_for: Duration? = none,  // the wait to ask for at the next claim
   objection: Text? = none,         // a serial to refuse
-  fault: Fault? = none,
+  faults: List<Fault> = [],
   drops_dashes: Bool = false,  // from the serials in its answers
   closed_until: MonotonicTime = MonotonicTime.distant_past(),
   filing_takes: Duration = 0s,  // until then, a search misses the claim
@@ -48,10 +48,10 @@ fn FakePortal.respond(edit self, request: PeerRequest) -> FakeResponse {
   expect now >= @closed_until
 
   searched = replace(edit @searched, [])
-  if @fault is some(fault)
-      and request.route == ["POST", fault.path]
-      and request.body.contains("\"{fault.serial}\"") {
-    return FakeResponse { status: fault.status }
+  for fault in @faults {
+    if request.route == ["POST", fault.path] and request.body.contains("\"{fault.serial}\"") {
+      return FakeResponse { status: fault.status }
+    }
   }
 
   match request.route {
@@ -449,17 +449,27 @@ test "a serial that the portal spells in its own way isn't claimed again" {
   with_depot(() => {
     scan_drives(["A1", "A-2"])
     Peers.acme.drops_dashes = true
-    if each(true, false) {
-      kill_during_claim()
-    } else {
-      Peers.acme.claims.push(Claim { claim_number: "ACME-1", serials: ["A1", "A-2"] })
-    }
+    Peers.acme.claims.push(Claim { claim_number: "ACME-1", serials: ["A1", "A-2"] })
 
     run = run_command("file")
     expect run.exit_code == 3 and run.stdout == "acme: found A1 in claim ACME-1\n"
     expect Peers.acme.claims.size == 1
     expect run_command("report").stdout
       .contains("by itself: a search found claim ACME-1, but under another serial\n")
+  })
+}
+
+test "after a kill, a serial that the portal spells in its own way is found by the next run" {
+  with_depot(() => {
+    scan_drives(["A1", "A-2"])
+    Peers.acme.drops_dashes = true
+    kill_during_claim()
+
+    expect run_command("file") == CommandResult {
+      stdout: "acme: found A1 in claim ACME-1\nacme: found A-2 in claim ACME-1\n",
+    }
+
+    expect Peers.acme.claims.size == 1
   })
 }
 
@@ -552,7 +562,7 @@ test "a part that the portal always fails on doesn't hold up the others" {
   with_depot(() => {
     scan_drives(["A1", "A2", "A3", "A4"])
     status: u16 = each(400, 500)
-    Peers.acme.fault = Fault { path: each("claims", "search"), serial: "A1", status }
+    Peers.acme.faults.push(Fault { path: each("claims", "search"), serial: "A1", status })
     expect run_command("file").exit_code == 3
     expect_filed(["A2", "A3", "A4"])
 
@@ -562,7 +572,7 @@ test "a part that the portal always fails on doesn't hold up the others" {
     expect run_command("report").stdout
       .contains("; it was last tried by itself: the portal answered with status {status}\n")
 
-    Peers.acme.fault = none
+    Peers.acme.faults.clear()
     expect run_command("file").exit_code == 0
     expect_filed(["A1", "A2", "A3", "A4", "A5"])
   })
@@ -571,7 +581,7 @@ test "a part that the portal always fails on doesn't hold up the others" {
 test "a part that the portal always fails on can be removed" {
   with_depot(() => {
     scan_drives(["A1", "A2"])
-    Peers.acme.fault = Fault { path: "claims", serial: "A1", status: each(400, 500) }
+    Peers.acme.faults.push(Fault { path: "claims", serial: "A1", status: each(400, 500) })
     expect run_command("file").exit_code == 3
     expect run_command("remove A1").exit_code == 0
     expect run_command("file") == CommandResult {}
@@ -585,14 +595,14 @@ test "a part in doubt that can't be searched for stays in doubt, and doesn't hol
     kill_during_claim()
     scan_drives(["A2"])
     status: u16 = each(400, 500)
-    Peers.acme.fault = Fault { path: "search", serial: "A1", status }
+    Peers.acme.faults.push(Fault { path: "search", serial: "A1", status })
     expect run_command("file").stdout == "acme: filed A2 in claim ACME-2\n"
     expect run_command("remove A1").exit_code == 1
     expect run_command("report").stdout.contains(
       "not confirmed; it was last tried by itself: the portal answered with status {status}\n"
     )
 
-    Peers.acme.fault = none
+    Peers.acme.faults.clear()
     expect run_command("file") == CommandResult { stdout: "acme: found A1 in claim ACME-1\n" }
   })
 }
@@ -601,10 +611,10 @@ test "a part in doubt that can't be searched for doesn't keep a failing part fro
   with_depot(() => {
     scan_drives(["A-1"])
     kill_during_claim()
-    Peers.acme.drops_dashes = true
+    Peers.acme.faults.push(Fault { path: "search", serial: "A-1", status: 400 })
 
     scan_drives(["A2"])
-    Peers.acme.fault = Fault { path: "claims", serial: "A2", status: 500 }
+    Peers.acme.faults.push(Fault { path: "claims", serial: "A2", status: 500 })
     for _ in 0..each(3, 2, 1) { expect run_command("file").exit_code == 3 }
     expect run_command("remove A2").exit_code == 0
   })
@@ -622,7 +632,7 @@ test "whatever fails, each part ends up in one claim" {
 test "whatever fails while a bad part is being picked out, each other part ends up in one claim" {
   with_depot(() => {
     scan_drives(["A1", "A2"])
-    Peers.acme.fault = Fault { path: "claims", serial: "A1", status: 500 }
+    Peers.acme.faults.push(Fault { path: "claims", serial: "A1", status: 500 })
     _ = simulate(() => run_command("file"))
     expect run_command("file").exit_code == 3
     expect run_command("remove A1").exit_code == 0

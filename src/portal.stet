@@ -28,8 +28,10 @@ pub port Portal {
   wait_for_turn() within forever -> ready | trouble(Trouble)
 
   // Finds the claim of each of these serials that has one. It may miss one that the portal spells
-  // oddly, but only if it finds another.
-  search(serials: [Code]) within forever -> found(Map<Text, ClaimNumber>) | trouble(Trouble)
+  // oddly, but only if it finds another. If the portal returns claims, and none has any of these
+  // serials as we spell them, the answer is `respelled`, with the first of those claims.
+  search(serials: [Code]) within forever
+    -> found(Map<Text, ClaimNumber>) | respelled(ClaimNumber) | trouble(Trouble)
 
   // Files one claim for all of these parts, or for none. A refusal has the reason for each part
   // that the portal objects to, and there's at least one.
