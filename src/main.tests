@@ -243,6 +243,35 @@ test "the report lists the serials that only a portal knows, from every page" {
   })
 }
 
+fn FakePortal.file_by_hand(edit self, claim_number: Text, serials: List<Text>) {
+  @claims.push(Claim { claim_number, serials })
+}
+
+test "the report ends with the double claims, and the refused parts that have a claim" {
+  with_depot(() => {
+    _ = run_command("scan OLD HD-4T E12 2020-01-01")
+    Peers.acme.file_by_hand("ACME-1", ["TWICE"])
+    Peers.acme.file_by_hand("ACME-2", ["TWICE"])
+    Peers.acme.file_by_hand("ACME-3", ["OLD"])
+    Peers.acme.file_by_hand("ACME-4", ["OTHER"])
+    Peers.bolt.file_by_hand("BOLT-1", ["OTHER"])
+    expected = """
+      Unknown to the depot: 3
+        TWICE  acme claim ACME-2
+        OTHER  acme claim ACME-4
+        OTHER  bolt claim BOLT-1
+
+      Disagreements: 3
+        OLD    acme claim ACME-3
+        OTHER  acme claim ACME-4, bolt claim BOLT-1
+        TWICE  acme claim ACME-1, acme claim ACME-2
+
+      """
+    run = run_command(each("report", "report --since 2030-01-01"))
+    expect run.exit_code == 0 and run.stdout.ends_with(expected)
+  })
+}
+
 test "a portal that can't be listed is named, and the rest of the report is printed" {
   with_depot(() => {
     scan_drives(["A1"])
