@@ -5,7 +5,7 @@ import server/scenarios {
   peer_address, read_file, run_command, set_peer, set_peer_behavior, start_command, wait,
   write_file,
 }
-import ./samples { drive }
+import ./samples { date, drive }
 
 // ## The fake portals
 
@@ -22,6 +22,7 @@ type FakePortal {
   filing_takes: Duration = 0s,  // until then, a search misses the claim
   claim_status: Int = 201,      // of a claim that it files. With 0, it hangs up
   filed_at: Map<Text, MonotonicTime> = Map(),
+  list_fails_at: Int? = none,  // the position of the first claim on a page that it can't give
 }
 
 // The portal answers this status to every request for this path that has this serial in it.
@@ -82,6 +83,7 @@ fn FakePortal.respond(edit self, request: PeerRequest) -> FakeResponse {
     ["GET", "claims"] => {
       start = (request.query.get("after") else "claim #0").trim_prefix("claim #").to_int()
         else panic("that's not a cursor")
+      if start == @list_fails_at { return FakeResponse { status: 500 } }
       page = @claims[start..].first_items(2)
       next: Text? = if start + 2 < @claims.size { "claim #{start + 2}" } else { none }
       FakeResponse { body: json.encode(Claims { claims: @respell(page), next }) }
@@ -270,6 +272,72 @@ test "the report ends with the double claims, and the refused parts that have a 
     run = run_command(each("report", "report --since 2030-01-01"))
     expect run.exit_code == 0 and run.stdout.ends_with(expected)
   })
+}
+
+// One claim in a portal's list. Numbers may repeat, in one list or in both.
+data Listed { number: Place, serials: FewSerials, is_lower_case: Bool }
+
+type Serial = waiting | turned_down | stranger | in_doubt | filed | expired
+type FewSerials = List<Serial> where it.size <= 3
+type Listing = List<Listed> where it.size <= 6
+type Place = Int where 0 <= it <= 2
+
+test "whatever the portals list, the report has just the disagreements, even if a list breaks off" (
+  at_acme: Listing,
+  at_bolt: Listing,
+  does_acme_break_off: Bool,
+) {
+  with_depot(() => {
+    var queue = depot.Queue.new()
+    queue.add(drive("EXPIRED", "2020-01-01"))
+    for serial in ["WAITING", "TURNED_DOWN", "IN_DOUBT", "FILED"] {
+      queue.add(drive(code(serial, "serial")))
+    }
+
+    queue.record("acme", "TURNED_DOWN", :refused("acme", "seal broken"))
+    queue.record("acme", "IN_DOUBT", :sent("acme"))
+    filing = depot.Filing { vendor: "acme", claim_number: "RMA-0", recorded: date("2027-01-01") }
+    queue.record("acme", "FILED", :filed(filing))
+    write_file("data/queue.json", json.encode(queue))
+
+    Peers.acme.claims = at_acme.map(listed => listed.as_claim())
+    Peers.bolt.claims = at_bolt.map(listed => listed.as_claim())
+    is_cut = does_acme_break_off and at_acme.size > 4
+    if is_cut { Peers.acme.list_fails_at = 4 }
+
+    var expected = List<Text>()
+    for serial in Serial.all.sorted_by(serial => serial.name) {
+      var claims = List<Text>()
+      for listed in at_acme.first_items(if is_cut { 4 } else { 6 }) {
+        if listed.serials.has(serial) { claims.push_unique("acme claim RMA-{listed.number}") }
+      }
+
+      for listed in at_bolt {
+        if listed.serials.has(serial) { claims.push_unique("bolt claim RMA-{listed.number}") }
+      }
+
+      if claims.size >= if serial is :turned_down | :expired { 1 } else { 2 } {
+        expected.push("{serial.name.upper_ascii()} {claims.join(", ")}")
+      }
+    }
+
+    run = run_command("report")
+    expect run.exit_code == if is_cut { 3 } else { 0 }
+    expect read_file("data/queue.json") == json.encode(queue)
+    ending = run.stdout.cut_text("\n\nDisagreements: ").1 else ""
+    lines: List<Text> = ending.lines().map(line => line.words().list().join(" "))
+    expect lines == if expected.is_empty() { [] } else { ["{expected.size}"] + expected }
+  })
+}
+
+fn Listed.as_claim(self) -> Claim {
+  serials: List<Text> = @serials.map(serial => if @is_lower_case {
+    " {serial.name}"
+  } else {
+    serial.name.upper_ascii()
+  })
+
+  Claim { claim_number: "RMA-{@number}", serials }
 }
 
 test "a portal that can't be listed is named, and the rest of the report is printed" {
@@ -522,7 +590,6 @@ test "a claim that timed out is found by the same run, though the portal respell
 // A part that's in doubt, and which of the portal's claims has it, if any does.
 data Doubt { is_respelled: Bool, place: Place? }
 
-type Place = Int where 0 <= it <= 2
 type Doubts = List<Doubt> where it.size <= 12
 type ClaimSize = Int where 1 <= it <= 12
 
