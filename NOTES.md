@@ -10,6 +10,8 @@ None.
 4. No scanned part goes missing: it's filed, or it's reported with the reason why it isn't.
 5. A portal never gets more requests than its limit in any window, even from several runs.
 6. When a portal asks us to wait, it gets no request until that time is over.
+7. A double claim that the portals list is always in the report.
+8. A part in doubt gets a claim number only from its portal's answer about it.
 
 ## Other rules
 The owner has decided these:
@@ -29,6 +31,9 @@ The owner has decided these:
   goes behind the whole backlog, where its warranty could end.
 - The daily report starts at midnight, so a part that's filed after one day's report is in the next
   only with `--since`.
+- The report's disagreements are sorted by serial, and their claims follow the vendors file and then
+  the portal's list. A claim that's listed twice counts once. They don't depend on `--since`, and
+  change neither the queue nor the exit code. With none, the section is left out.
 - A vendor's name identifies its portal. So two host names for one portal get a limit each.
 - The wall clock is trusted between runs. Setting it back lengthens a wait of over five minutes by as
   much, until the vendor's .json file in data/portals/ is deleted. Deleting it is also the only way
@@ -67,6 +72,8 @@ These are the program's own:
   https, the host's case or final dot, a usual port, percent escapes, a final slash or a query.
 - One run at a time talks to each portal, so `report` waits for a `file` that's under way. If
   midnight passes meanwhile, it's the new day's report, and still lists the old day's filings.
+- If a portal's list fails partway, the pages that were read count for the disagreements, but not for
+  the unknown serials.
 - Between runs, counts and waits are kept in data/portals/, under the vendor's name and by the wall
   clock. A crash or a failed save can lose a wait that has just been asked for. Losing a count or a
   wait can't cause a second claim.

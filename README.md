@@ -20,9 +20,10 @@ claim unanswered.
     kill $!
 
 `report` lists the parts filed today (or `--since DATE`), all that are refused or waiting, with the
-reasons, and the serials that a portal has and the queue doesn't. `remove` takes out parts that were
-refused or mistyped, or that a portal keeps failing on. Any commands may run at once, if they use the
-same `--data` folder.
+reasons, and the serials that a portal has and the queue doesn't. It ends with any disagreements:
+serials that the portals list in two or more claims, and refused parts that have a claim. `remove`
+takes out parts that were refused or mistyped, or that a portal keeps failing on. Any commands may run
+at once, if they use the same `--data` folder.
 
 The exit code is 1 for a scan or removal that's turned away, 2 for a bad option or file, and 3 if the
 work with some portal couldn't be finished. Output that can't be written ends a command with 2, 101
@@ -62,7 +63,7 @@ A 4xx, or a 503 with Retry-After, means that nothing was done. Any answer may ha
 ## What's proved, and what's tested
 The numbers are those of the rules in NOTES.md.
 
-**No second claim (1, 2).** Proved:
+**No second claim (1, 2, 8).** Proved:
 - Every claim that's sent follows a search of its own for its serials, whose answer had no claim in
   it at all, so it doesn't matter how the answer spells them.
 - A claim is made only of parts that were queued, each once. They're marked as sent first, which puts
@@ -102,6 +103,11 @@ request. Working out the local date is only tested.
 Only tested: which failures are recorded, that the other parts do get filed and the bad one can be
 removed, the order by warranty, the exit codes, the report's wording, that its tables print each row,
 and its unknown serials.
+
+**Double claims are reported (7).** It's proved that no serial or claim is dropped from the pages of a
+portal's list that were read, and that a row is made for each serial that the lists have in two claims,
+and each refused part that they have in one. That each vendor's list gets to the report, which claims a
+row names, the order, and that there are no other rows, are only tested.
 
 **Limits and waits (5, 6).** Proved:
 - Every request goes through a pacer, which has to give it a turn first and counts it afterwards.

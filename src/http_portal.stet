@@ -5,7 +5,7 @@ import web
 import ./allowance
 import ./pacing { Aftermath, Pacer }
 import ./parts { Code, Part }
-import ./portal { ClaimNumber, Page, Portal, Trouble }
+import ./portal { ClaimNumber, Listed, Page, Portal, Trouble }
 import ./vendors { Vendor }
 
 pub type HttpPortal { api: web.Client, pacer: Pacer }
@@ -142,10 +142,29 @@ pub HttpPortal is Portal {
   }
 
   fn list(edit self, cursor: Str?) -> Portal.list {
+    // The page has every serial of every claim in the answer.
+    claim if result is :page(page) {
+      last HttpPortal.send returned :response(response) and any reply: ListReply {
+        json.means(json.unmarked(response.body), reply)
+          and page.next == reply.next
+          and every found in reply.claims {
+            every text in found.serials {
+              any one in page.listed {
+                one.serial == parts.normalize(text) and one.claim_number == found.claim_number
+              }
+            }
+          }
+      }
+    }
+
     path: Url = if cursor is some(after) { "/claims?after={after}" } else { "/claims" }
     reply = read_reply<ListReply>(@send(path, web.Request {})) catch e { return :trouble(e) }
-    :page(Page { claims: claims_by_serial(reply.claims), next: reply.next })
+    :page(Page { listed: reply.claims.flat_map(found => found.listed()), next: reply.next })
   }
+}
+
+fn Claim.listed(self) -> List<Listed> {
+  @serials.map(text => Listed { serial: parts.normalize(text), claim_number: @claim_number })
 }
 
 spec fn is_turned_away(sent: web.SendResult) -> Bool {

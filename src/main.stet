@@ -108,14 +108,15 @@ fn file_claims(folder: Path, time_zone: Zone) -> u8 {
 }
 
 fn list_claims(folder: Path, vendor: Vendor) -> report.Listing {
-  claims = {
-    with Portal = HttpPortal.open(folder, vendor) { portal.all_claims() }
+  var listed = List<portal.Listed>()
+  {
+    with Portal = HttpPortal.open(folder, vendor) { portal.read_list(edit listed) }
   } catch e {
     complain("{vendor.name}'s portal couldn't be checked: {e}")
-    return report.Listing { vendor: vendor.name, claims: none }
+    return report.Listing { vendor: vendor.name, listed, is_whole: false }
   }
 
-  report.Listing { vendor: vendor.name, claims }
+  report.Listing { vendor: vendor.name, listed, is_whole: true }
 }
 
 fn print_report(folder: Path, since: time.Date, time_zone: Zone) -> u8 {
@@ -137,7 +138,7 @@ fn print_report(folder: Path, since: time.Date, time_zone: Zone) -> u8 {
   // The queue is read last, so that a part that was scanned and filed meanwhile isn't unknown.
   latest = store.load(folder)
   io.write_stdout(report.render(latest, all_vendors, listings, since, today_in(time_zone)))
-  if listings.any(listing => listing.claims is none) { 3 } else { 0 }
+  if listings.any(listing => not listing.is_whole) { 3 } else { 0 }
 }
 
 fn run(options: Options) -> u8 {

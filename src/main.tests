@@ -239,6 +239,9 @@ test "the report lists the serials that only a portal knows, from every page" {
         X2   acme claim OLD-9
         Y 1  bolt claim OLD\u{fffd}[2J
 
+      Disagreements: 1
+        A1  {List.filled_by(9, n => "acme claim OLD-{n + 1}").join(", ")}
+
       """
     run = run_command("report")
     expect run.exit_code == 0 and run.stdout.ends_with(expected)

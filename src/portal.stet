@@ -15,8 +15,11 @@ pub Trouble is Shown {
   fn text(self) -> Text { @message }
 }
 
-// Some of the portal's claims, by serial, and the cursor for the rest if there are more.
-pub data Page { claims: Map<Text, ClaimNumber>, next: Text? }
+// One serial of one claim in the portal's list.
+pub data Listed { serial: Text, claim_number: ClaimNumber }
+
+// Some of the portal's list, in its order, and the cursor for the rest if there's more.
+pub data Page { listed: List<Listed>, next: Text? }
 
 // Serials in the portal's answers have been through `parts.normalize`. Each request waits for its
 // turn, and is sent at most once.
@@ -60,13 +63,19 @@ pub fn retrying<T: Owned, E>(step: fn() -> T fails Trouble | E) -> T {
 
 pub fn interrupted() -> Trouble { Trouble { message: "the work was interrupted" } }
 
-// Returns the claim of every serial that the portal knows about.
-pub fn all_claims() -> Map<Text, ClaimNumber> {
-  var claims = Map<Text, ClaimNumber>(), cursor: Text? = none, seen_cursors = Set<Text>()
+// Adds the portal's whole list to `listed`. If it fails, that has the pages that it did get.
+pub fn read_list(edit listed: List<Listed>) {
+  claim every Portal.list(_) returned answer {
+    if answer is :page(page) {
+      every one in page.listed { listed.has(one) }
+    }
+  }
+
+  var cursor: Text? = none, seen_cursors = Set<Text>()
   loop {
     page = retrying(() => read_page(cursor))
-    for serial, number in page.claims { claims[serial] = number }
-    next = page.next else return claims
+    listed.extend(page.listed)
+    next = page.next else return
     if not seen_cursors.add(next) {
       fail Trouble { message: "the portal's list goes in a circle" }
     }

@@ -3,7 +3,7 @@ import time { Date }
 import unicode
 import ./depot { Entry, Queue, Setback }
 import ./parts { Code }
-import ./portal { ClaimNumber }
+import ./portal { ClaimNumber, Listed }
 import ./vendors { Name, Vendor }
 import ./warranty
 
@@ -74,8 +74,8 @@ fn describe(setback: Setback) -> Text {
   "it was last tried {company}: {setback.reason}"
 }
 
-// What one vendor's portal knows about. `claims` is none if the portal couldn't be asked.
-pub data Listing { vendor: Name, claims: Map<Text, ClaimNumber>? }
+// What one vendor's portal listed. It isn't whole if the portal couldn't be asked for some page.
+pub data Listing { vendor: Name, listed: List<Listed>, is_whole: Bool }
 
 pub fn render(
   queue: Queue,
@@ -92,19 +92,28 @@ pub fn render(
     and result.contains(section("Refused", rows.refused))
     and result.contains(section("Waiting", rows.waiting))
 
+  claim last disagreements(lists, refused) returned rows
+    and lists == listings
+    and last rows_by_group returned groups
+    and refused == groups.refused
+    and (rows.is_empty() or result.ends_with(section("Disagreements", rows)))
+
   rows = rows_by_group(queue, all_vendors, since, today)
   var text = "RMA report for {today}\n"
   text.add(section("Filed since {since}", rows.filed))
   text.add(section("Refused", rows.refused))
   text.add(section("Waiting", rows.waiting))
   text.add(section("Unknown to the depot", unknown_serials(queue, listings)))
-  for listing in listings {
-    if listing.claims is none {
-      text.add("  ({listing.vendor}'s portal couldn't be checked)\n")
-    }
-  }
+  text.add(unchecked_portals(listings))
 
+  disputed = disagreements(listings, rows.refused)
+  if not disputed.is_empty() { text.add(section("Disagreements", disputed)) }
   text
+}
+
+fn unchecked_portals(listings: [Listing]) -> Text {
+  unchecked = listings.filter(listing => not listing.is_whole)
+  unchecked.map(listing => "  ({listing.vendor}'s portal couldn't be checked)\n").join("")
 }
 
 data Rows {
@@ -162,14 +171,78 @@ spec fn Rows.of(self, group: Group) -> [List<Text>] {
 fn unknown_serials(queue: Queue, listings: [Listing]) -> List<List<Text>> {
   var rows = List<List<Text>>()
   for listing in listings {
-    claims = listing.claims else continue
-    for serial, number in claims {
+    if not listing.is_whole { continue }
+    for serial, number in Map.of(listing.listed, one => (one.serial, one.claim_number)) {
       is_known = Code.of(serial) is some(code) and queue.entries.has(code)
       if not is_known { rows.push([serial, "{listing.vendor} claim {number}"]) }
     }
   }
 
   rows
+}
+
+// Two portals may use the same number for different claims.
+data ClaimId { vendor: Name, number: ClaimNumber }
+
+spec fn is_listed(listings: [Listing], serial: Str, id: ClaimId) -> Bool {
+  any listing in listings {
+    listing.vendor == id.vendor and has_claim(listing.listed, serial, id.number)
+  }
+}
+
+spec fn has_claim(listed: [Listed], serial: Str, number: Str) -> Bool {
+  any one in listed { one.serial == serial and one.claim_number == number }
+}
+
+// `refused` is the rows of that group, each of which begins with its serial.
+fn disagreements(listings: [Listing], refused: [List<Text>]) -> List<List<Text>> {
+  // A serial has a row if it's in two claims, or if it's refused and in one.
+  claim every serial: Text, id: ClaimId, other: ClaimId {
+    if is_listed(listings, serial, id)
+        and is_listed(listings, serial, other)
+        and (id != other or any row in refused { row.first() == serial }) {
+      any row in result { row.first() == serial }
+    }
+  }
+
+  refused_serials = Set.of(refused.map(row => row[0]))
+  var rows = List<List<Text>>()
+  for serial, ids in claims_by_serial(listings) {
+    if ids.size > 1 or refused_serials.has(serial) {
+      rows.push([serial, ids.map(id => "{id.vendor} claim {id.number}").join(", ")])
+    }
+  }
+
+  rows.sort()
+  rows
+}
+
+// Each serial's claims are in the order of the listings.
+fn claims_by_serial(listings: [Listing]) -> Map<Text, Set<ClaimId>> {
+  claim every serial: Text, id: ClaimId {
+    is_listed(listings, serial, id) == (result.get(serial) is some(ids) and ids.has(id))
+  }
+
+  var claims = Map<Text, Set<ClaimId>>()
+  for at, listing in listings {
+    invariant every serial: Text, id: ClaimId {
+      is_listed(listings[..at], serial, id) == (claims.get(serial) is some(ids) and ids.has(id))
+    }
+
+    for place, one in listing.listed {
+      invariant every serial: Text, id: ClaimId {
+        (claims.get(serial) is some(ids) and ids.has(id))
+          == (is_listed(listings[..at], serial, id)
+            or (listing.vendor == id.vendor
+              and has_claim(listing.listed[..place], serial, id.number)))
+      }
+
+      _ = claims.get_or_insert(one.serial, Set())
+        .add(ClaimId { vendor: listing.vendor, number: one.claim_number })
+    }
+  }
+
+  claims
 }
 
 // A cell may hold a portal's text, which the table makes safe to show.
