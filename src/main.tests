@@ -719,6 +719,35 @@ test "a part in doubt that can't be searched for doesn't keep a failing part fro
   })
 }
 
+// Queues drives that are more urgent the later they're scanned, and returns the most urgent first.
+fn queue_backlog(count: Size) -> List<Text> {
+  var queue = depot.Queue.new()
+  for n in 0..count {
+    purchased = time.date(Clock.now() - 24h * (n + 1))
+    queue.add(Part { ..drive(code("SN-{n}", "serial")), purchased })
+  }
+
+  write_file("data/queue.json", json.encode(queue))
+  queue.entries.map((serial, _) => "{serial}").reversed()
+}
+
+fn FakePortal.parcels(self) -> List<Text> { @claims.map(one => one.serials.join(" ")) }
+
+test "after an outage, the parts go in full claims, with the most urgent first" {
+  with_depot(() => {
+    set_parts_per_claim(20)
+    serials = queue_backlog(60)
+    status = each(500, 401)
+    set_peer("acme", :status(status))
+    for _ in 0..3 { expect run_command("file").exit_code == 3 }
+    expect run_command("report").stdout.contains(": the portal answered with status {status}\n")
+
+    set_peer("acme", :ok)
+    expect run_command("file").exit_code == 0
+    expect Peers.acme.parcels() == serials.chunks(20).map(chunk => chunk.join(" "))
+  })
+}
+
 test "whatever fails, each part ends up in one claim" {
   with_depot(() => {
     scan_drives(["A1", "A2", "A3"])
