@@ -17,6 +17,7 @@ type FakePortal {
   throttle_for: Duration? = none,  // the wait to ask for at the next claim
   objection: Text? = none,         // a serial to refuse
   faults: List<Fault> = [],
+  outage: Outage? = none,
   drops_dashes: Bool = false,  // from the serials in its answers
   closed_until: MonotonicTime = MonotonicTime.distant_past(),
   filing_takes: Duration = 0s,  // until then, a search misses the claim
@@ -27,6 +28,9 @@ type FakePortal {
 
 // The portal answers this status to every request for this path that has this serial in it.
 data Fault { path: Text, serial: Text, status: u16 }
+
+// After some requests, the portal answers this status to so many more, whatever they are.
+data Outage { start: Size, length: Size, status: Int }
 
 data Claim is Json { claim_number: Text, serials: List<Text> }
 data Search is Json { serials: List<Text> }
@@ -49,6 +53,10 @@ fn FakePortal.respond(edit self, request: PeerRequest) -> FakeResponse {
   expect now >= @closed_until
 
   searched = replace(edit @searched, [])
+  if @outage is some(outage) and 0 < @arrivals.size - outage.start <= outage.length {
+    return FakeResponse { status: outage.status }
+  }
+
   for fault in @faults {
     if request.route == ["POST", fault.path] and request.body.contains("\"{fault.serial}\"") {
       return FakeResponse { status: fault.status }
@@ -745,6 +753,38 @@ test "after an outage, the parts go in full claims, with the most urgent first" 
     set_peer("acme", :ok)
     expect run_command("file").exit_code == 0
     expect Peers.acme.parcels() == serials.chunks(20).map(chunk => chunk.join(" "))
+  })
+}
+
+type Backlog = Int where 1 <= it <= 12
+type OutageStart = Int where 0 <= it <= 5
+
+// Two failures, and then an answer, may be a bad part's.
+type OutageLength = Int where 3 <= it <= 30
+
+test "whenever an outage starts or ends, the claims are those that would have been made without it" (
+  backlog: Backlog,
+  parts_per_claim: ClaimSize,
+  start: OutageStart,
+  length: OutageLength,
+) {
+  with_depot(() => {
+    set_parts_per_claim(parts_per_claim)
+    expected = queue_backlog(backlog).chunks(parts_per_claim).map(chunk => chunk.join(" "))
+    status = each(500, 401, 0)
+    Peers.acme.outage = Outage { start, length, status }
+    var runs = 1
+    while run_command("file").exit_code != 0 {
+      runs += 1
+      expect runs <= length + 1
+    }
+
+    // A part that's turned away by itself is left for a later run, so others may get ahead of it.
+    if status == 401 and parts_per_claim == 1 {
+      expect Peers.acme.parcels().sorted() == expected.sorted()
+    } else {
+      expect Peers.acme.parcels() == expected
+    }
   })
 }
 
