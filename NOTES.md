@@ -53,8 +53,12 @@ These are the program's own:
 - A part that's filed, or sent and not yet confirmed, can't be removed.
 - The parts whose warranties end soonest are filed first, except for those that keep failing.
 - A portal doesn't say which part made a search or a claim fail, so the failure counts against all
-  of them, unless the portal was busy or out of reach. From their second failure on, they go behind
-  the parts that have failed less, in claims half as large each time.
+  of them, unless the portal was busy, out of reach or down. From their second failure on, they go
+  behind the parts that have failed less, in claims half as large each time.
+- After such a failure, we ask for the first page of the portal's list, and it's down if that fails
+  too. The parts then keep their place and their size of claim, a lone earlier failure is forgotten,
+  and the report gives the new reason. Parts that weren't tried get none. That request isn't one of a
+  run's five failures. It's left out if a claim has no clear answer and its parts had never failed.
 - Each run tries such parts again. Before it gives up on them, it searches for each claim that it
   has left in doubt, so that they can be removed.
 - A queued part that a search finds already claimed is recorded as filed, under that claim's number.

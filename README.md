@@ -50,6 +50,10 @@ vendors.json, or the file that `--vendors` names, is a list like [the demo's](de
 - **A portal is trusted to return no near matches.** If a search for one part in doubt returns claims,
   and none has our spelling, the part is recorded under the first. A near match would give it another
   part's claim. The report still lists the portal's spelling, such as SN0 for SN-0, as unknown.
+- **An outage is recognized by the portal's list.** A failure doesn't change its parts' order or the
+  size of their claims if `GET /claims` then fails too. So a portal that fails every claim or search,
+  but still gives its list, gets its claims split as if the parts were bad. And while its list fails,
+  a bad part isn't picked out, and holds up the others.
 
 ## The portal's API
 | Request | Answer |
@@ -99,8 +103,11 @@ request. Working out the local date is only tested.
   ask it.
 - A part that has failed twice or more is never chosen ahead of one that has failed less and is still
   to be tried in that run. Its next batch is at most half as large as its last, rounded up.
+- A failed request counts against its parts only if the portal gave its list afterwards, if it's a
+  claim none of whose parts had failed before, or if it's a search that found another spelling.
+  Recording an outage changes no part's place in the order, or its size of batch.
 
-Only tested: which failures are recorded, that the other parts do get filed and the bad one can be
+Only tested: which failures are recorded, that claims are full again after an outage, that the other parts do get filed and the bad one can be
 removed, the order by warranty, the exit codes, the report's wording, that its tables print each row,
 and its unknown serials.
 

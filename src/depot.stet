@@ -14,14 +14,28 @@ pub type Status =
 
 pub data Filing { vendor: Name, claim_number: ClaimNumber, recorded: Date }
 
-// The failed requests that a part was in. A portal doesn't say which part it failed on, if any.
+// The failed requests that count against a part. A portal doesn't say which part it failed on, if
+// any.
 pub data Setback {
   failures: Size,
   reason: Text,      // why the latest one failed
   batch_size: Size,  // how many parts were in it
 }
 
-pub data Entry { part: Part, status: Status, setback: Setback? = none }
+pub data FailedRequest { reason: Text, batch_size: Size }
+
+pub data Entry {
+  part: Part,
+  status: Status,
+  setback: Setback? = none,
+  outage: FailedRequest? = none,  // its latest failure, if the portal was down then
+}
+
+pub fn Entry.latest_failure(self) -> FailedRequest? {
+  if @outage is some(request) { return request }
+  setback = try @setback
+  FailedRequest { reason: setback.reason, batch_size: setback.batch_size }
+}
 
 pub type Queue { pub readonly entries: Map<Code, Entry> = Map() }
   // A serial has one entry, and so it has at most one claim.
@@ -298,7 +312,7 @@ pub fn Queue.record(edit self, vendor: Name, serial: Code, status: Status) {
   if entry.is_open_to(vendor) { entry.status = status }
 }
 
-// Records that a request about these serials failed.
+// Records that a request about these serials failed, and counts that against them.
 pub fn Queue.record_failure(edit self, vendor: Name, serials: [Code], reason: Str) {
   claim every serial, entry in old @entries { @entries.get(serial)?.status == entry.status }
   claim every serial, entry in old @entries {
@@ -324,6 +338,7 @@ pub fn Queue.record_failure(edit self, vendor: Name, serials: [Code], reason: St
     edit entry = @entries.get(serial) else continue
     if entry.is_open_to(vendor) {
       entry.setback = Setback { failures: entry.failures() + 1, reason, batch_size: serials.size }
+      entry.outage = none
     }
   }
 }
@@ -333,6 +348,41 @@ spec fn Entry.has_failed_since(self, earlier: Entry, reason: Str, batch_size: In
     and setback.reason == reason
     and setback.batch_size == batch_size
     and setback.failures > (earlier.setback?.failures else 0)
+    and @outage is none
+}
+
+// Records that a request about these serials failed while the portal was down.
+pub fn Queue.record_outage(edit self, vendor: Name, serials: [Code], reason: Str) {
+  // No part's place in the order or size of batch changes.
+  claim every serial, entry in old @entries {
+    @entries.get(serial) is some(now)
+      and now.status == entry.status
+      and now.failures() <= entry.failures()
+      and every any_vendor: Vendor { now.rank(any_vendor) == entry.rank(any_vendor) }
+  }
+
+  // These parts have the reason, and the others are left alone.
+  claim every serial, entry in old @entries {
+    if serials.has(serial) and (entry.status is :queued or entry.status == :sent(vendor)) {
+      @entries.get(serial)?.outage == FailedRequest { reason, batch_size: serials.size }
+    } else {
+      @entries.get(serial) == entry
+    }
+  }
+
+  for serial in serials {
+    edit entry = @entries.get(serial) else continue
+    if entry.is_open_to(vendor) {
+      entry.outage = FailedRequest { reason, batch_size: serials.size }
+
+      // A lone failure before this one may have been the start of the outage.
+      if entry.failures() == 1 { entry.setback = none }
+    }
+  }
+}
+
+pub fn Queue.has_any_failed(self, serials: [Code]) -> Bool {
+  serials.any(serial => @entries.get(serial) is some(entry) and entry.latest_failure() is not none)
 }
 
 fn Entry.is_open_to(self, vendor: Name) -> Bool { @status is :queued or @status == :sent(vendor) }

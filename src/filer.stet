@@ -150,6 +150,13 @@ fn Filer.look_up(self, batch: Batch) -> Bool {
       }
   }
 
+  // A search that fails counts against its parts only if the portal has given its list since.
+  claim before depot.Queue.record_failure(_, _, _, _) {
+    last Portal.search returned :respelled(_)
+      or (last Portal.list returned :page(_)
+        and after Portal.search(_) returned _ { Portal.list called })
+  }
+
   // A search that came sooner could miss a claim that's still on its way.
   if batch.is_in_doubt { settle() }
 
@@ -184,7 +191,7 @@ fn Filer.search(self, batch: Batch) -> Finding {
       fail trouble
     }
     :trouble(trouble) => {
-      @record_failure(batch.serials, trouble)
+      @record_failure_or_outage(batch.serials, trouble)
       fail trouble
     }
     :timed_out | :canceled | :malformed => fail interrupted()
@@ -253,6 +260,14 @@ fn Filer.send_claim(self, claimed: [Part]) {
     }
   }
 
+  // A claim that fails counts against its parts only if the portal has given its list since, or if
+  // it's the first failure of them all.
+  claim before depot.Queue.record_failure(_, _, serials, _) {
+    (last depot.Queue.has_any_failed(_, asked) returned false and asked == serials)
+      or (last Portal.list returned :page(_)
+        and after Portal.file(_) returned _ { Portal.list called })
+  }
+
   match Portal.file(claimed) {
     :filed(number) => {
       @record_answer(claimed, _ => @filed_as(number))
@@ -269,12 +284,21 @@ fn Filer.send_claim(self, claimed: [Part]) {
     }
     :not_filed(trouble) => {
       @record_answer(claimed, _ => :queued)
-      @record_failure(claimed.map(part => part.serial), trouble)
+      @record_failure_or_outage(claimed.map(part => part.serial), trouble)
       for part in claimed { @say("couldn't file {part.serial}: {trouble}") }
       fail trouble
     }
     :perhaps_filed(trouble) => {
-      @record_failure(claimed.map(part => part.serial), trouble)
+      // A check of the portal would start the wait to settle again, so a first failure goes
+      // without. It changes no part's place, and if the portal is down, the search that follows
+      // will show it.
+      serials = claimed.map(part => part.serial)
+      if store.load(@folder).has_any_failed(serials) {
+        @record_failure_or_outage(serials, trouble)
+      } else {
+        @record_failure(serials, trouble)
+      }
+
       for part in claimed {
         @say("sent {part.serial}, but it isn't confirmed: {trouble}")
       }
@@ -292,6 +316,19 @@ fn Filer.record_answer(self, claimed: [Part], status_of: fn(Code) -> Status) {
       queue.record(@vendor.name, part.serial, status_of(part.serial))
     },
   )
+}
+
+// A portal that also fails a request that names no part is down, which isn't these parts' fault.
+fn Filer.record_failure_or_outage(self, serials: [Code], trouble: Trouble) {
+  if not trouble.suspects_parts { return }
+  if Portal.list(none) is :page(_) {
+    @record_failure(serials, trouble)
+  } else {
+    store.change(
+      @folder,
+      (edit queue) => queue.record_outage(@vendor.name, serials, trouble.message),
+    )
+  }
 }
 
 fn Filer.record_failure(self, serials: [Code], trouble: Trouble) {

@@ -35,7 +35,7 @@ FakePortal is Portal {
     :found(@claims)
   }
 
-  fn list(self, _cursor: Str?) -> Portal.list { panic("the filer doesn't list claims") }
+  fn list(self, _cursor: Str?) -> Portal.list { :page(portal.Page { listed: [], next: none }) }
 
   fn file(edit self, claimed: [Part]) -> Portal.file {
     for part in claimed {
@@ -300,6 +300,47 @@ test "whichever parts can't be searched for, a run leaves those that break the p
       if snags[n] is :breaks_portal { expect status == "queued" }
     }
   }
+}
+
+// ## Outages
+
+// Has a run meet a portal that fails every request, from its first claim on.
+fn meet_outage(parts_per_claim: vendors.Count) {
+  Portal.search.answer_next(:found(Map()))
+  Portal.file.answer_next(:perhaps_filed(status_500))
+  for _ in 0..9 { Portal.search.answer_next(:trouble(status_500)) }
+  for _ in 0..9 { Portal.list.answer_next(:trouble(status_500)) }
+  expect file_all(parts_per_claim) fails Trouble { .. }
+}
+
+test "a claim's first timeout costs no check of the portal" {
+  scan(numbered_drives(4))
+  Portal.answers_to_lose = 2
+  file_all()
+  expect Portal.list never called
+}
+
+test "after an outage, one failure by chance still isn't held against a claim" {
+  scan(numbered_drives(5))
+  meet_outage(parts_per_claim: 4)
+  Portal.file.answer_next(:perhaps_filed(status_500))
+  file_all(parts_per_claim: 4)
+  expect statuses() == ["RMA-1", "RMA-1", "RMA-1", "RMA-1", "RMA-2"]
+}
+
+test "a bad part is picked out after an outage, and stays behind the others through the next" {
+  scan(numbered_drives(4))
+  Portal.faults["A0"] = :not_filed(status_400)
+  meet_outage(parts_per_claim: 4)
+  expect file_all(parts_per_claim: 4) fails Trouble { .. }
+  expect Portal.claims.keys().sorted() == ["A1", "A2", "A3"]
+  expect store.load("data").entries.get("A0")?.latest_failure()?.reason == "status 400"
+
+  meet_outage(parts_per_claim: 4)
+  expect store.load("data").entries.get("A0")?.latest_failure()?.reason == "status 500"
+  scan([drive("B1", "2026-07-01")])
+  expect file_all(parts_per_claim: 4) fails Trouble { .. }
+  expect claimed_serials().last_items(2) == [["B1"], ["A0"]]
 }
 
 // ## Serials that a portal respells

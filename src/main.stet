@@ -25,6 +25,9 @@ claim never uses Portal.file except [filer.Filer.file_batch]
 claim never uses depot.Queue.record except [filer.Filer.look_up, filer.Filer.send_claim]
 claim never uses files except [files.read, store.change, pacing.Pacer.open, pacing.Pacer.save]
 
+// These are the only ways for a failure to count against a part.
+claim never uses depot.Queue.record_failure except [filer.Filer.look_up, filer.Filer.send_claim]
+
 // This is the only way to reach a portal, so every request goes through a pacer.
 claim never uses web.Http except [http_portal.HttpPortal.send]
 

@@ -1,7 +1,7 @@
 // The daily report.
 import time { Date }
 import unicode
-import ./depot { Entry, Queue, Setback }
+import ./depot { Entry, FailedRequest, Queue }
 import ./parts { Code }
 import ./portal { ClaimNumber, Listed }
 import ./vendors { Name, Vendor }
@@ -21,15 +21,16 @@ fn standing(entry: Entry, all_vendors: [Vendor], today: Date) -> (Group, Text) {
       match vendor.warranty.check(entry.part, today) {
         :covered(days) => {
           left = "{days.with_noun("day", "days")} left"
-          setback = entry.setback else return (:waiting, "not yet sent to {vendor.name}, {left}")
-          (:waiting, "not yet filed with {vendor.name}, {left}; {describe(setback)}")
+          failure =
+            entry.latest_failure() else return (:waiting, "not yet sent to {vendor.name}, {left}")
+          (:waiting, "not yet filed with {vendor.name}, {left}; {describe(failure)}")
         }
         :refused(reason) => (:refused, reason.text())
       }
     }
     :sent(name) if all_vendors.any(vendor => vendor.name == name) => {
-      setback = entry.setback else return (:waiting, "sent to {name}, but not confirmed")
-      (:waiting, "sent to {name}, but not confirmed; {describe(setback)}")
+      failure = entry.latest_failure() else return (:waiting, "sent to {name}, but not confirmed")
+      (:waiting, "sent to {name}, but not confirmed; {describe(failure)}")
     }
     :sent(name) => (:waiting, "sent to {name}, which has to be put back in the vendors file")
     :filed(filing) => (:filed, "{filing.vendor} claim {filing.claim_number}, {filing.recorded}")
@@ -55,7 +56,12 @@ spec fn group_of(entry: Entry, all_vendors: [Vendor], today: Date) -> Group {
 // Whether the note has the part's claim number, or else the reason that's known for its having
 // none.
 spec fn gives_reason(note: Str, entry: Entry, all_vendors: [Vendor], today: Date) -> Bool {
-  has_setback = if entry.setback is some(setback) { note.ends_with(setback.reason) } else { true }
+  has_setback = match (entry.outage, entry.setback) {
+    (some(request), _) => note.ends_with(request.reason)
+    (none, some(setback)) => note.ends_with(setback.reason)
+    (none, none) => true
+  }
+
   match entry.status {
     :filed(filing) => note.contains(filing.claim_number)
     :refused(_, reason) => note.ends_with(reason)
@@ -68,10 +74,10 @@ spec fn gives_reason(note: Str, entry: Entry, all_vendors: [Vendor], today: Date
   }
 }
 
-fn describe(setback: Setback) -> Text {
-  others = (setback.batch_size - 1).with_noun("other part", "other parts")
-  company = if setback.batch_size == 1 { "by itself" } else { "with {others}" }
-  "it was last tried {company}: {setback.reason}"
+fn describe(failure: FailedRequest) -> Text {
+  others = (failure.batch_size - 1).with_noun("other part", "other parts")
+  company = if failure.batch_size == 1 { "by itself" } else { "with {others}" }
+  "it was last tried {company}: {failure.reason}"
 }
 
 // What one vendor's portal listed. It isn't whole if the portal couldn't be asked for some page.
