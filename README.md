@@ -83,9 +83,9 @@ The numbers are those of the rules in NOTES.md.
 - A serial has one entry in the queue. None of the queue's operations alters a filed part or drops one
   that's in doubt, and only `remove` drops any other.
 
-These proofs stop at the queue in memory. That no command replaces it outright, and that it's saved
-whole, read back and shared safely between runs, is only tested. So are the addresses that requests go
-to, and that the pieces of an answer's body are joined in order. It's assumed that the portal acts
+These proofs stop at the queue in memory. That it's saved whole, and shared safely between runs, is
+only tested. So are the addresses that requests go to, and that the pieces of an answer's body are
+joined in order. It's assumed that the portal acts
 within `settle_seconds`, and that its search finds a serial that somebody filed in another spelling.
 
 **Warranties (3).** It's proved that every part in a claim is under warranty on the date that was read
@@ -93,6 +93,8 @@ after waiting for the portal's turn and for the queue. Two saves still come betw
 request. Working out the local date is only tested.
 
 **No part goes missing (4).** Proved:
+- The queue that's read is what its file holds, and is new only if there's no file. Every save has all
+  the parts of the queue that was just read, except those that `remove` took out.
 - A portal's refusal of a part is noticed if it spells the serial as we do, apart from case and spaces
   around it, and the reason that's recorded is one that it gave for that serial.
 - A row of the report is made for every part, except those filed before `--since`, in the right

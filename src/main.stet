@@ -28,6 +28,16 @@ claim never uses files except [files.read, store.change, pacing.Pacer.open, paci
 // These are the only ways for a failure to count against a part.
 claim never uses depot.Queue.record_failure except [filer.Filer.look_up, filer.Filer.send_claim]
 
+// Whatever is saved has every part of the queue that was just read, unless somebody removed it.
+claim before store.save(_, now) inside store.change {
+  last store.load returned was and every serial, entry in was.entries {
+    now.entries.get(serial)?.part == entry.part
+      or any depot.Queue.remove(_, serials) returned _ { serials.has(serial) }
+  }
+}
+
+claim never uses depot.Queue.remove except [remove]
+
 // This is the only way to reach a portal, so every request goes through a pacer.
 claim never uses web.Http except [http_portal.HttpPortal.send]
 

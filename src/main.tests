@@ -186,6 +186,20 @@ test "a damaged queue is left as it is" {
   })
 }
 
+test "no command takes a queue that's empty or cut short for a new one" {
+  with_depot(() => {
+    scan_drives(["A1"])
+    whole = read_file("data/queue.json") else panic("the scan saved it")
+    damaged: Text = each("", " \n", "\0\0", "null", whole[..whole.size - 1])
+    write_file("data/queue.json", damaged)
+    command = each("scan SN-1 HD-4T E12 2026-06-01", "remove SN-1", "report", "file")
+    run = run_command(command)
+    expect run.exit_code == if command == "file" { 3 } else { 2 }
+    expect run.stdout == "" and run.stderr.contains("is damaged")
+    expect read_file("data/queue.json") == damaged
+  })
+}
+
 test "two technicians can work at once" {
   with_depot(() => {
     scan_drives(["A1"])

@@ -238,6 +238,15 @@ fn Pacer.save(self, is_request_open: Bool) {
 }
 
 fn load_usage(file: Path) -> Usage {
+  // It's what the file holds. It's new only if there's no file.
+  claim if succeeds {
+    (any io.read(from, _) failed problem { from == file and problem.reason is :missing })
+      or (last io.read(from, _) returned saved
+        and from == file
+        and last json.decode_saved<Usage>(source) returned result
+        and source == saved)
+  }
+
   saved = io.read(file) catch io.Error { reason: :missing, .. } { return Usage {} }
   json.decode_saved<Usage>(saved) catch e { fail error.other("{file} is damaged: {e}") }
 }
