@@ -102,7 +102,8 @@ request. Working out the local date is only tested.
   reason that was recorded for a waiting part's latest failure, unless its vendor has left the
   vendors file. A warranty's reason is true on a date that was read after the queue was.
 - The work with a vendor counts as finished only if the queue then had nothing left to send it or
-  ask it.
+  ask it. The code that `file` chooses is 3 just if some vendor's result is unfinished, and `report`'s
+  just if some list is incomplete. That each result is its own vendor's is only tested.
 - A part that has failed twice or more is never chosen ahead of one that has failed less and is still
   to be tried in that run. Its next batch is at most half as large as its last, rounded up.
 - A failed request counts against its parts only if the portal gave its list afterwards, if it's a
@@ -110,7 +111,7 @@ request. Working out the local date is only tested.
   Recording an outage changes no part's place in the order, or its size of batch.
 
 Only tested: which failures are recorded, that claims are full again after an outage, that the other parts do get filed and the bad one can be
-removed, the order by warranty, the exit codes, the report's wording, that its tables print each row,
+removed, the order by warranty, the other exit codes, the report's wording, that its tables print each row,
 and its unknown serials.
 
 **Double claims are reported (7).** It's proved that no serial or claim is dropped from the pages of a

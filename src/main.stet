@@ -102,22 +102,35 @@ fn load_vendors() -> List<Vendor> {
   all_vendors
 }
 
-// The vendors are served side by side, and trouble with one doesn't stop the others.
 fn file_claims(folder: Path, time_zone: Zone) -> u8 {
-  finished = tasks.map(load_vendors(), vendor => {
-    {
-      with Portal = HttpPortal.open(folder, vendor) {
-        Filer { folder, vendor, time_zone }.file_all()
-      }
-    } catch e {
-      complain("{vendor.name} isn't finished: {e}")
-      return false
-    }
+  // The code is 3 just if some vendor isn't finished.
+  claim if succeeds {
+    last load_vendors returned all_vendors
+      and last file_with_each returned finished
+      and finished.size == all_vendors.size
+      and result == if finished.all(is_finished => is_finished) { 0 } else { 3 }
+  }
 
-    true
-  })
+  if file_with_each(folder, load_vendors(), time_zone).has(false) { 3 } else { 0 }
+}
 
-  if finished.has(false) { 3 } else { 0 }
+// The vendors are served side by side, and trouble with one doesn't stop the others.
+fn file_with_each(folder: Path, all_vendors: [Vendor], time_zone: Zone) -> List<Bool> {
+  tasks.map(all_vendors, vendor => file_with(folder, vendor, time_zone))
+}
+
+// Returns whether the work with this vendor is finished.
+fn file_with(folder: Path, vendor: Vendor, time_zone: Zone) -> Bool {
+  claim result == any Filer.file_all(filer) returned _ { identical(filer.vendor, vendor) }
+
+  {
+    with Portal = HttpPortal.open(folder, vendor) { Filer { folder, vendor, time_zone }.file_all() }
+  } catch e {
+    complain("{vendor.name} isn't finished: {e}")
+    return false
+  }
+
+  true
 }
 
 fn list_claims(folder: Path, vendor: Vendor) -> report.Listing {
@@ -138,6 +151,13 @@ fn print_report(folder: Path, since: time.Date, time_zone: Zone) -> u8 {
       and last report.render(queue, _, _, _, _) returned text
       and identical(queue, saved)
       and io.write_stdout(text) returned _
+  }
+
+  // The code is 3 just if some vendor's list couldn't be read to its end.
+  claim if succeeds {
+    last report.render(_, shown, lists, _, _) returned _
+      and lists.size == shown.size
+      and result == if lists.all(list => list.is_whole) { 0 } else { 3 }
   }
 
   // Its warranties are judged by a date that's no older than its queue.

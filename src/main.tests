@@ -517,6 +517,57 @@ test "a portal that's down doesn't hold up the others" {
   })
 }
 
+// What a run meets at one vendor.
+type Situation = no_parts | working | down | long_wait | damaged_usage
+
+const fifty_years_wait =
+  `{"as_of":"2026-06-01T00:00:00.000Z","requests":0,"pause":1576800000000,"is_request_open":false}`
+
+test "the exit code is 3 just if some vendor is unfinished, whichever it is" {
+  with_depot(() => {
+    at_acme = each(Situation.all)
+    at_bolt = each(Situation.all)
+    var unfinished = List<Str>()
+    for (name, part_number, situation) in [("acme", "HD-4T", at_acme), ("bolt", "MB-X9", at_bolt)] {
+      if situation is :no_parts { continue }
+      expect run_command("scan {name}-1 {part_number} E40 2026-06-01").exit_code == 0
+      match situation {
+        :no_parts | :working => continue
+        :down => set_peer(name, :status(500))
+        :long_wait => write_file("data/portals/{name}.json", fifty_years_wait)
+        :damaged_usage => write_file("data/portals/{name}.json", "")
+      }
+
+      unfinished.push(name)
+    }
+
+    run = run_command(each("file", "report"))
+    expect run.exit_code == if unfinished.is_empty() { 0 } else { 3 }
+    expect ["acme", "bolt"].all(name => run.stderr.contains("rma: {name}") == unfinished.has(name))
+  })
+}
+
+test "a long wait leaves a queued part removable, but not one that's in doubt" {
+  with_depot(() => {
+    write_file("data/portals/bolt.json", fifty_years_wait)
+    expect run_command("scan B1 MB-X9 E40 2026-06-01") == CommandResult { stdout: "queued B1\n" }
+    expect run_command("file") is CommandResult { exit_code: 3, stdout: "", stderr }
+      and stderr.contains("bolt")
+    expect run_command("remove B1") == CommandResult { stdout: "removed B1\n" }
+    expect run_command("file") == CommandResult {}
+
+    part = `{"serial":"SN-0","part_number":"MB-X9","failure_code":"E40","purchased":"2026-06-01"}`
+    write_file(
+      "data/queue.json",
+      `{"entries":{"SN-0":{"part":?,"status":{"sent":"bolt"}}}}`.replace("?", part),
+    )
+    expect run_command("file") is CommandResult { exit_code: 3, stdout: "", stderr }
+      and stderr.contains("wait")
+    expect run_command("remove SN-0")
+      == refusal("SN-0 has been sent to its vendor, so it has to stay in the queue")
+  })
+}
+
 test "a portal's wait is honored by this run, or if it's long, by later ones" {
   with_depot(() => {
     scan_drives(["A1"])
