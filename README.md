@@ -74,9 +74,8 @@ The numbers are those of the rules in NOTES.md.
   them in doubt, and a save has succeeded since.
 - A part leaves doubt only when the portal answers its claim with a number, a 4xx or a 503 with
   Retry-After, when that claim never left, when a search finds it, or when a search finds nothing
-  after the wait to settle. That wait ends no sooner than `settle_seconds` after the latest request
-  ended, or after its timeout would have. It also lasts for a timeout and `settle_seconds` after this
-  run got the portal's lock.
+  after the wait to settle. That wait is set to end exactly `settle_seconds` after the latest of
+  these: a request's end, a request's timeout, and one timeout after this run got the portal's lock.
 - The claim number that's recorded for a part is one that the portal's answer gave for it. A search
   finds it whatever the serial's case, and whatever spaces are around it. A claim that doesn't have
   the serial counts only if it's the first in the answer to a search for that part alone, in doubt.
@@ -126,12 +125,12 @@ row names, the order, and that there are no other rows, are only tested.
   is checked on every call.
 - A run gives no turn until every Retry-After that the HTTP client gave it is over, by both clocks if
   it's a date. It gives none for a minute after one that it can't read, a 429 that has none, or
-  headers that broke off.
+  headers that broke off. The wait that's set is exactly the longest of those, and one second more.
 - The record that a run leaves gives the next one its count and its waits, unless the wall clock is
   set forward. A request is noted there before it's sent.
 
 Only tested: that the record survives being written and read back, with the right times, that runs
-take turns, that each portal has one pacer, that no wait is longer than it has to be, and that the
+take turns, that each portal has one pacer, that a run goes on as soon as its waits are over, and that the
 HTTP client doesn't resend on a connection that it has kept.
 
 **That anything is filed at all** is only tested, since a filer that never sent a request would keep

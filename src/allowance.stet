@@ -89,7 +89,7 @@ pub fn Allowance.count(edit self, span: Span) {
 }
 
 pub fn Allowance.pause_until(edit self, end: MonotonicTime) {
-  claim @paused_until >= end and @history == old @history
+  claim @paused_until == max(old @paused_until, end) and @history == old @history
 
   @paused_until = max(@paused_until, end)
 }

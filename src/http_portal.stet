@@ -225,22 +225,41 @@ fn fetch(api: web.Client, path: Url, request: web.Request, timeout: Duration) ->
   :response(response)
 }
 
-// A request is left to settle unless it was clearly answered, and every wait is taken in full. One
-// whose length we don't know lasts a minute.
+// A request is left to settle just if it wasn't clearly answered. Its wait is the one that the
+// answer asks for, and one whose length we don't know lasts a minute.
 spec fn follows_from(aftermath: Aftermath, sent: web.SendResult, now: Moment) -> Bool {
   is_done = sent is :response(response) and 200 <= response.status <= 299
-  wait = aftermath.requested_wait else 0s
-  (aftermath.may_act_later or is_done or is_turned_away(sent)) and match sent {
-    :response(response) => honors(wait, response, now)
-    :lost(:bad_headers) => wait >= 60s
-    else => sent.status() is none or wait >= 60s
+  wait = aftermath.requested_wait
+
+  // The client doubts a few of these, such as a proxy's 499.
+  is_undone = is_turned_away(sent)
+    and (sent.shows_not_done() or sent is :response(busy) and busy.status == 503)
+  aftermath.may_act_later == not (is_done or is_undone) and match sent {
+    :response(response) => is_wait_of(wait, response, now)
+    :lost(:bad_headers) => wait == 60s
+    else => if sent.status() is none { wait is none } else { wait == 60s }
+  }
+}
+
+// The wait honors all that the answer asks for, and is no longer than that takes.
+spec fn is_wait_of(wait: Duration?, response: web.Response, now: Moment) -> Bool {
+  values = response.headers.all("retry-after")
+  if values.is_empty() {
+    return if response.status == 429 { wait == 60s } else { wait is none }
+  }
+
+  wait is some(length) and honors(length, response, now) and any value in values {
+    length == (time.parse_retry_after(value, now, forever) else 60s)
+      or (response.header("date") is some(date)
+        and time.parse_http(date, now) is some(there)
+        and length == (time.parse_retry_after(value, there, forever) else 60s))
   }
 }
 
 // A wait until a date has to be over by the portal's clock as well as ours.
 spec fn honors(wait: Duration, response: web.Response, now: Moment) -> Bool {
   values = response.headers.all("retry-after")
-  (response.status != 429 or not values.is_empty() or wait >= 60s) and every value in values {
+  every value in values {
     wait >= (time.parse_retry_after(value, now, forever) else 60s)
       and if response.header("date") is some(date) and time.parse_http(date, now) is some(there) {
         wait >= (time.parse_retry_after(value, there, forever) else 60s)
@@ -249,6 +268,8 @@ spec fn honors(wait: Duration, response: web.Response, now: Moment) -> Bool {
 }
 
 fn aftermath_of(sent: web.SendResult, now: Moment) -> Aftermath {
+  claim follows_from(result, sent, now)
+
   :response(response) = sent else {
     // Headers that were lost may have had a wait.
     has_lost_headers = sent is :lost(:bad_headers) or sent.status() is not none
@@ -266,7 +287,7 @@ fn aftermath_of(sent: web.SendResult, now: Moment) -> Aftermath {
 
 // Returns the longest wait that this answer can mean.
 fn requested_wait(response: web.Response, now: Moment) -> Duration? {
-  claim honors(result else 0s, response, now)
+  claim is_wait_of(result, response, now)
 
   values = response.headers.all("retry-after")
   if values.is_empty() and response.status == 429 { return allowance.window }

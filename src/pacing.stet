@@ -34,6 +34,9 @@ fn Usage.of(counted: Allowance, at: Instant, is_request_open: Bool) -> Usage {
 
 // A request that was open has to have settled by this time.
 fn Usage.resume(self, limit: Count, at: Instant) -> Allowance {
+  // Just what's left of the wait is taken.
+  claim max(result.paused_until, at.now) == max(at.now - max(at.date - @as_of, 0s) + @pause, at.now)
+
   saved_at = at.now - max(at.date - @as_of, 0s)  // The clock may have been set back.
   var resumed = if @is_request_open {
     Allowance.new(limit, min(@requests, limit) + 1, at.now)
@@ -87,6 +90,15 @@ pub type Pacer {
   }
   // The wait to settle can't be cut short.
   claim every method { @settled_at >= old @settled_at }
+  // It starts again only for a request, and then lasts just as long as that one needs.
+  claim every method {
+    @settled_at == old @settled_at
+      or any Allowance.count(_, span) returned _ {
+        any Clock.monotonic() returned now {
+          @settled_at == max(now, span.sent + @timeout) + @settle_time
+        }
+      }
+  }
 
 pub data LongWait { until: Moment }
 
@@ -114,6 +126,11 @@ pub fn Pacer.open(folder: Path, vendor: Vendor) -> Pacer {
   claim if succeeds {
     last load_usage returned usage
       and (not usage.is_request_open or sleep_until(result.settled_at) returned _)
+  }
+
+  claim before sleep_until(_) { last load_usage returned usage and usage.is_request_open }
+  claim if succeeds {
+    every sleep_until(end) returned _ { end == result.settled_at }
   }
 
   // The run before this one may have sent a request just as it gave up the lock.
@@ -145,6 +162,7 @@ pub fn Pacer.open(folder: Path, vendor: Vendor) -> Pacer {
 // Waits until no request so far, by this run or an earlier one, can still take effect.
 pub fn Pacer.settle(self) {
   claim if succeeds { last Clock.monotonic returned now and now >= @settled_at }
+  claim before sleep_until(end) { end == @settled_at }
 
   sleep_until(@settled_at)
 }
@@ -190,14 +208,20 @@ pub fn Pacer.end_request(edit self, turn: MonotonicTime, aftermath: Aftermath) {
   proved require @allowance.is_turn(turn)
 
   // However soon the request ended, the portal has until its timeout, and then the time to settle.
+  // A wait that it asks for is taken in full, and a second more.
   claim @settled_at >= turn + @timeout + @settle_time
   claim any Clock.monotonic() returned now {
-    @settled_at >= now + @settle_time
+    @settled_at == max(old @settled_at, max(now + @settle_time, turn + @timeout + @settle_time))
       and @allowance.history
         == old @allowance.history
           + [Span { sent: turn, ended: if aftermath.may_act_later { @settled_at } else { now } }]
-      and if aftermath.requested_wait is some(wait) { @allowance.paused_until >= now + wait }
+      and @allowance.paused_until == match aftermath.requested_wait {
+        some(wait) => max(old @allowance.paused_until, now + wait + 1s)
+        none => old @allowance.paused_until
+      }
   }
+
+  claim if not aftermath.may_act_later { sleep_until never called }
 
   claim if succeeds { Pacer.save(is_request_open: false) returned _ }
   claim before Pacer.save(pacer, is_request_open) {
