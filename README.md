@@ -81,11 +81,12 @@ The numbers are those of the rules in NOTES.md.
   the serial counts only if it's the first in the answer to a search for that part alone, in doubt.
 - A serial has one entry in the queue. None of the queue's operations alters a filed part or drops one
   that's in doubt, and only `remove` drops any other.
+- An answer's body is the pieces that the HTTP client read, in order.
 
 These proofs stop at the queue in memory. That it's saved whole, and shared safely between runs, is
-only tested. So are the addresses that requests go to, and that the pieces of an answer's body are
-joined in order. It's assumed that the portal acts
-within `settle_seconds`, and that its search finds a serial that somebody filed in another spelling.
+only tested. So are the addresses that requests go to, and that every doubt gets settled. It's assumed
+that the portal acts within `settle_seconds`, and that its search finds a serial that somebody filed in
+another spelling.
 
 **Warranties (3).** It's proved that every part in a claim is under warranty on the date that was read
 after waiting for the portal's turn and for the queue. Two saves still come between that and the

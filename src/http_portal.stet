@@ -211,18 +211,38 @@ fn fetch(api: web.Client, path: Url, request: web.Request, timeout: Duration) ->
       and response.headers == call.response.headers
   }
 
-  claim every web.Call.next(_, piece, _) returned has_piece {
-    not has_piece or result is :response(response) and response.body.contains(piece)
+  // Its body is those pieces, in order.
+  claim if web.Client.open returned _ {
+    result is :response(response)
+      and response.body == next_piece.calls.flat_map(call => (call.result else none) else [])
   }
+
+  claim never uses web.Call.next except [next_piece]
 
   lenient = web.Request { ..request, truncate_body: true }
   var call = api.open(path, lenient, time_limit: timeout) catch sent { return sent }
 
   // This stays `truncated` unless the body is read to its end.
-  var response = web.Response { ..call.response, body: [] }, piece = List<u8>()
-  while call.next(edit piece) catch _ { return :response(response) } { response.body.extend(piece) }
+  var response = web.Response { ..call.response, body: [] }
+  while (next_piece(edit call) catch _ { return :response(response) }) is some(piece) {
+    response.body.extend(piece)
+  }
+
   response.truncated = call.response.truncated
   :response(response)
+}
+
+// Returns none at the body's end. A claim can list this function's results, as it can't the pieces
+// that the client writes to a buffer.
+fn next_piece(edit call: web.Call) -> List<u8>? {
+  claim web.Call.next.calls.size == 1
+  claim if succeeds { web.Call.next never failed }
+  claim every web.Call.next(_, piece, _) returned has_piece {
+    succeeds and result == if has_piece { piece } else { none }
+  }
+
+  var piece = List<u8>()
+  if call.next(edit piece) { piece } else { none }
 }
 
 // A request is left to settle just if it wasn't clearly answered. Its wait is the one that the
