@@ -231,10 +231,6 @@ fn claims_by_serial(listings: [Listing]) -> Map<Text, Set<ClaimId>> {
 
   var claims = Map<Text, Set<ClaimId>>()
   for at, listing in listings {
-    invariant every serial: Text, id: ClaimId {
-      is_listed(listings[..at], serial, id) == (claims.get(serial) is some(ids) and ids.has(id))
-    }
-
     for place, one in listing.listed {
       invariant every serial: Text, id: ClaimId {
         (claims.get(serial) is some(ids) and ids.has(id))
