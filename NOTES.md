@@ -1,7 +1,9 @@
 # Notes
 
 ## Open questions
-None.
+- **Does any portal fail on its list while it takes claims?** We suppose not, and take a failed
+  `GET /claims` for an outage. At such a portal, a bad part would hold up the others until the list
+  works. The alternative is a search for no serials, which the portal's API doesn't promise to take.
 
 ## Rules that must always hold
 1. No serial is ever part of two claims, at the portal or in the queue.
@@ -27,8 +29,8 @@ The owner has decided these:
   under the first. A part that isn't in doubt waits with that reason.
 - A part that a portal always fails on never counts as refused. It waits with that reason, and `file`
   exits with 3, until it's filed or removed, or its warranty ends.
-- An urgent part doesn't keep its place when it fails. After two failures, even plain timeouts, it
-  goes behind the whole backlog, where its warranty could end.
+- An urgent part doesn't keep its place when it fails. After two failures at a working portal, even
+  plain timeouts, it goes behind the whole backlog, where its warranty could end.
 - The daily report starts at midnight, so a part that's filed after one day's report is in the next
   only with `--since`.
 - The report's disagreements are sorted by serial, and their claims follow the vendors file and then

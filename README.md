@@ -104,15 +104,15 @@ request. Working out the local date is only tested.
 - The work with a vendor counts as finished only if the queue then had nothing left to send it or
   ask it. The code that `file` chooses is 3 just if some vendor's result is unfinished, and `report`'s
   just if some list is incomplete. That each result is its own vendor's is only tested.
-- A part that has failed twice or more is never chosen ahead of one that has failed less and is still
-  to be tried in that run. Its next batch is at most half as large as its last, rounded up.
+- A part with two or more failures against it is never chosen ahead of one that has fewer and is still
+  to be tried in that run. Its next batch is at most half as large as in the last of them, rounded up.
 - A failed request counts against its parts only if the portal gave its list afterwards, if it's a
   claim none of whose parts had failed before, or if it's a search that found another spelling.
   Recording an outage changes no part's place in the order, or its size of batch.
 
-Only tested: which failures are recorded, that claims are full again after an outage, that the other parts do get filed and the bad one can be
-removed, the order by warranty, the other exit codes, the report's wording, that its tables print each row,
-and its unknown serials.
+Only tested: which failures are recorded, that claims are full again after an outage, that the other
+parts do get filed and the bad one can be removed, the order by warranty, the other exit codes, the
+report's wording, that its tables print each row, and its unknown serials.
 
 **Double claims are reported (7).** It's proved that no serial or claim is dropped from the pages of a
 portal's list that were read, and that a row is made for each serial that the lists have in two claims,
@@ -131,10 +131,10 @@ row names, the order, and that there are no other rows, are only tested.
   set forward. A request is noted there before it's sent.
 
 Only tested: that the record survives being written and read back, with the right times, that runs
-take turns, that each portal has one pacer, that a run goes on as soon as its waits are over, and that the
-HTTP client doesn't resend on a connection that it has kept.
+take turns, that each portal has one pacer, that a run goes on as soon as its waits are over, and that
+the HTTP client doesn't resend on a connection that it has kept.
 
 **That anything is filed at all** is only tested, since a filer that never sent a request would keep
 the rules above. The tests use simulated portals with lost answers, late requests, parts that always
-fail, kills, power cuts, disk faults and several runs at once, and check that each covered serial ends
-up in exactly one claim.
+fail, outages, kills, power cuts, disk faults and several runs at once, and check that each covered
+serial ends up in exactly one claim.
