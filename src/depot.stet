@@ -382,6 +382,10 @@ pub fn Queue.record_outage(edit self, vendor: Name, serials: [Code], reason: Str
 }
 
 pub fn Queue.has_any_failed(self, serials: [Code]) -> Bool {
+  claim result or every serial in serials {
+    @entries.get(serial)?.setback is none and @entries.get(serial)?.outage is none
+  }
+
   serials.any(serial => @entries.get(serial) is some(entry) and entry.latest_failure() is not none)
 }
 
