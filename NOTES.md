@@ -1,19 +1,22 @@
 # Notes
 
 ## Open questions
-- **Does any portal fail on its list while it takes claims?** We suppose not, and take a failed
-  `GET /claims` for an outage. At such a portal, a bad part would hold up the others until the list
-  works. The alternative is a search for no serials, which the portal's API doesn't promise to take.
+- **Should `track` complain of open parts whose vendor has left the vendors file?** We suppose not,
+  since `file` doesn't. It has no portal to ask, so they stay in `claims` until they're closed by hand.
 
 ## Rules that must always hold
 1. No serial is ever part of two claims, at the portal or in the queue.
 2. A claim is refiled only after a search shows that its serials are unclaimed.
 3. Only parts that are within their warranty term are filed.
 4. No scanned part goes missing: it's filed, or it's reported with the reason why it isn't.
-5. A portal never gets more requests than its limit in any window, even from several runs.
+5. A portal never gets more requests than its limit in any window, even from several runs, of any
+   commands.
 6. When a portal asks us to wait, it gets no request until that time is over.
 7. A double claim that the portals list is always in the report.
 8. A part in doubt gets a claim number only from its portal's answer about it.
+9. Every filed part is in exactly one state: to ship, with the vendor, or closed.
+10. A part closes only once, by hand or by its own portal's answer about its own claim. It then stays
+    filed, and its outcome never changes.
 
 ## Other rules
 The owner has decided these:
@@ -44,6 +47,15 @@ The owner has decided these:
   to 365. The day that counts is the one on which the claim is sent, not the scan's.
 - A serial names one part in the whole depot, whatever its vendor. So a part that fails again after a
   repair can't be claimed a second time.
+- A failed `GET /claims` is taken for an outage. At a portal whose list fails while the rest works, a
+  bad part or claim holds up the others until the list works.
+- A part has to ship within `ship_days` of its claim date, and be answered within `answer_days` of its
+  shipping, by today's vendors file. The start is day 0, and the last day is in time.
+- The claim date is the day on which we sent that claim, or the filing date where that's unknown.
+- A shipment or a closing by hand can't be dated in the future, or before a part's claim date.
+- A recorded replacement can't be scanned with a later purchase date than the earliest of the parts
+  that it replaced. One that's already in the queue is left alone.
+- `track` closes a part only if the answer lists it once, with a valid outcome other than `dropped`.
 
 These are the program's own:
 - Serials, part numbers and failure codes are ASCII with no spaces, and their case is ignored.
@@ -84,3 +96,15 @@ These are the program's own:
   clock. A crash or a failed save can lose a wait that has just been asked for. Losing a count or a
   wait can't cause a second claim.
 - A part that's in doubt stays with the vendor that it was sent to, whatever vendors.json says later.
+- The day of sending is unknown for a claim that somebody else filed, or that was sent before we kept
+  that day. A part in doubt keeps its day whichever claim it's found in, since we can't tell ours.
+- `ship` takes the vendor and the claim number exactly as `claims` shows them. If its date is too early
+  for one of the parts to ship, none ships. A closing may be dated before the part's shipping.
+- Outcomes are in lower case, and an amount has no spaces around it, from a portal too. An amount's
+  leading zeros are dropped. A replacement may have any serial, even the old one.
+- `track` tries a claim five times, or once if a retry wouldn't change the answer. It then asks for the
+  portal's list, and goes on if that works, however many claims it has skipped. Each run starts again
+  from the claim whose open part was scanned first.
+- A part whose outcome or detail isn't text is invalid, unless it's `pending`. An answer with a serial
+  that isn't text can't be read, and closes nothing.
+- A part that's closed by hand while `track` runs keeps that outcome, with no complaint.
