@@ -29,6 +29,13 @@ pub data Entry {
   status: Status,
   setback: Setback? = none,
   outage: FailedRequest? = none,  // its latest failure, if the portal was down then
+  sent_on: Date? = none,          // when we sent the claim that it's in, or may be in
+}
+
+// Returns none unless the part is filed.
+pub fn Entry.claim_date(self) -> Date? {
+  :filed(filing) = @status else return none
+  @sent_on else filing.recorded
 }
 
 pub fn Entry.latest_failure(self) -> FailedRequest? {
@@ -251,7 +258,7 @@ pub fn Queue.start_claim(edit self, vendor: Vendor, serials: [Code], today: Date
     (old @entries).get(part.serial) is some(entry)
       and entry.part == part
       and entry.status is :queued
-      and @entries.get(part.serial) == Entry { ..entry, status: :sent(vendor.name) }
+      and @entries.get(part.serial) == Entry { ..entry, status: :sent(vendor.name), sent_on: today }
   }
 
   claim every part in result { result.count(other => other.serial == part.serial) == 1 }
@@ -270,7 +277,8 @@ pub fn Queue.start_claim(edit self, vendor: Vendor, serials: [Code], today: Date
       (old @entries).get(part.serial) is some(entry)
         and entry.part == part
         and entry.status is :queued
-        and @entries.get(part.serial) == Entry { ..entry, status: :sent(vendor.name) }
+        and @entries.get(part.serial)
+          == Entry { ..entry, status: :sent(vendor.name), sent_on: today }
     }
 
     invariant every other, entry in old @entries {
@@ -286,6 +294,7 @@ pub fn Queue.start_claim(edit self, vendor: Vendor, serials: [Code], today: Date
     edit entry = @entries.get(serial) else continue
     if entry.status is :queued and vendor.warranty.check(entry.part, today) is :covered(_) {
       entry.status = :sent(vendor.name)
+      entry.sent_on = today
       claimed.push(entry.part)
     }
   }
@@ -304,12 +313,17 @@ pub fn Queue.record(edit self, vendor: Name, serial: Code, status: Status) {
     some(entry) if entry.status is :queued or entry.status == :sent(vendor) => Entry {
       ..entry,
       status,
+      sent_on: if status is :filed(_) { entry.sent_on } else { none },
     }
     else => (old @entries).get(serial)
   }
 
   edit entry = @entries.get(serial) else return
-  if entry.is_open_to(vendor) { entry.status = status }
+  if not entry.is_open_to(vendor) { return }
+  entry.status = status
+
+  // That claim came to nothing, so its day says nothing about one that's found later.
+  if status is not :filed(_) { entry.sent_on = none }
 }
 
 // Records that a request about these serials failed, and counts that against them.

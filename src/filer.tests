@@ -2,7 +2,7 @@
 import clock { FakeClock }
 import system { FakeDisk }
 import tasks
-import ./samples { acme, drive }
+import ./samples { acme, date, drive }
 
 shared type FakePortal {
   claims: Map<Text, ClaimNumber> = Map(),
@@ -361,4 +361,26 @@ test "parts that are searched for one by one settle once, and only failures in a
   file_all(parts_per_claim: 12)
   expect statuses() == List.filled_by(12, n => "OLD-{n / 2}")
   expect Portal.settle.calls.size == 6 and Portal.file never called
+}
+
+// ## Claim dates
+
+test "the claim date is the day on which that claim was sent, or else the filing date" {
+  scan([drive("A1")])
+  stop = Trouble { message: "stop" }
+  (first_answer, is_claimed_by_then, expected): (Portal.file, Bool, Str) = each(
+    (:filed("RMA-1"), true, "2027-03-01"),
+    (:perhaps_filed(stop), true, "2027-03-01"),
+    (:perhaps_filed(stop), false, "2027-03-03"),
+    (:not_filed(stop), true, "2027-03-03"),  // Somebody files it by hand.
+    (:not_filed(stop), false, "2027-03-03"),
+  )
+  Portal.file.answer_next(first_answer)
+  file_all() catch Trouble(_) {}
+
+  if is_claimed_by_then { Portal.claims["A1"] = "RMA-1" }
+  _ = tasks.sleep(48h)
+  file_all()
+  expect statuses() == ["RMA-1"]
+  expect store.load("data").entries.get("A1")?.claim_date() == date(expected)
 }
