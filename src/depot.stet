@@ -12,7 +12,14 @@ pub type Status =
   | filed(Filing)
   | refused(vendor: Name, reason: Text)
 
-pub data Filing { vendor: Name, claim_number: ClaimNumber, recorded: Date }
+pub data Filing {
+  vendor: Name,
+  claim_number: ClaimNumber,
+  recorded: Date,
+  shipment: Shipment? = none,
+}
+
+pub data Shipment { date: Date, tracking: Code }
 
 // The failed requests that count against a part. A portal doesn't say which part it failed on, if
 // any.
@@ -51,7 +58,9 @@ pub type Queue { pub readonly entries: Map<Code, Entry> = Map() }
   claim every method {
     every serial, entry in old @entries {
       match entry.status {
-        :filed(_) => @entries.get(serial) == entry
+        :filed(filing) => @entries.get(serial)?.status is some(:filed(now))
+          and @entries.get(serial) == Entry { ..entry, status: :filed(now) }
+          and now.follows(filing)
         :sent(_) => @entries.has(serial)
         :queued | :refused(_, _) => true
       }
@@ -69,15 +78,31 @@ pub type Queue { pub readonly entries: Map<Code, Entry> = Map() }
   }
   claim every method except [record] {
     every serial, entry in @entries {
-      if entry.status is :filed(_) { (old @entries).get(serial) == entry }
+      if entry.status is :filed(_) { (old @entries).get(serial)?.status is some(:filed(_)) }
     }
   }
+  // Nothing else happens to a filed part but that it ships.
+  claim every method except [ship] {
+    every serial, entry in old @entries {
+      if entry.status is :filed(_) { @entries.get(serial) == entry }
+    }
+  }
+
+// A part ships only once.
+spec fn Filing.follows(self, earlier: Filing) -> Bool {
+  self == Filing { ..earlier, shipment: earlier.shipment else @shipment }
+}
 
 pub Queue is Json { is_saved = true }
 
 pub fn Queue.new() -> Queue { Queue {} }
 
-pub type Problem = already_scanned(Code) | not_scanned(Code) | claimed(Code)
+pub type Problem =
+  | already_scanned(Code)
+  | not_scanned(Code)
+  | claimed(Code)
+  | nothing_to_ship(vendor: Text, claim_number: Text)
+  | before_claim(serial: Code, claim_date: Date)
 
 pub Problem is Shown {
   fn text(self) -> Text {
@@ -85,6 +110,8 @@ pub Problem is Shown {
       :already_scanned(serial) => "{serial} has already been scanned"
       :not_scanned(serial) => "{serial} isn't in the queue"
       :claimed(serial) => "{serial} has been sent to its vendor, so it has to stay in the queue"
+      :nothing_to_ship(vendor, number) => "{vendor} claim {number} has no parts to ship"
+      :before_claim(serial, claim_date) => "{serial} wasn't claimed until {claim_date}"
     }
   }
 }
@@ -401,6 +428,38 @@ pub fn Queue.has_any_failed(self, serials: [Code]) -> Bool {
   }
 
   serials.any(serial => @entries.get(serial) is some(entry) and entry.latest_failure() is not none)
+}
+
+// Marks all of this claim's parts that are still to ship, or else none, and returns them.
+pub fn Queue.ship(edit self, vendor: Str, claim_number: Str, shipment: Shipment) -> List<Part> {
+  var shipped = List<Part>()
+  for _, entry in @entries {
+    if entry.is_to_ship_in(vendor, claim_number) {
+      entry.check_claimed_by(shipment.date)
+      shipped.push(entry.part)
+    }
+  }
+
+  if shipped.is_empty() { fail Problem.nothing_to_ship(vendor, claim_number) }
+  for part in shipped {
+    edit entry = @entries.get(part.serial) else panic("it was just there")
+    if edit entry.status is :filed(filing) { filing.shipment = shipment }
+  }
+
+  shipped
+}
+
+fn Entry.is_to_ship_in(self, vendor: Str, claim_number: Str) -> Bool {
+  @status is :filed(filing)
+    and filing.vendor == vendor
+    and filing.claim_number == claim_number
+    and filing.shipment is none
+}
+
+fn Entry.check_claimed_by(self, date: Date) {
+  if @claim_date() is some(claim_date) and date < claim_date {
+    fail Problem.before_claim(@part.serial, claim_date)
+  }
 }
 
 fn Entry.is_open_to(self, vendor: Name) -> Bool { @status is :queued or @status == :sent(vendor) }

@@ -2,13 +2,14 @@
 import cli
 import client
 import io
+import printf
 import settings
 import system
 import tasks
 import time
 import web
 import zone { Zone }
-import ./depot
+import ./depot { Shipment }
 import ./filer { Filer }
 import ./http_portal { HttpPortal }
 import ./pacing
@@ -57,6 +58,7 @@ type Command =
   | remove(serials: Serials)  // take parts that have no claim out of the queue
   | file  // file claims for the queued parts
   | report(ReportOptions)  // print the daily report
+  | ship(vendor: Text, claim_number: Text, tracking: Text, DateOption)  // mark a claim as shipped
 
 type Serials = List<Text> where it.size > 0
 
@@ -65,6 +67,12 @@ data ReportOptions {
 }
 
 ReportOptions is cli.Cli { since as "--since DATE" }
+
+data DateOption {
+  on: time.Date?,  // the day on which it happened (default: today)
+}
+
+DateOption is cli.Cli { on as "--on DATE" }
 
 // A mistake in what the technician entered.
 type Mistake { message: Text }
@@ -77,11 +85,13 @@ fn code(text: Str, name: Str) -> Code {
   parts.parse_code(text) else fail Mistake { message: "a {name} must be ASCII, with no spaces" }
 }
 
+fn check_not_future(date: time.Date, today: time.Date) {
+  if date > today { fail Mistake { message: "{date} is in the future" } }
+}
+
 fn scan(folder: Path, part: Part, today: time.Date) {
   // If this were queued, the part would be filed under a false date once that day came.
-  if part.purchased > today {
-    fail Mistake { message: "{part.purchased} is in the future" }
-  }
+  check_not_future(part.purchased, today)
 
   store.change(folder, (edit queue) => queue.add(part))
   Console.print("queued {part.serial}")
@@ -90,6 +100,16 @@ fn scan(folder: Path, part: Part, today: time.Date) {
 fn remove(folder: Path, serials: [Code]) {
   store.change(folder, (edit queue) => queue.remove(serials))
   for serial in serials { Console.print("removed {serial}") }
+}
+
+fn ship(folder: Path, vendor: Str, claim_number: Str, shipment: Shipment, today: time.Date) {
+  check_not_future(shipment.date, today)
+  shipped = store.change(folder, (edit queue) => queue.ship(vendor, claim_number, shipment))
+
+  number = printf.replace_control_chars(claim_number)
+  Console.print("shipped {vendor} claim {number}, tracking {shipment.tracking}, {shipment.date}")
+  rows: List<List<Text>> = shipped.map(part => [part.serial, part.part_number, part.failure_code])
+  io.write_stdout(report.indented_table(rows.sorted()))
 }
 
 fn load_vendors() -> List<Vendor> {
@@ -192,6 +212,14 @@ fn run(options: Options) -> u8 {
     :remove(serials) => remove(folder, serials.map(serial => code(serial, "serial")))
     :file => return file_claims(folder, time_zone)
     :report(chosen) => return print_report(folder, chosen.since else today, time_zone)
+    :ship(vendor, claim_number, tracking, chosen) => {
+      shipment = Shipment {
+        date: chosen.on else today,
+        tracking: code(tracking, "tracking number"),
+      }
+
+      ship(folder, vendor, claim_number, shipment, today)
+    }
   }
 
   0

@@ -885,3 +885,103 @@ test "two filers, a report and a scan can work at once against a flaky portal" {
     expect_filed(["A1", "A2", "A3", "A4"])
   })
 }
+
+// ## Shipping
+
+// Writes a queue as the program saved it before it kept the day on which a claim was sent.
+fn write_old_queue() {
+  entries: List<Text> = [
+    old_entry("SN-3 HD-4T E7 2026-03-01", old_filing("acme", "A-2", "2026-06-03")),
+    old_entry("SN-55 MB-X9 E40 2026-03-01", old_filing("bolt", "A-2", "2026-06-01")),
+    old_entry("SN-1 HD-4T E12 2026-01-15", old_filing("acme", "A-2", "2026-06-03")),
+    old_entry("SN-2 HD-4T E12 2026-02-20", old_filing("acme", "A-2", "2026-06-03")),
+    old_entry("SN-4 HD-4T E12 2026-03-01", old_filing("acme", "A-3", "2026-06-03")),
+    old_entry("SN-6 HD-4T E12 2026-03-01", `{"sent":"acme"}`),
+  ]
+  write_file("data/queue.json", "\{\"entries\":\{{entries.join(",")}}}")
+}
+
+fn old_entry(scanned: Str, status: Str) -> Text {
+  [serial, part_number, failure_code, purchased] =
+    scanned.words().list() else panic("a scan has four words")
+  """
+    "{serial}": \{
+      "part": \{
+        "serial": "{serial}", "part_number": "{part_number}",
+        "failure_code": "{failure_code}", "purchased": "{purchased}"
+      },
+      "status": {status}
+    }
+    """
+}
+
+fn old_filing(vendor: Str, number: Str, recorded: Str) -> Text {
+  """
+    \{"filed": \{"vendor": "{vendor}", "claim_number": "{number}", "recorded": "{recorded}"}}
+    """
+}
+
+fn expect_turned_away(command: Str, message: Str) {
+  saved = read_file("data/queue.json")
+  expect run_command(command) == refusal(message)
+  expect read_file("data/queue.json") == saved
+}
+
+test "a claim ships once, with a packing list of just its own parts" {
+  with_depot(() => {
+    write_old_queue()
+    expected = """
+      shipped acme claim A-2, tracking 1Z99, 2026-06-10
+        SN-1  HD-4T  E12
+        SN-2  HD-4T  E12
+        SN-3  HD-4T  E7
+
+      """
+    expect run_command("ship acme A-2 1z99 --on 2026-06-10") == CommandResult { stdout: expected }
+    expect_turned_away("ship acme A-2 1Z00", "acme claim A-2 has no parts to ship")
+
+    write_file("vendors.json", "[]")
+    expect run_command("ship bolt A-2 1Z00").stdout
+      == "shipped bolt claim A-2, tracking 1Z00, 2027-03-01\n  SN-55  MB-X9  E40\n"
+  })
+}
+
+test "a bad shipment is turned away" {
+  with_depot(() => {
+    write_old_queue()
+    expect_turned_away("ship bolt A-3 1Z99", "bolt claim A-3 has no parts to ship")
+    expect_turned_away("ship ACME A-3 1Z99", "ACME claim A-3 has no parts to ship")
+    expect_turned_away("ship acme A-3 '1Z 99'", "a tracking number must be ASCII, with no spaces")
+    expect_turned_away("ship acme A-3 1Z99 --on 2027-03-02", "2027-03-02 is in the future")
+    expect_turned_away("ship acme A-3 1Z99 --on 2026-06-02", "SN-4 wasn't claimed until 2026-06-03")
+    expect run_command("ship acme A-3 1Z99 --on {each("2026-06-03", "2027-03-01")}").exit_code == 0
+  })
+}
+
+test "a part that joins a claim later can't ship before then, and can ship by itself" {
+  with_depot(() => {
+    write_old_queue()
+    Peers.acme.file_by_hand("A-3", ["SN-4", "SN-6"])
+    is_first_shipped = each(false, true)
+    if is_first_shipped { expect run_command("ship acme A-3 1Z00").exit_code == 0 }
+    expect run_command("file").stdout == "acme: found SN-6 in claim A-3\n"
+
+    expect_turned_away("ship acme A-3 1Z99 --on 2027-02-28", "SN-6 wasn't claimed until 2027-03-01")
+    run = run_command("ship acme A-3 1Z99")
+    expect run.stdout.contains("SN-6") and run.stdout.contains("SN-4") == not is_first_shipped
+  })
+}
+
+test "two technicians can't both ship a claim" {
+  with_depot(() => {
+    write_old_queue()
+    check_concurrent("ship acme A-3 1Z99", "ship acme A-3 1Z00")
+  })
+}
+
+test "whatever fails, a claim ships whole or not at all" {
+  with_depot(() => {
+    write_old_queue()
+    check_all_or_nothing("ship acme A-2 1Z99")
+  })
+}

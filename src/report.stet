@@ -247,9 +247,13 @@ fn claims_by_serial(listings: [Listing]) -> Map<Text, Set<ClaimId>> {
   claims
 }
 
-// A cell may hold a portal's text, which the table makes safe to show.
 fn section(title: Str, rows: [List<Text>]) -> Text {
-  var text = "\n{title}: {rows.size}\n"
+  "\n{title}: {rows.size}\n{indented_table(rows)}"
+}
+
+// A cell may hold a portal's text, which the table makes safe to show.
+pub fn indented_table(rows: [List<Text>]) -> Text {
+  var text = ""
   for line in unicode.format_table(rows, []).lines() { text.add("  {line}\n") }
   text
 }
