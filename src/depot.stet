@@ -1,6 +1,7 @@
 // The depot's queue: every part that has been scanned, and how far its claim has got.
 import json { Json }
 import time { Date }
+import ./outcomes { Outcome }
 import ./parts { Code, Part }
 import ./portal { ClaimNumber }
 import ./vendors { Count, Name, Vendor }
@@ -17,9 +18,11 @@ pub data Filing {
   claim_number: ClaimNumber,
   recorded: Date,
   shipment: Shipment? = none,
+  closure: Closure? = none,  // The part is open until it has one.
 }
 
 pub data Shipment { date: Date, tracking: Code }
+pub data Closure { date: Date, outcome: Outcome }
 
 // The failed requests that count against a part. A portal doesn't say which part it failed on, if
 // any.
@@ -81,16 +84,17 @@ pub type Queue { pub readonly entries: Map<Code, Entry> = Map() }
       if entry.status is :filed(_) { (old @entries).get(serial)?.status is some(:filed(_)) }
     }
   }
-  // Nothing else happens to a filed part but that it ships.
-  claim every method except [ship] {
+  // Nothing else happens to a filed part but that it ships or closes.
+  claim every method except [ship, close] {
     every serial, entry in old @entries {
       if entry.status is :filed(_) { @entries.get(serial) == entry }
     }
   }
 
-// A part ships only once.
+// A part ships only once, and nothing about it changes once it's closed.
 spec fn Filing.follows(self, earlier: Filing) -> Bool {
-  self == Filing { ..earlier, shipment: earlier.shipment else @shipment }
+  if earlier.closure is not none { return self == earlier }
+  self == Filing { ..earlier, shipment: earlier.shipment else @shipment, closure: @closure }
 }
 
 pub Queue is Json { is_saved = true }
@@ -102,6 +106,8 @@ pub type Problem =
   | not_scanned(Code)
   | claimed(Code)
   | nothing_to_ship(vendor: Text, claim_number: Text)
+  | not_filed(Code)
+  | already_closed(Code)
   | before_claim(serial: Code, claim_date: Date)
 
 pub Problem is Shown {
@@ -111,6 +117,8 @@ pub Problem is Shown {
       :not_scanned(serial) => "{serial} isn't in the queue"
       :claimed(serial) => "{serial} has been sent to its vendor, so it has to stay in the queue"
       :nothing_to_ship(vendor, number) => "{vendor} claim {number} has no parts to ship"
+      :not_filed(serial) => "{serial} hasn't been filed"
+      :already_closed(serial) => "{serial} has already been closed"
       :before_claim(serial, claim_date) => "{serial} wasn't claimed until {claim_date}"
     }
   }
@@ -454,6 +462,16 @@ fn Entry.is_to_ship_in(self, vendor: Str, claim_number: Str) -> Bool {
     and filing.vendor == vendor
     and filing.claim_number == claim_number
     and filing.shipment is none
+    and filing.closure is none
+}
+
+// Closes a part by hand.
+pub fn Queue.close(edit self, serial: Code, closure: Closure) {
+  edit entry = @entries.get(serial) else fail Problem.not_scanned(serial)
+  :filed(filing) = entry.status else fail Problem.not_filed(serial)
+  if filing.closure is not none { fail Problem.already_closed(serial) }
+  entry.check_claimed_by(closure.date)
+  entry.status = :filed(Filing { ..filing, closure })
 }
 
 fn Entry.check_claimed_by(self, date: Date) {

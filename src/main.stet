@@ -9,9 +9,11 @@ import tasks
 import time
 import web
 import zone { Zone }
-import ./depot { Shipment }
+import ./depot { Closure, Shipment }
 import ./filer { Filer }
 import ./http_portal { HttpPortal }
+import ./messages { complain }
+import ./outcomes
 import ./pacing
 import ./parts { Code, Part }
 import ./portal { Portal }
@@ -59,6 +61,8 @@ type Command =
   | file  // file claims for the queued parts
   | report(ReportOptions)  // print the daily report
   | ship(vendor: Text, claim_number: Text, tracking: Text, DateOption)  // mark a claim as shipped
+  // close a part as credited AMOUNT, replaced SERIAL, denied REASON or dropped REASON
+  | close(serial: Text, outcome: Text, detail: Text, DateOption)
 
 type Serials = List<Text> where it.size > 0
 
@@ -110,6 +114,12 @@ fn ship(folder: Path, vendor: Str, claim_number: Str, shipment: Shipment, today:
   Console.print("shipped {vendor} claim {number}, tracking {shipment.tracking}, {shipment.date}")
   rows: List<List<Text>> = shipped.map(part => [part.serial, part.part_number, part.failure_code])
   io.write_stdout(report.indented_table(rows.sorted()))
+}
+
+fn close(folder: Path, serial: Code, closure: Closure, today: time.Date) {
+  check_not_future(closure.date, today)
+  store.change(folder, (edit queue) => queue.close(serial, closure))
+  messages.say_closed(serial, closure.outcome)
 }
 
 fn load_vendors() -> List<Vendor> {
@@ -220,6 +230,10 @@ fn run(options: Options) -> u8 {
 
       ship(folder, vendor, claim_number, shipment, today)
     }
+    :close(serial, outcome, detail, chosen) => {
+      closure = Closure { date: chosen.on else today, outcome: outcomes.parse(outcome, detail) }
+      close(folder, code(serial, "serial"), closure, today)
+    }
   }
 
   0
@@ -227,14 +241,12 @@ fn run(options: Options) -> u8 {
 
 fn today_in(time_zone: Zone) -> time.Date { time_zone.to_local(Clock.now()).date }
 
-fn complain(message: Str) { Log.line("rma: {system.unquoted_line(message)}") }
-
 fn main() -> u8 {
   options = cli.read<Options>("rma") catch e { return cli.report(e) }
   with web.Http = client.new_pool(quiet: true) {
     run(options) catch e {
       complain("{e}")
-      if e is Mistake(_) | depot.Problem(_) { 1 } else { 2 }
+      if e is Mistake(_) | depot.Problem(_) | outcomes.Invalid(_) { 1 } else { 2 }
     }
   }
 }
