@@ -48,6 +48,11 @@ pub fn Entry.claim_date(self) -> Date? {
   @sent_on else filing.recorded
 }
 
+fn Entry.outcome(self) -> Outcome? {
+  :filed(filing) = @status else return none
+  filing.closure?.outcome
+}
+
 pub fn Entry.latest_failure(self) -> FailedRequest? {
   if @outage is some(request) { return request }
   setback = try @setback
@@ -103,6 +108,7 @@ pub fn Queue.new() -> Queue { Queue {} }
 
 pub type Problem =
   | already_scanned(Code)
+  | replaces_older(serial: Code, purchased: Date)
   | not_scanned(Code)
   | claimed(Code)
   | nothing_to_ship(vendor: Text, claim_number: Text)
@@ -114,6 +120,8 @@ pub Problem is Shown {
   fn text(self) -> Text {
     match self {
       :already_scanned(serial) => "{serial} has already been scanned"
+      :replaces_older(serial, purchased) =>
+        "{serial} is a replacement, so its warranty runs from {purchased}"
       :not_scanned(serial) => "{serial} isn't in the queue"
       :claimed(serial) => "{serial} has been sent to its vendor, so it has to stay in the queue"
       :nothing_to_ship(vendor, number) => "{vendor} claim {number} has no parts to ship"
@@ -125,11 +133,29 @@ pub Problem is Shown {
 }
 
 pub fn Queue.add(edit self, part: Part) {
-  claim fails == (old @entries).has(part.serial)
+  // A replacement can't have a later purchase date than any part that it replaced.
+  claim succeeds
+    == (not (old @entries).has(part.serial) and every _, entry in old @entries {
+      if entry.outcome() == :replaced(part.serial) { part.purchased <= entry.part.purchased }
+    })
+
   claim if succeeds { @entries.get(part.serial) == Entry { part, status: :queued } }
 
   if @entries.has(part.serial) { fail Problem.already_scanned(part.serial) }
+  if @inherited_purchase(part.serial) is some(purchased) and part.purchased > purchased {
+    fail Problem.replaces_older(part.serial, purchased)
+  }
+
   @entries[part.serial] = Entry { part, status: :queued }
+}
+
+// Returns the earliest purchase date of the parts that this serial replaced.
+fn Queue.inherited_purchase(self, serial: Code) -> Date? {
+  @entries
+    .filter_map((_, entry) => {
+      if entry.outcome() == :replaced(serial) { entry.part.purchased } else { none }
+    })
+    .min()
 }
 
 // Removes all of these parts, or else none.

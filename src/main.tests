@@ -1044,3 +1044,39 @@ test "a part that's closed while somebody else closes or ships it closes once" {
     check_concurrent("close SN-4 credited 1.00", each("close SN-4 denied no", "ship acme A-3 1Z99"))
   })
 }
+
+// ## Replacements
+
+test "a replacement carries on the warranty of the earliest part that it replaced" {
+  with_depot(() => {
+    write_old_queue()
+    expect run_command("close SN-2 replaced r-9").exit_code == 0
+    expect_turned_away(
+      "scan r-9 HD-4T E12 2026-02-21",
+      "R-9 is a replacement, so its warranty runs from 2026-02-20",
+    )
+
+    for serial in ["SN-1", "SN-4"] {
+      expect run_command("close {serial} replaced R-9").exit_code == 0
+    }
+
+    expect_turned_away(
+      "scan R-9 MB-X9 E40 {each("2026-01-16", "2026-06-18")}",
+      "R-9 is a replacement, so its warranty runs from 2026-01-15",
+    )
+    expect run_command("scan R-9 HD-4T E12 {each("2026-01-15", "2025-01-01")}").exit_code == 0
+  })
+}
+
+test "a replacement that has already been scanned is left alone, as is a serial in a reason" {
+  with_depot(() => {
+    write_old_queue()
+    scan_drives(["R-8"])
+    expect run_command("close SN-1 replaced R-8").exit_code == 0
+    expect run_command("close SN-2 denied R-9").exit_code == 0
+    expect_turned_away("scan R-8 HD-4T E12 2026-06-01", "R-8 has already been scanned")
+    scan_drives(["R-9"])
+    expect run_command("file").exit_code == 0
+    expect_filed(["R-8", "R-9", "SN-6"])
+  })
+}
