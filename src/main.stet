@@ -11,6 +11,7 @@ import web
 import zone { Zone }
 import ./depot { Closure, Shipment }
 import ./filer { Filer }
+import ./follow_up
 import ./http_portal { HttpPortal }
 import ./messages { complain }
 import ./outcomes
@@ -63,6 +64,7 @@ type Command =
   | ship(vendor: Text, claim_number: Text, tracking: Text, DateOption)  // mark a claim as shipped
   // close a part as credited AMOUNT, replaced SERIAL, denied REASON or dropped REASON
   | close(serial: Text, outcome: Text, detail: Text, DateOption)
+  | claims(ClaimsOptions)  // list the open parts' deadlines, and the closed parts
 
 type Serials = List<Text> where it.size > 0
 
@@ -71,6 +73,12 @@ data ReportOptions {
 }
 
 ReportOptions is cli.Cli { since as "--since DATE" }
+
+data ClaimsOptions {
+  since: time.Date?,  // list the parts that were closed on or after this date (default: today)
+}
+
+ClaimsOptions is cli.Cli { since as "--since DATE" }
 
 data DateOption {
   on: time.Date?,  // the day on which it happened (default: today)
@@ -204,6 +212,11 @@ fn print_report(folder: Path, since: time.Date, time_zone: Zone) -> u8 {
   if listings.any(listing => not listing.is_whole) { 3 } else { 0 }
 }
 
+fn print_claims(folder: Path, since: time.Date, today: time.Date) {
+  all_vendors = load_vendors()
+  io.write_stdout(follow_up.render(store.load(folder), all_vendors, since, today))
+}
+
 fn run(options: Options) -> u8 {
   folder: Path = options.data?.path() else "data"
   time_zone = zone.local(system.time_zone())
@@ -234,6 +247,7 @@ fn run(options: Options) -> u8 {
       closure = Closure { date: chosen.on else today, outcome: outcomes.parse(outcome, detail) }
       close(folder, code(serial, "serial"), closure, today)
     }
+    :claims(chosen) => print_claims(folder, chosen.since else today, today)
   }
 
   0

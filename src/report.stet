@@ -247,7 +247,7 @@ fn claims_by_serial(listings: [Listing]) -> Map<Text, Set<ClaimId>> {
   claims
 }
 
-fn section(title: Str, rows: [List<Text>]) -> Text {
+pub fn section(title: Str, rows: [List<Text>]) -> Text {
   "\n{title}: {rows.size}\n{indented_table(rows)}"
 }
 

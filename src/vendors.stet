@@ -16,6 +16,9 @@ fn is_name(text: Str) -> Bool {
 
 pub type Count = Int where 1 <= it <= 0x7fff_ffff  // The top is the most that a limiter can count.
 pub type Seconds = Int where it >= 1
+pub type Term = Int where 0 <= it <= 36500  // in days
+
+pub const default_term: Term = 30
 
 pub data Vendor {
   name: Name,
@@ -27,6 +30,8 @@ pub data Vendor {
   // what it did.
   settle_seconds: Seconds = 60,
   warranty: warranty.Terms,
+  ship_days: Term = default_term,    // from a part's claim date
+  answer_days: Term = default_term,  // from its shipping
 }
 
 pub Vendor is Json

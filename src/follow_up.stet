@@ -1,0 +1,82 @@
+// What `claims` prints: each open part's deadline, and the parts that have been closed.
+import time { Date }
+import ./depot { Filing, Queue }
+import ./outcomes { Money }
+import ./parts { Code }
+import ./report { section }
+import ./vendors { Name, Term, Vendor }
+
+type Stage = to_ship | with_vendor | closed
+
+// One filed part. The date is its deadline, or else the day on which it was closed.
+data Row { stage: Stage, date: Date, serial: Code, filing: Filing }
+
+pub fn render(queue: Queue, all_vendors: [Vendor], since: Date, today: Date) -> Text {
+  rows = shown_rows(queue, all_vendors, since)
+  totals: List<List<Text>> = credit_by_vendor(rows).map((vendor, total) => [vendor, "{total}"])
+  var text: Text = section("To ship", table_of(rows, :to_ship, today)).trim_prefix("\n")
+  text.add(section("With the vendor", table_of(rows, :with_vendor, today)))
+  text.add(section("Closed since {since}", table_of(rows, :closed, today)))
+  text.add(section("Credit", totals.sorted()))
+  text
+}
+
+fn shown_rows(queue: Queue, all_vendors: [Vendor], since: Date) -> List<Row> {
+  var rows = List<Row>()
+  for serial, entry in queue.entries {
+    :filed(filing) = entry.status else continue
+    claim_date = entry.claim_date() else panic("a filed part has a claim date")
+    (stage, date) = standing(filing, claim_date, all_vendors)
+    if stage is not :closed or date >= since { rows.push(Row { stage, date, serial, filing }) }
+  }
+
+  rows
+}
+
+fn standing(filing: Filing, claim_date: Date, all_vendors: [Vendor]) -> (Stage, Date) {
+  if filing.closure is some(closure) { return (:closed, closure.date) }
+  vendor = all_vendors.first_where(vendor => vendor.name == filing.vendor)
+  if filing.shipment is some(shipment) {
+    (:with_vendor, last_day(shipment.date, vendor?.answer_days else vendors.default_term))
+  } else {
+    (:to_ship, last_day(claim_date, vendor?.ship_days else vendors.default_term))
+  }
+}
+
+fn last_day(start: Date, term: Term) -> Date {
+  start.plus_days(term) else panic("no claim or shipment is dated after the year 9899")
+}
+
+fn table_of(rows: [Row], stage: Stage, today: Date) -> List<List<Text>> {
+  var cells = List<List<Text>>()
+  for row in rows {
+    if row.stage != stage { continue }
+    cells.push([
+      "{row.date}",
+      row.filing.vendor,
+      row.filing.claim_number,
+      row.serial,
+      row.note(today),
+    ])
+  }
+
+  cells.sort()
+  cells
+}
+
+fn Row.note(self, today: Date) -> Text {
+  if @filing.closure is some(closure) { return closure.outcome.text() }
+  timing = if today > @date { "late" } else { "due" }
+  if @filing.shipment is some(shipment) { "{timing}, tracking {shipment.tracking}" } else { timing }
+}
+
+fn credit_by_vendor(rows: [Row]) -> Map<Name, Money> {
+  var totals = Map<Name, Money>()
+  for row in rows {
+    if row.filing.closure?.outcome is some(:credited(amount)) {
+      totals.get_or_insert(row.filing.vendor, 0) += amount
+    }
+  }
+
+  totals
+}
