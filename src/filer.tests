@@ -37,6 +37,8 @@ FakePortal is Portal {
 
   fn list(self, _cursor: Str?) -> Portal.list { :page(portal.Page { listed: [], next: none }) }
 
+  fn status(self, _claim_number: Str) -> Portal.status { panic("a filer doesn't track claims") }
+
   fn file(edit self, claimed: [Part]) -> Portal.file {
     for part in claimed {
       if @faults.get(part.serial) is some(answer) { return answer }

@@ -5,7 +5,7 @@ import web
 import ./allowance
 import ./pacing { Aftermath, Pacer }
 import ./parts { Code, Part }
-import ./portal { ClaimNumber, Listed, Page, Portal, Trouble }
+import ./portal { ClaimNumber, Listed, Page, PartStatus, Portal, Trouble }
 import ./vendors { Vendor }
 
 pub type HttpPortal { api: web.Client, pacer: Pacer }
@@ -33,6 +33,11 @@ data ClaimRequest is Json { parts: List<Part> }
 data ClaimReply is Json { claim_number: ClaimNumber }
 data Objection is Json { serial: Text, reason: Text }
 data RefusalReply is Json { refused: List<Objection> }
+data StatusRequest is Json { claim_number: Text }
+data StatusReply is Json { parts: List<PartReply> }
+
+// These may be any JSON, so that one invalid part doesn't keep the rest of its claim open.
+data PartReply is Json { serial: Text, outcome: json.Tree?, detail: json.Tree? }
 
 pub HttpPortal is Portal {
   fn settle(self) -> Portal.settle {
@@ -160,6 +165,21 @@ pub HttpPortal is Portal {
     path: Url = if cursor is some(after) { "/claims?after={after}" } else { "/claims" }
     reply = read_reply<ListReply>(@send(path, web.Request {})) catch e { return :trouble(e) }
     :page(Page { listed: reply.claims.flat_map(found => found.listed()), next: reply.next })
+  }
+
+  fn status(edit self, claim_number: Str) -> Portal.status {
+    body = json.encode(StatusRequest { claim_number })
+    request = web.Request { method: "POST", body: :json(body), effect: :reads }
+    reply = read_reply<StatusReply>(@send("/status", request)) catch e { return :trouble(e) }
+    :parts(reply.parts.map(part => part.status()))
+  }
+}
+
+fn PartReply.status(self) -> PartStatus {
+  PartStatus {
+    serial: parts.normalize(@serial),
+    outcome: @outcome?.as_text(),
+    detail: @detail?.as_text(),
   }
 }
 

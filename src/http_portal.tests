@@ -212,7 +212,7 @@ test "a list whose answer breaks off is followed by a wait too" {
 data Wait { seconds: u8, is_date: Bool }
 
 type Waits = List<Wait> where 1 <= it.size <= 3
-type Operation = search | file | list
+type Operation = search | file | list | status
 
 test "whatever the answer, and wherever it breaks off, the portal gets the wait that it sent" (
   operation: Operation,
@@ -238,6 +238,7 @@ test "whatever the answer, and wherever it breaks off, the portal gets the wait 
         :search => _ = Portal.search(["A1"])
         :file => _ = Portal.file([drive("A1")])
         :list => _ = Portal.list(none)
+        :status => _ = Portal.status("RMA-7")
       }
 
       expect Portal.search(["A1"]) is :found(_)
@@ -272,5 +273,38 @@ test "of the server's errors, only a 503 that asks for a wait shows that nothing
   _ = with_script([asks_to_wait(status, "5")], (edit connection) => with Portal = edit connection {
     answer = Portal.file([drive("A1")])
     expect if status == 503 { answer is :not_filed(_) } else { answer is :perhaps_filed(_) }
+  })
+}
+
+test "a claim's status has each part that the portal lists, with whatever of it is text" {
+  listed: [Str] = [
+    `{"serial":" a1","outcome":"credited","detail":"84.50"}`,
+    `{"serial":"A1","outcome":"credited","detail":84.50}`,
+    `{"serial":"A2","outcome":null}`,
+  ]
+  answer = reply(200, `{"parts":[?]}`.replace("?", listed.join(",")))
+  heard = with_script([answer], (edit connection) => with Portal = edit connection {
+    expect Portal.status("rma 7") == :parts([
+      PartStatus { serial: "A1", outcome: "credited", detail: "84.50" },
+      PartStatus { serial: "A1", outcome: "credited", detail: none },
+      PartStatus { serial: "A2", outcome: none, detail: none },
+    ])
+  })
+
+  expect heard[0].request.starts_with("POST /status ")
+  expect heard[0].request.ends_with(`{"claim_number":"rma 7"}`)
+}
+
+test "a request for a status that fails says nothing about the parts" {
+  denial = `{"parts":[{"serial":"A1","outcome":"denied","detail":"no"}]}`
+  answer = each(
+    silence,
+    reply(404, denial),
+    reply(500, denial),
+    reply(200, "\{}"),
+    reply(200, denial.replace(`"A1"`, "1")),
+  )
+  _ = with_script([answer], (edit connection) => with Portal = edit connection {
+    expect Portal.status("RMA-7") is :trouble(_)
   })
 }

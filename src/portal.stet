@@ -21,6 +21,9 @@ pub data Listed { serial: Text, claim_number: ClaimNumber }
 // Some of the portal's list, in its order, and the cursor for the rest if there's more.
 pub data Page { listed: List<Listed>, next: Text? }
 
+// What the portal says has become of one part. A field is none if it's missing, or isn't text.
+pub data PartStatus { serial: Text, outcome: Text?, detail: Text? }
+
 // Serials in the portal's answers have been through `parts.normalize`. Each request waits for its
 // turn, and is sent at most once.
 pub port Portal {
@@ -43,6 +46,9 @@ pub port Portal {
 
   // Returns a page of all the claims that the portal has. The first has no cursor.
   list(cursor: Str?) within forever -> page(Page) | trouble(Trouble)
+
+  // Returns all that the portal lists for this claim, even if it repeats a serial.
+  status(claim_number: Str) within forever -> parts(List<PartStatus>) | trouble(Trouble)
 }
 
 // After this many failures in a row, the work is left to a later run.
