@@ -90,7 +90,7 @@ pub type Queue { pub readonly entries: Map<Code, Entry> = Map() }
     }
   }
   // Nothing else happens to a filed part but that it ships or closes.
-  claim every method except [ship, close] {
+  claim every method except [ship, close, record_outcome] {
     every serial, entry in old @entries {
       if entry.status is :filed(_) { @entries.get(serial) == entry }
     }
@@ -484,11 +484,12 @@ pub fn Queue.ship(edit self, vendor: Str, claim_number: Str, shipment: Shipment)
 }
 
 fn Entry.is_to_ship_in(self, vendor: Str, claim_number: Str) -> Bool {
-  @status is :filed(filing)
-    and filing.vendor == vendor
-    and filing.claim_number == claim_number
-    and filing.shipment is none
-    and filing.closure is none
+  @status is :filed(filing) and filing.is_open_in(vendor, claim_number) and filing.shipment is none
+}
+
+// Two portals may use the same number for different claims.
+fn Filing.is_open_in(self, vendor: Str, claim_number: Str) -> Bool {
+  @vendor == vendor and @claim_number == claim_number and @closure is none
 }
 
 // Closes a part by hand.
@@ -498,6 +499,36 @@ pub fn Queue.close(edit self, serial: Code, closure: Closure) {
   if filing.closure is not none { fail Problem.already_closed(serial) }
   entry.check_claimed_by(closure.date)
   entry.status = :filed(Filing { ..filing, closure })
+}
+
+// Returns the open parts of each of this vendor's claims that has any.
+pub fn Queue.open_claims(self, vendor: Name) -> Map<ClaimNumber, List<Code>> {
+  var claims = Map<ClaimNumber, List<Code>>()
+  for serial, entry in @entries {
+    if entry.status is :filed(filing) and filing.vendor == vendor and filing.closure is none {
+      claims.get_or_insert(filing.claim_number, []).push(serial)
+    }
+  }
+
+  claims
+}
+
+pub fn Queue.is_open_in(self, vendor: Name, claim_number: Str, serial: Code) -> Bool {
+  @entries.get(serial)?.status is some(:filed(filing)) and filing.is_open_in(vendor, claim_number)
+}
+
+// Records what this vendor's portal said of a part of this claim. Any other part is left alone.
+pub fn Queue.record_outcome(
+  edit self,
+  vendor: Name,
+  claim_number: Str,
+  serial: Code,
+  closure: Closure,
+) {
+  edit entry = @entries.get(serial) else return
+  if edit entry.status is :filed(filing) and filing.is_open_in(vendor, claim_number) {
+    filing.closure = closure
+  }
 }
 
 fn Entry.check_claimed_by(self, date: Date) {

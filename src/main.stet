@@ -20,6 +20,7 @@ import ./parts { Code, Part }
 import ./portal { Portal }
 import ./report
 import ./store
+import ./tracker { Tracker }
 import ./vendors { Vendor }
 
 // This is the only way to file a claim, so its rules hold for the whole program.
@@ -64,6 +65,7 @@ type Command =
   | ship(vendor: Text, claim_number: Text, tracking: Text, DateOption)  // mark a claim as shipped
   // close a part as credited AMOUNT, replaced SERIAL, denied REASON or dropped REASON
   | close(serial: Text, outcome: Text, detail: Text, DateOption)
+  | track  // ask the portals about the open parts, and close those that have an outcome
   | claims(ClaimsOptions)  // list the open parts' deadlines, and the closed parts
 
 type Serials = List<Text> where it.size > 0
@@ -171,6 +173,25 @@ fn file_with(folder: Path, vendor: Vendor, time_zone: Zone) -> Bool {
   true
 }
 
+fn track_claims(folder: Path, time_zone: Zone) -> u8 {
+  if track_with_each(folder, load_vendors(), time_zone).has(false) { 3 } else { 0 }
+}
+
+fn track_with_each(folder: Path, all_vendors: [Vendor], time_zone: Zone) -> List<Bool> {
+  tasks.map(all_vendors, vendor => track_with(folder, vendor, time_zone))
+}
+
+// Returns whether this vendor's portal gave a clear answer for every open part.
+fn track_with(folder: Path, vendor: Vendor, time_zone: Zone) -> Bool {
+  tracker = Tracker { folder, vendor: vendor.name, time_zone }
+  {
+    with Portal = HttpPortal.open(folder, vendor) { tracker.track_all() }
+  } catch e {
+    complain("{vendor.name} isn't finished: {e}")
+    false
+  }
+}
+
 fn list_claims(folder: Path, vendor: Vendor) -> report.Listing {
   var listed = List<portal.Listed>()
   {
@@ -247,6 +268,7 @@ fn run(options: Options) -> u8 {
       closure = Closure { date: chosen.on else today, outcome: outcomes.parse(outcome, detail) }
       close(folder, code(serial, "serial"), closure, today)
     }
+    :track => return track_claims(folder, time_zone)
     :claims(chosen) => print_claims(folder, chosen.since else today, today)
   }
 

@@ -24,6 +24,8 @@ type FakePortal {
   claim_status: Int = 201,      // of a claim that it files. With 0, it hangs up
   filed_at: Map<Text, MonotonicTime> = Map(),
   list_fails_at: Int? = none,  // the position of the first claim on a page that it can't give
+  statuses: Map<Text, List<PartStatus>> = Map(),  // by claim number
+  asked: List<Text> = [],  // the claims whose status it has given
 }
 
 // The portal answers this status to every request for this path that has this serial in it.
@@ -36,6 +38,9 @@ data Claim is Json { claim_number: Text, serials: List<Text> }
 data Search is Json { serials: List<Text> }
 data NewClaim is Json { parts: List<Part> }
 data Claims is Json { claims: List<Claim>, next: Text? = none }
+data StatusRequest is Json { claim_number: Text }
+data PartStatus is Json { serial: Text, outcome: Text, detail: Text }
+data Statuses is Json { parts: List<PartStatus> }
 
 shared type FakePortals { acme: FakePortal = FakePortal {}, bolt: FakePortal = FakePortal {} }
 
@@ -95,6 +100,12 @@ fn FakePortal.respond(edit self, request: PeerRequest) -> FakeResponse {
       page = @claims[start..].first_items(2)
       next: Text? = if start + 2 < @claims.size { "claim #{start + 2}" } else { none }
       FakeResponse { body: json.encode(Claims { claims: @respell(page), next }) }
+    }
+    ["POST", "status"] => {
+      number = json.decode<StatusRequest>(request.body).claim_number
+      @asked.push(number)
+      listed = @statuses.get(number) else return FakeResponse { status: 404 }
+      FakeResponse { body: json.encode(Statuses { parts: listed }) }
     }
     else => FakeResponse { status: 404 }
   }
@@ -199,10 +210,11 @@ test "no command takes a queue that's empty or cut short for a new one" {
       "file",
       "ship acme A-1 1Z99",
       "close SN-1 denied no",
+      "track",
       "claims",
     )
     run = run_command(command)
-    expect run.exit_code == if command == "file" { 3 } else { 2 }
+    expect run.exit_code == if command is "file" | "track" { 3 } else { 2 }
     expect run.stdout == "" and run.stderr.contains("is damaged")
     expect read_file("data/queue.json") == damaged
   })
@@ -1147,5 +1159,120 @@ test "a claim that's found days later counts from the day on which it was sent" 
     expect run_command("claims").stdout.contains("  2027-03-31  acme  ACME-1  A1  due\n")
     expect_turned_away("ship acme ACME-1 1Z --on 2027-02-28", "A1 wasn't claimed until 2027-03-01")
     expect run_command("ship acme ACME-1 1Z --on 2027-03-01").exit_code == 0
+  })
+}
+
+// ## Tracking
+
+// Each row is a serial, an outcome and a detail, with commas between them.
+fn FakePortal.set_status(edit self, number: Text, rows: [Str]) {
+  @statuses[number] = rows.map(row => {
+    [serial, outcome, detail] = row.split(',').list() else panic("a row has three fields")
+    PartStatus { serial, outcome, detail }
+  })
+}
+
+fn set_all_pending() {
+  Peers.acme.set_status("A-2", ["SN-1,pending,", "SN-2,pending,", "SN-3,pending,"])
+  Peers.acme.set_status("A-3", ["SN-4,pending,"])
+  Peers.bolt.set_status("A-2", ["SN-55,pending,"])
+}
+
+test "track closes the parts that have an outcome, shipped or not, and then stops asking" {
+  with_depot(() => {
+    write_old_queue()
+    set_all_pending()
+    expect run_command("ship acme A-2 1Z99").exit_code == 0
+    expect run_command("track") == CommandResult {}
+
+    Peers.acme.set_status("A-2", [" sn-1 ,credited,84.50", "SN-2,replaced,r-9", "SN-3,pending,"])
+    Peers.acme.set_status("A-3", ["SN-4,denied,seal\nbroken"])
+    wait(24h)
+    expected = """
+      closed SN-1: credited 84.50
+      closed SN-2: replaced R-9
+      closed SN-4: denied seal\u{fffd}broken
+
+      """
+    expect run_command("track") == CommandResult { stdout: expected }
+    expect run_command("claims").stdout.contains("  2027-03-02  acme  A-2  SN-1  credited 84.50\n")
+    expect run_command("scan R-9 HD-4T E12 2026-06-18").exit_code == 1
+
+    expect run_command("track") == CommandResult {}
+    expect Peers.acme.asked == ["A-2", "A-3", "A-2", "A-3", "A-2"]
+    expect Peers.bolt.asked == ["A-2", "A-2", "A-2"]
+  })
+}
+
+test "a part that's missing, listed twice or invalid stays open, and the rest of its claim closes" {
+  with_depot(() => {
+    write_old_queue()
+    set_all_pending()
+    (rows, why): (List<Str>, Str) = each(
+      (["SN1,denied,no"], "the portal doesn't list it"),
+      (["SN-1,denied,no", "sn-1,denied,no"], "the portal lists it more than once"),
+      (["SN-1,pending,", "SN-1,pending,"], "the portal lists it more than once"),
+      (["SN-1,dropped,no"], "a portal can't drop a part"),
+      (["SN-1,paid,84.50"], outcomes.Invalid.outcome.message),
+      (["SN-1,credited,84.5"], outcomes.Invalid.amount.message),
+      (["SN-1,replaced,"], outcomes.Invalid.serial.message),
+      (["SN-1,denied, "], outcomes.Invalid.reason.message),
+    )
+    Peers.acme.set_status("A-2", rows + ["SN-2,denied,no", "SN-3,pending,"])
+    expect run_command("track") == CommandResult {
+      exit_code: 3,
+      stdout: "closed SN-2: denied no\n",
+      stderr: "rma: acme: SN-1 stays open in claim A-2: {why}\n",
+    }
+
+    expect Peers.acme.asked == ["A-2", "A-3"]
+    expect run_command("close SN-1 dropped 'no answer'").exit_code == 0
+    expect run_command("track") == CommandResult {}
+  })
+}
+
+test "an answer changes no part but the open ones of its own claim" {
+  with_depot(() => {
+    write_old_queue()
+    set_all_pending()
+    expect run_command("close SN-1 credited 1.00").exit_code == 0
+    others: List<Str> = [
+      "SN-1,denied,no", "SN-4,denied,no", "SN-55,denied,no", "SN-6,denied,no", "X,?,", "X,?,",
+    ]
+    Peers.acme.set_status("A-2", others + ["SN-2,pending,", "SN-3,pending,"])
+    saved = read_file("data/queue.json")
+    expect run_command("track") == CommandResult {}
+    expect read_file("data/queue.json") == saved
+  })
+}
+
+test "a part that's closed by hand while its portal is being asked keeps that outcome" {
+  with_depot(() => {
+    write_old_queue()
+    set_all_pending()
+    Peers.bolt.set_status("A-2", [each("SN-55,denied,no", "SN-55,?,")])
+    set_peer_behavior("bolt", Behavior { delay: 8s })
+    (run, _) = tasks.all(
+      () => run_command("track"),
+      () => {
+        _ = tasks.sleep(4s)
+        expect run_command("close SN-55 credited 1.00").exit_code == 0
+      },
+    )
+
+    expect run == CommandResult {}
+    expect run_command("claims").stdout.ends_with("Credit: 1\n  bolt  1.00\n")
+  })
+}
+
+test "track honors a wait that another command was asked for, and the other vendors go on" {
+  with_depot(() => {
+    write_old_queue()
+    Peers.bolt.set_status("A-2", ["SN-55,denied,no"])
+    Peers.acme.throttle_for = 1h
+    expect run_command("file").exit_code == 3
+    expect run_command("track") is CommandResult { exit_code: 3, stdout, stderr }
+      and stdout == "closed SN-55: denied no\n"
+      and stderr.starts_with("rma: acme isn't finished: the portal asked us to wait")
   })
 }

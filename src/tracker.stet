@@ -1,0 +1,91 @@
+// Asks one vendor's portal about each claim that has an open part, and records the outcomes.
+import time { Date }
+import zone { Zone }
+import ./depot { Closure, Queue }
+import ./messages
+import ./outcomes { Outcome }
+import ./parts { Code }
+import ./portal { PartStatus, Portal, interrupted, retrying }
+import ./store
+import ./vendors { Name }
+
+pub data Tracker { folder: Path, vendor: Name, time_zone: Zone }
+
+// Returns false if it had to complain of some claim.
+pub fn Tracker.track_all(self) -> Bool {
+  var is_finished = true
+  for number, serials in store.load(@folder).open_claims(@vendor) {
+    if not @track_claim(number, serials) { is_finished = false }
+  }
+
+  is_finished
+}
+
+fn Tracker.track_claim(self, number: Str, serials: [Code]) -> Bool {
+  answer = retrying(() => ask(number))
+
+  // Most answers have no news, and then the queue needn't be read or saved.
+  news = news_in(answer, serials)
+  if news.is_empty() { return true }
+
+  recorded = store.change(@folder, (edit queue) => @record(edit queue, number, news))
+  for item in recorded {
+    match item.verdict {
+      :closed(outcome) => messages.say_closed(item.serial, outcome)
+      :unclear(why) => @complain("{item.serial} stays open in claim {number}: {why}")
+    }
+  }
+
+  recorded.all(item => item.verdict is :closed(_))
+}
+
+// Leaves out the news of any part that somebody has closed since we asked, and returns the rest.
+fn Tracker.record(self, edit queue: Queue, number: Str, news: [News]) -> List<News> {
+  current = news.filter(item => queue.is_open_in(@vendor, number, item.serial))
+  today = @today()
+  for item in current {
+    if item.verdict is :closed(outcome) {
+      queue.record_outcome(@vendor, number, item.serial, Closure { date: today, outcome })
+    }
+  }
+
+  current
+}
+
+fn Tracker.today(self) -> Date { @time_zone.to_local(Clock.now()).date }
+
+fn Tracker.complain(self, message: Str) { messages.complain("{@vendor}: {message}") }
+
+fn ask(number: Str) -> List<PartStatus> {
+  match Portal.status(number) {
+    :parts(answer) => answer
+    :trouble(trouble) => fail trouble
+    :timed_out | :canceled | :malformed => fail interrupted()
+  }
+}
+
+// What an answer says of one part, unless that's pending.
+data News { serial: Code, verdict: Verdict }
+
+type Verdict = closed(Outcome) | unclear(why: Text)
+
+fn news_in(answer: [PartStatus], serials: [Code]) -> List<News> {
+  by_serial = answer.group_by(status => status.serial)
+  serials.filter_map(serial => News {
+    serial,
+    verdict: try verdict_of(by_serial.get(serial) else []),
+  })
+}
+
+// `listed` is all that an answer has for one serial. Returns none if the part is pending.
+fn verdict_of(listed: [PartStatus]) -> Verdict? {
+  if listed.is_empty() { return :unclear("the portal doesn't list it") }
+  [status] = listed else return :unclear("the portal lists it more than once")
+  if status.outcome == "pending" { return none }
+  if status.outcome == "dropped" { return :unclear("a portal can't drop a part") }
+
+  (some(name), some(detail)) =
+    (status.outcome, status.detail) else return :unclear("its outcome and detail must be text")
+  outcome = outcomes.parse(name, detail) catch e { return :unclear("{e}") }
+  :closed(outcome)
+}
