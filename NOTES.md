@@ -102,9 +102,10 @@ These are the program's own:
   for one of the parts to ship, none ships. A closing may be dated before the part's shipping.
 - Outcomes are in lower case, and an amount has no spaces around it, from a portal too. An amount's
   leading zeros are dropped. A replacement may have any serial, even the old one.
-- `track` tries a claim five times, or once if a retry wouldn't change the answer. It then asks for the
-  portal's list, and goes on if that works, however many claims it has skipped. Each run starts again
-  from the claim whose open part was scanned first.
+- `track` tries a claim five times, or once if a retry wouldn't change the answer. If the portal was
+  busy or out of reach, it's then left for a later run, as in `file`. Otherwise `track` asks for its
+  list, and goes on if that works, however many claims it has skipped. Each run starts again from the
+  claim whose open part was scanned first.
 - A part whose outcome or detail isn't text is invalid, unless it's `pending`. An answer with a serial
   that isn't text can't be read, and closes nothing.
 - A part that's closed by hand while `track` runs keeps that outcome, with no complaint.

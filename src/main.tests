@@ -1276,3 +1276,124 @@ test "track honors a wait that another command was asked for, and the other vend
       and stderr.starts_with("rma: acme isn't finished: the portal asked us to wait")
   })
 }
+
+// Files a drive in each of so many claims, all of which the portal has denied.
+fn write_denied_claims(count: Size) {
+  var queue = depot.Queue.new()
+  for n in 0..count {
+    serial = code("SN-{n}", "serial")
+    filing = depot.Filing { vendor: "acme", claim_number: "OLD-{n}", recorded: date("2027-01-01") }
+    queue.add(drive(serial))
+    queue.record("acme", serial, :filed(filing))
+    Peers.acme.set_status("OLD-{n}", ["{serial},denied,no"])
+  }
+
+  write_file("data/queue.json", json.encode(queue))
+}
+
+test "however many claims keep failing, they're skipped and the others go on" {
+  with_depot(() => {
+    write_denied_claims(7)
+    (status, tries): (u16, Int) = each((404, 1), (500, 5))
+    for n in 0..6 {
+      Peers.acme.faults.push(Fault { path: "status", serial: "OLD-{n}", status })
+    }
+
+    complaints = List.filled_by(6, n => {
+      "rma: acme: claim OLD-{n} was skipped: the portal answered with status {status}\n"
+    })
+
+    expect run_command("track") == CommandResult {
+      exit_code: 3,
+      stdout: "closed SN-6: denied no\n",
+      stderr: complaints.join(""),
+    }
+
+    expect Peers.acme.arrivals.size == 6 * (tries + 1) + 1
+  })
+}
+
+test "track leaves a portal that's down or busy after its first claim" {
+  with_depot(() => {
+    write_denied_claims(3)
+    (status, requests) = each((500, 6), (401, 2), (429, 5))
+    Peers.acme.outage = Outage { start: 0, length: 99, status }
+    expect run_command("track") == CommandResult {
+      exit_code: 3,
+      stderr: "rma: acme isn't finished: the portal answered with status {status}\n",
+    }
+
+    expect Peers.acme.arrivals.size == requests
+  })
+}
+
+test "track outlasts four failures in a row" {
+  with_depot(() => {
+    write_denied_claims(2)
+    Peers.acme.outage = Outage { start: each(0, 1), length: 4, status: each(500, 429, 0) }
+    expect run_command("track")
+      == CommandResult { stdout: "closed SN-0: denied no\nclosed SN-1: denied no\n" }
+  })
+}
+
+test "track's exit code is 3 just if some vendor is unfinished, whichever it is" {
+  with_depot(() => {
+    write_old_queue()
+    set_all_pending()
+    var unfinished = List<Str>()
+    for name in ["acme", "bolt"] {
+      match each(Situation.working, :down, :long_wait, :damaged_usage) {
+        :no_parts | :working => continue
+        :down => set_peer(name, :status(500))
+        :long_wait => write_file("data/portals/{name}.json", fifty_years_wait)
+        :damaged_usage => write_file("data/portals/{name}.json", "")
+      }
+
+      unfinished.push(name)
+    }
+
+    run = run_command("track")
+    expect run.exit_code == if unfinished.is_empty() { 0 } else { 3 }
+    expect ["acme", "bolt"].all(name => run.stderr.contains("rma: {name}") == unfinished.has(name))
+  })
+}
+
+test "whatever fails, track closes each part by its portal's answer" {
+  with_depot(() => {
+    write_denied_claims(2)
+    Peers.acme.set_status("OLD-1", ["SN-1,credited,84.50"])
+    _ = simulate(() => run_command("track"))
+    expect run_command("track").exit_code == 0
+    expected = """
+      Closed since 2027-03-01: 2
+        2027-03-01  acme  OLD-0  SN-0  denied no
+        2027-03-01  acme  OLD-1  SN-1  credited 84.50
+
+      Credit: 1
+        acme  84.50
+
+      """
+    expect run_command("claims").stdout == "To ship: 0\n\nWith the vendor: 0\n\n{expected}"
+  })
+}
+
+// The fake portal checks that they keep to one limit between them.
+test "two trackers, a filer, a report and a closing can work at once, and each part closes once" {
+  with_depot(() => {
+    write_denied_claims(4)
+    scan_drives(["A1"])
+    Peers.acme.set_status("ACME-1", ["A1,pending,"])
+    commands: [Str] = ["track", "track", "file", "report", "close SN-0 dropped no"]
+    runs = simulate(only: [], () => tasks.map(commands, command => run_command(command)))
+
+    expect runs[..4].all(run => run.exit_code == 0)
+    closings = runs.flat_map(run => run.stdout.lines().filter(line => line.starts_with("closed ")))
+    listed = run_command("claims").stdout
+    expect closings.size == 4 and listed.contains("Closed since 2027-03-01: 4\n")
+    for line in closings {
+      expect listed.contains(line.trim_prefix("closed").replace(":", " "))
+    }
+
+    expect_filed(["A1"])
+  })
+}

@@ -5,7 +5,7 @@ import ./depot { Closure, Queue }
 import ./messages
 import ./outcomes { Outcome }
 import ./parts { Code }
-import ./portal { PartStatus, Portal, interrupted, retrying }
+import ./portal { PartStatus, Portal, Trouble, interrupted, retrying }
 import ./store
 import ./vendors { Name }
 
@@ -22,7 +22,12 @@ pub fn Tracker.track_all(self) -> Bool {
 }
 
 fn Tracker.track_claim(self, number: Str, serials: [Code]) -> Bool {
-  answer = retrying(() => ask(number))
+  answer = retrying(() => ask(number)) catch Trouble(trouble) {
+    // A portal that's busy, out of reach or down would fail the other claims too.
+    if not trouble.suspects_parts or Portal.list(none) is not :page(_) { fail trouble }
+    @complain("claim {number} was skipped: {trouble}")
+    return false
+  }
 
   // Most answers have no news, and then the queue needn't be read or saved.
   news = news_in(answer, serials)
