@@ -1,7 +1,8 @@
 """A simulated vendor portal, with the API in README.md. Usage: python3 portal.py [PORT]
 
 It keeps its claims in memory, and doesn't check for repeats. It files every second claim without
-answering, refuses the failure code NFF (no fault found), and throttles callers over its limit.
+answering, refuses the failure code NFF (no fault found), and throttles callers over its limit. It
+credits each part whose serial ends in an odd digit, and leaves the others pending.
 """
 import contextlib
 import http.server
@@ -13,6 +14,12 @@ import time
 import urllib.parse
 
 PAGE_SIZE = 100
+
+
+def status_of(serial):
+    if serial[-1] in "13579":
+        return {"serial": serial, "outcome": "credited", "detail": "84.50"}
+    return {"serial": serial, "outcome": "pending", "detail": ""}
 
 
 class Portal(http.server.ThreadingHTTPServer):
@@ -47,6 +54,10 @@ class Portal(http.server.ThreadingHTTPServer):
             end = start + PAGE_SIZE
             cursor = str(end) if end < len(self.claims) else None
             return 200, {"claims": self.claims[start:end], "next": cursor}
+        if (method, url.path) == ("POST", "/status"):
+            for claim in self.claims:
+                if claim["claim_number"] == body["claim_number"]:
+                    return 200, {"parts": [status_of(serial) for serial in claim["serials"]]}
         return 404, {}
 
     def file(self, parts):

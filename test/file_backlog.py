@@ -1,7 +1,7 @@
 #!/usr/bin/env python3
 # Has the built program file a large backlog with the demo portal, over real sockets. The first run
 # is killed while a claim is in doubt, and the second meets more timeouts, and a part that the
-# portal won't have in any claim.
+# portal won't have in any claim. The claims are then shipped, tracked and closed.
 import collections
 import datetime
 import json
@@ -83,3 +83,20 @@ assert f"Filed since {yesterday}: {len(claimed)}\n" in report
 assert f"Refused: {PARTS - len(claimed) + 1}\n" in report
 assert "acme refused it: no fault found" in report
 assert report.endswith("Waiting: 0\n\nUnknown to the depot: 1\n  SN-0042  acme claim RMA-1\n")
+
+first_claim = portal.claims[1]
+packing_list = run("ship", "acme", first_claim["claim_number"], "1z99").splitlines()[1:]
+assert [line.split()[0] for line in packing_list] == sorted(first_claim["serials"])
+
+credited = {serial for serial in claimed if int(serial[-1]) % 2 == 1}
+assert sorted(run("track").splitlines()) == sorted(f"closed {s}: credited 84.50" for s in credited)
+assert run("track") == ""
+assert portal.throttled == 0
+run("close", "bulk-1", "denied", "too late", exit_code=1)
+
+shipped = set(first_claim["serials"]) - credited
+claims = run("claims", "--since", yesterday)
+assert claims.startswith(f"To ship: {len(claimed) - len(credited) - len(shipped)}\n")
+assert f"With the vendor: {len(shipped)}\n" in claims
+assert f"Closed since {yesterday}: {len(credited)}\n" in claims
+assert claims.endswith(f"Credit: 1\n  acme  {84.5 * len(credited):.2f}\n")
