@@ -89,6 +89,12 @@ pub type Queue { pub readonly entries: Map<Code, Entry> = Map() }
       if entry.status is :filed(_) { (old @entries).get(serial)?.status is some(:filed(_)) }
     }
   }
+  // A part gets an outcome only by hand, or from its portal.
+  claim every method except [record, close, record_outcome] {
+    every serial, entry in @entries {
+      if entry.outcome() is not none { (old @entries).get(serial) == entry }
+    }
+  }
   // Nothing else happens to a filed part but that it ships or closes.
   claim every method except [ship, close, record_outcome] {
     every serial, entry in old @entries {
@@ -466,8 +472,40 @@ pub fn Queue.has_any_failed(self, serials: [Code]) -> Bool {
 
 // Marks all of this claim's parts that are still to ship, or else none, and returns them.
 pub fn Queue.ship(edit self, vendor: Str, claim_number: Str, shipment: Shipment) -> List<Part> {
+  // It takes a part to ship, and a date that's before none of their claim dates.
+  claim succeeds
+    == ((any _, entry in old @entries { entry.awaits_shipping(vendor, claim_number) })
+      and every _, entry in old @entries {
+        if entry.awaits_shipping(vendor, claim_number) { entry.was_claimed_by(shipment.date) }
+      })
+
+  claim every serial, entry in old @entries {
+    @entries.get(serial) == match entry.status {
+      :filed(filing) if succeeds and entry.awaits_shipping(vendor, claim_number) => Entry {
+        ..entry,
+        status: :filed(Filing { ..filing, shipment }),
+      }
+      else => entry
+    }
+  }
+
+  claim if succeeds {
+    every part: Part {
+      result.has(part)
+        == ((old @entries).get(part.serial) is some(entry)
+          and entry.part == part
+          and entry.awaits_shipping(vendor, claim_number))
+    }
+  }
+
   var shipped = List<Part>()
   for _, entry in @entries {
+    invariant every part in shipped {
+      @entries.get(part.serial) is some(its_own)
+        and its_own.part == part
+        and its_own.awaits_shipping(vendor, claim_number)
+    }
+
     if entry.is_to_ship_in(vendor, claim_number) {
       entry.check_claimed_by(shipment.date)
       shipped.push(entry.part)
@@ -475,12 +513,29 @@ pub fn Queue.ship(edit self, vendor: Str, claim_number: Str, shipment: Shipment)
   }
 
   if shipped.is_empty() { fail Problem.nothing_to_ship(vendor, claim_number) }
-  for part in shipped {
-    edit entry = @entries.get(part.serial) else panic("it was just there")
-    if edit entry.status is :filed(filing) { filing.shipment = shipment }
+  for _, edit entry in @entries {
+    if entry.is_to_ship_in(vendor, claim_number) and edit entry.status is :filed(filing) {
+      filing.shipment = shipment
+    }
   }
 
   shipped
+}
+
+// Whether the part is in this claim, and has no outcome.
+pub spec fn Entry.awaits_outcome(self, vendor: Str, claim_number: Str) -> Bool {
+  @status is :filed(filing)
+    and filing.vendor == vendor
+    and filing.claim_number == claim_number
+    and filing.closure is none
+}
+
+spec fn Entry.awaits_shipping(self, vendor: Str, claim_number: Str) -> Bool {
+  @awaits_outcome(vendor, claim_number) and @status is :filed(Filing { shipment: none, .. })
+}
+
+spec fn Entry.was_claimed_by(self, date: Date) -> Bool {
+  @status is :filed(filing) and (@sent_on else filing.recorded) <= date
 }
 
 fn Entry.is_to_ship_in(self, vendor: Str, claim_number: Str) -> Bool {
@@ -494,6 +549,15 @@ fn Filing.is_open_in(self, vendor: Str, claim_number: Str) -> Bool {
 
 // Closes a part by hand.
 pub fn Queue.close(edit self, serial: Code, closure: Closure) {
+  claim succeeds
+    == ((old @entries).get(serial) is some(entry)
+      and entry.status is :filed(Filing { closure: none, .. })
+      and entry.was_claimed_by(closure.date))
+  claim every other, entry in old @entries {
+    @entries.get(other)
+      == if succeeds and other == serial { entry.closed_by(closure) } else { entry }
+  }
+
   edit entry = @entries.get(serial) else fail Problem.not_scanned(serial)
   :filed(filing) = entry.status else fail Problem.not_filed(serial)
   if filing.closure is not none { fail Problem.already_closed(serial) }
@@ -501,10 +565,27 @@ pub fn Queue.close(edit self, serial: Code, closure: Closure) {
   entry.status = :filed(Filing { ..filing, closure })
 }
 
+spec fn Entry.closed_by(self, closure: Closure) -> Entry? {
+  :filed(filing) = @status else return none
+  Entry { ..self, status: :filed(Filing { ..filing, closure }) }
+}
+
 // Returns the open parts of each of this vendor's claims that has any.
 pub fn Queue.open_claims(self, vendor: Name) -> Map<ClaimNumber, List<Code>> {
+  claim every number: ClaimNumber, serial: Code {
+    (result.get(number) is some(serials) and serials.has(serial))
+      == (@entries.get(serial) is some(entry) and entry.awaits_outcome(vendor, number))
+  }
+
   var claims = Map<ClaimNumber, List<Code>>()
   for serial, entry in @entries {
+    invariant every number: ClaimNumber, done: Code {
+      (claims.get(number) is some(serials) and serials.has(done))
+        == (not _rest.has(done)
+          and @entries.get(done) is some(one)
+          and one.awaits_outcome(vendor, number))
+    }
+
     if entry.status is :filed(filing) and filing.vendor == vendor and filing.closure is none {
       claims.get_or_insert(filing.claim_number, []).push(serial)
     }
@@ -525,6 +606,15 @@ pub fn Queue.record_outcome(
   serial: Code,
   closure: Closure,
 ) {
+  claim every other, entry in old @entries {
+    @entries.get(other)
+      == if other == serial and entry.awaits_outcome(vendor, claim_number) {
+        entry.closed_by(closure)
+      } else {
+        entry
+      }
+  }
+
   edit entry = @entries.get(serial) else return
   if edit entry.status is :filed(filing) and filing.is_open_in(vendor, claim_number) {
     filing.closure = closure

@@ -139,10 +139,10 @@ fn Filer.look_up(self, batch: Batch) -> Bool {
       and searched.has(serial)
       and match (answer, status) {
         (:found(claims), :filed(filing)) =>
-          filing.vendor == vendor and claims.get(serial) == filing.claim_number
+          is_new(filing, vendor) and claims.get(serial) == filing.claim_number
         (:respelled(number), :filed(filing)) => batch.is_in_doubt
           and searched.size == 1
-          and filing.vendor == vendor
+          and is_new(filing, vendor)
           and filing.claim_number == number
         (:found(claims), :queued) => batch.is_in_doubt
           and every other in searched { not claims.has(other) }
@@ -163,6 +163,10 @@ fn Filer.look_up(self, batch: Batch) -> Bool {
   finding = @search(batch)
   if finding is :ambiguous { @search_one_by_one(batch.serials) }
   finding is :unclaimed
+}
+
+spec fn is_new(filing: Filing, vendor: Str) -> Bool {
+  filing.vendor == vendor and filing.shipment is none and filing.closure is none
 }
 
 // A search is ambiguous if it returns claims, but doesn't show which of the parts they're for.
@@ -244,7 +248,7 @@ fn Filer.send_claim(self, claimed: [Part]) {
       and sent.any(part => part.serial == serial)
       and match answer {
         :filed(number) =>
-          status is :filed(filing) and filing.vendor == vendor and filing.claim_number == number
+          status is :filed(filing) and is_new(filing, vendor) and filing.claim_number == number
         :refused(reasons) => match reasons.get(serial) {
           some(reason) => status == :refused(vendor, reason)
           none => status is :queued

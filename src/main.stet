@@ -43,6 +43,20 @@ claim before store.save(_, now) inside store.change {
 
 claim never uses depot.Queue.remove except [remove]
 
+// These are the only ways for a part to ship or close.
+claim never uses depot.Queue.ship except [ship]
+claim never uses depot.Queue.close except [close]
+claim never uses depot.Queue.record_outcome except [tracker.Tracker.track_claim]
+
+// A part that was closed in the queue that was just read is saved as it was.
+claim before store.save(_, now) inside store.change {
+  last store.load returned was and every serial, entry in was.entries {
+    if entry.status is :filed(filing) and filing.closure is not none {
+      now.entries.get(serial) == entry
+    }
+  }
+}
+
 // This is the only way to reach a portal, so every request goes through a pacer.
 claim never uses web.Http except [http_portal.HttpPortal.send]
 
@@ -117,6 +131,8 @@ fn remove(folder: Path, serials: [Code]) {
 }
 
 fn ship(folder: Path, vendor: Str, claim_number: Str, shipment: Shipment, today: time.Date) {
+  claim before depot.Queue.ship(_, _, _, given) { given == shipment and given.date <= today }
+
   check_not_future(shipment.date, today)
   shipped = store.change(folder, (edit queue) => queue.ship(vendor, claim_number, shipment))
 
@@ -127,6 +143,8 @@ fn ship(folder: Path, vendor: Str, claim_number: Str, shipment: Shipment, today:
 }
 
 fn close(folder: Path, serial: Code, closure: Closure, today: time.Date) {
+  claim before depot.Queue.close(_, _, given) { given == closure and given.date <= today }
+
   check_not_future(closure.date, today)
   store.change(folder, (edit queue) => queue.close(serial, closure))
   messages.say_closed(serial, closure.outcome)
