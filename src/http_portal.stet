@@ -168,6 +168,23 @@ pub HttpPortal is Portal {
   }
 
   fn status(edit self, claim_number: Str) -> Portal.status {
+    claim before HttpPortal.send(_, _, request) {
+      request.body is :json(body) and json.spells(body, StatusRequest { claim_number })
+    }
+
+    // The parts are those in the body of a successful answer, one for one.
+    claim if result is :parts(listed) {
+      last HttpPortal.send returned sent
+        and last read_reply<StatusReply>(read) returned reply
+        and identical(read, sent)
+        and listed.size == reply.parts.size
+        and every i in 0..listed.size {
+          listed[i].serial == parts.normalize(reply.parts[i].serial)
+            and listed[i].outcome == reply.parts[i].outcome?.as_text()
+            and listed[i].detail == reply.parts[i].detail?.as_text()
+        }
+    }
+
     body = json.encode(StatusRequest { claim_number })
     request = web.Request { method: "POST", body: :json(body), effect: :reads }
     reply = read_reply<StatusReply>(@send("/status", request)) catch e { return :trouble(e) }

@@ -192,6 +192,14 @@ fn file_with(folder: Path, vendor: Vendor, time_zone: Zone) -> Bool {
 }
 
 fn track_claims(folder: Path, time_zone: Zone) -> u8 {
+  // The code is 3 just if some vendor isn't finished.
+  claim if succeeds {
+    last load_vendors returned all_vendors
+      and last track_with_each returned finished
+      and finished.size == all_vendors.size
+      and result == if finished.all(is_finished => is_finished) { 0 } else { 3 }
+  }
+
   if track_with_each(folder, load_vendors(), time_zone).has(false) { 3 } else { 0 }
 }
 
@@ -201,6 +209,11 @@ fn track_with_each(folder: Path, all_vendors: [Vendor], time_zone: Zone) -> List
 
 // Returns whether this vendor's portal gave a clear answer for every open part.
 fn track_with(folder: Path, vendor: Vendor, time_zone: Zone) -> Bool {
+  claim result == any Tracker.track_all(tracker) returned true { tracker.vendor == vendor.name }
+
+  // It asks that vendor's own portal.
+  claim before HttpPortal.open(_, opened) { identical(opened, vendor) }
+
   tracker = Tracker { folder, vendor: vendor.name, time_zone }
   {
     with Portal = HttpPortal.open(folder, vendor) { tracker.track_all() }

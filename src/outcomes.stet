@@ -33,12 +33,23 @@ pub Invalid is Shown {
 
 // Reads an outcome as a technician types it, or as a portal sends it.
 pub fn parse(name: Str, detail: Str) -> Outcome {
+  claim if succeeds { spells(name, detail, result) }
+
   match name {
     "credited" => :credited(parse_credit(detail) else fail Invalid.amount)
     "replaced" => :replaced(parts.parse_code(detail) else fail Invalid.serial)
     "denied" => :denied(Reason.of(detail) else fail Invalid.reason)
     "dropped" => :dropped(Reason.of(detail) else fail Invalid.reason)
     else => fail Invalid.outcome
+  }
+}
+
+pub spec fn spells(name: Str, detail: Str, outcome: Outcome) -> Bool {
+  match outcome {
+    :credited(amount) => name == "credited" and parse_credit(detail) == amount
+    :replaced(serial) => name == "replaced" and parts.spells(detail, serial)
+    :denied(reason) => name == "denied" and reason == detail
+    :dropped(reason) => name == "dropped" and reason == detail
   }
 }
 

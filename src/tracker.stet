@@ -13,6 +13,13 @@ pub data Tracker { folder: Path, vendor: Name, time_zone: Zone }
 
 // Returns false if it had to complain of some claim.
 pub fn Tracker.track_all(self) -> Bool {
+  // A run only says that it's finished if every claim that had an open part was tracked.
+  claim if succeeds and result {
+    last depot.Queue.open_claims(_, vendor) returned claims
+      and vendor == @vendor
+      and every number, serials in claims { Tracker.track_claim(_, number, serials) returned true }
+  }
+
   var is_finished = true
   for number, serials in store.load(@folder).open_claims(@vendor) {
     if not @track_claim(number, serials) { is_finished = false }
@@ -22,6 +29,17 @@ pub fn Tracker.track_all(self) -> Bool {
 }
 
 fn Tracker.track_claim(self, number: Str, serials: [Code]) -> Bool {
+  // A part is closed only as the answer about its own claim says, on the day that's then read.
+  claim before depot.Queue.record_outcome(_, vendor, claim_number, serial, closure) {
+    vendor == @vendor
+      and claim_number == number
+      and last Portal.status(asked) returned :parts(answer)
+      and asked == number
+      and gives(answer, serial, closure.outcome)
+      and last Tracker.today returned today
+      and closure.date == today
+  }
+
   answer = retrying(() => ask(number)) catch Trouble(trouble) {
     // A portal that's busy, out of reach or down would fail the other claims too.
     if not trouble.suspects_parts or Portal.list(none) is not :page(_) { fail trouble }
@@ -42,6 +60,15 @@ fn Tracker.track_claim(self, number: Str, serials: [Code]) -> Bool {
   }
 
   recorded.all(item => item.verdict is :closed(_))
+}
+
+// Whether the answer lists this serial just once, with this outcome, which a portal may give.
+spec fn gives(answer: [PartStatus], serial: Code, outcome: Outcome) -> Bool {
+  answer.filter(status => status.serial == serial) is [status]
+    and status.outcome is some(name)
+    and status.detail is some(detail)
+    and outcomes.spells(name, detail, outcome)
+    and outcome is not :dropped(_)
 }
 
 // Leaves out the news of any part that somebody has closed since we asked, and returns the rest.
@@ -75,6 +102,10 @@ data News { serial: Code, verdict: Verdict }
 type Verdict = closed(Outcome) | unclear(why: Text)
 
 fn news_in(answer: [PartStatus], serials: [Code]) -> List<News> {
+  claim every item in result {
+    if item.verdict is :closed(outcome) { gives(answer, item.serial, outcome) }
+  }
+
   by_serial = answer.group_by(status => status.serial)
   serials.filter_map(serial => News {
     serial,
