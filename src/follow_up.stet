@@ -1,6 +1,6 @@
 // What `claims` prints: each open part's deadline, and the parts that have been closed.
 import time { Date }
-import ./depot { Filing, Queue }
+import ./depot { Entry, Filing, Queue }
 import ./outcomes { Money }
 import ./parts { Code }
 import ./report { section }
@@ -22,15 +22,52 @@ pub fn render(queue: Queue, all_vendors: [Vendor], since: Date, today: Date) -> 
 }
 
 fn shown_rows(queue: Queue, all_vendors: [Vendor], since: Date) -> List<Row> {
+  // Every filed part has a row, unless it was closed before `since`.
+  claim every serial, entry in queue.entries {
+    if is_shown(entry, since) {
+      any row in result { row.serial == serial and row.describes(entry, all_vendors) }
+    }
+  }
+
+  // There are no other rows, so no part is in two states.
+  claim result.size == queue.entries.entry_list().count(one => is_shown(one.value, since))
+
   var rows = List<Row>()
   for serial, entry in queue.entries {
+    invariant rows.size + _rest.entry_list().count(other => is_shown(other.value, since))
+      == queue.entries.entry_list().count(other => is_shown(other.value, since))
+
+    invariant every done, its_own in queue.entries {
+      if not _rest.has(done) and is_shown(its_own, since) {
+        any row in rows { row.serial == done and row.describes(its_own, all_vendors) }
+      }
+    }
+
     :filed(filing) = entry.status else continue
     claim_date = entry.claim_date() else panic("a filed part has a claim date")
     (stage, date) = standing(filing, claim_date, all_vendors)
-    if stage is not :closed or date >= since { rows.push(Row { stage, date, serial, filing }) }
+    row = Row { stage, date, serial, filing }
+    prove row.describes(entry, all_vendors)
+    if stage is not :closed or date >= since { rows.push(row) }
   }
 
   rows
+}
+
+spec fn is_shown(entry: Entry, since: Date) -> Bool {
+  entry.status is :filed(filing) and if filing.closure is some(closure) { closure.date >= since }
+}
+
+spec fn Row.describes(self, entry: Entry, all_vendors: [Vendor]) -> Bool {
+  vendor = all_vendors.first_where(vendor => vendor.name == @filing.vendor)
+  entry.status == :filed(@filing) and match (@filing.closure, @filing.shipment) {
+    (some(closure), _) => @stage is :closed and @date == closure.date
+    (none, some(shipment)) => @stage is :with_vendor
+      and @date.day_number() == shipment.date.day_number() + (vendor?.answer_days else 30)
+    (none, none) => @stage is :to_ship
+      and @date.day_number()
+        == (entry.sent_on else @filing.recorded).day_number() + (vendor?.ship_days else 30)
+  }
 }
 
 fn standing(filing: Filing, claim_date: Date, all_vendors: [Vendor]) -> (Stage, Date) {
@@ -44,6 +81,8 @@ fn standing(filing: Filing, claim_date: Date, all_vendors: [Vendor]) -> (Stage, 
 }
 
 fn last_day(start: Date, term: Term) -> Date {
+  claim result.day_number() == start.day_number() + term
+
   start.plus_days(term) else panic("no claim or shipment is dated after the year 9899")
 }
 
@@ -71,12 +110,27 @@ fn Row.note(self, today: Date) -> Text {
 }
 
 fn credit_by_vendor(rows: [Row]) -> Map<Name, Money> {
+  claim every vendor: Name {
+    (result.get(vendor) else 0).units == cents_from(vendor, rows)
+  }
+
   var totals = Map<Name, Money>()
-  for row in rows {
+  for at, row in rows {
+    invariant every vendor: Name {
+      (totals.get(vendor) else 0).units == cents_from(vendor, rows[..at])
+    }
+
     if row.filing.closure?.outcome is some(:credited(amount)) {
       totals.get_or_insert(row.filing.vendor, 0) += amount
     }
   }
 
   totals
+}
+
+spec fn cents_from(vendor: Name, rows: [Row]) -> Int {
+  rows.sum(row => match row.filing.closure?.outcome {
+    some(:credited(amount)) if row.filing.vendor == vendor => amount.units
+    else => 0
+  })
 }
