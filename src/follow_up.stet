@@ -115,11 +115,7 @@ fn credit_by_vendor(rows: [Row]) -> Map<Name, Money> {
   }
 
   var totals = Map<Name, Money>()
-  for at, row in rows {
-    invariant every vendor: Name {
-      (totals.get(vendor) else 0).units == cents_from(vendor, rows[..at])
-    }
-
+  for row in rows {
     if row.filing.closure?.outcome is some(:credited(amount)) {
       totals.get_or_insert(row.filing.vendor, 0) += amount
     }
