@@ -1,7 +1,8 @@
 # rma
 Queues a repair depot's failed parts, checks their warranties, and files RMA claims with each
 vendor's portal under its request limit. It searches the portal by serial before every claim, so a
-timeout never leads to a serial being claimed twice.
+timeout never leads to a serial being claimed twice. It then follows each claim until the vendor
+makes good.
 
 ## Try it
 `stet build` writes the program to tmp/main. demo/ has a simulated portal, which leaves every second
@@ -17,6 +18,10 @@ claim unanswered.
     rma file
     rma report
     rma remove SN-1003 SN-1004
+    rma ship acme RMA-2 1Z99                 # vendor, claim number, tracking number
+    rma track                                # The portal has credited SN-1001.
+    rma close SN-1002 replaced SN-2002
+    rma claims
     kill $!
 
 `report` lists the parts filed today (or `--since DATE`), all that are refused or waiting, with the
@@ -25,9 +30,23 @@ serials that the portals list in two or more claims, and refused parts that have
 takes out parts that were refused or mistyped, or that a portal keeps failing on. Any commands may run
 at once, if they use the same `--data` folder.
 
-The exit code is 1 for a scan or removal that's turned away, 2 for a bad option or file, and 3 if the
-work with some portal couldn't be finished. Output that can't be written ends a command with 2, 101
-or 141. It's always safe to run `file` again.
+The exit code is 1 for a scan, removal, shipment or closing that's turned away, which changes nothing,
+2 for a bad option or file, and 3 if the work with some portal couldn't be finished. Output that can't
+be written ends a command with 2, 101 or 141. It's always safe to run `file` or `track` again.
+
+## Following a claim
+A filed part is open until it gets an outcome. It then stays filed, and the outcome can't be changed.
+
+| Command | What it does |
+|-|-|
+| `ship VENDOR CLAIM TRACKING` | Marks the claim's open, unshipped parts as shipped, and prints a packing list |
+| `close SERIAL OUTCOME DETAIL` | Closes an open part, shipped or not, as `credited 84.50`, `replaced SERIAL`, `denied REASON` or `dropped REASON` |
+| `track` | Asks the portals about each claim that has an open part, and closes those that have an outcome. It complains and exits with 3 if a part is missing, listed twice or invalid, or if a claim keeps failing |
+| `claims` | Lists the parts to ship and those with the vendor, with their deadlines, and then the parts closed today (or `--since DATE`) and their credit. It asks no portal |
+
+`ship` and `close` take `--on DATE`, which can't be in the future or before a part's claim date. That's
+the day on which we sent the claim, or the filing date if that's unknown. A replacement carries on the
+old part's warranty, so `scan` turns it away if it's given a later purchase date.
 
 ## Vendors
 vendors.json, or the file that `--vendors` names, is a list like [the demo's](demo/vendors.json).
@@ -40,6 +59,7 @@ vendors.json, or the file that `--vendors` names, is a list like [the demo's](de
 | `settle_seconds` | How long after a timeout the portal may still file the claim, or its search still miss it. A claim that's cut off sooner gets the rest of its timeout too. The default is 60. **If this is too short, a serial can be claimed twice** |
 | `warranty.days` | The term for each part number, in capitals. A part goes to the vendor that lists it |
 | `warranty.excluded_failures` | Failure codes that aren't covered, in capitals. Optional |
+| `ship_days`, `answer_days` | How long a part has to ship, from its claim date, and to be answered, from its shipping. Each is from 0 to 36500. The default is 30, also for a vendor that has left the file |
 
 ## Take care
 - **Renaming a vendor can drop a wait.** A vendor's name identifies its portal, so the count of
@@ -53,7 +73,10 @@ vendors.json, or the file that `--vendors` names, is a list like [the demo's](de
 - **An outage is recognized by the portal's list.** A failure doesn't change its parts' order or the
   size of their claims if `GET /claims` then fails too. So a portal that fails every claim or search,
   but still gives its list, gets its claims split as if the parts were bad. And while its list fails,
-  a bad part isn't picked out, and holds up the others.
+  a bad part isn't picked out, and holds up the others. So does a claim that `track` can't get.
+- **`track` matches serials only apart from case and the spaces around them.** If a portal spells one
+  in some other way, such as SN0 for SN-0, the part counts as missing until it's closed by hand.
+- **`track` makes a request for each open claim,** and `file` and `report` wait for it at that portal.
 
 ## The portal's API
 | Request | Answer |
@@ -61,6 +84,7 @@ vendors.json, or the file that `--vendors` names, is a list like [the demo's](de
 | `POST /search` `{"serials": […]}` | `{"claims": [{"claim_number", "serials": […]}]}`, with every claim that has one of them, and no other |
 | `POST /claims` `{"parts": [{"serial", "part_number", "failure_code", "purchased"}]}` | `{"claim_number"}`, or status 422 and `{"refused": [{"serial", "reason"}]}`, which files nothing |
 | `GET /claims`, then `?after=NEXT` | `{"claims": […], "next"}`, with no `next` on the last page |
+| `POST /status` `{"claim_number"}` | `{"parts": [{"serial", "outcome", "detail"}]}`, all text. The outcome is `pending`, `credited`, `replaced` or `denied` |
 
 A 4xx, or a 503 with Retry-After, means that nothing was done. Any answer may have a Retry-After.
 
@@ -79,8 +103,8 @@ The numbers are those of the rules in NOTES.md.
 - The claim number that's recorded for a part is one that the portal's answer gave for it. A search
   finds it whatever the serial's case, and whatever spaces are around it. A claim that doesn't have
   the serial counts only if it's the first in the answer to a search for that part alone, in doubt.
-- A serial has one entry in the queue. None of the queue's operations alters a filed part or drops one
-  that's in doubt, and only `remove` drops any other.
+- A serial has one entry in the queue. None of the queue's operations alters a filed part, except to
+  ship or close it, or drops one that's filed or in doubt, and only `remove` drops any other.
 - An answer's body is the pieces that the HTTP client read, in order.
 
 These proofs stop at the queue in memory. That it's saved whole, and shared safely between runs, is
@@ -133,6 +157,26 @@ row names, the order, and that there are no other rows, are only tested.
 Only tested: that the record survives being written and read back, with the right times, that runs
 take turns, that each portal has one pacer, that a run goes on as soon as its waits are over, and that
 the HTTP client doesn't resend on a connection that it has kept.
+
+**Each part closes once (9, 10).** Proved:
+- A closed part never changes, and every save has it as it was in the queue that was just read. A
+  part's shipment is never replaced.
+- The queue ships just the open, unshipped parts of the claim that's named, and closes by hand just the
+  open part that's named. It refuses only if there's no such part, or the date is before a claim date,
+  and then changes no part. Neither is given a date after the one that's passed in as today.
+- Otherwise a part closes only if the status that was just asked for, of its own vendor's claim, lists
+  it exactly once, with that outcome, which isn't `dropped`.
+- `track` counts a vendor as finished only if it went through each claim that had an open part, and its
+  code is 3 just if some vendor's result is unfinished.
+- A part that's marked as sent gets that day as its claim date, and loses it if it's queued again or
+  refused. A recorded replacement is queued only with a date that's no later than any part's that it
+  replaced.
+- For `claims`, one row is made for each filed part, except those closed before `--since`, in its own
+  state and with its deadline or closing date. Each vendor's total is the sum of those rows' credits.
+
+Only tested: how amounts are read, that a valid answer does close its part, the complaints, skipping a
+claim that fails, which date a refused scan names, `late` and `due`, and the order and wording of what
+`ship` and `claims` print.
 
 **That anything is filed at all** is only tested, since a filer that never sent a request would keep
 the rules above. The tests use simulated portals with lost answers, late requests, parts that always
