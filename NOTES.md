@@ -1,13 +1,19 @@
 # Notes
 
 ## Open questions
-- **Should `track` complain of open parts whose vendor has left the vendors file?** We suppose not,
-  since `file` doesn't. It has no portal to ask, so they stay in `claims` until they're closed by hand.
+- **Should `enter` take a part that's in doubt (sent, but not confirmed)?** It was asked for any
+  waiting part, and the report lists these as waiting. But that would break rule 8, and rule 1 if the
+  portal did file our claim. So it's turned away until `file` has settled the doubt, which takes a
+  portal that answers a search for it.
+- **Should the report show an entered part that its portal lists under one other number?** We suppose
+  not, since it doesn't for any other filed part. `enter` asks no portal, so such a double claim goes
+  unnoticed unless the portal lists both claims.
 
 ## Rules that must always hold
 1. No serial is ever part of two claims, at the portal or in the queue.
 2. A claim is refiled only after a search shows that its serials are unclaimed.
-3. Only parts that are within their warranty term are filed.
+3. Only parts that are within their warranty term are filed. A part is entered only if its warranty
+   covered it on its claim date.
 4. No scanned part goes missing: it's filed, or it's reported with the reason why it isn't.
 5. A portal never gets more requests than its limit in any window, even from several runs, of any
    commands.
@@ -17,6 +23,7 @@
 9. Every filed part is in exactly one state: to ship, with the vendor, or closed.
 10. A part closes only once, by hand or by its own portal's answer about its own claim. It then stays
     filed, and its outcome never changes.
+11. Entering a part changes no other part.
 
 ## Other rules
 The owner has decided these:
@@ -31,7 +38,7 @@ The owner has decided these:
   in doubt are then searched for one by one, and one whose own search returns such claims is filed
   under the first. A part that isn't in doubt waits with that reason.
 - A part that a portal always fails on never counts as refused. It waits with that reason, and `file`
-  exits with 3, until it's filed or removed, or its warranty ends.
+  exits with 3, until it's filed, entered or removed, or its warranty ends.
 - An urgent part doesn't keep its place when it fails. After two failures at a working portal, even
   plain timeouts, it goes behind the whole backlog, where its warranty could end.
 - The daily report starts at midnight, so a part that's filed after one day's report is in the next
@@ -44,26 +51,32 @@ The owner has decided these:
   much, until the vendor's .json file in data/portals/ is deleted. Deleting it is also the only way
   out of a Retry-After of years.
 - The purchase date is day 0 of a term, and its last day is covered, so a 365-day term covers days 0
-  to 365. The day that counts is the one on which the claim is sent, not the scan's.
+  to 365. The day that counts is the one on which the claim is sent or phoned in, not the scan's.
 - A serial names one part in the whole depot, whatever its vendor. So a part that fails again after a
   repair can't be claimed a second time.
 - A failed `GET /claims` is taken for an outage. At a portal whose list fails while the rest works, a
   bad part or claim holds up the others until the list works.
 - A part has to ship within `ship_days` of its claim date, and be answered within `answer_days` of its
   shipping, by today's vendors file. The start is day 0, and the last day is in time.
-- The claim date is the day on which we sent that claim, or the filing date where that's unknown.
+- The claim date is the day on which we sent that claim or phoned it in, or the filing date where
+  that's unknown.
 - A shipment or a closing by hand can't be dated in the future, or before a part's claim date.
 - A recorded replacement can't be scanned with a later purchase date than the earliest of the parts
   that it replaced. One that's already in the queue is left alone.
 - `track` closes a part only if the answer lists it once, with a valid outcome other than `dropped`.
+- `track` says nothing of open parts whose vendor has left the vendors file. They stay in `claims`
+  until they're closed by hand.
+- `enter` files a waiting or refused part with the vendor that lists its part number, if today's
+  vendors file covers it on the day of the call. That day can't be in the future. The number keeps its
+  case, may be shared with any other parts, and can't be changed.
 
 These are the program's own:
 - Serials, part numbers and failure codes are ASCII with no spaces, and their case is ignored.
 - A second scan of a serial is turned away, and so is a purchase date in the future.
 - Dates are in the machine's time zone, or TZ's.
 - Warranties are checked afresh at each run, so mending vendors.json frees the parts that it refused.
-  A portal's refusal stands until the part is removed and scanned again. Of several reasons for one
-  part, the last is kept.
+  A portal's refusal stands until the part is entered, or removed and scanned again. Of several
+  reasons for one part, the last is kept.
 - A part that's filed, or sent and not yet confirmed, can't be removed.
 - The parts whose warranties end soonest are filed first, except for those that keep failing.
 - A portal doesn't say which part made a search or a claim fail, so the failure counts against all
@@ -109,3 +122,6 @@ These are the program's own:
 - A part whose outcome or detail isn't text is invalid, unless it's `pending`. An answer with a serial
   that isn't text can't be read, and closes nothing.
 - A part that's closed by hand while `track` runs keeps that outcome, with no complaint.
+- `enter` drops the spaces around a claim number. Numbers that differ in case are different claims.
+- A part that's entered while `file` searches for it keeps the entered number. If that search finds a
+  claim for it, `file` still prints that claim's number.
