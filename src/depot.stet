@@ -5,6 +5,7 @@ import ./outcomes { Outcome }
 import ./parts { Code, Part }
 import ./portal { ClaimNumber }
 import ./vendors { Count, Name, Vendor }
+import ./warranty { Refusal }
 
 // A warranty's verdict isn't saved, since it changes with the date and with the vendors file.
 pub type Status =
@@ -39,7 +40,7 @@ pub data Entry {
   status: Status,
   setback: Setback? = none,
   outage: FailedRequest? = none,  // its latest failure, if the portal was down then
-  sent_on: Date? = none,          // when we sent the claim that it's in, or may be in
+  sent_on: Date? = none,          // when we sent or phoned in the claim that it's in, or may be in
 }
 
 // Returns none unless the part is filed.
@@ -78,13 +79,14 @@ pub type Queue { pub readonly entries: Map<Code, Entry> = Map() }
   claim every method except [remove] {
     every serial, entry in old @entries { @entries.get(serial)?.part == entry.part }
   }
-  // Only `record` takes a part out of doubt, or gives it a claim number.
+  // Only `record` takes a part out of doubt.
   claim every method except [record] {
     every serial, entry in old @entries {
       if entry.status is :sent(_) { @entries.get(serial)?.status == entry.status }
     }
   }
-  claim every method except [record] {
+  // A part gets a claim number only from its portal, or by phone.
+  claim every method except [record, enter] {
     every serial, entry in @entries {
       if entry.status is :filed(_) { (old @entries).get(serial)?.status is some(:filed(_)) }
     }
@@ -121,6 +123,9 @@ pub type Problem =
   | not_filed(Code)
   | already_closed(Code)
   | before_claim(serial: Code, claim_date: Date)
+  | already_filed(Code)
+  | in_doubt(serial: Code, vendor: Name)
+  | not_covered(part: Part, date: Date, refusal: Refusal)
 
 pub Problem is Shown {
   fn text(self) -> Text {
@@ -134,6 +139,19 @@ pub Problem is Shown {
       :not_filed(serial) => "{serial} hasn't been filed"
       :already_closed(serial) => "{serial} has already been closed"
       :before_claim(serial, claim_date) => "{serial} wasn't claimed until {claim_date}"
+      :already_filed(serial) => "{serial} already has a claim number"
+      :in_doubt(serial, vendor) =>
+        "{serial} was sent to {vendor} and may already have a claim, so run `file` to find out"
+      :not_covered(part, date, refusal) => {
+        // A refusal's own words take its date for today.
+        why = match refusal {
+          :not_yet_bought => "it wasn't bought until {part.purchased}"
+          :expired(days) => "the warranty had ended {days.with_noun("day", "days")} earlier"
+          :unlisted_part | :excluded_failure => refusal.text()
+        }
+
+        "{part.serial} wasn't covered on {date}: {why}"
+      }
     }
   }
 }
@@ -468,6 +486,36 @@ pub fn Queue.has_any_failed(self, serials: [Code]) -> Bool {
   }
 
   serials.any(serial => @entries.get(serial) is some(entry) and entry.latest_failure() is not none)
+}
+
+// Files a part under a number that we were given by phone, and returns its vendor.
+pub fn Queue.enter(
+  edit self,
+  all_vendors: [Vendor],
+  serial: Code,
+  claim_number: ClaimNumber,
+  called_on: Date,
+  today: Date,
+) -> Name {
+  edit entry = @entries.get(serial) else fail Problem.not_scanned(serial)
+  match entry.status {
+    :queued | :refused(_, _) => {}
+    :filed(_) => fail Problem.already_filed(serial)
+
+    // The portal may have filed it, and nobody would search for that claim again.
+    :sent(vendor) => fail Problem.in_doubt(serial, vendor)
+  }
+
+  part = entry.part
+  vendor = vendors.vendor_of(all_vendors, part)
+    else fail Problem.not_covered(part, called_on, :unlisted_part)
+  if vendor.warranty.check(part, called_on) is :refused(refusal) {
+    fail Problem.not_covered(part, called_on, refusal)
+  }
+
+  filing = Filing { vendor: vendor.name, claim_number, recorded: today }
+  entry = Entry { part, status: :filed(filing), sent_on: called_on }
+  filing.vendor
 }
 
 // Marks all of this claim's parts that are still to ship, or else none, and returns them.

@@ -17,7 +17,7 @@ import ./messages { complain }
 import ./outcomes
 import ./pacing
 import ./parts { Code, Part }
-import ./portal { Portal }
+import ./portal { ClaimNumber, Portal }
 import ./report
 import ./store
 import ./tracker { Tracker }
@@ -75,6 +75,7 @@ type Command =
   | scan(serial: Text, part_number: Text, failure_code: Text, purchased: time.Date)  // queue a part
   | remove(serials: Serials)  // take parts that have no claim out of the queue
   | file  // file claims for the queued parts
+  | enter(serial: Text, claim_number: Text, DateOption)  // record a claim number given by phone
   | report(ReportOptions)  // print the daily report
   | ship(vendor: Text, claim_number: Text, tracking: Text, DateOption)  // mark a claim as shipped
   // close a part as credited AMOUNT, replaced SERIAL, denied REASON or dropped REASON
@@ -113,6 +114,12 @@ fn code(text: Str, name: Str) -> Code {
   parts.parse_code(text) else fail Mistake { message: "a {name} must be ASCII, with no spaces" }
 }
 
+// A claim number is spelled like a serial, but keeps its case.
+fn parse_claim_number(text: Str) -> ClaimNumber {
+  _ = code(text, "claim number")
+  text.trim()
+}
+
 fn check_not_future(date: time.Date, today: time.Date) {
   if date > today { fail Mistake { message: "{date} is in the future" } }
 }
@@ -128,6 +135,14 @@ fn scan(folder: Path, part: Part, today: time.Date) {
 fn remove(folder: Path, serials: [Code]) {
   store.change(folder, (edit queue) => queue.remove(serials))
   for serial in serials { Console.print("removed {serial}") }
+}
+
+fn enter(folder: Path, serial: Code, number: ClaimNumber, called_on: time.Date, today: time.Date) {
+  check_not_future(called_on, today)
+  all_vendors = load_vendors()
+  vendor =
+    store.change(folder, (edit queue) => queue.enter(all_vendors, serial, number, called_on, today))
+  Console.print("entered {serial}: {vendor} claim {number}, {called_on}")
 }
 
 fn ship(folder: Path, vendor: Str, claim_number: Str, shipment: Shipment, today: time.Date) {
@@ -286,6 +301,8 @@ fn run(options: Options) -> u8 {
     }
     :remove(serials) => remove(folder, serials.map(serial => code(serial, "serial")))
     :file => return file_claims(folder, time_zone)
+    :enter(serial, number, chosen) =>
+      enter(folder, code(serial, "serial"), parse_claim_number(number), chosen.on else today, today)
     :report(chosen) => return print_report(folder, chosen.since else today, time_zone)
     :ship(vendor, claim_number, tracking, chosen) => {
       shipment = Shipment {

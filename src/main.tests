@@ -208,6 +208,7 @@ test "no command takes a queue that's empty or cut short for a new one" {
       "remove SN-1",
       "report",
       "file",
+      "enter SN-1 P-77",
       "ship acme A-1 1Z99",
       "close SN-1 denied no",
       "track",
@@ -1395,5 +1396,120 @@ test "two trackers, a filer, a report and a closing can work at once, and each p
     }
 
     expect_filed(["A1"])
+  })
+}
+
+// ## Entering a claim number
+
+test "parts that are entered have deadlines and a packing list, and no portal is asked" {
+  with_depot(() => {
+    entries: List<Text> = [
+      old_entry("SN-1 HD-4T E12 2026-01-15", `"queued"`),
+      old_entry("SN-2 HD-4T NFF 2026-02-20", `{"refused": ["acme", "no fault found"]}`),
+      old_entry("SN-3 HD-1T E7 2026-03-01", `"queued"`),
+      old_entry("SN-4 HD-4T E12 2026-03-01", old_filing("acme", "A-3", "2026-06-03")),
+    ]
+    write_file("data/queue.json", "\{\"entries\":\{{entries.join(",")}}}")
+    terms = vendors_file().replace(`"HD-4T": 365`, `"HD-4T": 36500, "HD-1T": 100`)
+    write_file("vendors.json", terms.replace(`"name": "acme"`, `"name": "acme", "ship_days": 10`))
+
+    expect run_command("enter sn-1 P-77 --on 2026-06-05")
+      == CommandResult { stdout: "entered SN-1: acme claim P-77, 2026-06-05\n" }
+    expect run_command("enter SN-2 P-77 --on 2026-06-06")
+      == CommandResult { stdout: "entered SN-2: acme claim P-77, 2026-06-06\n" }
+    expect_turned_away(
+      "enter SN-3 p-80 --on 2026-06-10",
+      "SN-3 wasn't covered on 2026-06-10: the warranty had ended 1 day earlier",
+    )
+    expect run_command("enter SN-3 p-80 --on 2026-06-09")
+      == CommandResult { stdout: "entered SN-3: acme claim p-80, 2026-06-09\n" }
+    expect_turned_away("enter SN-1 P-99", "SN-1 already has a claim number")
+    expect run_command("file") == CommandResult {}
+
+    packing_list = """
+      shipped acme claim P-77, tracking 1Z5, 2026-06-08
+        SN-1  HD-4T  E12
+        SN-2  HD-4T  NFF
+
+      """
+    expect run_command("ship acme P-77 1Z5 --on 2026-06-08")
+      == CommandResult { stdout: packing_list }
+
+    expected = """
+      To ship: 2
+        2026-06-13  acme  A-3   SN-4  late
+        2026-06-19  acme  p-80  SN-3  late
+
+      With the vendor: 2
+        2026-07-08  acme  P-77  SN-1  late, tracking 1Z5
+        2026-07-08  acme  P-77  SN-2  late, tracking 1Z5
+
+      Closed since 2026-06-01: 0
+
+      Credit: 0
+
+      """
+    expect run_command("claims --since 2026-06-01") == CommandResult { stdout: expected }
+    expect Peers.acme.arrivals.is_empty() and Peers.bolt.arrivals.is_empty()
+  })
+}
+
+test "a part is entered with the vendor that lists it today, and by default for today" {
+  with_depot(() => {
+    scan_drives(["A1"])
+    Peers.acme.objection = "A1"
+    expect run_command("file").stdout == "acme: refused A1: seal broken\n"
+
+    write_file("vendors.json", vendors_file().replace("HD-4T", "HD-8T").replace("MB-X9", "HD-4T"))
+    expect run_command("enter A1 ' rma/7b '")
+      == CommandResult { stdout: "entered A1: bolt claim rma/7b, 2027-03-01\n" }
+    expect_turned_away("ship bolt RMA/7B 1Z99", "bolt claim RMA/7B has no parts to ship")
+    expect run_command("ship bolt rma/7b 1Z99").exit_code == 0
+  })
+}
+
+test "a bad entry is turned away" {
+  with_depot(() => {
+    write_old_queue()
+    scan_drives(["A1"])
+    expect run_command("close SN-1 denied no").exit_code == 0
+    expect_turned_away("enter SN-9 P-77", "SN-9 isn't in the queue")
+    expect_turned_away("enter SN-1 P-77", "SN-1 already has a claim number")
+    expect_turned_away("enter SN-4 A-3", "SN-4 already has a claim number")
+    expect_turned_away("enter 'A 1' P-77", "a serial must be ASCII, with no spaces")
+    for number in ["''", "' '", "'P 77'", "Ä-77", "P\u{1b}77"] {
+      expect_turned_away("enter A1 {number}", "a claim number must be ASCII, with no spaces")
+    }
+
+    expect_turned_away("enter A1 P-77 --on 2027-03-02", "2027-03-02 is in the future")
+    expect_turned_away(
+      "enter A1 P-77 --on 2026-05-31",
+      "A1 wasn't covered on 2026-05-31: it wasn't bought until 2026-06-01",
+    )
+    expect run_command("enter A1 P-77 --on {each("2026-06-01", "2027-03-01")}").exit_code == 0
+  })
+}
+
+test "a part that its warranty doesn't cover can't be entered" {
+  with_depot(() => {
+    (scanned, why): (Str, Str) = each(
+      ("HD-4T E12 2026-02-27", "the warranty had ended 2 days earlier"),
+      ("HD-4T DROPPED 2026-06-01", "the warranty excludes this failure code"),
+      ("FAN-80 E07 2026-06-01", "no vendor's warranty lists this part number"),
+    )
+    expect run_command("scan A1 {scanned}").exit_code == 0
+    expect_turned_away("enter A1 P-77", "A1 wasn't covered on 2027-03-01: {why}")
+  })
+}
+
+test "a part in doubt can't be entered, and gets its portal's number" {
+  with_depot(() => {
+    scan_drives(["A1"])
+    kill_during_claim()
+    expect_turned_away(
+      "enter A1 P-77",
+      "A1 was sent to acme and may already have a claim, so run `file` to find out",
+    )
+    expect run_command("file") == CommandResult { stdout: "acme: found A1 in claim ACME-1\n" }
   })
 }
