@@ -1513,3 +1513,120 @@ test "a part in doubt can't be entered, and gets its portal's number" {
     expect run_command("file") == CommandResult { stdout: "acme: found A1 in claim ACME-1\n" }
   })
 }
+
+test "an entered part is in today's report, without its old refusal or failure" {
+  with_depot(() => {
+    scan_drives(["A1"])
+    match each("refusal", "failure", "outage", "expiry") {
+      "refusal" => Peers.acme.objection = "A1"
+      "failure" => Peers.acme.faults.push(Fault { path: "claims", serial: "A1", status: 500 })
+      "outage" => set_peer("acme", :status(500))
+      else => write_file("vendors.json", vendors_file().replace("365", "30"))
+    }
+
+    _ = run_command("file")
+    expect run_command("enter A1 P-77 --on 2026-07-01").exit_code == 0
+    expect run_command("file") == CommandResult {}
+
+    set_peer("acme", :ok)
+    expected = """
+      RMA report for 2027-03-01
+
+      Filed since 2027-03-01: 1
+        A1  HD-4T  E12  2026-06-01  acme claim P-77, 2027-03-01
+
+      Refused: 0
+
+      Waiting: 0
+
+      Unknown to the depot: 0
+
+      """
+    expect run_command("report") == CommandResult { stdout: expected }
+  })
+}
+
+test "an entered part can share a portal's claim, and ships and closes like its other parts" {
+  with_depot(() => {
+    write_old_queue()
+    set_all_pending()
+    expect run_command("ship acme A-3 1Z00").exit_code == 0
+    scan_drives(["A1"])
+    expect run_command("enter A1 A-3 --on 2027-02-01").exit_code == 0
+
+    expect_turned_away(
+      "remove A1",
+      "A1 has been sent to its vendor, so it has to stay in the queue",
+    )
+    expect_turned_away("close A1 denied no --on 2027-01-31", "A1 wasn't claimed until 2027-02-01")
+    expect_turned_away("ship acme A-3 1Z99 --on 2027-01-31", "A1 wasn't claimed until 2027-02-01")
+    expect run_command("ship acme A-3 1Z99 --on 2027-02-01").stdout
+      == "shipped acme claim A-3, tracking 1Z99, 2027-02-01\n  A1  HD-4T  E12\n"
+
+    Peers.acme.set_status("A-3", ["SN-4,pending,", "A1,credited,84.50"])
+    expect run_command("track") == CommandResult { stdout: "closed A1: credited 84.50\n" }
+    expect run_command("claims").stdout.ends_with("Credit: 1\n  acme  84.50\n")
+  })
+}
+
+test "a part that's entered while file searches for it keeps that number, and isn't sent" {
+  with_depot(() => {
+    scan_drives(["A1", "A2"])
+    if each(false, true) { Peers.acme.file_by_hand("OLD-1", ["A1"]) }
+    set_peer_behavior("acme", Behavior { path: "/search", delay: 8s })
+    (run, _) = tasks.all(
+      () => run_command("file"),
+      () => {
+        _ = tasks.sleep(4s)
+        expect run_command("enter A1 P-77").exit_code == 0
+      },
+    )
+
+    expect run.exit_code == 0
+    expect Peers.acme.claims.filter(one => one.claim_number != "OLD-1").map(one => one.serials)
+      == [["A2"]]
+    expect run_command("claims").stdout.contains("  acme  P-77    A1  due\n")
+  })
+}
+
+test "a part that's entered and filed at once gets just one claim, whenever it's entered" {
+  with_depot(() => {
+    scan_drives(["A1"])
+
+    // If the part is entered first, there's nothing to ask the portal.
+    set_peer_behavior("acme", Behavior { delay: 2s }, optional: true)
+    delay = each(0s, 1s, 2s, 3s, 5s)
+    (filing, entering) = simulate(
+      only: [],
+      () => tasks.all(
+        () => run_command("file"),
+        () => {
+          _ = tasks.sleep(delay)
+          run_command("enter A1 P-77")
+        },
+      ),
+    )
+
+    is_entered = entering.exit_code == 0
+    expect filing.exit_code == 0 and (is_entered or entering.exit_code == 1)
+    expect Peers.acme.serials().is_empty() == is_entered
+    expect run_command("claims").stdout
+      .contains("  acme  {if is_entered { "P-77" } else { "ACME-1" }}  A1  due\n")
+  })
+}
+
+test "a part that's entered while somebody else enters, removes or ships gets one number" {
+  with_depot(() => {
+    write_old_queue()
+    scan_drives(["A1", "A2"])
+    other = each("enter A1 P-78", "enter A2 A-3", "remove A1", "ship acme A-3 1Z99")
+    check_concurrent("enter A1 A-3", other)
+  })
+}
+
+test "whatever fails, a part is entered whole or not at all" {
+  with_depot(() => {
+    scan_drives(["A1"])
+    check_all_or_nothing("enter A1 P-77 --on 2027-02-01")
+  })
+}

@@ -1,7 +1,8 @@
 #!/usr/bin/env python3
 # Has the built program file a large backlog with the demo portal, over real sockets. The first run
 # is killed while a claim is in doubt, and the second meets more timeouts, and a part that the
-# portal won't have in any claim. The claims are then shipped, tracked and closed.
+# portal won't have in any claim. The claims are then shipped, tracked and closed, and two refused
+# parts are entered.
 import collections
 import datetime
 import json
@@ -100,3 +101,12 @@ assert claims.startswith(f"To ship: {len(claimed) - len(credited) - len(shipped)
 assert f"With the vendor: {len(shipped)}\n" in claims
 assert f"Closed since {yesterday}: {len(credited)}\n" in claims
 assert claims.endswith(f"Credit: 1\n  acme  {84.5 * len(credited):.2f}\n")
+
+# SN-1 was refused by the portal, and BULK-0's warranty ended 35 days ago.
+last_covered = str(datetime.date.today() - datetime.timedelta(days=35))
+run("enter", "bulk-0", "p-77", exit_code=1)
+run("enter", "bulk-0", "p-77", "--on", last_covered)
+entered = run("enter", "sn-1", "p-77", "--on", yesterday)
+assert entered == f"entered SN-1: acme claim p-77, {yesterday}\n"
+packing_list = run("ship", "acme", "p-77", "1z00").splitlines()[1:]
+assert [line.split()[0] for line in packing_list] == ["BULK-0", "SN-1"]
