@@ -497,6 +497,38 @@ pub fn Queue.enter(
   called_on: Date,
   today: Date,
 ) -> Name {
+  // It takes a part that has no claim and isn't in doubt, and that was covered on that day.
+  claim succeeds
+    == ((old @entries).get(serial) is some(entry)
+      and entry.status is :queued | :refused(_, _)
+      and vendors.vendor_of(all_vendors, entry.part) is some(vendor)
+      and vendor.warranty.covers(entry.part, called_on))
+
+  // The part is then waiting to ship, with no trace of a refusal or a failure.
+  claim if succeeds {
+    (old @entries).get(serial) is some(entry)
+      and @entries.get(serial) == Entry {
+        part: entry.part,
+        status: :filed(Filing { vendor: result, claim_number, recorded: today }),
+        sent_on: called_on,
+      }
+  }
+
+  // The vendor that it's filed with covered it on its claim date.
+  claim if succeeds {
+    @entries.get(serial) is some(entry)
+      and entry.status is :filed(filing)
+      and entry.claim_date() is some(claim_date)
+      and any vendor in all_vendors {
+        vendor.name == filing.vendor and vendor.warranty.covers(entry.part, claim_date)
+      }
+  }
+
+  // No other part changes, and nor does this one if it's turned away.
+  claim every other: Code {
+    (succeeds and other == serial) or @entries.get(other) == (old @entries).get(other)
+  }
+
   edit entry = @entries.get(serial) else fail Problem.not_scanned(serial)
   match entry.status {
     :queued | :refused(_, _) => {}

@@ -28,6 +28,7 @@ claim never uses Portal.file except [filer.Filer.file_batch]
 
 // These are the only ways for a part to leave doubt or get a claim number.
 claim never uses depot.Queue.record except [filer.Filer.look_up, filer.Filer.send_claim]
+claim never uses depot.Queue.enter except [enter]
 claim never uses files except [files.read, store.change, pacing.Pacer.open, pacing.Pacer.save]
 
 // These are the only ways for a failure to count against a part.
@@ -138,6 +139,24 @@ fn remove(folder: Path, serials: [Code]) {
 }
 
 fn enter(folder: Path, serial: Code, number: ClaimNumber, called_on: time.Date, today: time.Date) {
+  claim never uses network
+  claim before depot.Queue.enter(_, terms, given_serial, given_number, claim_date, filing_date) {
+    last load_vendors returned all_vendors
+      and identical(terms, all_vendors)
+      and given_serial == serial
+      and given_number == number
+      and claim_date == called_on
+      and claim_date <= today
+      and filing_date == today
+  }
+
+  // Every other part is saved as it was in the queue that was just read.
+  claim before store.save(_, now) {
+    last store.load returned was and every other: Code {
+      other == serial or now.entries.get(other) == was.entries.get(other)
+    }
+  }
+
   check_not_future(called_on, today)
   all_vendors = load_vendors()
   vendor =
