@@ -17,7 +17,8 @@ claim unanswered.
     rma scan SN-1004 MB-X9 E40 2024-01-10    # This one is out of warranty.
     rma file
     rma report
-    rma remove SN-1003 SN-1004
+    rma enter SN-1003 P-77                   # The vendor gave us this number by phone.
+    rma remove SN-1004
     rma ship acme RMA-2 1Z99                 # vendor, claim number, tracking number
     rma track                                # The portal has credited SN-1001.
     rma close SN-1002 replaced SN-2002
@@ -30,9 +31,21 @@ serials that the portals list in two or more claims, and refused parts that have
 takes out parts that were refused or mistyped, or that a portal keeps failing on. Any commands may run
 at once, if they use the same `--data` folder.
 
-The exit code is 1 for a scan, removal, shipment or closing that's turned away, which changes nothing,
-2 for a bad option or file, and 3 if the work with some portal couldn't be finished. Output that can't
-be written ends a command with 2, 101 or 141. It's always safe to run `file` or `track` again.
+The exit code is 1 for a scan, removal, entry, shipment or closing that's turned away, which changes
+nothing, 2 for a bad option or file, and 3 if the work with some portal couldn't be finished. Output
+that can't be written ends a command with 2, 101 or 141. It's always safe to run `file` or `track`
+again.
+
+## A claim number by phone
+`enter SERIAL CLAIM [--on DATE]` records a waiting or refused part as filed under that number, with the
+vendor that lists its part number. It asks no portal. The part is in today's report, and from then on
+is like any other filed part. **The number can't be changed,** so check it first.
+
+- DATE is the day of the call, by default today, and becomes the claim date. It can't be in the future,
+  and the warranty has to cover the part on that day, by today's vendors file.
+- CLAIM is ASCII with no spaces, and keeps its case. Several parts may share a number.
+- A part that's in doubt, which the report shows as sent but not confirmed, is turned away, since its
+  portal may have filed it. Run `file` to settle that before you phone.
 
 ## Following a claim
 A filed part is open until it gets an outcome. It then stays filed, and the outcome can't be changed.
@@ -45,8 +58,8 @@ A filed part is open until it gets an outcome. It then stays filed, and the outc
 | `claims` | Lists the parts to ship and those with the vendor, with their deadlines, and then the parts closed today (or `--since DATE`) and their credit. It asks no portal |
 
 `ship` and `close` take `--on DATE`, which can't be in the future or before a part's claim date. That's
-the day on which we sent the claim, or the filing date if that's unknown. A replacement carries on the
-old part's warranty, so `scan` turns it away if it's given a later purchase date.
+the day on which we sent the claim or phoned it in, or the filing date if that's unknown. A replacement
+carries on the old part's warranty, so `scan` turns it away if it's given a later purchase date.
 
 ## Vendors
 vendors.json, or the file that `--vendors` names, is a list like [the demo's](demo/vendors.json).
@@ -74,6 +87,9 @@ vendors.json, or the file that `--vendors` names, is a list like [the demo's](de
   size of their claims if `GET /claims` then fails too. So a portal that fails every claim or search,
   but still gives its list, gets its claims split as if the parts were bad. And while its list fails,
   a bad part isn't picked out, and holds up the others. So does a claim that `track` can't get.
+- **A claim by phone isn't checked against the portal.** `enter` can't tell if somebody has already
+  claimed the part there. And until the number is entered, `file` may claim a waiting part again,
+  unless the portal's search shows the claim by phone.
 - **`track` matches serials only apart from case and the spaces around them.** If a portal spells one
   in some other way, such as SN0 for SN-0, the part counts as missing until it's closed by hand.
 - **`track` makes a request for each open claim,** and `file` and `report` wait for it at that portal.
@@ -100,7 +116,7 @@ The numbers are those of the rules in NOTES.md.
   Retry-After, when that claim never left, when a search finds it, or when a search finds nothing
   after the wait to settle. That wait is set to end exactly `settle_seconds` after the latest of
   these: a request's end, a request's timeout, and one timeout after this run got the portal's lock.
-- The claim number that's recorded for a part is one that the portal's answer gave for it. A search
+- Unless it was entered, a part's claim number is one that the portal's answer gave for it. A search
   finds it whatever the serial's case, and whatever spaces are around it. A claim that doesn't have
   the serial counts only if it's the first in the answer to a search for that part alone, in doubt.
 - A serial has one entry in the queue. None of the queue's operations alters a filed part, except to
@@ -112,9 +128,19 @@ only tested. So are the addresses that requests go to, and that every doubt gets
 that the portal acts within `settle_seconds`, and that its search finds a serial that somebody filed in
 another spelling.
 
-**Warranties (3).** It's proved that every part in a claim is under warranty on the date that was read
-after waiting for the portal's turn and for the queue. Two saves still come between that and the
-request. Working out the local date is only tested.
+**Warranties (3).** It's proved that every part in a claim that we send is under warranty on the date
+that was read after waiting for the portal's turn and for the queue. Two saves still come between that
+and the request. Working out the local date is only tested.
+
+**Entering a part (3, 8, 11).** Proved:
+- The queue takes a number just if the part is scanned, has none, isn't in doubt, and was covered on
+  the day of the call by the vendor that lists it. Otherwise no part changes.
+- The part is then filed with that vendor, under that number, with that day as its claim date, and
+  with no refusal or failure left. That day isn't after the one that's passed in as today, which is its
+  filing date.
+- `enter` asks no portal, and saves every other part as it was in the queue that it just read.
+
+Only tested: how the number and the date are read from the command line, and what `enter` prints.
 
 **No part goes missing (4).** Proved:
 - The queue that's read is what its file holds, and is new only if there's no file. Every save has all
