@@ -17,11 +17,11 @@ claim unanswered.
     rma scan SN-1004 MB-X9 E40 2024-01-10    # This one is out of warranty.
     rma file
     rma report
-    rma enter SN-1003 P-77                   # The vendor gave us this number by phone.
     rma remove SN-1004
     rma ship acme RMA-2 1Z99                 # vendor, claim number, tracking number
     rma track                                # The portal has credited SN-1001.
     rma close SN-1002 replaced SN-2002
+    rma enter SN-1003 P-77                   # The vendor gave us this number by phone.
     rma claims
     kill $!
 
@@ -44,6 +44,8 @@ is like any other filed part. **The number can't be changed,** so check it first
 - DATE is the day of the call, by default today, and becomes the claim date. It can't be in the future,
   and the warranty has to cover the part on that day, by today's vendors file.
 - CLAIM is ASCII with no spaces, and keeps its case. Several parts may share a number.
+- `track` asks the portal about it like any other claim. If the portal doesn't know the number, or
+  doesn't list the part under it, `track` exits with 3 until the part is closed by hand.
 - A part that's in doubt, which the report shows as sent but not confirmed, is turned away, since its
   portal may have filed it. Run `file` to settle that before you phone.
 
