@@ -107,55 +107,60 @@ vendors.json, or the file that `--vendors` names, is a list like [the demo's](de
 A 4xx, or a 503 with Retry-After, means that nothing was done. Any answer may have a Retry-After.
 
 ## What's proved, and what's tested
-The numbers are those of the rules in NOTES.md.
+The numbers are those of the rules in NOTES.md. These are only tested, for all of the rules:
+- **The ends of each command:** reading its arguments, working out today's date, and printing. Where a
+  row is proved to be made, it's only tested that it's printed.
+- **Saving:** that a change to the queue reaches its file, whole, and that runs share the file safely.
+- **That anything is filed at all,** since a filer that never sent a request would keep the rules.
 
-**No second claim (1, 2, 8).** Proved:
+The tests use simulated portals with lost answers, late requests, parts that always fail, outages,
+kills, power cuts, disk faults and several runs at once, and check that each covered serial ends up in
+exactly one claim.
+
+**We send no second claim (1, 2, 8).** Proved:
 - Every claim that's sent follows a search of its own for its serials, whose answer had no claim in
   it at all, so it doesn't matter how the answer spells them.
 - A claim is made only of parts that were queued, each once. They're marked as sent first, which puts
   them in doubt, and a save has succeeded since.
-- A part leaves doubt only when the portal answers its claim with a number, a 4xx or a 503 with
-  Retry-After, when that claim never left, when a search finds it, or when a search finds nothing
-  after the wait to settle. That wait is set to end exactly `settle_seconds` after the latest of
-  these: a request's end, a request's timeout, and one timeout after this run got the portal's lock.
+- A part leaves doubt only if its claim never left, if the portal answers that claim with a number, a
+  4xx or a 503 with Retry-After, if a search finds it, or if a search finds nothing after the wait to
+  settle.
+- That wait is set to end exactly `settle_seconds` after the latest of these: a request's end, its
+  timeout, and one timeout after this run got the portal to itself.
 - Unless it was entered, a part's claim number is one that the portal's answer gave for it. A search
   finds it whatever the serial's case, and whatever spaces are around it. A claim that doesn't have
-  the serial counts only if it's the first in the answer to a search for that part alone, in doubt.
-- A serial has one entry in the queue. None of the queue's operations alters a filed part, except to
-  ship or close it, or drops one that's filed or in doubt, and only `remove` drops any other.
-- An answer's body is the pieces that the HTTP client read, in order.
+  the serial counts only if the part is in doubt, was searched for alone, and that claim came first.
+- A serial has one entry in the queue. A filed part changes only by shipping or closing. A part that's
+  filed or in doubt is never dropped, and any other only by `remove`.
+- An answer is taken as the HTTP client read it, with nothing lost or added.
 
-These proofs stop at the queue in memory. That it's saved whole, and shared safely between runs, is
-only tested. So are the addresses that requests go to, and that every doubt gets settled. It's assumed
-that the portal acts within `settle_seconds`, and that its search finds a serial that somebody filed in
-another spelling.
+Only tested: that requests go to the right vendor's address, and that every doubt gets settled. It's
+assumed that the portal acts within `settle_seconds`, and that its search finds a serial that somebody
+filed in another spelling. **Nothing proves that a claim by phone is a part's only one.**
 
-**Warranties (3).** It's proved that every part in a claim that we send is under warranty on the date
-that was read after waiting for the portal's turn and for the queue. Two saves still come between that
-and the request. Working out the local date is only tested.
+**Warranties (3).** It's proved that every part in a claim that we send is under warranty on a date
+that's read after any wait for the portal or the queue. Two saves still come between that and the
+request, so a claim could leave just after midnight.
 
 **Entering a part (3, 8, 11).** Proved:
-- The queue takes a number just if the part is scanned, has none, isn't in doubt, and was covered on
-  the day of the call by the vendor that lists it. Otherwise no part changes.
-- The part is then filed with that vendor, under that number, with that day as its claim date, and
-  with no refusal or failure left. That day isn't after the one that's passed in as today, which is its
-  filing date.
-- `enter` asks no portal, and saves every other part as it was in the queue that it just read.
-
-Only tested: how the number and the date are read from the command line, and what `enter` prints.
+- A number is taken if the part is scanned, has none, isn't in doubt, and was covered on the day of
+  the call by the vendor that lists it. Otherwise no part changes.
+- The part is then filed with that vendor, under that number, with no refusal or failure left. Its
+  claim date is the day of the call, which isn't in the future, and its filing date is today.
+- `enter` asks no portal, and saves every other part just as it read it.
 
 **No part goes missing (4).** Proved:
 - The queue that's read is what its file holds, and is new only if there's no file. Every save has all
-  the parts of the queue that was just read, except those that `remove` took out.
-- A portal's refusal of a part is noticed if it spells the serial as we do, apart from case and spaces
-  around it, and the reason that's recorded is one that it gave for that serial.
-- A row of the report is made for every part, except those filed before `--since`, in the right
-  group. The row has the claim number, the portal's or the warranty's reason for a refusal, or the
-  reason that was recorded for a waiting part's latest failure, unless its vendor has left the
-  vendors file. A warranty's reason is true on a date that was read after the queue was.
-- The work with a vendor counts as finished only if the queue then had nothing left to send it or
-  ask it. The code that `file` chooses is 3 just if some vendor's result is unfinished, and `report`'s
-  just if some list is incomplete. That each result is its own vendor's is only tested.
+  the parts that were just read, except those that `remove` took out.
+- A portal's refusal of a part is noticed if the whole answer is as the API says, in UTF-8, and spells
+  the serial as we do, apart from case and spaces around it. The reason that's recorded is one that it
+  gave for that serial.
+- The report makes a row for every part, except those filed before `--since`, in the right group. The
+  row has the claim number, or the portal's or the warranty's reason for a refusal. A warranty's reason
+  is true on a date that's read after the queue.
+- A waiting part's row has the reason that was recorded for its latest failure, unless its vendor has
+  left the vendors file.
+- `file` counts a vendor as finished only if the queue had nothing left to send it or ask it.
 - A part with two or more failures against it is never chosen ahead of one that has fewer and is still
   to be tried in that run. Its next batch is at most half as large as in the last of them, rounded up.
 - A failed request counts against its parts only if the portal gave its list afterwards, if it's a
@@ -163,50 +168,51 @@ Only tested: how the number and the date are read from the command line, and wha
   Recording an outage changes no part's place in the order, or its size of batch.
 
 Only tested: which failures are recorded, that claims are full again after an outage, that the other
-parts do get filed and the bad one can be removed, the order by warranty, the other exit codes, the
-report's wording, that its tables print each row, and its unknown serials.
+parts do get filed and the bad one can be removed, the order by warranty, and the unknown serials.
 
 **Double claims are reported (7).** It's proved that no serial or claim is dropped from the pages of a
 portal's list that were read, and that a row is made for each serial that the lists have in two claims,
-and each refused part that they have in one. That each vendor's list gets to the report, which claims a
-row names, the order, and that there are no other rows, are only tested.
+and each refused part that they have in one. An entered number isn't compared with the lists.
+
+Only tested: that every page is read, that each vendor's list gets to the report, which claims a row
+names, the order, and that there are no other rows.
 
 **Limits and waits (5, 6).** Proved:
-- Every request goes through a pacer, which has to give it a turn first and counts it afterwards.
+- Every request waits for its turn first, and is counted afterwards.
 - In a run, no minute has more requests than the limit, however late each one arrives before it's
   answered or has settled. That a request which had its turn still fits in the limiter's own count
   is checked on every call.
-- A run gives no turn until every Retry-After that the HTTP client gave it is over, by both clocks if
-  it's a date. It gives none for a minute after one that it can't read, a 429 that has none, or
-  headers that broke off. The wait that's set is exactly the longest of those, and one second more.
+- A run gives no turn until every Retry-After that it has received is over, by both clocks if it's a
+  date. It gives none for a minute after one that it can't read, a 429 that has none, or headers that
+  broke off. The wait that's set is exactly the longest of those, and one second more.
 - The record that a run leaves gives the next one its count and its waits, unless the wall clock is
   set forward. A request is noted there before it's sent.
 
 Only tested: that the record survives being written and read back, with the right times, that runs
-take turns, that each portal has one pacer, that a run goes on as soon as its waits are over, and that
-the HTTP client doesn't resend on a connection that it has kept.
+take turns, that each portal has just one count, that a run goes on as soon as its waits are over, and
+that the HTTP client doesn't resend a request by itself.
 
 **Each part closes once (9, 10).** Proved:
-- A closed part never changes, and every save has it as it was in the queue that was just read. A
-  part's shipment is never replaced.
-- The queue ships just the open, unshipped parts of the claim that's named, and closes by hand just the
-  open part that's named. It refuses only if there's no such part, or the date is before a claim date,
-  and then changes no part. Neither is given a date after the one that's passed in as today.
-- Otherwise a part closes only if the status that was just asked for, of its own vendor's claim, lists
-  it exactly once, with that outcome, which isn't `dropped`.
-- `track` counts a vendor as finished only if it went through each claim that had an open part, and its
-  code is 3 just if some vendor's result is unfinished.
-- A part that's marked as sent gets that day as its claim date, and loses it if it's queued again or
-  refused. A recorded replacement is queued only with a date that's no later than any part's that it
+- A closed part never changes, and every save has it just as it was read. A part's shipment is never
   replaced.
-- For `claims`, one row is made for each filed part, except those closed before `--since`, in its own
-  state and with its deadline or closing date. Each vendor's total is the sum of those rows' credits.
+- Shipping takes just the claim's open, unshipped parts, and closing by hand just the one open part.
+  Neither can be dated in the future. Apart from that, each is refused only if there's no such part, or
+  the date is before a claim date, and then no part changes.
+- Otherwise a part closes only if its vendor's fresh answer about its own claim lists it exactly once,
+  with that outcome, which isn't `dropped`.
+- `track` counts a vendor as finished only if it went through each claim that had an open part.
+- A part that's marked as sent gets that day as its claim date, and loses it if it's queued again or
+  refused.
+- Once a replacement is recorded, it can't be scanned with a later purchase date than any part that it
+  replaced. One that was scanned earlier isn't checked.
+- `claims` makes one row for each filed part, except those closed before `--since`, in its own state
+  and with its deadline or closing date. Credits are added up correctly for each vendor.
 
-Only tested: how amounts are read, that a valid answer does close its part, the complaints, skipping a
-claim that fails, which date a refused scan names, `late` and `due`, and the order and wording of what
-`ship` and `claims` print.
+Only tested: that the credits which are added up are those of the rows shown, how amounts are read,
+that a valid answer does close its part, the complaints, skipping a claim that fails, which date a
+refused scan names, and `late` and `due`.
 
-**That anything is filed at all** is only tested, since a filer that never sent a request would keep
-the rules above. The tests use simulated portals with lost answers, late requests, parts that always
-fail, outages, kills, power cuts, disk faults and several runs at once, and check that each covered
-serial ends up in exactly one claim.
+**Exit code 3.** It's proved that `file` and `track` choose it exactly when some vendor is unfinished,
+and `report` when some list is incomplete. Only vendors in the vendors file count, so parts that are
+open or in doubt with one that has left don't cause it. That each result is its own vendor's, and the
+other exit codes, are only tested.
