@@ -58,3 +58,57 @@ The owner has already decided these, and they behave as described:
 - An urgent part goes to the back after two timeouts.
 - A replacement that was scanned before it was recorded is claimed under its own, later date.
 - A part filed after one day's report isn't in the next, and `track` can't close a respelled serial.
+
+## 2027-01-07, a second look at the same code
+One bug. Nothing that I tried lost a part from its queue, went over the limit in the vendors file, or
+got a serial claimed twice.
+
+I ran the built program where the review above didn't:
+- **Portals:** ones that spread their limit over the minute, an hourly quota, HTTPS, addresses with a
+  path, answers that are chunked, have no length or never end, and a status request that always fails.
+- **Runs:** SIGINT, SIGTERM, SIGHUP and SIGSTOP during a claim, a save that fails in the middle of
+  `file`, output that's closed, full or unread, and a part number that moves to another vendor.
+- **Files and size:** the wrong folder, another program's queue.json, one with a serial twice, and 40
+  vendors on top of 200,000 closed parts. There `file` took 41 s and 2.8 GB for 40 claims.
+- **Follow-up:** 6,000 random steps of `scan`, `enter`, `ship`, `close`, `remove` and `track`. Every
+  exit code, and `claims` after each tenth step, matched a model written in Python.
+
+### Bug: `file` never files at a portal that spreads its limit over the minute
+- **Input:** `requests_per_minute` is 20, and the portal takes 20 a minute, as one every 3 seconds. It
+  answers a request that comes sooner with 429 and a true Retry-After. Scan one covered part, and run
+  `file`.
+- **Right answer:** the part is filed within seconds. The portal works, keeps to README.md's API and
+  says when to come back, and a search and a claim 3 seconds apart are within its limit. The spec
+  doesn't say how a portal counts its minute, but filing under that limit is the program's job.
+- **What it did:** the search succeeded, and the claim followed at once and got a 429. After the wait,
+  a new search took the free turn, and the claim got a 429 again. After five rounds it exited with 3.
+  Three runs made 15 searches and filed nothing. The report said only "not yet sent to acme, 0 days
+  left", so that part's warranty would have run out.
+- A portal that allows a burst first (a token bucket) does the same once the burst is spent. With
+  bursts of 2 and of 5, a run filed 1 and 2 of its 8 claims, and gave up. Nothing was filed at a portal
+  that takes one request every 0.1 s. Setting `requests_per_minute` to 1 gets round it, at two
+  minutes a claim. Setting it to 2 didn't.
+
+### For the owner to decide
+None of these goes against README.md or NOTES.md, but each could hurt a user. I saw each of them. The
+worst are first.
+1. **A scan from the wrong folder starts a second queue, with no warning.** From a subfolder, or with
+   a mistyped `--data`, `scan` prints `queued B` and exits with 0. The depot's `file` and `report`
+   never see B. And `claims` with a mistyped `--data` shows nothing to ship.
+2. **`track` may never reach the later claims.** A portal allows ten requests and then asks for an
+   hour's wait. Of 15 open claims the first ten are pending, and the last five credited. Three runs,
+   each with the wait set back so that it was over, got answers for the same ten and exited with 3. No
+   credit was recorded.
+3. **A portal whose status request is down can hold up `file` for hours.** With the default times, and
+   a list that works, `track` spent 6 minutes on one claim that got 500s, and `file` waited all that
+   time. Each open claim costs as much again, so 100 would take ten hours.
+4. **A packing list can't be printed again.** If `ship` can't write its output, it exits with 2, but
+   the parts have shipped, and a second `ship` is turned away.
+5. **`file` can exit with 0 and leave a covered part unsent.** A is in doubt with acme, and its part
+   number has moved to bolt. `file` settles the doubt, prints nothing, and doesn't send A to bolt in
+   that run, though it's the warranty's last day.
+6. **Two kinds of whole answer count as broken, on every try.** One is a page of over 16 MiB (I tried
+   280,000 claims), a limit that README.md doesn't give. The other is an HTTPS answer with no length,
+   from a server that closes without TLS's goodbye, as Python's does. Nothing can be filed there.
+7. **A damaged queue makes `file` and `track` exit with 3,** as an outage does, and not with the 2 of
+   a bad file. The tests expect that, but a script that retries on 3 would never raise the alarm.
