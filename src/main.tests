@@ -26,6 +26,19 @@ type FakePortal {
   list_fails_at: Int? = none,  // the position of the first claim on a page that it can't give
   statuses: Map<Text, List<PartStatus>> = Map(),  // by claim number
   asked: List<Text> = [],  // the claims whose status it has given
+  requests_per_minute: Int = 3,
+  bucket: Bucket? = none,
+}
+
+// The portal takes a burst of requests at once, and then one for each gap that passes.
+data Bucket { gap: Duration, burst: Int, full_at: MonotonicTime = MonotonicTime.distant_past() }
+
+// Takes a request, or else returns how long it is until it would.
+fn Bucket.wait_at(edit self, now: MonotonicTime) -> Duration? {
+  free_at = @full_at - @gap * (@burst - 1)
+  if now < free_at { return free_at - now }
+  @full_at = max(@full_at, now) + @gap
+  none
 }
 
 // The portal answers this status to every request for this path that has this serial in it.
@@ -54,10 +67,14 @@ FakePortals is Peers {
 fn FakePortal.respond(edit self, request: PeerRequest) -> FakeResponse {
   now = Clock.monotonic()
   @arrivals.push(now)
-  expect @arrivals.count(at => now - at <= 1m) <= 3
+  expect @arrivals.count(at => now - at <= 1m) <= @requests_per_minute
   expect now >= @closed_until
 
   searched = replace(edit @searched, [])
+  if edit @bucket is some(bucket) and bucket.wait_at(now) is some(pause) {
+    return @throttle(now, pause)
+  }
+
   if @outage is some(outage) and 0 < @arrivals.size - outage.start <= outage.length {
     return FakeResponse { status: outage.status }
   }
@@ -78,10 +95,7 @@ fn FakePortal.respond(edit self, request: PeerRequest) -> FakeResponse {
     ["POST", "claims"] => {
       serials: List<Text> = json.decode<NewClaim>(request.body).parts.map(part => part.serial)
       expect serials.all(serial => searched.has(serial) and not @serials().has(serial))
-      if @throttle_for.take() is some(pause) {
-        @closed_until = now + pause
-        return FakeResponse { status: 429, headers: [("retry-after", "{pause.seconds()}")] }
-      }
+      if @throttle_for.take() is some(pause) { return @throttle(now, pause) }
 
       if @objection is some(serial) and serials.has(serial) {
         body = `{"refused":[{"serial":"SERIAL","reason":"seal broken"}]}`.replace("SERIAL", serial)
@@ -109,6 +123,12 @@ fn FakePortal.respond(edit self, request: PeerRequest) -> FakeResponse {
     }
     else => FakeResponse { status: 404 }
   }
+}
+
+fn FakePortal.throttle(edit self, now: MonotonicTime, pause: Duration) -> FakeResponse {
+  seconds = pause.micros().ceil_div(1_000_000)
+  @closed_until = now + 1s * seconds
+  FakeResponse { status: 429, headers: [("retry-after", "{seconds}")] }
 }
 
 fn FakePortal.respell(self, claims: [Claim]) -> List<Claim> {
@@ -906,6 +926,25 @@ test "two filers, a report and a scan can work at once against a flaky portal" {
     set_peer("acme", :ok)
     expect run_command("file").exit_code == 0
     expect_filed(["A1", "A2", "A3", "A4"])
+  })
+}
+
+// ## Portals that spread out their limit
+
+fn set_limits(requests_per_minute: Int, parts_per_claim: Int) {
+  Peers.acme.requests_per_minute = requests_per_minute
+  terms = vendors_file().replace(`minute": 3`, "minute\": {requests_per_minute}")
+  write_file("vendors.json", terms.replace(`claim": 2`, "claim\": {parts_per_claim}"))
+}
+
+test "one run files everything at a portal that takes a request every three seconds" {
+  with_depot(() => {
+    (burst, claims) = each((1, 1), (5, 8))
+    set_limits(requests_per_minute: 20, parts_per_claim: 1)
+    Peers.acme.bucket = Bucket { gap: 3s, burst }
+    serials = queue_backlog(claims)
+    expect run_command("file").exit_code == 0
+    expect_filed(serials.sorted())
   })
 }
 
