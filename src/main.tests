@@ -933,6 +933,7 @@ test "two filers, a report and a scan can work at once against a flaky portal" {
 
 fn set_limits(requests_per_minute: Int, parts_per_claim: Int) {
   Peers.acme.requests_per_minute = requests_per_minute
+  Peers.bolt.requests_per_minute = requests_per_minute
   terms = vendors_file().replace(`minute": 3`, "minute\": {requests_per_minute}")
   write_file("vendors.json", terms.replace(`claim": 2`, "claim\": {parts_per_claim}"))
 }
@@ -948,6 +949,84 @@ test "one run files everything at a portal that takes a request every three seco
   })
 }
 
+// A portal's own pace needn't agree with the limit in the vendors file.
+data Pace { gap_tenths: GapTenths, burst: Burst, requests_per_minute: Limit }
+
+type GapTenths = Int where 1 <= it <= 3000  // A run doesn't sit through over five minutes.
+type Burst = Int where 1 <= it <= 6
+type Limit = Int where 1 <= it <= 100
+
+fn Pace.set(self, parts_per_claim: Int) {
+  set_limits(@requests_per_minute, parts_per_claim)
+  Peers.acme.bucket = Bucket { gap: 100ms * @gap_tenths, burst: @burst }
+}
+
+test "whatever the gap or burst, one run files every part, the most urgent first" (
+  pace: Pace,
+  backlog: Backlog,
+  is_burst_spent: Bool,
+) {
+  with_depot(() => {
+    pace.set(parts_per_claim: 1)
+    serials = queue_backlog(backlog)
+    if is_burst_spent {
+      for _ in 0..pace.burst { expect run_command("report").exit_code == 0 }
+    }
+
+    expect run_command("file").exit_code == 0
+    expect Peers.acme.parcels() == serials
+  })
+}
+
+test "whatever the gap or burst, one run picks a bad part out of its claim" (pace: Pace) {
+  with_depot(() => {
+    pace.set(parts_per_claim: 2)
+    scan_drives(["A1", "A2", "A3"])
+    Peers.acme.faults.push(Fault { path: each("claims", "search"), serial: "A1", status: 400 })
+    expect run_command("file").exit_code == 3
+    expect Peers.acme.serials().sorted() == ["A2", "A3"]
+  })
+}
+
+test "whatever the gap or burst, one run finds the parts in doubt that a portal respells" (
+  pace: Pace,
+) {
+  with_depot(() => {
+    pace.set(parts_per_claim: 2)
+    write_queue([1, 2].map(n => old_entry("A-{n} HD-4T E12 2026-06-01", `{"sent":"acme"}`)))
+    Peers.acme.drops_dashes = true
+    Peers.acme.file_by_hand("OLD-1", ["A-1", "A-2"])
+    expect run_command("file") == CommandResult {
+      stdout: "acme: found A-1 in claim OLD-1\nacme: found A-2 in claim OLD-1\n",
+    }
+  })
+}
+
+test "whatever the gap or burst, track gets past a claim that fails" (pace: Pace) {
+  with_depot(() => {
+    pace.set(parts_per_claim: 1)
+    write_denied_claims(3)
+    Peers.acme.faults.push(Fault { path: "status", serial: "OLD-0", status: 404 })
+    expect run_command("track") == CommandResult {
+      exit_code: 3,
+      stdout: "closed SN-1: denied no\nclosed SN-2: denied no\n",
+      stderr: "rma: acme: claim OLD-0 was skipped: the portal answered with status 404\n",
+    }
+  })
+}
+
+test "a portal that asks for one wait, or none, is otherwise served at full speed" {
+  with_depot(() => {
+    set_limits(requests_per_minute: 100, parts_per_claim: 1)
+    _ = queue_backlog(12)
+    (pause, most): (Duration?, Duration) = each((none, 2s), (30s, 33s))
+    Peers.acme.throttle_for = pause
+    start = Clock.monotonic()
+    expect run_command("file").exit_code == 0
+    expect Clock.monotonic() - start < most
+  })
+}
+
 // ## Shipping
 
 // Writes a queue as the program saved it before it kept the day on which a claim was sent.
@@ -960,6 +1039,10 @@ fn write_old_queue() {
     old_entry("SN-4 HD-4T E12 2026-03-01", old_filing("acme", "A-3", "2026-06-03")),
     old_entry("SN-6 HD-4T E12 2026-03-01", `{"sent":"acme"}`),
   ]
+  write_queue(entries)
+}
+
+fn write_queue(entries: [Text]) {
   write_file("data/queue.json", "\{\"entries\":\{{entries.join(",")}}}")
 }
 
@@ -1448,7 +1531,7 @@ test "parts that are entered have deadlines and a packing list, and no portal is
       old_entry("SN-3 HD-1T E7 2026-03-01", `"queued"`),
       old_entry("SN-4 HD-4T E12 2026-03-01", old_filing("acme", "A-3", "2026-06-03")),
     ]
-    write_file("data/queue.json", "\{\"entries\":\{{entries.join(",")}}}")
+    write_queue(entries)
     terms = vendors_file().replace(`"HD-4T": 365`, `"HD-4T": 36500, "HD-1T": 100`)
     write_file("vendors.json", terms.replace(`"name": "acme"`, `"name": "acme", "ship_days": 10`))
 
