@@ -85,7 +85,8 @@ These are the program's own:
 - After such a failure, we ask for the first page of the portal's list, and it's down if that fails
   too. The parts then keep their place and their size of claim, a lone earlier failure is forgotten,
   and the report gives the new reason. Parts that weren't tried get none. That request isn't one of a
-  run's five failures. It's left out if a claim has no clear answer and its parts had never failed.
+  run's five failures, and is sent once more if it's told to wait. It's left out if a claim has no
+  clear answer and its parts had never failed.
 - Each run tries such parts again. Before it gives up on them, it searches for each claim that it
   has left in doubt, so that they can be removed.
 - A queued part that a search finds already claimed is recorded as filed, under that claim's number.
@@ -96,9 +97,13 @@ These are the program's own:
 - A 429 with no Retry-After means a wait of one minute. So does a Retry-After that can't be read, and
   an answer whose headers are lost. Of several waits the longest counts, and a wait until a date has
   to be over by the portal's clock as well as ours.
-- A run leaves a portal for a later run after five failures in a row, when it can't send to it at
-  all, or when it's asked to wait for over five minutes. The other vendors go on. A part that's
-  turned away by itself, with an answer that a retry wouldn't change, is left for a later run too.
+- A claim that's told to wait gets a new search. If the portal takes just one request between two
+  waits, it's taken to spread out its limit, and `file` leaves that gap between each search and its
+  claim. That lasts until the portal takes three requests in a row, or the run ends.
+- A run leaves a portal for a later run after five failures in a row, or five waits in a row, which
+  are counted apart. It also does when it can't send to it at all, or when it's asked to wait for
+  over five minutes, even as a gap. The other vendors go on. A part that's turned away by itself,
+  with an answer that a retry wouldn't change, is left for a later run too.
 - Two vendors can't have the same portal. Addresses count as the same if they differ only in http or
   https, the host's case or final dot, a usual port, percent escapes, a final slash or a query.
 - One run at a time talks to each portal, so `report` waits for a `file` that's under way. If

@@ -204,6 +204,8 @@ fn Filer.search(self, batch: Batch) -> Finding {
 
 // These parts are in doubt, and have had the wait to settle.
 fn Filer.search_one_by_one(self, serials: [Code]) {
+  // If the first search came too early, the next step would begin again with all of them.
+  wait_for_turn()
   for at, serial in serials {
     _ = @search(Batch { serials: [serial], is_in_doubt: true }) catch Trouble(trouble) {
       // Once some have left doubt, this step has done some good, and the next will take the rest.
@@ -325,7 +327,7 @@ fn Filer.record_answer(self, claimed: [Part], status_of: fn(Code) -> Status) {
 // A portal that also fails a request that names no part is down, which isn't these parts' fault.
 fn Filer.record_failure_or_outage(self, serials: [Code], trouble: Trouble) {
   if not trouble.suspects_parts { return }
-  if Portal.list(none) is :page(_) {
+  if portal.check_for_outage() is none {
     @record_failure(serials, trouble)
   } else {
     store.change(

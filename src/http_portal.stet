@@ -54,6 +54,7 @@ pub HttpPortal is Portal {
       last Clock.monotonic returned now and @pacer.allowance.is_turn(now)
     }
 
+    @pacer.leave_gap() catch e { return :trouble(Trouble { message: "{e}" }) }
     _ = @pacer.wait_for_turn() catch e { return :trouble(Trouble { message: "{e}" }) }
     :ready
   }
@@ -383,7 +384,7 @@ fn read_reply<T: Json + Owned>(sent: web.SendResult) -> T {
   if not response.ok() {
     is_passing = response.status is 408 | 429 | 500..=599
     message = "the portal answered with status {response.status}"
-    fail Trouble { message, is_passing, suspects_parts }
+    fail Trouble { message, is_passing, suspects_parts, is_wait: is_told_to_wait(response) }
   }
 
   if response.truncated {
@@ -398,6 +399,10 @@ fn read_reply<T: Json + Owned>(sent: web.SendResult) -> T {
       suspects_parts,
     }
   }
+}
+
+fn is_told_to_wait(response: web.Response) -> Bool {
+  response.status == 429 or (response.status == 503 and response.header("retry-after") is not none)
 }
 
 // A failure says nothing about the parts if they never reached the portal, or if it was just busy.

@@ -978,6 +978,16 @@ test "whatever the gap or burst, one run files every part, the most urgent first
   })
 }
 
+test "a gap is learned even if our own limit hides most of it" {
+  with_depot(() => {
+    Pace { gap_tenths: 629, burst: 3, requests_per_minute: 2 }.set(parts_per_claim: 1)
+    scan_drives(["A1"])
+    for _ in 0..3 { expect run_command("report").exit_code == 0 }
+    expect run_command("file").exit_code == 0
+    expect_filed(["A1"])
+  })
+}
+
 test "whatever the gap or burst, one run picks a bad part out of its claim" (pace: Pace) {
   with_depot(() => {
     pace.set(parts_per_claim: 2)

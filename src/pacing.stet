@@ -8,11 +8,9 @@ import io
 import json { Json }
 import tasks
 import time
-import ./allowance { Allowance, Span, margin }
+import ./allowance { Allowance, Span, margin, patience }
+import ./spacing { Spacing }
 import ./vendors { Count, Vendor }
-
-// A run doesn't sit through a longer wait than this. It leaves the work to a later run.
-const patience = 5m
 
 // What one run leaves for the next.
 data Usage {
@@ -79,6 +77,7 @@ pub type Pacer {
   pub readonly settle_time: Duration,
   // By this time, the portal has done all that it ever will for our requests so far.
   pub readonly settled_at: MonotonicTime,
+  spacing: Spacing = Spacing.new(),
 }
   // No request or wait is forgotten.
   claim every method {
@@ -167,6 +166,9 @@ pub fn Pacer.settle(self) {
   sleep_until(@settled_at)
 }
 
+// Waits out the gap that the portal has been seen to want after a request, if any.
+pub fn Pacer.leave_gap(self) { sleep_until(@spacing.ready_at()) }
+
 // Returns the time once a request may be sent at once. It counts nothing.
 pub fn Pacer.wait_for_turn(self) -> MonotonicTime {
   pause = @allowance.paused_until - Clock.monotonic()
@@ -237,6 +239,7 @@ pub fn Pacer.end_request(edit self, turn: MonotonicTime, aftermath: Aftermath) {
   })
 
   if aftermath.requested_wait is some(wait) { @allowance.pause_until(now + wait + margin) }
+  @spacing.note(Span { sent: turn, ended: now }, aftermath.requested_wait)
 
   if aftermath.may_act_later {
     @save(is_request_open: true)

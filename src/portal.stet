@@ -9,6 +9,7 @@ pub data Trouble {
   message: Text,
   is_passing: Bool = false,
   suspects_parts: Bool = false,  // one of the parts in the request may be the cause
+  is_wait: Bool = false,         // the portal only asked us to come back later
 }
 
 pub Trouble is Shown {
@@ -30,7 +31,9 @@ pub port Portal {
   // Waits until no earlier request can still take effect, or be missed by a search.
   settle() within forever -> settled | trouble(Trouble)
 
-  // Waits until the next request would be sent at once.
+  // Waits until the next request would be sent at once, and until any gap that the portal wants
+  // between requests is over. Use it where the request before would be wasted if this one came
+  // early.
   wait_for_turn() within forever -> ready | trouble(Trouble)
 
   // Finds the claim of each of these serials that has one. It may miss one that the portal spells
@@ -51,23 +54,43 @@ pub port Portal {
   status(claim_number: Str) within forever -> parts(List<PartStatus>) | trouble(Trouble)
 }
 
-// After this many failures in a row, the work is left to a later run.
+// After this many failures in a row, or this many waits, the work is left to a later run.
 const max_attempts = 5
 
 // Repeats a step while it fails with passing trouble. The pacer adds the portal's own waits.
 pub fn retrying<T: Owned, E>(step: fn() -> T fails Trouble | E) -> T {
-  var attempt = 1
+  // It takes a few waits to learn a portal's gap, and they mustn't use up the tries.
+  var failures = 0, waits = 0
   loop {
     return step() catch Trouble(trouble) {
+      if trouble.is_wait {
+        waits += 1
+      } else {
+        failures += 1
+        waits = 0
+      }
+
+      attempt = if trouble.is_wait { waits } else { failures }
       if not trouble.is_passing or attempt == max_attempts { fail trouble }
       if tasks.sleep(1s * attempt) is not :woke { fail interrupted() }
-      attempt += 1
       continue
     }
   }
 }
 
 pub fn interrupted() -> Trouble { Trouble { message: "the work was interrupted" } }
+
+// Makes a request that names no part, and returns none if the portal gives its answer. This comes
+// straight after a request that failed, so if it's told to wait, it's sent once more.
+pub fn check_for_outage() -> Trouble? {
+  var answer = Portal.list(none)
+  if answer is :trouble(trouble) and trouble.is_wait { answer = Portal.list(none) }
+  match answer {
+    :page(_) => none
+    :trouble(trouble) => trouble
+    :timed_out | :canceled | :malformed => interrupted()
+  }
+}
 
 // Adds the portal's whole list to `listed`. If it fails, that has the pages that it did get.
 pub fn read_list(edit listed: List<Listed>) {

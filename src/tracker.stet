@@ -42,7 +42,7 @@ fn Tracker.track_claim(self, number: Str, serials: [Code]) -> Bool {
 
   answer = retrying(() => ask(number)) catch Trouble(trouble) {
     // A portal that's busy, out of reach or down would fail the other claims too.
-    if not trouble.suspects_parts or Portal.list(none) is not :page(_) { fail trouble }
+    if not trouble.suspects_parts or portal.check_for_outage() is not none { fail trouble }
     @complain("claim {number} was skipped: {trouble}")
     return false
   }
