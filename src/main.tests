@@ -340,6 +340,22 @@ test "the report ends with the double claims, and the refused parts that have a 
   })
 }
 
+test "a part that's entered while its portal has another claim for it stays a disagreement" {
+  with_depot(() => {
+    write_queue([old_entry("SN-1 HD-4T E12 2026-06-01", `{"refused": ["acme", "seal broken"]}`)])
+    Peers.acme.file_by_hand("H-1", ["SN-1"])
+    expect run_command("report").stdout.ends_with("Disagreements: 1\n  SN-1  acme claim H-1\n")
+
+    expect run_command("enter SN-1 P-77").exit_code == 0
+    if each(false, true) { expect run_command("close SN-1 denied no").exit_code == 0 }
+    run = run_command(each("report", "report --since 2030-01-01"))
+    expect run.exit_code == 0
+    expect run.stdout.ends_with(
+      "Disagreements: 1\n  SN-1  acme claim H-1; we have acme claim P-77\n"
+    )
+  })
+}
+
 // One claim in a portal's list. Numbers may repeat, in one list or in both.
 data Listed { number: Place, serials: FewSerials, is_lower_case: Bool }
 
