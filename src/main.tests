@@ -368,6 +368,8 @@ test "whatever the portals list, the report has just the disagreements, even if 
   at_acme: Listing,
   at_bolt: Listing,
   does_acme_break_off: Bool,
+  is_vendor_renamed: Bool,
+  is_closed: Bool,
 ) {
   with_depot(() => {
     var queue = depot.Queue.new()
@@ -378,8 +380,13 @@ test "whatever the portals list, the report has just the disagreements, even if 
 
     queue.record("acme", "TURNED_DOWN", :refused("acme", "seal broken"))
     queue.record("acme", "IN_DOUBT", :sent("acme"))
-    filing = depot.Filing { vendor: "acme", claim_number: "RMA-0", recorded: date("2027-01-01") }
-    queue.record("acme", "FILED", :filed(filing))
+    vendor: vendors.Name = if is_vendor_renamed { "apex" } else { "acme" }
+    filing = depot.Filing { vendor, claim_number: "RMA-0", recorded: date("2027-01-01") }
+    queue.record(vendor, "FILED", :filed(filing))
+    if is_closed {
+      queue.close("FILED", Closure { date: filing.recorded, outcome: :denied("no") })
+    }
+
     write_file("data/queue.json", json.encode(queue))
 
     Peers.acme.claims = at_acme.map(listed => listed.as_claim())
@@ -398,8 +405,11 @@ test "whatever the portals list, the report has just the disagreements, even if 
         if listed.serials.has(serial) { claims.push_unique("bolt claim RMA-{listed.number}") }
       }
 
-      if claims.size >= if serial is :turned_down | :expired { 1 } else { 2 } {
-        expected.push("{serial.name.upper_ascii()} {claims.join(", ")}")
+      row = "{serial.name.upper_ascii()} {claims.join(", ")}"
+      if serial is :filed and claims.size > 0 and not claims.any(one => one.ends_with(" RMA-0")) {
+        expected.push("{row}; we have {vendor} claim RMA-0")
+      } else if claims.size >= if serial is :turned_down | :expired { 1 } else { 2 } {
+        expected.push(row)
       }
     }
 

@@ -98,6 +98,17 @@ pub fn render(
     and result.contains(section("Refused", rows.refused))
     and result.contains(section("Waiting", rows.waiting))
 
+  // No filed part that a portal lists under another number is left out.
+  claim last disagreements returned rows and every serial, entry in queue.entries {
+    every id: ClaimId {
+      if entry.status is :filed(filing)
+          and is_listed(listings, serial, id)
+          and id.number != filing.claim_number {
+        any row in rows { row.first() == serial }
+      }
+    }
+  }
+
   claim last disagreements(lists, refused) returned rows
     and lists == listings
     and last rows_by_group returned groups
