@@ -1,13 +1,7 @@
 # Notes
 
 ## Open questions
-- **Should `enter` take a part that's in doubt (sent, but not confirmed)?** It was asked for any
-  waiting part, and the report lists these as waiting. But that would break rule 8, and rule 1 if the
-  portal did file our claim. So it's turned away until `file` has settled the doubt, which takes a
-  portal that answers a search for it.
-- **Should the report show an entered part that its portal lists under one other number?** We suppose
-  not, since it doesn't for any other filed part. `enter` asks no portal, so such a double claim goes
-  unnoticed unless the portal lists both claims.
+None.
 
 ## Rules that must always hold
 1. No serial is ever part of two claims, at the portal or in the queue.
@@ -18,7 +12,8 @@
 5. A portal never gets more requests than its limit in any window, even from several runs, of any
    commands.
 6. When a portal asks us to wait, it gets no request until that time is over.
-7. A double claim that the portals list is always in the report.
+7. A double claim that the portals list is always in the report, and so is a filed part that they
+   list under another number than ours.
 8. A part in doubt gets a claim number only from its portal's answer about it.
 9. Every filed part is in exactly one state: to ship, with the vendor, or closed.
 10. A part closes only once, by hand or by its own portal's answer about its own claim. It then stays
@@ -46,6 +41,9 @@ The owner has decided these:
 - The report's disagreements are sorted by serial, and their claims follow the vendors file and then
   the portal's list. A claim that's listed twice counts once. They don't depend on `--since`, and
   change neither the queue nor the exit code. With none, the section is left out.
+- A filed part, open or closed, is a disagreement if the portals list it only under other numbers than
+  ours, and its row then ends with ours. Only the numbers are compared, and not the vendors' names. A
+  part that no portal lists gets no row.
 - A vendor's name identifies its portal. So two host names for one portal get a limit each.
 - The wall clock is trusted between runs. Setting it back lengthens a wait of over five minutes by as
   much, until the vendor's .json file in data/portals/ is deleted. Deleting it is also the only way
@@ -68,7 +66,7 @@ The owner has decided these:
   until they're closed by hand.
 - `enter` files a waiting or refused part with the vendor that lists its part number, if today's
   vendors file covers it on the day of the call. That day can't be in the future. The number keeps its
-  case, may be shared with any other parts, and can't be changed.
+  case, may be shared with any other parts, and can't be changed. A part in doubt is turned away.
 
 These are the program's own:
 - Serials, part numbers and failure codes are ASCII with no spaces, and their case is ignored.
@@ -109,7 +107,7 @@ These are the program's own:
 - One run at a time talks to each portal, so `report` waits for a `file` that's under way. If
   midnight passes meanwhile, it's the new day's report, and still lists the old day's filings.
 - If a portal's list fails partway, the pages that were read count for the disagreements, but not for
-  the unknown serials.
+  the unknown serials. So a filed part's row may end with our number though a later page has it.
 - Between runs, counts and waits are kept in data/portals/, under the vendor's name and by the wall
   clock. A crash or a failed save can lose a wait that has just been asked for. Losing a count or a
   wait can't cause a second claim.

@@ -27,9 +27,10 @@ claim unanswered.
 
 `report` lists the parts filed today (or `--since DATE`), all that are refused or waiting, with the
 reasons, and the serials that a portal has and the queue doesn't. It ends with any disagreements:
-serials that the portals list in two or more claims, and refused parts that have a claim. `remove`
-takes out parts that were refused or mistyped, or that a portal keeps failing on. Any commands may run
-at once, if they use the same `--data` folder.
+serials that the portals list in two or more claims, refused parts that have a claim, and filed parts
+that they list only under other numbers than ours. `remove` takes out parts that were refused or
+mistyped, or that a portal keeps failing on. Any commands may run at once, if they use the same
+`--data` folder.
 
 The exit code is 1 for a scan, removal, entry, shipment or closing that's turned away, which changes
 nothing, 2 for a bad option or file, and 3 if the work with some portal couldn't be finished. Output
@@ -90,8 +91,8 @@ vendors.json, or the file that `--vendors` names, is a list like [the demo's](de
   but still gives its list, gets its claims split as if the parts were bad. And while its list fails,
   a bad part isn't picked out, and holds up the others. So does a claim that `track` can't get.
 - **A claim by phone isn't checked against the portal.** `enter` can't tell if somebody has already
-  claimed the part there. And until the number is entered, `file` may claim a waiting part again,
-  unless the portal's search shows the claim by phone.
+  claimed the part there, though the next report shows it. And until the number is entered, `file` may
+  claim a waiting part again, unless the portal's search shows the claim by phone.
 - **`track` matches serials only apart from case and the spaces around them.** If a portal spells one
   in some other way, such as SN0 for SN-0, the part counts as missing until it's closed by hand.
 - **`track` makes a request for each open claim,** and `file` and `report` wait for it at that portal.
@@ -172,7 +173,7 @@ parts do get filed and the bad one can be removed, the order by warranty, and th
 
 **Double claims are reported (7).** It's proved that no serial or claim is dropped from the pages of a
 portal's list that were read, and that a row is made for each serial that the lists have in two claims,
-and each refused part that they have in one. An entered number isn't compared with the lists.
+each refused part that they have in one, and each filed part that they have under another number.
 
 Only tested: that every page is read, that each vendor's list gets to the report, which claims a row
 names, the order, and that there are no other rows.

@@ -98,18 +98,8 @@ pub fn render(
     and result.contains(section("Refused", rows.refused))
     and result.contains(section("Waiting", rows.waiting))
 
-  // No filed part that a portal lists under another number is left out.
-  claim last disagreements returned rows and every serial, entry in queue.entries {
-    every id: ClaimId {
-      if entry.status is :filed(filing)
-          and is_listed(listings, serial, id)
-          and id.number != filing.claim_number {
-        any row in rows { row.first() == serial }
-      }
-    }
-  }
-
-  claim last disagreements(lists, refused) returned rows
+  claim last disagreements(ours, lists, refused) returned rows
+    and identical(ours, queue)
     and lists == listings
     and last rows_by_group returned groups
     and refused == groups.refused
@@ -123,7 +113,7 @@ pub fn render(
   text.add(section("Unknown to the depot", unknown_serials(queue, listings)))
   text.add(unchecked_portals(listings))
 
-  disputed = disagreements(listings, rows.refused)
+  disputed = disagreements(queue, listings, rows.refused)
   if not disputed.is_empty() { text.add(section("Disagreements", disputed)) }
   text
 }
@@ -212,7 +202,7 @@ spec fn has_claim(listed: [Listed], serial: Str, number: Str) -> Bool {
 }
 
 // `refused` is the rows of that group, each of which begins with its serial.
-fn disagreements(listings: [Listing], refused: [List<Text>]) -> List<List<Text>> {
+fn disagreements(queue: Queue, listings: [Listing], refused: [List<Text>]) -> List<List<Text>> {
   // A serial has a row if it's in two claims, or if it's refused and in one.
   claim every serial: Text, id: ClaimId, other: ClaimId {
     if is_listed(listings, serial, id)
@@ -222,11 +212,27 @@ fn disagreements(listings: [Listing], refused: [List<Text>]) -> List<List<Text>>
     }
   }
 
+  // No filed part that a portal lists under another number is left out.
+  claim every serial: Code, id: ClaimId {
+    if queue.entries.get(serial)?.status is some(:filed(filing))
+        and is_listed(listings, serial, id)
+        and id.number != filing.claim_number {
+      any row in result { row.first() == serial }
+    }
+  }
+
   refused_serials = Set.of(refused.map(row => row[0]))
   var rows = List<List<Text>>()
   for serial, ids in claims_by_serial(listings) {
-    if ids.size > 1 or refused_serials.has(serial) {
-      rows.push([serial, ids.map(id => "{id.vendor} claim {id.number}").join(", ")])
+    theirs = ids.map(id => "{id.vendor} claim {id.number}").join(", ")
+
+    // Only the numbers are compared, since a vendor may have been renamed.
+    if Code.of(serial) is some(code)
+        and queue.entries.get(code)?.status is some(:filed(ours))
+        and ids.all(id => id.number != ours.claim_number) {
+      rows.push([serial, "{theirs}; we have {ours.vendor} claim {ours.claim_number}"])
+    } else if ids.size > 1 or refused_serials.has(serial) {
+      rows.push([serial, theirs])
     }
   }
 
