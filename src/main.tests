@@ -28,6 +28,7 @@ type FakePortal {
   asked: List<Text> = [],  // the claims whose status it has given
   requests_per_minute: Int = 3,
   bucket: Bucket? = none,
+  next_number: Text? = none,  // for the next claim that it files
 }
 
 // The portal takes a burst of requests at once, and then one for each gap that passes.
@@ -102,7 +103,8 @@ fn FakePortal.respond(edit self, request: PeerRequest) -> FakeResponse {
         return FakeResponse { status: 422, body }
       }
 
-      filed = Claim { claim_number: "{request.peer.upper_ascii()}-{@claims.size + 1}", serials }
+      claim_number = @next_number.take() else "{request.peer.upper_ascii()}-{@claims.size + 1}"
+      filed = Claim { claim_number, serials }
       @claims.push(filed)
       @filed_at[filed.claim_number] = now + @filing_takes
       FakeResponse { status: @claim_status, body: json.encode(filed) }
@@ -1098,7 +1100,7 @@ fn old_entry(scanned: Str, status: Str) -> Text {
 
 fn old_filing(vendor: Str, number: Str, recorded: Str) -> Text {
   """
-    \{"filed": \{"vendor": "{vendor}", "claim_number": "{number}", "recorded": "{recorded}"}}
+    \{"filed": \{"vendor": "{vendor}", "claim_number": {json.quote(number)}, "recorded": "{recorded}"}}
     """
 }
 
@@ -1786,5 +1788,63 @@ test "whatever fails, a part is entered whole or not at all" {
   with_depot(() => {
     scan_drives(["A1"])
     check_all_or_nothing("enter A1 P-77 --on 2027-02-01")
+  })
+}
+
+// ## Padded claim numbers
+
+test "a claim ships under the number that claims shows, though its portal padded it" {
+  with_depot(() => {
+    scan_drives(["SN-1"])
+    Peers.acme.next_number = each("R-1 ", "R-1\n")
+    expect run_command("file").stdout == "acme: filed SN-1 in claim R-1\n"
+    scan_drives(["SN-2"])
+    expect run_command("enter SN-2 R-1").exit_code == 0
+    expect run_command("ship acme R-1 T").stdout
+      == "shipped acme claim R-1, tracking T, 2027-03-01\n  SN-1  HD-4T  E12\n  SN-2  HD-4T  E12\n"
+  })
+}
+
+test "padding doesn't count in a queue that was saved with it, and case does" {
+  with_depot(() => {
+    write_queue([
+      old_entry("SN-1 HD-4T E12 2026-01-15", old_filing("acme", "R-1 ", "2026-06-03")),
+      old_entry("SN-2 HD-4T E12 2026-01-15", old_filing("acme", "R-1\r\n", "2026-06-04")),
+      old_entry("SN-3 HD-4T E12 2026-01-15", `"queued"`),
+      old_entry("SN-4 HD-4T E12 2026-01-15", old_filing("acme", "\tr-1", "2026-06-06")),
+    ])
+    terms = `"name": "acme", "ship_days": 10`
+    write_file("vendors.json", vendors_file().replace(`"name": "acme"`, terms))
+    expect run_command("enter SN-3 R-1 --on 2026-06-05")
+      == CommandResult { stdout: "entered SN-3: acme claim R-1, 2026-06-05\n" }
+
+    expected = """
+      To ship: 4
+        2026-06-13  acme  R-1  SN-1  late
+        2026-06-14  acme  R-1  SN-2  late
+        2026-06-15  acme  R-1  SN-3  late
+        2026-06-16  acme  r-1  SN-4  late
+
+      With the vendor: 0
+
+      Closed since 2026-06-01: 0
+
+      Credit: 0
+
+      """
+    expect run_command("claims --since 2026-06-01") == CommandResult { stdout: expected }
+
+    packing_list = """
+      shipped acme claim R-1, tracking 1Z5, 2026-06-08
+        SN-1  HD-4T  E12
+        SN-2  HD-4T  E12
+        SN-3  HD-4T  E12
+
+      """
+    expect run_command("ship acme R-1 1Z5 --on 2026-06-08")
+      == CommandResult { stdout: packing_list }
+    expect run_command("ship acme ' r-1 ' 1Z6 --on 2026-06-09") == CommandResult {
+      stdout: "shipped acme claim r-1, tracking 1Z6, 2026-06-09\n  SN-4  HD-4T  E12\n",
+    }
   })
 }
