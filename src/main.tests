@@ -5,6 +5,7 @@ import server/scenarios {
   peer_address, read_file, run_command, set_peer, set_peer_behavior, start_command, wait,
   write_file,
 }
+import shlex
 import ./samples { date, drive }
 
 // ## The fake portals
@@ -1846,5 +1847,64 @@ test "padding doesn't count in a queue that was saved with it, and case does" {
     expect run_command("ship acme ' r-1 ' 1Z6 --on 2026-06-09") == CommandResult {
       stdout: "shipped acme claim r-1, tracking 1Z6, 2026-06-09\n  SN-4  HD-4T  E12\n",
     }
+  })
+}
+
+type Blank = space | tab | line_feed | carriage_return
+type Blanks = List<Blank> where it.size <= 2
+data Padding { left: Blanks, right: Blanks }
+
+fn Padding.around(self, number: Str) -> Text { spell(@left) + number + spell(@right) }
+
+fn spell(blanks: [Blank]) -> Text {
+  blanks.map(blank => [" ", "\t", "\n", "\r"][Int(blank)]).join("")
+}
+
+test "however a number is padded, and wherever it comes from, it's one claim in every command" (
+  saved: Padding,
+  answered: Padding,
+  found: Padding,
+  stray: Padding,
+  typed: Padding,
+) {
+  with_depot(() => {
+    filing = old_filing("acme", saved.around("R-1"), "2027-03-01")
+    write_queue([old_entry("A1 HD-4T E12 2026-06-01", filing)])
+    scan_drives(["A2", "A3"])
+    Peers.acme.file_by_hand(found.around("R-1"), ["A1", "A2"])
+    Peers.acme.next_number = answered.around("R-1")
+    expect run_command("file")
+      == CommandResult { stdout: "acme: found A2 in claim R-1\nacme: filed A3 in claim R-1\n" }
+
+    Peers.acme.file_by_hand(stray.around("R-1"), ["A1", "X"])
+    daily_report = run_command("report").stdout
+    expect daily_report.count("  acme claim R-1, 2027-03-01\n") == 3
+    expect daily_report.ends_with("Unknown to the depot: 1\n  X  acme claim R-1\n")
+
+    Peers.acme.set_status("R-1", ["A1,pending,", "A2,pending,", "A3,denied,no"])
+    expect run_command("track") == CommandResult { stdout: "closed A3: denied no\n" }
+    expect Peers.acme.asked == ["R-1"]
+
+    expect run_command(shlex.join(["ship", "acme", typed.around("R-1"), "T"])).stdout
+      == "shipped acme claim R-1, tracking T, 2027-03-01\n  A1  HD-4T  E12\n  A2  HD-4T  E12\n"
+  })
+}
+
+type Number = Text where not it.is_blank()
+
+test "ship takes any number as claims shows it, with all that it shows under that number" (
+  number: Number,
+) {
+  with_depot(() => {
+    twin = each(number, "{number}\u{200e}", " \u{200f} {number}", number.replace("\u{1b}", "\0"))
+    write_queue([
+      old_entry("SN-1 HD-4T E12 2026-06-01", old_filing("acme", number, "2027-03-01")),
+      old_entry("SN-2 HD-4T E12 2026-06-01", old_filing("acme", twin, "2027-03-01")),
+    ])
+    row = run_command("claims").stdout.lines().first_where(line => line.ends_with("SN-1  due"))
+      else panic("it's still to ship")
+    shown = row.trim_prefix("  2027-03-31  acme").trim_suffix("SN-1  due").trim()
+    expect run_command(shlex.join(["ship", "--", "acme", shown, "T"])).stdout
+      .ends_with("2027-03-01\n  SN-1  HD-4T  E12\n  SN-2  HD-4T  E12\n")
   })
 }
