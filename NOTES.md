@@ -19,6 +19,8 @@ None.
 10. A part closes only once, by hand or by its own portal's answer about its own claim. It then stays
     filed, and its outcome never changes.
 11. Entering a part changes no other part.
+12. `ship` takes any claim number as `claims` shows it, and leaves none of its open, unshipped parts
+    behind.
 
 ## Other rules
 The owner has decided these:
@@ -67,6 +69,8 @@ The owner has decided these:
 - `enter` files a waiting or refused part with the vendor that lists its part number, if today's
   vendors file covers it on the day of the call. That day can't be in the future. The number keeps its
   case, may be shared with any other parts, and can't be changed. A part in doubt is turned away.
+- Spaces, tabs and line ends around a claim number don't count, wherever it comes from, even a queue
+  that was saved with them. Numbers that differ in case are different claims.
 
 These are the program's own:
 - Serials, part numbers and failure codes are ASCII with no spaces, and their case is ignored.
@@ -114,8 +118,9 @@ These are the program's own:
 - A part that's in doubt stays with the vendor that it was sent to, whatever vendors.json says later.
 - The day of sending is unknown for a claim that somebody else filed, or that was sent before we kept
   that day. A part in doubt keeps its day whichever claim it's found in, since we can't tell ours.
-- `ship` takes the vendor and the claim number exactly as `claims` shows them. If its date is too early
-  for one of the parts to ship, none ships. A closing may be dated before the part's shipping.
+- `ship` takes the vendor exactly as `claims` shows it. Numbers that `claims` shows alike, since they
+  differ only in characters that it can't show, ship together. If the date is too early for one of the
+  parts to ship, none ships. A closing may be dated before the part's shipping.
 - Outcomes are in lower case, and an amount has no spaces around it, from a portal too. An amount's
   leading zeros are dropped. A replacement may have any serial, even the old one.
 - `track` tries a claim five times, or once if a retry wouldn't change the answer. If the portal was
@@ -125,6 +130,5 @@ These are the program's own:
 - A part whose outcome or detail isn't text is invalid, unless it's `pending`. An answer with a serial
   that isn't text can't be read, and closes nothing.
 - A part that's closed by hand while `track` runs keeps that outcome, with no complaint.
-- `enter` drops the spaces around a claim number. Numbers that differ in case are different claims.
 - A part that's entered while `file` searches for it keeps the entered number. If that search finds a
   claim for it, `file` still prints that claim's number.

@@ -64,6 +64,9 @@ A filed part is open until it gets an outcome. It then stays filed, and the outc
 the day on which we sent the claim or phoned it in, or the filing date if that's unknown. A replacement
 carries on the old part's warranty, so `scan` turns it away if it's given a later purchase date.
 
+Spaces, tabs and line ends around a claim number don't count, though its case does. If a portal pads a
+number, `track` asks about the bare number, once. For a number that begins with a dash, write `ship --`.
+
 ## Vendors
 vendors.json, or the file that `--vendors` names, is a list like [the demo's](demo/vendors.json).
 

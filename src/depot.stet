@@ -603,7 +603,7 @@ pub fn Queue.ship(edit self, vendor: Str, claim_number: Str, shipment: Shipment)
 }
 
 // Whether the part is in this claim, and has no outcome.
-pub spec fn Entry.awaits_outcome(self, vendor: Str, claim_number: Str) -> Bool {
+pub spec fn Entry.awaits_outcome(self, vendor: Str, claim_number: ClaimNumber) -> Bool {
   @status is :filed(filing)
     and filing.vendor == vendor
     and filing.claim_number == claim_number
@@ -611,7 +611,9 @@ pub spec fn Entry.awaits_outcome(self, vendor: Str, claim_number: Str) -> Bool {
 }
 
 spec fn Entry.awaits_shipping(self, vendor: Str, claim_number: Str) -> Bool {
-  @awaits_outcome(vendor, claim_number) and @status is :filed(Filing { shipment: none, .. })
+  @status is :filed(Filing { shipment: none, claim_number: number, .. })
+    and @awaits_outcome(vendor, number)
+    and number.is_called(claim_number)
 }
 
 spec fn Entry.was_claimed_by(self, date: Date) -> Bool {
@@ -619,11 +621,17 @@ spec fn Entry.was_claimed_by(self, date: Date) -> Bool {
 }
 
 fn Entry.is_to_ship_in(self, vendor: Str, claim_number: Str) -> Bool {
-  @status is :filed(filing) and filing.is_open_in(vendor, claim_number) and filing.shipment is none
+  claim result == @awaits_shipping(vendor, claim_number)
+
+  :filed(filing) = @status else return false
+  filing.vendor == vendor
+    and filing.closure is none
+    and filing.shipment is none
+    and filing.claim_number.is_called(claim_number)
 }
 
 // Two portals may use the same number for different claims.
-fn Filing.is_open_in(self, vendor: Str, claim_number: Str) -> Bool {
+fn Filing.is_open_in(self, vendor: Str, claim_number: ClaimNumber) -> Bool {
   @vendor == vendor and @claim_number == claim_number and @closure is none
 }
 
@@ -674,7 +682,7 @@ pub fn Queue.open_claims(self, vendor: Name) -> Map<ClaimNumber, List<Code>> {
   claims
 }
 
-pub fn Queue.is_open_in(self, vendor: Name, claim_number: Str, serial: Code) -> Bool {
+pub fn Queue.is_open_in(self, vendor: Name, claim_number: ClaimNumber, serial: Code) -> Bool {
   @entries.get(serial)?.status is some(:filed(filing)) and filing.is_open_in(vendor, claim_number)
 }
 
@@ -682,7 +690,7 @@ pub fn Queue.is_open_in(self, vendor: Name, claim_number: Str, serial: Code) -> 
 pub fn Queue.record_outcome(
   edit self,
   vendor: Name,
-  claim_number: Str,
+  claim_number: ClaimNumber,
   serial: Code,
   closure: Closure,
 ) {

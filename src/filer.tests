@@ -2,7 +2,7 @@
 import clock { FakeClock }
 import system { FakeDisk }
 import tasks
-import ./samples { acme, date, drive }
+import ./samples { acme, date, drive, number_of }
 
 shared type FakePortal {
   claims: Map<Text, ClaimNumber> = Map(),
@@ -37,7 +37,9 @@ FakePortal is Portal {
 
   fn list(self, _cursor: Str?) -> Portal.list { :page(portal.Page { listed: [], next: none }) }
 
-  fn status(self, _claim_number: Str) -> Portal.status { panic("a filer doesn't track claims") }
+  fn status(self, _claim_number: ClaimNumber) -> Portal.status {
+    panic("a filer doesn't track claims")
+  }
 
   fn file(edit self, claimed: [Part]) -> Portal.file {
     for part in claimed {
@@ -47,10 +49,10 @@ FakePortal is Portal {
     @claim_count += 1
     for part in claimed {
       expect not @claims.has(part.serial)
-      @claims[part.serial] = "RMA-{@claim_count}"
+      @claims[part.serial] = number_of("RMA-{@claim_count}")
     }
 
-    if @answers_to_lose == 0 { return :filed("RMA-{@claim_count}") }
+    if @answers_to_lose == 0 { return :filed(number_of("RMA-{@claim_count}")) }
     @answers_to_lose -= 1
     :perhaps_filed(Trouble { ..no_answer, suspects_parts: true })
   }
@@ -73,7 +75,7 @@ fn statuses() -> List<Text> {
   store.load("data").entries.map((_, entry) => match entry.status {
     :queued => "queued"
     :sent(_) => "sent"
-    :filed(filing) => filing.claim_number
+    :filed(filing) => filing.claim_number.text()
     :refused(_, reason) => reason
   })
 }
@@ -356,7 +358,7 @@ test "parts that are searched for one by one settle once, and only failures in a
   )
   for n in 0..6 {
     Portal.search.answer_next(:respelled("ANY"))
-    for _ in 0..2 { Portal.search.answer_next(:respelled("OLD-{n}")) }
+    for _ in 0..2 { Portal.search.answer_next(:respelled(number_of("OLD-{n}"))) }
     if n < 5 { Portal.search.answer_next(:trouble(no_answer)) }
   }
 

@@ -93,7 +93,7 @@ fn table_of(rows: [Row], stage: Stage, today: Date) -> List<List<Text>> {
     cells.push([
       "{row.date}",
       row.filing.vendor,
-      row.filing.claim_number,
+      row.filing.claim_number.text(),
       row.serial,
       row.note(today),
     ])

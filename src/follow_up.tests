@@ -1,7 +1,7 @@
 import ./depot { Closure, Shipment }
 import ./outcomes { Credit, Outcome }
 import ./parts
-import ./samples { acme, date, drive }
+import ./samples { acme, date, drive, number_of }
 
 // A filed part, and what has become of it. Its days count from 2027-01-01.
 data Story { is_at_acme: Bool, claimed: Day, shipped: Gap?, closed: Gap?, credit: Credit? }
@@ -17,12 +17,12 @@ fn queue_of(stories: [Story]) -> Queue {
   for n, story in stories {
     vendor: Name = if story.is_at_acme { "acme" } else { "gone" }
     serial = parts.parse_code("SN-{n}") else panic("that's a code")
-    filing = Filing { vendor, claim_number: "RMA-{n}", recorded: day(story.claimed) }
+    filing = Filing { vendor, claim_number: number_of("RMA-{n}"), recorded: day(story.claimed) }
     queue.add(drive(serial))
     queue.record(vendor, serial, :filed(filing))
     if story.shipped is some(gap) {
       shipment = Shipment { date: day(story.claimed + gap), tracking: "1Z" }
-      _ = queue.ship(vendor, filing.claim_number, shipment)
+      _ = queue.ship(vendor, "RMA-{n}", shipment)
     }
 
     if story.closed is some(gap) {

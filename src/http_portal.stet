@@ -33,7 +33,7 @@ data ClaimRequest is Json { parts: List<Part> }
 data ClaimReply is Json { claim_number: ClaimNumber }
 data Objection is Json { serial: Text, reason: Text }
 data RefusalReply is Json { refused: List<Objection> }
-data StatusRequest is Json { claim_number: Text }
+data StatusRequest is Json { claim_number: ClaimNumber }
 data StatusReply is Json { parts: List<PartReply> }
 
 // These may be any JSON, so that one invalid part doesn't keep the rest of its claim open.
@@ -168,7 +168,7 @@ pub HttpPortal is Portal {
     :page(Page { listed: reply.claims.flat_map(found => found.listed()), next: reply.next })
   }
 
-  fn status(edit self, claim_number: Str) -> Portal.status {
+  fn status(edit self, claim_number: ClaimNumber) -> Portal.status {
     claim before HttpPortal.send(_, _, request) {
       request.body is :json(body) and json.spells(body, StatusRequest { claim_number })
     }

@@ -118,7 +118,7 @@ fn code(text: Str, name: Str) -> Code {
 // A claim number is spelled like a serial, but keeps its case.
 fn parse_claim_number(text: Str) -> ClaimNumber {
   _ = code(text, "claim number")
-  text.trim()
+  ClaimNumber.read(text) else panic("a code isn't blank")
 }
 
 fn check_not_future(date: time.Date, today: time.Date) {
@@ -329,7 +329,7 @@ fn run(options: Options) -> u8 {
         tracking: code(tracking, "tracking number"),
       }
 
-      ship(folder, vendor, claim_number, shipment, today)
+      ship(folder, vendor, claim_number.trim(), shipment, today)
     }
     :close(serial, outcome, detail, chosen) => {
       closure = Closure { date: chosen.on else today, outcome: outcomes.parse(outcome, detail) }

@@ -6,7 +6,7 @@ import server/scenarios {
   write_file,
 }
 import shlex
-import ./samples { date, drive }
+import ./samples { date, drive, number_of }
 
 // ## The fake portals
 
@@ -1444,7 +1444,8 @@ fn write_denied_claims(count: Size) {
   var queue = depot.Queue.new()
   for n in 0..count {
     serial = code("SN-{n}", "serial")
-    filing = depot.Filing { vendor: "acme", claim_number: "OLD-{n}", recorded: date("2027-01-01") }
+    claim_number = number_of("OLD-{n}")
+    filing = depot.Filing { vendor: "acme", claim_number, recorded: date("2027-01-01") }
     queue.add(drive(serial))
     queue.record("acme", serial, :filed(filing))
     Peers.acme.set_status("OLD-{n}", ["{serial},denied,no"])
@@ -1896,7 +1897,8 @@ test "ship takes any number as claims shows it, with all that it shows under tha
   number: Number,
 ) {
   with_depot(() => {
-    twin = each(number, "{number}\u{200e}", " \u{200f} {number}", number.replace("\u{1b}", "\0"))
+    bare = number.trim()
+    twin: Text = each(number, "{bare}\u{200e}", " \u{200f} {bare}", bare.replace("\u{1b}", "\0"))
     write_queue([
       old_entry("SN-1 HD-4T E12 2026-06-01", old_filing("acme", number, "2027-03-01")),
       old_entry("SN-2 HD-4T E12 2026-06-01", old_filing("acme", twin, "2027-03-01")),

@@ -1,8 +1,25 @@
 // What can be asked of one vendor's portal.
 import tasks
+import unicode
 import ./parts { Code, Part }
 
-pub type ClaimNumber = Text where not it.is_blank(), "can't be blank"
+// The spaces, tabs and line ends around a number don't count. They're dropped as it's read, from a
+// portal or from a saved queue.
+pub type ClaimNumber = distinct Text where is_bare(Str(it))
+
+fn is_bare(text: Str) -> Bool { not text.is_blank() and text == text.trim() }
+
+pub ClaimNumber is Shown, FromText {
+  misfit = "can't be blank"
+  fn text(self) -> Text { Text(self) }
+  fn read(text: Str) -> ClaimNumber? { ClaimNumber.of(text.trim()) }
+}
+
+// Whether the text is this number, either as it is or as a table shows it. A table replaces control
+// characters, and leaves out some marks that can't be seen.
+pub fn ClaimNumber.is_called(self, text: Str) -> Bool {
+  Str(self) == text or unicode.format_table([[@text()]], []).trim() == text
+}
 
 // Why a request didn't do its job. If the trouble is passing, it's worth trying again in this run.
 pub data Trouble {
@@ -51,7 +68,7 @@ pub port Portal {
   list(cursor: Str?) within forever -> page(Page) | trouble(Trouble)
 
   // Returns all that the portal lists for this claim, even if it repeats a serial.
-  status(claim_number: Str) within forever -> parts(List<PartStatus>) | trouble(Trouble)
+  status(claim_number: ClaimNumber) within forever -> parts(List<PartStatus>) | trouble(Trouble)
 }
 
 // After this many failures in a row, or this many waits, the work is left to a later run.

@@ -63,7 +63,7 @@ spec fn gives_reason(note: Str, entry: Entry, all_vendors: [Vendor], today: Date
   }
 
   match entry.status {
-    :filed(filing) => note.contains(filing.claim_number)
+    :filed(filing) => note.contains(Str(filing.claim_number))
     :refused(_, reason) => note.ends_with(reason)
     :sent(name) => has_setback or not all_vendors.any(vendor => vendor.name == name)
     :queued => match vendors.vendor_of(all_vendors, entry.part)?.warranty.check(entry.part, today) {
@@ -197,7 +197,7 @@ spec fn is_listed(listings: [Listing], serial: Str, id: ClaimId) -> Bool {
   }
 }
 
-spec fn has_claim(listed: [Listed], serial: Str, number: Str) -> Bool {
+spec fn has_claim(listed: [Listed], serial: Str, number: ClaimNumber) -> Bool {
   any one in listed { one.serial == serial and one.claim_number == number }
 }
 

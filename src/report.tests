@@ -1,6 +1,6 @@
 import ./depot { Filing, Status }
 import ./parts
-import ./samples { acme, date, drive }
+import ./samples { acme, date, drive, number_of }
 
 // Each way that a part can stand, and the heading that it belongs under.
 table Case    | purchased: Str | heading: Str {
@@ -25,7 +25,8 @@ test "every part is listed once, in its own group, whatever the portal wrote" (
     status: Status = match case {
       :covered | :held_up | :expired | :future => :queued
       :in_doubt => :sent("acme")
-      :filed => :filed(Filing { vendor: "acme", claim_number: "RMA\n{reason}", recorded: today })
+      :filed =>
+        :filed(Filing { vendor: "acme", claim_number: number_of("RMA\n{reason}"), recorded: today })
       :turned_down => :refused("acme", "no\n\n{reason}")
     }
 

@@ -1,10 +1,13 @@
 // Values that several modules' tests use.
 import time { Date }
 import ./parts { Code, Part }
+import ./portal { ClaimNumber }
 import ./vendors { Vendor }
 import ./warranty
 
 pub fn date(text: Str) -> Date { Date.read(text) else panic("that's a date") }
+
+pub fn number_of(text: Str) -> ClaimNumber { ClaimNumber.read(text) else panic("that isn't blank") }
 
 pub fn drive(serial: Code, purchased: Str = "2026-06-01") -> Part {
   Part { serial, part_number: "HD-4T", failure_code: "E12", purchased: date(purchased) }

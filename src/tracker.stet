@@ -5,7 +5,7 @@ import ./depot { Closure, Queue }
 import ./messages
 import ./outcomes { Outcome }
 import ./parts { Code }
-import ./portal { PartStatus, Portal, Trouble, interrupted, retrying }
+import ./portal { ClaimNumber, PartStatus, Portal, Trouble, interrupted, retrying }
 import ./store
 import ./vendors { Name }
 
@@ -28,7 +28,7 @@ pub fn Tracker.track_all(self) -> Bool {
   is_finished
 }
 
-fn Tracker.track_claim(self, number: Str, serials: [Code]) -> Bool {
+fn Tracker.track_claim(self, number: ClaimNumber, serials: [Code]) -> Bool {
   // A part is closed only as the answer about its own claim says, on the day that's then read.
   claim before depot.Queue.record_outcome(_, vendor, claim_number, serial, closure) {
     vendor == @vendor
@@ -72,7 +72,7 @@ spec fn gives(answer: [PartStatus], serial: Code, outcome: Outcome) -> Bool {
 }
 
 // Leaves out the news of any part that somebody has closed since we asked, and returns the rest.
-fn Tracker.record(self, edit queue: Queue, number: Str, news: [News]) -> List<News> {
+fn Tracker.record(self, edit queue: Queue, number: ClaimNumber, news: [News]) -> List<News> {
   current = news.filter(item => queue.is_open_in(@vendor, number, item.serial))
   today = @today()
   for item in current {
@@ -88,7 +88,7 @@ fn Tracker.today(self) -> Date { @time_zone.to_local(Clock.now()).date }
 
 fn Tracker.complain(self, message: Str) { messages.complain("{@vendor}: {message}") }
 
-fn ask(number: Str) -> List<PartStatus> {
+fn ask(number: ClaimNumber) -> List<PartStatus> {
   match Portal.status(number) {
     :parts(answer) => answer
     :trouble(trouble) => fail trouble
