@@ -29,6 +29,7 @@ type FakePortal {
   asked: List<Text> = [],  // the claims whose status it has given
   requests_per_minute: Int = 3,
   bucket: Bucket? = none,
+  quota: Size? = none,        // how many more requests it takes before it asks for an hour's wait
   next_number: Text? = none,  // for the next claim that it files
 }
 
@@ -73,6 +74,11 @@ fn FakePortal.respond(edit self, request: PeerRequest) -> FakeResponse {
   expect now >= @closed_until
 
   searched = replace(edit @searched, [])
+  if @quota is some(left) {
+    if left == 0 { return @throttle(now, 1h) }
+    @quota = left - 1
+  }
+
   if edit @bucket is some(bucket) and bucket.wait_at(now) is some(pause) {
     return @throttle(now, pause)
   }
@@ -1558,6 +1564,41 @@ test "two trackers, a filer, a report and a closing can work at once, and each p
     }
 
     expect_filed(["A1"])
+  })
+}
+
+// ## Runs of track that are cut short
+
+// Files a drive in each of so many claims, all of which are pending.
+fn write_pending_claims(count: Size) {
+  write_denied_claims(count)
+  for n in 0..count { Peers.acme.set_status("OLD-{n}", ["SN-{n},pending,"]) }
+}
+
+// Runs track once any wait is over, at a portal that will take so many requests.
+fn track_with_quota(quota: Size?) -> CommandResult {
+  wait(2h)
+  Peers.acme.quota = quota
+  Peers.acme.asked.clear()
+  run_command("track")
+}
+
+fn old_claims(numbers: [Int]) -> List<Text> { numbers.map(n => "OLD-{n}") }
+
+test "track takes up where it was cut short, and after a whole round starts from the first claim" {
+  with_depot(() => {
+    write_pending_claims(15)
+    for n in 10..15 { Peers.acme.set_status("OLD-{n}", ["SN-{n},credited,1.00"]) }
+    expect track_with_quota(10) is CommandResult { exit_code: 3, stdout: "", .. }
+
+    expect track_with_quota(10).exit_code == 3
+    expect Peers.acme.asked == old_claims([10, 11, 12, 13, 14, 0, 1, 2, 3, 4])
+    expect run_command("claims").stdout.ends_with("Credit: 1\n  acme  5.00\n")
+
+    expect track_with_quota(10) == CommandResult {}
+    expect Peers.acme.asked == old_claims([5, 6, 7, 8, 9, 0, 1, 2, 3, 4])
+    expect track_with_quota(10) == CommandResult {}
+    expect Peers.acme.asked == old_claims([0, 1, 2, 3, 4, 5, 6, 7, 8, 9])
   })
 }
 
