@@ -27,6 +27,7 @@ type FakePortal {
   list_fails_at: Int? = none,  // the position of the first claim on a page that it can't give
   statuses: Map<Text, List<PartStatus>> = Map(),  // by claim number
   asked: List<Text> = [],  // the claims whose status it has given
+  heard: Set<Text> = Set(),  // those too whose status it has failed to give, unless it was down
   requests_per_minute: Int = 3,
   bucket: Bucket? = none,
   quota: Size? = none,        // how many more requests it takes before it asks for an hour's wait
@@ -85,6 +86,10 @@ fn FakePortal.respond(edit self, request: PeerRequest) -> FakeResponse {
 
   if @outage is some(outage) and 0 < @arrivals.size - outage.start <= outage.length {
     return FakeResponse { status: outage.status }
+  }
+
+  if request.route == ["POST", "status"] {
+    _ = @heard.add(json.decode<StatusRequest>(request.body).claim_number)
   }
 
   for fault in @faults {
@@ -1599,6 +1604,98 @@ test "track takes up where it was cut short, and after a whole round starts from
     expect Peers.acme.asked == old_claims([5, 6, 7, 8, 9, 0, 1, 2, 3, 4])
     expect track_with_quota(10) == CommandResult {}
     expect Peers.acme.asked == old_claims([0, 1, 2, 3, 4, 5, 6, 7, 8, 9])
+  })
+}
+
+// How a portal answers every request for one claim's status.
+type Temper = answers | not_found | breaks | is_busy
+type Tempers = List<Temper> where 1 <= it.size <= 4
+type Quota = Int where 1 <= it <= 6
+
+test "every open claim keeps getting its turn, whichever others fail, close or are added" (
+  tempers: Tempers,
+  quota: Quota,
+  added_per_run: Place,
+  closed: Place?,
+  does_list_fail: Bool,
+) {
+  with_depot(() => {
+    write_pending_claims(tempers.size)
+    if does_list_fail { Peers.acme.list_fails_at = 0 }
+    for n, temper in tempers {
+      status: u16 = match temper {
+        :answers => continue
+        :not_found => 404
+        :breaks => 500
+        :is_busy => 429
+      }
+
+      Peers.acme.faults.push(Fault { path: "status", serial: "OLD-{n}", status })
+    }
+
+    var watched = List.filled_by(tempers.size, n => "OLD-{n}"), count = tempers.size
+    for _ in 0..2 {
+      // No claim may hold up the others for more than two runs.
+      var runs_left = 2 * count + 1
+      Peers.acme.heard = Set()
+      while not watched.all(number => Peers.acme.heard.has(number)) {
+        expect runs_left > 0
+        runs_left -= 1
+        _ = track_with_quota(quota)
+
+        if closed is some(n) and watched.has("OLD-{n}") {
+          expect run_command("close SN-{n} dropped lost").exit_code == 0
+          watched.retain(number => number != "OLD-{n}")
+        }
+
+        for _ in 0..added_per_run {
+          scan_drives(["SN-{count}"])
+          expect run_command("enter SN-{count} NEW-{count}").exit_code == 0
+          Peers.acme.set_status("NEW-{count}", ["SN-{count},pending,"])
+          count += 1
+        }
+      }
+    }
+  })
+}
+
+test "however track is cut short, the next run begins with the claim that it had reached" {
+  with_depot(() => {
+    write_pending_claims(5)
+    match each("quota", "outage", "kill") {
+      "quota" => {
+        expect track_with_quota(3).exit_code == 3
+        for _ in 0..3 { expect run_command("track").exit_code == 3 }  // The wait isn't over.
+      }
+      "outage" => {
+        Peers.acme.outage = Outage { start: 3, length: 99, status: each(500, 401, 429, 0) }
+        expect run_command("track").exit_code == 3
+      }
+      else => {
+        tracking = start_command("track")
+        wait(30s)  // It's waiting for its fourth turn.
+        tracking.signal(:kill)
+      }
+    }
+
+    // A run that gets no answer at all doesn't lose the place.
+    if each(false, true) { expect track_with_quota(0).exit_code == 3 }
+
+    is_closed = each(false, true)
+    if is_closed { expect run_command("close SN-3 dropped lost").exit_code == 0 }
+    Peers.acme.outage = none
+    expect track_with_quota(none) == CommandResult {}
+    expect Peers.acme.asked == old_claims(if is_closed { [4, 0, 1, 2] } else { [3, 4, 0, 1, 2] })
+  })
+}
+
+test "a claim whose failures use up the quota has had its turn" {
+  with_depot(() => {
+    write_denied_claims(2)
+    (status, quota): (u16, Size) = each((404, 1), (500, 3), (500, 5))
+    Peers.acme.faults.push(Fault { path: "status", serial: "OLD-0", status })
+    expect track_with_quota(quota) is CommandResult { exit_code: 3, stdout: "", .. }
+    expect track_with_quota(quota).stdout == "closed SN-1: denied no\n"
   })
 }
 
