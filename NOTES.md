@@ -64,6 +64,8 @@ The owner has decided these:
 - A recorded replacement can't be scanned with a later purchase date than the earliest of the parts
   that it replaced. One that's already in the queue is left alone.
 - `track` closes a part only if the answer lists it once, with a valid outcome other than `dropped`.
+- After `track` is cut short at a portal, the next run takes up at that claim and goes round. After a
+  run that got all the way round, it starts from the claim whose open part was scanned first.
 - `track` says nothing of open parts whose vendor has left the vendors file. They stay in `claims`
   until they're closed by hand.
 - `enter` files a waiting or refused part with the vendor that lists its part number, if today's
@@ -125,8 +127,12 @@ These are the program's own:
   leading zeros are dropped. A replacement may have any serial, even the old one.
 - `track` tries a claim five times, or once if a retry wouldn't change the answer. If the portal was
   busy or out of reach, it's then left for a later run, as in `file`. Otherwise `track` asks for its
-  list, and goes on if that works, however many claims it has skipped. Each run starts again from the
-  claim whose open part was scanned first.
+  list, and goes on if that works, however many claims it has skipped. A claim that fails, and then
+  meets a wait of over five minutes, is skipped too.
+- When `track` takes up a round, new claims go behind all the others. A claim that two runs have begun
+  with, and got no further, goes to the back. A run that's still waiting for the portal doesn't count.
+- An unfinished round is kept in data/tracking/, under the vendor's name. If that's lost or damaged,
+  as a power cut can leave it, `track` starts a new round.
 - A part whose outcome or detail isn't text is invalid, unless it's `pending`. An answer with a serial
   that isn't text can't be read, and closes nothing.
 - A part that's closed by hand while `track` runs keeps that outcome, with no complaint.

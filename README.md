@@ -64,6 +64,8 @@ A filed part is open until it gets an outcome. It then stays filed, and the outc
 the day on which we sent the claim or phoned it in, or the filing date if that's unknown. A replacement
 carries on the old part's warranty, so `scan` turns it away if it's given a later purchase date.
 
+If `track` is cut short at a portal, say by an hourly quota, the next run takes up there and goes round.
+
 Spaces, tabs and line ends around a claim number don't count, though its case does. If a portal pads a
 number, `track` asks about the bare number, once. For a number that begins with a dash, write `ship --`.
 
@@ -92,7 +94,8 @@ vendors.json, or the file that `--vendors` names, is a list like [the demo's](de
 - **An outage is recognized by the portal's list.** A failure doesn't change its parts' order or the
   size of their claims if `GET /claims` then fails too. So a portal that fails every claim or search,
   but still gives its list, gets its claims split as if the parts were bad. And while its list fails,
-  a bad part isn't picked out, and holds up the others. So does a claim that `track` can't get.
+  a bad part isn't picked out, and holds up the others. A claim that `track` can't get then holds up
+  the others for up to three runs.
 - **A claim by phone isn't checked against the portal.** `enter` can't tell if somebody has already
   claimed the part there, though the next report shows it. And until the number is entered, `file` may
   claim a waiting part again, unless the portal's search shows the claim by phone.

@@ -8,7 +8,7 @@ import time { Date }
 import zone { Zone }
 import ./depot { Batch, Filing, Status }
 import ./parts { Code, Part }
-import ./portal { ClaimNumber, Portal, Trouble, interrupted, retrying }
+import ./portal { ClaimNumber, Portal, Trouble, interrupted, retrying, wait_for_turn }
 import ./store
 import ./vendors { Vendor }
 
@@ -358,14 +358,6 @@ fn Filer.say(self, news: Str) {
 fn settle() {
   match Portal.settle() {
     :settled => {}
-    :trouble(trouble) => fail trouble
-    :timed_out | :canceled | :malformed => fail interrupted()
-  }
-}
-
-fn wait_for_turn() {
-  match Portal.wait_for_turn() {
-    :ready => {}
     :trouble(trouble) => fail trouble
     :timed_out | :canceled | :malformed => fail interrupted()
   }

@@ -229,7 +229,10 @@ fn HttpPortal.send(edit self, path: Url, request: web.Request) -> web.SendResult
       and any Clock.now() returned now { follows_from(aftermath, sent, now) }
   }
 
-  turn = @pacer.begin_request() catch e { fail Trouble { message: "{e}" } }
+  turn = @pacer.begin_request() catch e {
+    fail Trouble { message: "{e}", is_wait: e is pacing.LongWait(_) }
+  }
+
   sent = fetch(@api, path, request, @pacer.timeout)
   @pacer.end_request(turn, aftermath_of(sent, Clock.now())) catch e {
     fail Trouble { message: "{e}" }

@@ -19,6 +19,7 @@ import ./pacing
 import ./parts { Code, Part }
 import ./portal { ClaimNumber, Portal }
 import ./report
+import ./rota
 import ./store
 import ./tracker { Tracker }
 import ./vendors { Vendor }
@@ -29,7 +30,15 @@ claim never uses Portal.file except [filer.Filer.file_batch]
 // These are the only ways for a part to leave doubt or get a claim number.
 claim never uses depot.Queue.record except [filer.Filer.look_up, filer.Filer.send_claim]
 claim never uses depot.Queue.enter except [enter]
-claim never uses files except [files.read, store.change, pacing.Pacer.open, pacing.Pacer.save]
+
+claim never uses files except [
+  files.read,
+  store.change,
+  pacing.Pacer.open,
+  pacing.Pacer.save,
+  rota.save,
+  rota.forget,
+]
 
 // These are the only ways for a failure to count against a part.
 claim never uses depot.Queue.record_failure except [filer.Filer.look_up, filer.Filer.send_claim]

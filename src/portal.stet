@@ -29,6 +29,9 @@ pub data Trouble {
   is_wait: Bool = false,         // the portal only asked us to come back later
 }
 
+// Whether the portal has asked for a longer wait than a run sits through.
+pub fn Trouble.is_long_wait(self) -> Bool { @is_wait and not @is_passing }
+
 pub Trouble is Shown {
   fn text(self) -> Text { @message }
 }
@@ -96,6 +99,14 @@ pub fn retrying<T: Owned, E>(step: fn() -> T fails Trouble | E) -> T {
 }
 
 pub fn interrupted() -> Trouble { Trouble { message: "the work was interrupted" } }
+
+pub fn wait_for_turn() {
+  match Portal.wait_for_turn() {
+    :ready => {}
+    :trouble(trouble) => fail trouble
+    :timed_out | :canceled | :malformed => fail interrupted()
+  }
+}
 
 // Makes a request that names no part, and returns none if the portal gives its answer. This comes
 // straight after a request that failed, so if it's told to wait, it's sent once more.

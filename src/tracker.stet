@@ -5,7 +5,8 @@ import ./depot { Closure, Queue }
 import ./messages
 import ./outcomes { Outcome }
 import ./parts { Code }
-import ./portal { ClaimNumber, PartStatus, Portal, Trouble, interrupted, retrying }
+import ./portal { ClaimNumber, PartStatus, Portal, Trouble, interrupted, retrying, wait_for_turn }
+import ./rota
 import ./store
 import ./vendors { Name }
 
@@ -20,11 +21,27 @@ pub fn Tracker.track_all(self) -> Bool {
       and every number, serials in claims { Tracker.track_claim(_, number, serials) returned true }
   }
 
+  open = store.load(@folder).open_claims(@vendor)
+  turns = rota.load(@folder, @vendor).resume(Set.of(open.keys()))
+
+  // A run that can't send anything yet leaves the rota as it is.
+  if not open.is_empty() { wait_for_turn() }
+
   var is_finished = true
-  for number, serials in store.load(@folder).open_claims(@vendor) {
+  for at, number in turns.claims {
+    invariant if is_finished {
+      every done in turns.claims[..at] {
+        open.get(done) is some(its_own) and Tracker.track_claim(_, done, its_own) returned true
+      }
+    }
+
+    // This is saved first, in case the run is killed.
+    rota.save(@folder, @vendor, turns.cut_short_at(at))
+    serials = open.get(number) else panic("the rota has only open claims")
     if not @track_claim(number, serials) { is_finished = false }
   }
 
+  rota.forget(@folder, @vendor)
   is_finished
 }
 
@@ -40,10 +57,17 @@ fn Tracker.track_claim(self, number: ClaimNumber, serials: [Code]) -> Bool {
       and closure.date == today
   }
 
-  answer = retrying(() => ask(number)) catch Trouble(trouble) {
-    // A portal that's busy, out of reach or down would fail the other claims too.
-    if not trouble.suspects_parts or portal.check_for_outage() is not none { fail trouble }
-    @complain("claim {number} was skipped: {trouble}")
+  var own_failure: Trouble? = none
+  answer = retrying(() => ask(number) catch Trouble(trouble) {
+    if trouble.suspects_parts { own_failure = trouble }
+    fail trouble
+  }) catch Trouble(trouble) {
+    // A portal that's busy, out of reach or down would fail the other claims too. But a claim that
+    // has failed until the portal's quota ran out has had its turn.
+    failure = own_failure else fail trouble
+    outage: Trouble? = if trouble.suspects_parts { portal.check_for_outage() } else { trouble }
+    if outage is some(cause) and not cause.is_long_wait() { fail trouble }
+    @complain("claim {number} was skipped: {failure}")
     return false
   }
 
