@@ -255,6 +255,22 @@ test "no command takes a queue that's empty or cut short for a new one" {
   })
 }
 
+test "a damaged queue doesn't pass for an outage, or for an empty one" {
+  with_depot(() => {
+    (damaged, command): (Str, Str) = each(
+      (`{"entries":{"SN-1"`, "file"),
+      (`{"entries":{"SN-1"`, "track"),
+      (`{}`, "scan SN-1 HD-4T E12 2026-06-01"),
+    )
+    write_file("data/queue.json", damaged)
+    expect run_command(command) is CommandResult { exit_code: 2, stdout: "", stderr }
+      and stderr.contains("damaged")
+
+    write_file("data/queue.json", `{"entries":{}}`)
+    expect run_command("file") == CommandResult {}
+  })
+}
+
 test "two technicians can work at once" {
   with_depot(() => {
     scan_drives(["A1"])
