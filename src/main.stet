@@ -212,6 +212,11 @@ fn file_claims(folder: Path, time_zone: Zone) -> u8 {
       and result == if finished.all(is_finished => is_finished) { 0 } else { 3 }
   }
 
+  // It's neither unless the queue could still be read once the portals were done with.
+  claim if succeeds {
+    after file_with_each(_, _, _) returned _ { store.load(folder) returned _ }
+  }
+
   if file_with_each(folder, load_vendors(), time_zone).has(false) { 3 } else { 0 }
 }
 
@@ -241,6 +246,11 @@ fn track_claims(folder: Path, time_zone: Zone) -> u8 {
       and last track_with_each returned finished
       and finished.size == all_vendors.size
       and result == if finished.all(is_finished => is_finished) { 0 } else { 3 }
+  }
+
+  // It's neither unless the queue could still be read once the portals were done with.
+  claim if succeeds {
+    after track_with_each(_, _, _) returned _ { store.load(folder) returned _ }
   }
 
   if track_with_each(folder, load_vendors(), time_zone).has(false) { 3 } else { 0 }

@@ -235,7 +235,8 @@ test "no command takes a queue that's empty or cut short for a new one" {
   with_depot(() => {
     scan_drives(["A1"])
     whole = read_file("data/queue.json") else panic("the scan saved it")
-    damaged: Text = each("", " \n", "\0\0", "null", whole[..whole.size - 1])
+    damaged: Text =
+      each("", " \n", "\0\0", "null", `{}`, `{"entries":null}`, whole[..whole.size - 1])
     write_file("data/queue.json", damaged)
     command = each(
       "scan SN-1 HD-4T E12 2026-06-01",
@@ -249,7 +250,7 @@ test "no command takes a queue that's empty or cut short for a new one" {
       "claims",
     )
     run = run_command(command)
-    expect run.exit_code == if command is "file" | "track" { 3 } else { 2 }
+    expect run.exit_code == 2
     expect run.stdout == "" and run.stderr.contains("is damaged")
     expect read_file("data/queue.json") == damaged
   })
@@ -643,6 +644,39 @@ test "the exit code is 3 just if some vendor is unfinished, whichever it is" {
     run = run_command(each("file", "report"))
     expect run.exit_code == if unfinished.is_empty() { 0 } else { 3 }
     expect ["acme", "bolt"].all(name => run.stderr.contains("rma: {name}") == unfinished.has(name))
+  })
+}
+
+test "a damaged queue gives 2, whenever it's damaged and whatever happens at the portals" {
+  with_depot(() => {
+    write_old_queue()
+    set_all_pending()
+    is_damaged_at_start = each(true, false)
+    match each(Situation.all) {
+      :no_parts if is_damaged_at_start => write_file("vendors.json", "[]")
+      :no_parts | :working => {}
+      :down => set_peer_behavior("acme", Behavior { response: :status(500) }, optional: true)
+      :long_wait => write_file("data/portals/acme.json", fifty_years_wait)
+      :damaged_usage => write_file("data/portals/acme.json", "")
+    }
+
+    // Bolt is still being asked when the damage is done, and its answer changes no part.
+    expect run_command("scan B1 MB-X9 E40 2026-07-01").exit_code == 0
+    set_peer_behavior("bolt", Behavior { delay: 8s }, optional: true)
+    if each(false, true) { Peers.bolt.quota = 0 }
+
+    if is_damaged_at_start { write_file("data/queue.json", "") }
+    command = each("file", "track", "report")
+    (run, _) = tasks.all(
+      () => run_command(command),
+      () => {
+        _ = tasks.sleep(4s)
+        write_file("data/queue.json", "")
+      },
+    )
+
+    expect run.exit_code == 2 and run.stderr.contains("is damaged")
+    expect read_file("data/queue.json") == ""
   })
 }
 
