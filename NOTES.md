@@ -71,6 +71,8 @@ The owner has decided these:
 - `enter` files a waiting or refused part with the vendor that lists its part number, if today's
   vendors file covers it on the day of the call. That day can't be in the future. The number keeps its
   case, may be shared with any other parts, and can't be changed. A part in doubt is turned away.
+- A queue file that's empty, cut short or has no `entries` is damaged. Every command then exits with 2,
+  whatever happened at any portal, and leaves the file as it is.
 - Spaces, tabs and line ends around a claim number don't count, wherever it comes from, even a queue
   that was saved with them. Numbers that differ in case are different claims.
 

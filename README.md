@@ -33,9 +33,9 @@ mistyped, or that a portal keeps failing on. Any commands may run at once, if th
 `--data` folder.
 
 The exit code is 1 for a scan, removal, entry, shipment or closing that's turned away, which changes
-nothing, 2 for a bad option or file, and 3 if the work with some portal couldn't be finished. Output
-that can't be written ends a command with 2, 101 or 141. It's always safe to run `file` or `track`
-again.
+nothing, 2 for a bad option or file, and 3 if the work with some portal couldn't be finished. A damaged
+queue gives 2, whatever happened at the portals. Output that can't be written ends a command with 2, 101
+or 141. It's always safe to run `file` or `track` again.
 
 ## A claim number by phone
 `enter SERIAL CLAIM [--on DATE]` records a waiting or refused part as filed under that number, with the

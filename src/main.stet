@@ -203,6 +203,15 @@ fn load_vendors() -> List<Vendor> {
   all_vendors
 }
 
+// Fails if the queue can't be read before the work or after it. To the work itself, that's only
+// trouble with one vendor, so that it doesn't cut off a request to another.
+fn with_sound_queue(folder: Path, work: fn() -> List<Bool>) -> List<Bool> {
+  _ = store.load(folder)
+  finished = work()
+  _ = store.load(folder)
+  finished
+}
+
 fn file_claims(folder: Path, time_zone: Zone) -> u8 {
   // The code is 3 just if some vendor isn't finished.
   claim if succeeds {
@@ -217,7 +226,9 @@ fn file_claims(folder: Path, time_zone: Zone) -> u8 {
     after file_with_each(_, _, _) returned _ { store.load(folder) returned _ }
   }
 
-  if file_with_each(folder, load_vendors(), time_zone).has(false) { 3 } else { 0 }
+  all_vendors = load_vendors()
+  finished = with_sound_queue(folder, () => file_with_each(folder, all_vendors, time_zone))
+  if finished.has(false) { 3 } else { 0 }
 }
 
 // The vendors are served side by side, and trouble with one doesn't stop the others.
@@ -253,7 +264,9 @@ fn track_claims(folder: Path, time_zone: Zone) -> u8 {
     after track_with_each(_, _, _) returned _ { store.load(folder) returned _ }
   }
 
-  if track_with_each(folder, load_vendors(), time_zone).has(false) { 3 } else { 0 }
+  all_vendors = load_vendors()
+  finished = with_sound_queue(folder, () => track_with_each(folder, all_vendors, time_zone))
+  if finished.has(false) { 3 } else { 0 }
 }
 
 fn track_with_each(folder: Path, all_vendors: [Vendor], time_zone: Zone) -> List<Bool> {

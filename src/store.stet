@@ -1,7 +1,7 @@
 // Keeps the queue in a file that several runs can use at once.
 import error
 import io
-import json
+import json { Json }
 import ./depot { Queue }
 
 pub fn load(folder: Path) -> Queue {
@@ -43,8 +43,15 @@ fn save(folder: Path, queue: Queue) {
 
 fn queue_file(folder: Path) -> Path { "{folder}/queue.json" }
 
+// Every save writes `entries`, but a Queue reads as empty if that's missing or null.
+data Outline is Json { entries: Map<Text, json.RawJson> }
+
 fn decode(folder: Path, saved: [u8]) -> Queue {
-  json.decode_saved<Queue>(saved) catch e {
+  {
+    queue = json.decode_saved<Queue>(saved)
+    if queue.entries.is_empty() { _ = json.decode<Outline>(saved) }
+    queue
+  } catch e {
     fail error.other("{queue_file(folder)} is damaged: {e}")
   }
 }
