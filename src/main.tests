@@ -1622,6 +1622,24 @@ test "two trackers, a filer, a report and a closing can work at once, and each p
   })
 }
 
+test "a run that waits for another says so once, after ten seconds" {
+  with_depot(() => {
+    write_pending_claims(4)  // Tracking these takes 61 seconds.
+    (start, is_long) = each((1s, true), (50s, true), (53s, false))
+    command = each("file", "track", "report")
+    (_, run) = tasks.all(
+      () => run_command("track"),
+      () => {
+        _ = tasks.sleep(start)
+        run_command(command)
+      },
+    )
+
+    notice = "rma: waiting for another run to finish with acme\n"
+    expect run.exit_code == 0 and run.stderr == if is_long { notice } else { "" }
+  })
+}
+
 // ## Runs of track that are cut short
 
 // Files a drive in each of so many claims, all of which are pending.
