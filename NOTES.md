@@ -73,6 +73,8 @@ The owner has decided these:
   case, may be shared with any other parts, and can't be changed. A part in doubt is turned away.
 - A queue file that's empty, cut short or has no `entries` is damaged. Every command then exits with 2,
   whatever happened at any portal, and leaves the file as it is.
+- A run that has waited ten seconds for another to finish with a portal says so on standard error, once
+  for each such portal, and goes on waiting.
 - Spaces, tabs and line ends around a claim number don't count, wherever it comes from, even a queue
   that was saved with them. Numbers that differ in case are different claims.
 

@@ -9,8 +9,9 @@ import json { Json }
 import tasks
 import time
 import ./allowance { Allowance, Span, margin, patience }
+import ./messages
 import ./spacing { Spacing }
-import ./vendors { Count, Vendor }
+import ./vendors { Count, Name, Vendor }
 
 // What one run leaves for the next.
 data Usage {
@@ -142,7 +143,7 @@ pub fn Pacer.open(folder: Path, vendor: Vendor) -> Pacer {
   }
 
   io.make_folders("{folder}/portals")
-  lock = io.lock("{folder}/portals/{vendor.name}.lock")
+  lock = lock_portal(folder, vendor.name)
   file: Path = "{folder}/portals/{vendor.name}.json"
   usage = load_usage(file)
 
@@ -156,6 +157,21 @@ pub fn Pacer.open(folder: Path, vendor: Vendor) -> Pacer {
   resumed =
     usage.resume(vendor.requests_per_minute, Instant { date: Clock.now(), now: Clock.monotonic() })
   Pacer { file, lock, allowance: resumed, timeout, settle_time, settled_at }
+}
+
+// Each try has a time limit, since `io.lock` otherwise tells the user to end the other run.
+fn lock_portal(folder: Path, vendor: Name) -> io.Lock {
+  var has_said_so = false
+  loop {
+    return io.lock("{folder}/portals/{vendor}.lock", 10s) catch io.Error { reason: :busy, .. } {
+      if not has_said_so {
+        messages.complain("waiting for another run to finish with {vendor}")
+      }
+
+      has_said_so = true
+      continue
+    }
+  }
 }
 
 // Waits until no request so far, by this run or an earlier one, can still take effect.
