@@ -1,7 +1,10 @@
 # Notes
 
 ## Open questions
-None.
+- **Should `file` sit through a portal's gap of over five minutes?** One run was to file everything
+  "whatever the gap", but a run leaves any portal that asks for so long a wait. We kept that, since a
+  limit per minute can't be spread more thinly than one request a minute. A portal that takes only one
+  request every six minutes gets no claim.
 
 ## Rules that must always hold
 1. No serial is ever part of two claims, at the portal or in the queue.

@@ -111,7 +111,9 @@ vendors.json, or the file that `--vendors` names, is a list like [the demo's](de
 | `GET /claims`, then `?after=NEXT` | `{"claims": […], "next"}`, with no `next` on the last page |
 | `POST /status` `{"claim_number"}` | `{"parts": [{"serial", "outcome", "detail"}]}`, all text. The outcome is `pending`, `credited`, `replaced` or `denied` |
 
-A 4xx, or a 503 with Retry-After, means that nothing was done. Any answer may have a Retry-After.
+A 4xx, or a 503 with Retry-After, means that nothing was done. Any answer may have a Retry-After. A
+portal may spread its limit over the minute. `file` then learns its gap from the first few waits, and
+leaves that between each search and its claim.
 
 ## What's proved, and what's tested
 The numbers are those of the rules in NOTES.md. These are only tested, for all of the rules:
@@ -120,9 +122,9 @@ The numbers are those of the rules in NOTES.md. These are only tested, for all o
 - **Saving:** that a change to the queue reaches its file, whole, and that runs share the file safely.
 - **That anything is filed at all,** since a filer that never sent a request would keep the rules.
 
-The tests use simulated portals with lost answers, late requests, parts that always fail, outages,
-kills, power cuts, disk faults and several runs at once, and check that each covered serial ends up in
-exactly one claim.
+The tests use simulated portals with lost answers, late requests, parts that always fail, outages, limits
+that are spread out, kills, power cuts, disk faults and several runs at once, and check that each covered
+serial ends up in exactly one claim.
 
 **We send no second claim (1, 2, 8).** Proved:
 - Every claim that's sent follows a search of its own for its serials, whose answer had no claim in
@@ -141,9 +143,10 @@ exactly one claim.
   filed or in doubt is never dropped, and any other only by `remove`.
 - An answer is taken as the HTTP client read it, with nothing lost or added.
 
-Only tested: that requests go to the right vendor's address, and that every doubt gets settled. It's
-assumed that the portal acts within `settle_seconds`, and that its search finds a serial that somebody
-filed in another spelling. **Nothing proves that a claim by phone is a part's only one.**
+Only tested: that requests go to the right vendor's address, that every doubt gets settled, and that
+reading a claim number drops just its padding. It's assumed that the portal acts within
+`settle_seconds`, and that its search finds a serial that somebody filed in another spelling.
+**Nothing proves that a claim by phone is a part's only one.**
 
 **Warranties (3).** It's proved that every part in a claim that we send is under warranty on a date
 that's read after any wait for the portal or the queue. Two saves still come between that and the
@@ -196,10 +199,10 @@ names, the order, and that there are no other rows.
   set forward. A request is noted there before it's sent.
 
 Only tested: that the record survives being written and read back, with the right times, that runs
-take turns, that each portal has just one count, that a run goes on as soon as its waits are over, and
-that the HTTP client doesn't resend a request by itself.
+take turns, that each portal has just one count, that a run goes on as soon as its waits and any gap are
+over, how a gap is learned, and that the HTTP client doesn't resend a request by itself.
 
-**Each part closes once (9, 10).** Proved:
+**Each part ships and closes once (9, 10, 12).** Proved:
 - A closed part never changes, and every save has it just as it was read. A part's shipment is never
   replaced.
 - Shipping takes just the claim's open, unshipped parts, and closing by hand just the one open part.
@@ -216,10 +219,12 @@ that the HTTP client doesn't resend a request by itself.
   and with its deadline or closing date. Credits are added up correctly for each vendor.
 
 Only tested: that the credits which are added up are those of the rows shown, how amounts are read,
-that a valid answer does close its part, the complaints, skipping a claim that fails, which date a
-refused scan names, and `late` and `due`.
+that `ship` matches a number as `claims` shows it, that a valid answer does close its part, the
+complaints, skipping a claim that fails, that every claim gets its turn when runs are cut short, which
+date a refused scan names, and `late` and `due`.
 
-**Exit code 3.** It's proved that `file` and `track` choose it exactly when some vendor is unfinished,
-and `report` when some list is incomplete. Only vendors in the vendors file count, so parts that are
-open or in doubt with one that has left don't cause it. That each result is its own vendor's, and the
-other exit codes, are only tested.
+**Exit code 3.** It's proved that `file` and `track` give 0 or 3 only if the queue could be read once
+they were done with the portals. They then choose 3 exactly when some vendor is unfinished, and `report`
+when some list is incomplete. Only vendors in the vendors file count, so parts that are open or in doubt
+with one that has left don't cause it. That each result is its own vendor's, which files count as
+damaged, and the other exit codes, are only tested.
