@@ -29,8 +29,8 @@ claim unanswered.
 reasons, and the serials that a portal has and the queue doesn't. It ends with any disagreements:
 serials that the portals list in two or more claims, refused parts that have a claim, and filed parts
 that they list only under other numbers than ours. `remove` takes out parts that were refused or
-mistyped, or that a portal keeps failing on. Any commands may run at once, if they use the same
-`--data` folder.
+mistyped, or that a portal keeps failing on, but none that's filed or in doubt. Any commands may run at
+once, if they use the same `--data` folder.
 
 The exit code is 1 for a scan, removal, entry, shipment or closing that's turned away, which changes
 nothing, 2 for a bad option or file, and 3 if the work with some portal couldn't be finished. A damaged
@@ -101,9 +101,13 @@ vendors.json, or the file that `--vendors` names, is a list like [the demo's](de
   claim a waiting part again, unless the portal's search shows the claim by phone.
 - **`track` matches serials only apart from case and the spaces around them.** If a portal spells one
   in some other way, such as SN0 for SN-0, the part counts as missing until it's closed by hand.
+- **`file` and `track` say nothing of a vendor that has left the vendors file.** Its parts in doubt stay
+  with it until it's put back, and its open parts stay in `claims` until they're closed by hand.
 - **`track` makes a request for each open claim,** and `file` and `report` wait for it at that portal.
 
 ## The portal's API
+A portal needs no sign-in, and takes these requests.
+
 | Request | Answer |
 |-|-|
 | `POST /search` `{"serials": […]}` | `{"claims": [{"claim_number", "serials": […]}]}`, with every claim that has one of them, and no other |
