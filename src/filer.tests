@@ -2,7 +2,7 @@
 import clock { FakeClock }
 import system { FakeDisk }
 import tasks
-import ./samples { acme, date, drive, number_of }
+import ./samples { acme, code, date, drive, number_of }
 
 shared type FakePortal {
   claims: Map<Text, ClaimNumber> = Map(),
@@ -197,9 +197,7 @@ test "nothing is sent if a wait doesn't run to its end" {
 
 // ## Parts that a portal fails on
 
-fn numbered_drives(count: Size) -> List<Part> {
-  List.filled_by(count, n => drive(parts.parse_code("A{n}") else panic("that's a code")))
-}
+fn numbered_drives(count: Size) -> List<Part> { List.filled_by(count, n => drive(code("A{n}"))) }
 
 fn claimed_serials() -> List<List<Code>> {
   Portal.file.calls.map(call => call.args.parts.map(part => part.serial))

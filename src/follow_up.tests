@@ -1,7 +1,6 @@
 import ./depot { Closure, Shipment }
 import ./outcomes { Credit, Outcome }
-import ./parts
-import ./samples { acme, date, drive, number_of }
+import ./samples { acme, code, date, drive, number_of }
 
 // A filed part, and what has become of it. Its days count from 2027-01-01.
 data Story { is_at_acme: Bool, claimed: Day, shipped: Gap?, closed: Gap?, credit: Credit? }
@@ -16,7 +15,7 @@ fn queue_of(stories: [Story]) -> Queue {
   var queue = Queue.new()
   for n, story in stories {
     vendor: Name = if story.is_at_acme { "acme" } else { "gone" }
-    serial = parts.parse_code("SN-{n}") else panic("that's a code")
+    serial = code("SN-{n}")
     filing = Filing { vendor, claim_number: number_of("RMA-{n}"), recorded: day(story.claimed) }
     queue.add(drive(serial))
     queue.record(vendor, serial, :filed(filing))

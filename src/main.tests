@@ -1,12 +1,13 @@
 // These tests run the real main on a simulated machine. Each begins on 2027-03-01 at 09:00 UTC.
-import json
 import server/scenarios {
   Behavior, CommandResult, Peers, check_all_or_nothing, check_concurrent, peer_address, read_file,
   run_command, set_peer, set_peer_behavior, start_command, wait, write_file,
 }
 import shlex
 import ./end_to_end/fake_portals { Bucket, Claim, FakePortals, Fault, Outage }
-import ./samples { date, drive, number_of }
+import ./end_to_end/queues {
+  filed, in_doubt, queued, refused, write_backlog, write_queue, write_sample_queue,
+}
 
 with scenarios, Peers = FakePortals {}
 
@@ -143,6 +144,35 @@ test "whatever fails, a scan is saved whole or not at all" {
   })
 }
 
+// ## Old saved text
+
+// This has a part in each status, in the layout of the first version of the program.
+const first_queue: [u8] = embed "end_to_end/first_queue.json"
+
+test "a queue that the first version saved still opens" {
+  with_depot(() => {
+    write_file("data/queue.json", first_queue)
+    expected = """
+      RMA report for 2027-03-01
+
+      Filed since 2026-06-03: 1
+        SN-4  HD-4T  E7  2026-03-01  acme claim A-3, 2026-06-03
+
+      Refused: 1
+        SN-2  HD-4T  NFF  2026-06-01  acme refused it: seal broken
+
+      Waiting: 2
+        SN-1  HD-4T  E12  2026-06-01  not yet sent to acme, 92 days left
+        SN-3  MB-X9  E40  2026-06-01  sent to bolt, but not confirmed
+
+      Unknown to the depot: 0
+
+      """
+    expect run_command("report --since 2026-06-03") == CommandResult { stdout: expected }
+    expect run_command("claims").stdout.contains("  2026-07-03  acme  A-3  SN-4  late\n")
+  })
+}
+
 // ## Reporting
 
 test "each part that can't be filed is reported with its reason" {
@@ -225,7 +255,7 @@ test "the report ends with the double claims, and the refused parts that have a 
 
 test "a part that's entered while its portal has another claim for it stays a disagreement" {
   with_depot(() => {
-    write_queue([old_entry("SN-1 HD-4T E12 2026-06-01", `{"refused": ["acme", "seal broken"]}`)])
+    write_queue([refused("SN-1 HD-4T E12 2026-06-01", "seal broken")])
     Peers.acme.file_by_hand("H-1", ["SN-1"])
     expect run_command("report").stdout.ends_with("Disagreements: 1\n  SN-1  acme claim H-1\n")
 
@@ -255,22 +285,19 @@ test "whatever the portals list, the report has just the disagreements, even if 
   is_closed: Bool,
 ) {
   with_depot(() => {
-    var queue = depot.Queue.new()
-    queue.add(drive("EXPIRED", "2020-01-01"))
-    for serial in ["WAITING", "TURNED_DOWN", "IN_DOUBT", "FILED"] {
-      queue.add(drive(code(serial, "serial")))
-    }
-
-    queue.record("acme", "TURNED_DOWN", :refused("acme", "seal broken"))
-    queue.record("acme", "IN_DOUBT", :sent("acme"))
-    vendor: vendors.Name = if is_vendor_renamed { "apex" } else { "acme" }
-    filing = depot.Filing { vendor, claim_number: "RMA-0", recorded: date("2027-01-01") }
-    queue.record(vendor, "FILED", :filed(filing))
+    vendor = if is_vendor_renamed { "apex" } else { "acme" }
+    write_queue([
+      queued("EXPIRED HD-4T E12 2020-01-01"),
+      queued("WAITING HD-4T E12 2026-06-01"),
+      refused("TURNED_DOWN HD-4T E12 2026-06-01", "seal broken"),
+      in_doubt("IN_DOUBT HD-4T E12 2026-06-01"),
+      filed("FILED HD-4T E12 2026-06-01", "RMA-0", "2027-01-01", vendor),
+    ])
     if is_closed {
-      queue.close("FILED", Closure { date: filing.recorded, outcome: :denied("no") })
+      expect run_command("close FILED denied no --on 2027-01-01").exit_code == 0
     }
 
-    write_file("data/queue.json", json.encode(queue))
+    saved = read_file("data/queue.json")
 
     Peers.acme.claims = at_acme.map(listed => listed.as_claim())
     Peers.bolt.claims = at_bolt.map(listed => listed.as_claim())
@@ -298,7 +325,7 @@ test "whatever the portals list, the report has just the disagreements, even if 
 
     run = run_command("report")
     expect run.exit_code == if is_cut { 3 } else { 0 }
-    expect read_file("data/queue.json") == json.encode(queue)
+    expect read_file("data/queue.json") == saved
     ending = run.stdout.cut_text("\n\nDisagreements: ").1 else ""
     lines: List<Text> = ending.lines().map(line => line.words().list().join(" "))
     expect lines == if expected.is_empty() { [] } else { ["{expected.size}"] + expected }
@@ -501,7 +528,7 @@ test "the exit code is 3 just if some vendor is unfinished, whichever it is" {
 
 test "a damaged queue gives 2, whenever it's damaged and whatever happens at the portals" {
   with_depot(() => {
-    write_old_queue()
+    write_sample_queue()
     set_all_pending()
     is_damaged_at_start = each(true, false)
     match each(Situation.all) {
@@ -541,11 +568,7 @@ test "a long wait leaves a queued part removable, but not one that's in doubt" {
     expect run_command("remove B1") == CommandResult { stdout: "removed B1\n" }
     expect run_command("file") == CommandResult {}
 
-    part = `{"serial":"SN-0","part_number":"MB-X9","failure_code":"E40","purchased":"2026-06-01"}`
-    write_file(
-      "data/queue.json",
-      `{"entries":{"SN-0":{"part":?,"status":{"sent":"bolt"}}}}`.replace("?", part),
-    )
+    write_queue([in_doubt("SN-0 MB-X9 E40 2026-06-01", vendor: "bolt")])
     expect run_command("file") is CommandResult { exit_code: 3, stdout: "", stderr }
       and stderr.contains("wait")
     expect run_command("remove SN-0")
@@ -662,17 +685,15 @@ test "one run settles every doubt at a portal that answers, each by the part's o
     set_parts_per_claim(parts_per_claim)
     Peers.acme.drops_dashes = true
     Peers.acme.claims = List.filled_by(3, n => Claim { claim_number: "OLD-{n}", serials: [] })
-    var queue = depot.Queue.new()
+    var serials = List<Text>()
     for n, doubt in doubts {
-      serial = code(if doubt.is_respelled { "SN-{n}" } else { "SN{n}" }, "serial")
-      queue.add(drive(serial))
-      queue.record("acme", serial, :sent("acme"))
-      if doubt.place is some(place) { Peers.acme.claims[place].serials.push(serial) }
+      serials.push(if doubt.is_respelled { "SN-{n}" } else { "SN{n}" })
+      if doubt.place is some(place) { Peers.acme.claims[place].serials.push(serials[n]) }
     }
 
-    write_file("data/queue.json", json.encode(queue))
+    write_queue(serials.map(serial => in_doubt("{serial} HD-4T E12 2026-06-01")))
     expect run_command("file").exit_code == 0
-    expect_filed(queue.entries.map((serial, _) => "{serial}").sorted())
+    expect_filed(serials.sorted())
   })
 }
 
@@ -777,22 +798,10 @@ test "a part in doubt that can't be searched for doesn't keep a failing part fro
   })
 }
 
-// Queues drives that are more urgent the later they're scanned, and returns the most urgent first.
-fn queue_backlog(count: Size) -> List<Text> {
-  var queue = depot.Queue.new()
-  for n in 0..count {
-    purchased = time.date(Clock.now() - 24h * (n + 1))
-    queue.add(Part { ..drive(code("SN-{n}", "serial")), purchased })
-  }
-
-  write_file("data/queue.json", json.encode(queue))
-  queue.entries.map((serial, _) => "{serial}").reversed()
-}
-
 test "after an outage, the parts go in full claims, with the most urgent first" {
   with_depot(() => {
     set_parts_per_claim(20)
-    serials = queue_backlog(60)
+    serials = write_backlog(60)
     status = each(500, 401)
     set_peer("acme", :status(status))
     for _ in 0..3 { expect run_command("file").exit_code == 3 }
@@ -818,7 +827,7 @@ test "whenever an outage starts or ends, the claims are those that would have be
 ) {
   with_depot(() => {
     set_parts_per_claim(parts_per_claim)
-    expected = queue_backlog(backlog).chunks(parts_per_claim).map(chunk => chunk.join(" "))
+    expected = write_backlog(backlog).chunks(parts_per_claim).map(chunk => chunk.join(" "))
     status = each(500, 401, 0)
     Peers.acme.outage = Outage { start, length, status }
     var runs = 1
@@ -883,7 +892,7 @@ test "one run files everything at a portal that takes a request every three seco
     (burst, claims) = each((1, 1), (5, 8))
     set_limits(requests_per_minute: 20, parts_per_claim: 1)
     Peers.acme.bucket = Bucket { gap: 3s, burst }
-    serials = queue_backlog(claims)
+    serials = write_backlog(claims)
     expect run_command("file").exit_code == 0
     expect_filed(serials.sorted())
   })
@@ -908,7 +917,7 @@ test "whatever the gap or burst, one run files every part, the most urgent first
 ) {
   with_depot(() => {
     pace.set(parts_per_claim: 1)
-    serials = queue_backlog(backlog)
+    serials = write_backlog(backlog)
     if is_burst_spent {
       for _ in 0..pace.burst { expect run_command("report").exit_code == 0 }
     }
@@ -943,7 +952,7 @@ test "whatever the gap or burst, one run finds the parts in doubt that a portal 
 ) {
   with_depot(() => {
     pace.set(parts_per_claim: 2)
-    write_queue([1, 2].map(n => old_entry("A-{n} HD-4T E12 2026-06-01", `{"sent":"acme"}`)))
+    write_queue([1, 2].map(n => in_doubt("A-{n} HD-4T E12 2026-06-01")))
     Peers.acme.drops_dashes = true
     Peers.acme.file_by_hand("OLD-1", ["A-1", "A-2"])
     expect run_command("file") == CommandResult {
@@ -968,7 +977,7 @@ test "whatever the gap or burst, track gets past a claim that fails" (pace: Pace
 test "a portal that asks for one wait, or none, is otherwise served at full speed" {
   with_depot(() => {
     set_limits(requests_per_minute: 100, parts_per_claim: 1)
-    _ = queue_backlog(12)
+    _ = write_backlog(12)
     (pause, most): (Duration?, Duration) = each((none, 2s), (30s, 33s))
     Peers.acme.throttle_for = pause
     start = Clock.monotonic()
@@ -979,43 +988,6 @@ test "a portal that asks for one wait, or none, is otherwise served at full spee
 
 // ## Shipping
 
-// Writes a queue as the program saved it before it kept the day on which a claim was sent.
-fn write_old_queue() {
-  entries: List<Text> = [
-    old_entry("SN-3 HD-4T E7 2026-03-01", old_filing("acme", "A-2", "2026-06-03")),
-    old_entry("SN-55 MB-X9 E40 2026-03-01", old_filing("bolt", "A-2", "2026-06-01")),
-    old_entry("SN-1 HD-4T E12 2026-01-15", old_filing("acme", "A-2", "2026-06-03")),
-    old_entry("SN-2 HD-4T E12 2026-02-20", old_filing("acme", "A-2", "2026-06-03")),
-    old_entry("SN-4 HD-4T E12 2026-03-01", old_filing("acme", "A-3", "2026-06-03")),
-    old_entry("SN-6 HD-4T E12 2026-03-01", `{"sent":"acme"}`),
-  ]
-  write_queue(entries)
-}
-
-fn write_queue(entries: [Text]) {
-  write_file("data/queue.json", "\{\"entries\":\{{entries.join(",")}}}")
-}
-
-fn old_entry(scanned: Str, status: Str) -> Text {
-  [serial, part_number, failure_code, purchased] =
-    scanned.words().list() else panic("a scan has four words")
-  """
-    "{serial}": \{
-      "part": \{
-        "serial": "{serial}", "part_number": "{part_number}",
-        "failure_code": "{failure_code}", "purchased": "{purchased}"
-      },
-      "status": {status}
-    }
-    """
-}
-
-fn old_filing(vendor: Str, number: Str, recorded: Str) -> Text {
-  """
-    \{"filed": \{"vendor": "{vendor}", "claim_number": {json.quote(number)}, "recorded": "{recorded}"}}
-    """
-}
-
 fn expect_turned_away(command: Str, message: Str) {
   saved = read_file("data/queue.json")
   expect run_command(command) == refusal(message)
@@ -1024,7 +996,7 @@ fn expect_turned_away(command: Str, message: Str) {
 
 test "a claim ships once, with a packing list of just its own parts" {
   with_depot(() => {
-    write_old_queue()
+    write_sample_queue()
     expected = """
       shipped acme claim A-2, tracking 1Z99, 2026-06-10
         SN-1  HD-4T  E12
@@ -1043,7 +1015,7 @@ test "a claim ships once, with a packing list of just its own parts" {
 
 test "a bad shipment is turned away" {
   with_depot(() => {
-    write_old_queue()
+    write_sample_queue()
     expect_turned_away("ship bolt A-3 1Z99", "bolt claim A-3 has no parts to ship")
     expect_turned_away("ship ACME A-3 1Z99", "ACME claim A-3 has no parts to ship")
     expect_turned_away("ship acme A-3 '1Z 99'", "a tracking number must be ASCII, with no spaces")
@@ -1055,7 +1027,7 @@ test "a bad shipment is turned away" {
 
 test "a part that joins a claim later can't ship before then, and can ship by itself" {
   with_depot(() => {
-    write_old_queue()
+    write_sample_queue()
     Peers.acme.file_by_hand("A-3", ["SN-4", "SN-6"])
     is_first_shipped = each(false, true)
     if is_first_shipped { expect run_command("ship acme A-3 1Z00").exit_code == 0 }
@@ -1069,14 +1041,14 @@ test "a part that joins a claim later can't ship before then, and can ship by it
 
 test "two technicians can't both ship a claim" {
   with_depot(() => {
-    write_old_queue()
+    write_sample_queue()
     check_concurrent("ship acme A-3 1Z99", "ship acme A-3 1Z00")
   })
 }
 
 test "whatever fails, a claim ships whole or not at all" {
   with_depot(() => {
-    write_old_queue()
+    write_sample_queue()
     check_all_or_nothing("ship acme A-2 1Z99")
   })
 }
@@ -1085,7 +1057,7 @@ test "whatever fails, a claim ships whole or not at all" {
 
 test "a part closes once, shipped or not, and then stays filed" {
   with_depot(() => {
-    write_old_queue()
+    write_sample_queue()
     if each(false, true) { expect run_command("ship acme A-3 1Z99").exit_code == 0 }
     daily_report = run_command("report --since 2026-01-01")
     (typed, printed): (Str, Str) = each(
@@ -1107,7 +1079,7 @@ test "a part closes once, shipped or not, and then stays filed" {
 
 test "a closed part is left out of its claim's shipment" {
   with_depot(() => {
-    write_old_queue()
+    write_sample_queue()
     expect run_command("close SN-2 dropped lost").exit_code == 0
     expect run_command("ship acme A-2 1Z99").stdout
       .ends_with("2027-03-01\n  SN-1  HD-4T  E12\n  SN-3  HD-4T  E7\n")
@@ -1116,7 +1088,7 @@ test "a closed part is left out of its claim's shipment" {
 
 test "a bad closing is turned away" {
   with_depot(() => {
-    write_old_queue()
+    write_sample_queue()
     scan_drives(["A1"])
     expect_turned_away("close SN-9 denied no", "SN-9 isn't in the queue")
     expect_turned_away("close SN-6 denied no", "SN-6 hasn't been filed")
@@ -1135,7 +1107,7 @@ test "a bad closing is turned away" {
 
 test "a part that's closed while somebody else closes or ships it closes once" {
   with_depot(() => {
-    write_old_queue()
+    write_sample_queue()
     check_concurrent("close SN-4 credited 1.00", each("close SN-4 denied no", "ship acme A-3 1Z99"))
   })
 }
@@ -1144,7 +1116,7 @@ test "a part that's closed while somebody else closes or ships it closes once" {
 
 test "a replacement carries on the warranty of the earliest part that it replaced" {
   with_depot(() => {
-    write_old_queue()
+    write_sample_queue()
     expect run_command("close SN-2 replaced r-9").exit_code == 0
     expect_turned_away(
       "scan r-9 HD-4T E12 2026-02-21",
@@ -1165,7 +1137,7 @@ test "a replacement carries on the warranty of the earliest part that it replace
 
 test "a replacement that has already been scanned is left alone, as is a serial in a reason" {
   with_depot(() => {
-    write_old_queue()
+    write_sample_queue()
     scan_drives(["R-8"])
     expect run_command("close SN-1 replaced R-8").exit_code == 0
     expect run_command("close SN-2 denied R-9").exit_code == 0
@@ -1180,7 +1152,7 @@ test "a replacement that has already been scanned is left alone, as is a serial 
 
 test "claims lists the deadlines and the outcomes, and asks no portal" {
   with_depot(() => {
-    write_old_queue()
+    write_sample_queue()
     terms = `"name": "acme", "ship_days": 10, "answer_days": 36500`
     write_file("vendors.json", vendors_file().replace(`"name": "acme"`, terms))
     expect run_command("ship acme A-2 1z99 --on 2026-06-10").exit_code == 0
@@ -1245,7 +1217,7 @@ fn set_all_pending() {
 
 test "track closes the parts that have an outcome, shipped or not, and then stops asking" {
   with_depot(() => {
-    write_old_queue()
+    write_sample_queue()
     set_all_pending()
     expect run_command("ship acme A-2 1Z99").exit_code == 0
     expect run_command("track") == CommandResult {}
@@ -1271,7 +1243,7 @@ test "track closes the parts that have an outcome, shipped or not, and then stop
 
 test "a part that's missing, listed twice or invalid stays open, and the rest of its claim closes" {
   with_depot(() => {
-    write_old_queue()
+    write_sample_queue()
     set_all_pending()
     (rows, why): (List<Str>, Str) = each(
       (["SN1,denied,no"], "the portal doesn't list it"),
@@ -1298,7 +1270,7 @@ test "a part that's missing, listed twice or invalid stays open, and the rest of
 
 test "an answer changes no part but the open ones of its own claim" {
   with_depot(() => {
-    write_old_queue()
+    write_sample_queue()
     set_all_pending()
     expect run_command("close SN-1 credited 1.00").exit_code == 0
     others: List<Str> = [
@@ -1313,7 +1285,7 @@ test "an answer changes no part but the open ones of its own claim" {
 
 test "a part that's closed by hand while its portal is being asked keeps that outcome" {
   with_depot(() => {
-    write_old_queue()
+    write_sample_queue()
     set_all_pending()
     Peers.bolt.set_status("A-2", [each("SN-55,denied,no", "SN-55,?,")])
     set_peer_behavior("bolt", Behavior { delay: 8s })
@@ -1332,7 +1304,7 @@ test "a part that's closed by hand while its portal is being asked keeps that ou
 
 test "track honors a wait that another command was asked for, and the other vendors go on" {
   with_depot(() => {
-    write_old_queue()
+    write_sample_queue()
     Peers.bolt.set_status("A-2", ["SN-55,denied,no"])
     Peers.acme.throttle_for = 1h
     expect run_command("file").exit_code == 3
@@ -1344,17 +1316,10 @@ test "track honors a wait that another command was asked for, and the other vend
 
 // Files a drive in each of so many claims, all of which the portal has denied.
 fn write_denied_claims(count: Size) {
-  var queue = depot.Queue.new()
-  for n in 0..count {
-    serial = code("SN-{n}", "serial")
-    claim_number = number_of("OLD-{n}")
-    filing = depot.Filing { vendor: "acme", claim_number, recorded: date("2027-01-01") }
-    queue.add(drive(serial))
-    queue.record("acme", serial, :filed(filing))
-    Peers.acme.set_status("OLD-{n}", ["{serial},denied,no"])
-  }
-
-  write_file("data/queue.json", json.encode(queue))
+  write_queue(
+    List.filled_by(count, n => filed("SN-{n} HD-4T E12 2026-06-01", "OLD-{n}", "2027-01-01"))
+  )
+  for n in 0..count { Peers.acme.set_status("OLD-{n}", ["SN-{n},denied,no"]) }
 }
 
 test "however many claims keep failing, they're skipped and the others go on" {
@@ -1404,7 +1369,7 @@ test "track outlasts four failures in a row" {
 
 test "track's exit code is 3 just if some vendor is unfinished, whichever it is" {
   with_depot(() => {
-    write_old_queue()
+    write_sample_queue()
     set_all_pending()
     var unfinished = List<Str>()
     for name in ["acme", "bolt"] {
@@ -1613,13 +1578,12 @@ test "a claim whose failures use up the quota has had its turn" {
 
 test "parts that are entered have deadlines and a packing list, and no portal is asked" {
   with_depot(() => {
-    entries: List<Text> = [
-      old_entry("SN-1 HD-4T E12 2026-01-15", `"queued"`),
-      old_entry("SN-2 HD-4T NFF 2026-02-20", `{"refused": ["acme", "no fault found"]}`),
-      old_entry("SN-3 HD-1T E7 2026-03-01", `"queued"`),
-      old_entry("SN-4 HD-4T E12 2026-03-01", old_filing("acme", "A-3", "2026-06-03")),
-    ]
-    write_queue(entries)
+    write_queue([
+      queued("SN-1 HD-4T E12 2026-01-15"),
+      refused("SN-2 HD-4T NFF 2026-02-20", "no fault found"),
+      queued("SN-3 HD-1T E7 2026-03-01"),
+      filed("SN-4 HD-4T E12 2026-03-01", "A-3", "2026-06-03"),
+    ])
     terms = vendors_file().replace(`"HD-4T": 365`, `"HD-4T": 36500, "HD-1T": 100`)
     write_file("vendors.json", terms.replace(`"name": "acme"`, `"name": "acme", "ship_days": 10`))
 
@@ -1680,7 +1644,7 @@ test "a part is entered with the vendor that lists it today, and by default for 
 
 test "a bad entry is turned away" {
   with_depot(() => {
-    write_old_queue()
+    write_sample_queue()
     scan_drives(["A1"])
     expect run_command("close SN-1 denied no").exit_code == 0
     expect_turned_away("enter SN-9 P-77", "SN-9 isn't in the queue")
@@ -1758,7 +1722,7 @@ test "an entered part is in today's report, without its old refusal or failure" 
 
 test "an entered part can share a portal's claim, and ships and closes like its other parts" {
   with_depot(() => {
-    write_old_queue()
+    write_sample_queue()
     set_all_pending()
     expect run_command("ship acme A-3 1Z00").exit_code == 0
     scan_drives(["A1"])
@@ -1827,7 +1791,7 @@ test "a part that's entered and filed at once gets just one claim, whenever it's
 
 test "a part that's entered while somebody else enters, removes or ships gets one number" {
   with_depot(() => {
-    write_old_queue()
+    write_sample_queue()
     scan_drives(["A1", "A2"])
     other = each("enter A1 P-78", "enter A2 A-3", "remove A1", "ship acme A-3 1Z99")
     check_concurrent("enter A1 A-3", other)
@@ -1858,10 +1822,10 @@ test "a claim ships under the number that claims shows, though its portal padded
 test "padding doesn't count in a queue that was saved with it, and case does" {
   with_depot(() => {
     write_queue([
-      old_entry("SN-1 HD-4T E12 2026-01-15", old_filing("acme", "R-1 ", "2026-06-03")),
-      old_entry("SN-2 HD-4T E12 2026-01-15", old_filing("acme", "R-1\r\n", "2026-06-04")),
-      old_entry("SN-3 HD-4T E12 2026-01-15", `"queued"`),
-      old_entry("SN-4 HD-4T E12 2026-01-15", old_filing("acme", "\tr-1", "2026-06-06")),
+      filed("SN-1 HD-4T E12 2026-01-15", "R-1 ", "2026-06-03"),
+      filed("SN-2 HD-4T E12 2026-01-15", "R-1\r\n", "2026-06-04"),
+      queued("SN-3 HD-4T E12 2026-01-15"),
+      filed("SN-4 HD-4T E12 2026-01-15", "\tr-1", "2026-06-06"),
     ])
     terms = `"name": "acme", "ship_days": 10`
     write_file("vendors.json", vendors_file().replace(`"name": "acme"`, terms))
@@ -1917,8 +1881,7 @@ test "however a number is padded, and wherever it comes from, it's one claim in 
   typed: Padding,
 ) {
   with_depot(() => {
-    filing = old_filing("acme", saved.around("R-1"), "2027-03-01")
-    write_queue([old_entry("A1 HD-4T E12 2026-06-01", filing)])
+    write_queue([filed("A1 HD-4T E12 2026-06-01", saved.around("R-1"), "2027-03-01")])
     scan_drives(["A2", "A3"])
     Peers.acme.file_by_hand(found.around("R-1"), ["A1", "A2"])
     Peers.acme.next_number = answered.around("R-1")
@@ -1948,8 +1911,8 @@ test "ship takes any number as claims shows it, with all that it shows under tha
     bare = number.trim()
     twin: Text = each(number, "{bare}\u{200e}", " \u{200f} {bare}", bare.replace("\u{1b}", "\0"))
     write_queue([
-      old_entry("SN-1 HD-4T E12 2026-06-01", old_filing("acme", number, "2027-03-01")),
-      old_entry("SN-2 HD-4T E12 2026-06-01", old_filing("acme", twin, "2027-03-01")),
+      filed("SN-1 HD-4T E12 2026-06-01", number, "2027-03-01"),
+      filed("SN-2 HD-4T E12 2026-06-01", twin, "2027-03-01"),
     ])
     row = run_command("claims").stdout.lines().first_where(line => line.ends_with("SN-1  due"))
       else panic("it's still to ship")

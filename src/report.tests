@@ -1,6 +1,5 @@
 import ./depot { Filing, Status }
-import ./parts
-import ./samples { acme, date, drive, number_of }
+import ./samples { acme, code, date, drive, number_of }
 
 // Each way that a part can stand, and the heading that it belongs under.
 table Case    | purchased: Str | heading: Str {
@@ -20,7 +19,7 @@ test "every part is listed once, in its own group, whatever the portal wrote" (
   today = date("2027-03-01")
   var queue = Queue.new()
   for n, case in cases {
-    serial = parts.parse_code("SN-{n}") else panic("that's a code")
+    serial = code("SN-{n}")
     queue.add(drive(serial, case.purchased))
     status: Status = match case {
       :covered | :held_up | :expired | :future => :queued

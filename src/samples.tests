@@ -5,6 +5,8 @@ import ./portal { ClaimNumber }
 import ./vendors { Vendor }
 import ./warranty
 
+pub fn code(text: Str) -> Code { parts.parse_code(text) else panic("that's a code") }
+
 pub fn date(text: Str) -> Date { Date.read(text) else panic("that's a date") }
 
 pub fn number_of(text: Str) -> ClaimNumber { ClaimNumber.read(text) else panic("that isn't blank") }
