@@ -34,8 +34,11 @@ fn with_depot(story: fn()) {
   scenarios.run(main, autostart: false, files: [("vendors.json", vendors_file())], story)
 }
 
-fn set_parts_per_claim(limit: Int) {
-  write_file("vendors.json", vendors_file().replace(`claim": 2`, "claim\": {limit}"))
+fn set_limits(parts_per_claim: Int, requests_per_minute: Int = 3) {
+  Peers.acme.requests_per_minute = requests_per_minute
+  Peers.bolt.requests_per_minute = requests_per_minute
+  terms = vendors_file().replace(`minute": 3`, "minute\": {requests_per_minute}")
+  write_file("vendors.json", terms.replace(`claim": 2`, "claim\": {parts_per_claim}"))
 }
 
 // Scans drives that are well within their warranty.
@@ -78,22 +81,21 @@ test "parts are removed all together or not at all, and can then be scanned agai
   })
 }
 
-test "a damaged queue is left as it is" {
-  with_depot(() => {
-    scan_drives(["A1"])
-    write_file("data/queue.json", `{"entries":`)
-    run = run_command("scan A2 HD-4T E12 2026-06-01")
-    expect run.exit_code == 2 and run.stderr.contains("is damaged")
-    expect read_file("data/queue.json") == `{"entries":`
-  })
-}
-
-test "no command takes a queue that's empty or cut short for a new one" {
+test "every command gives 2 for a damaged queue and leaves it as it is, but takes one with no parts" {
   with_depot(() => {
     scan_drives(["A1"])
     whole = read_file("data/queue.json") else panic("the scan saved it")
-    damaged: Text =
-      each("", " \n", "\0\0", "null", `{}`, `{"entries":null}`, whole[..whole.size - 1])
+    damaged: Text = each(
+      "",
+      " \n",
+      "\0\0",
+      "null",
+      `{}`,
+      `{"entries":null}`,
+      `{"entries":`,
+      `{"entries":{"SN-1"`,
+      whole[..whole.size - 1],
+    )
     write_file("data/queue.json", damaged)
     command = each(
       "scan SN-1 HD-4T E12 2026-06-01",
@@ -110,19 +112,6 @@ test "no command takes a queue that's empty or cut short for a new one" {
     expect run.exit_code == 2
     expect run.stdout == "" and run.stderr.contains("is damaged")
     expect read_file("data/queue.json") == damaged
-  })
-}
-
-test "a damaged queue doesn't pass for an outage, or for an empty one" {
-  with_depot(() => {
-    (damaged, command): (Str, Str) = each(
-      (`{"entries":{"SN-1"`, "file"),
-      (`{"entries":{"SN-1"`, "track"),
-      (`{}`, "scan SN-1 HD-4T E12 2026-06-01"),
-    )
-    write_file("data/queue.json", damaged)
-    expect run_command(command) is CommandResult { exit_code: 2, stdout: "", stderr }
-      and stderr.contains("damaged")
 
     write_file("data/queue.json", `{"entries":{}}`)
     expect run_command("file") == CommandResult {}
@@ -270,12 +259,12 @@ test "a part that's entered while its portal has another claim for it stays a di
 }
 
 // One claim in a portal's list. Numbers may repeat, in one list or in both.
-data Listed { number: Place, serials: FewSerials, is_lower_case: Bool }
+data Listed { number: ListedNumber, serials: FewSerials, is_lower_case: Bool }
 
 type Serial = waiting | turned_down | stranger | in_doubt | filed | expired
 type FewSerials = List<Serial> where it.size <= 3
 type Listing = List<Listed> where it.size <= 6
-type Place = Int where 0 <= it <= 2
+type ListedNumber = Int where 0 <= it <= 2
 
 test "whatever the portals list, the report has just the disagreements, even if a list breaks off" (
   at_acme: Listing,
@@ -504,12 +493,19 @@ const fifty_years_wait =
 
 test "the exit code is 3 just if some vendor is unfinished, whichever it is" {
   with_depot(() => {
-    at_acme = each(Situation.all)
-    at_bolt = each(Situation.all)
-    var unfinished = List<Str>()
-    for (name, part_number, situation) in [("acme", "HD-4T", at_acme), ("bolt", "MB-X9", at_bolt)] {
+    var entries = List<queues.Entry>(), unfinished = List<Str>()
+    for (name, part_number) in [("acme", "HD-4T"), ("bolt", "MB-X9")] {
+      situation = each(Situation.all)
       if situation is :no_parts { continue }
-      expect run_command("scan {name}-1 {part_number} E40 2026-06-01").exit_code == 0
+
+      // The vendor has a part to file, and two claims to track.
+      entries.push(queued("{name}-0 {part_number} E40 2026-06-01"))
+      for n in 1..=2 {
+        entries.push(filed("{name}-{n} {part_number} E40 2026-06-01", "R-{n}", "2027-01-01", name))
+        edit fake = if name == "acme" { Peers.acme } else { Peers.bolt }
+        fake.set_status("R-{n}", ["{name}-{n},pending,"])
+      }
+
       match situation {
         :no_parts | :working => continue
         :down => set_peer(name, :status(500))
@@ -520,7 +516,8 @@ test "the exit code is 3 just if some vendor is unfinished, whichever it is" {
       unfinished.push(name)
     }
 
-    run = run_command(each("file", "report"))
+    if not entries.is_empty() { write_queue(entries) }
+    run = run_command(each("file", "report", "track"))
     expect run.exit_code == if unfinished.is_empty() { 0 } else { 3 }
     expect ["acme", "bolt"].all(name => run.stderr.contains("rma: {name}") == unfinished.has(name))
   })
@@ -657,7 +654,7 @@ test "after a kill, a serial that the portal spells in its own way is found by t
 test "a claim that timed out is found by the same run, though the portal respells its serials" {
   with_depot(() => {
     serials: List<Text> = each(["SN-0", "SN-1", "SN-2"], ["SN-0", "SN1", "SN2"])
-    set_parts_per_claim(3)
+    set_limits(parts_per_claim: 3)
     scan_drives(serials.map(serial => serial[..]))
     Peers.acme.drops_dashes = true
     set_peer_behavior("acme", Behavior { path: "/claims", delay: 20s })
@@ -672,8 +669,9 @@ test "a claim that timed out is found by the same run, though the portal respell
 }
 
 // A part that's in doubt, and which of the portal's claims has it, if any does.
-data Doubt { is_respelled: Bool, place: Place? }
+data Doubt { is_respelled: Bool, claim_index: ClaimIndex? }
 
+type ClaimIndex = Int where 0 <= it <= 2
 type Doubts = List<Doubt> where it.size <= 12
 type ClaimSize = Int where 1 <= it <= 12
 
@@ -682,13 +680,13 @@ test "one run settles every doubt at a portal that answers, each by the part's o
   parts_per_claim: ClaimSize,
 ) {
   with_depot(() => {
-    set_parts_per_claim(parts_per_claim)
+    set_limits(parts_per_claim)
     Peers.acme.drops_dashes = true
     Peers.acme.claims = List.filled_by(3, n => Claim { claim_number: "OLD-{n}", serials: [] })
     var serials = List<Text>()
     for n, doubt in doubts {
       serials.push(if doubt.is_respelled { "SN-{n}" } else { "SN{n}" })
-      if doubt.place is some(place) { Peers.acme.claims[place].serials.push(serials[n]) }
+      if doubt.claim_index is some(at) { Peers.acme.claims[at].serials.push(serials[n]) }
     }
 
     write_queue(serials.map(serial => in_doubt("{serial} HD-4T E12 2026-06-01")))
@@ -800,7 +798,7 @@ test "a part in doubt that can't be searched for doesn't keep a failing part fro
 
 test "after an outage, the parts go in full claims, with the most urgent first" {
   with_depot(() => {
-    set_parts_per_claim(20)
+    set_limits(parts_per_claim: 20)
     serials = write_backlog(60)
     status = each(500, 401)
     set_peer("acme", :status(status))
@@ -826,7 +824,7 @@ test "whenever an outage starts or ends, the claims are those that would have be
   length: OutageLength,
 ) {
   with_depot(() => {
-    set_parts_per_claim(parts_per_claim)
+    set_limits(parts_per_claim)
     expected = write_backlog(backlog).chunks(parts_per_claim).map(chunk => chunk.join(" "))
     status = each(500, 401, 0)
     Peers.acme.outage = Outage { start, length, status }
@@ -880,17 +878,10 @@ test "two filers, a report and a scan can work at once against a flaky portal" {
 
 // ## Portals that spread out their limit
 
-fn set_limits(requests_per_minute: Int, parts_per_claim: Int) {
-  Peers.acme.requests_per_minute = requests_per_minute
-  Peers.bolt.requests_per_minute = requests_per_minute
-  terms = vendors_file().replace(`minute": 3`, "minute\": {requests_per_minute}")
-  write_file("vendors.json", terms.replace(`claim": 2`, "claim\": {parts_per_claim}"))
-}
-
 test "one run files everything at a portal that takes a request every three seconds" {
   with_depot(() => {
     (burst, claims) = each((1, 1), (5, 8))
-    set_limits(requests_per_minute: 20, parts_per_claim: 1)
+    set_limits(parts_per_claim: 1, requests_per_minute: 20)
     Peers.acme.bucket = Bucket { gap: 3s, burst }
     serials = write_backlog(claims)
     expect run_command("file").exit_code == 0
@@ -906,7 +897,7 @@ type Burst = Int where 1 <= it <= 6
 type Limit = Int where 1 <= it <= 100
 
 fn Pace.set(self, parts_per_claim: Int) {
-  set_limits(@requests_per_minute, parts_per_claim)
+  set_limits(parts_per_claim, @requests_per_minute)
   Peers.acme.bucket = Bucket { gap: 100ms * @gap_tenths, burst: @burst }
 }
 
@@ -976,7 +967,7 @@ test "whatever the gap or burst, track gets past a claim that fails" (pace: Pace
 
 test "a portal that asks for one wait, or none, is otherwise served at full speed" {
   with_depot(() => {
-    set_limits(requests_per_minute: 100, parts_per_claim: 1)
+    set_limits(parts_per_claim: 1, requests_per_minute: 100)
     _ = write_backlog(12)
     (pause, most): (Duration?, Duration) = each((none, 2s), (30s, 33s))
     Peers.acme.throttle_for = pause
@@ -1367,28 +1358,6 @@ test "track outlasts four failures in a row" {
   })
 }
 
-test "track's exit code is 3 just if some vendor is unfinished, whichever it is" {
-  with_depot(() => {
-    write_sample_queue()
-    set_all_pending()
-    var unfinished = List<Str>()
-    for name in ["acme", "bolt"] {
-      match each(Situation.working, :down, :long_wait, :damaged_usage) {
-        :no_parts | :working => continue
-        :down => set_peer(name, :status(500))
-        :long_wait => write_file("data/portals/{name}.json", fifty_years_wait)
-        :damaged_usage => write_file("data/portals/{name}.json", "")
-      }
-
-      unfinished.push(name)
-    }
-
-    run = run_command("track")
-    expect run.exit_code == if unfinished.is_empty() { 0 } else { 3 }
-    expect ["acme", "bolt"].all(name => run.stderr.contains("rma: {name}") == unfinished.has(name))
-  })
-}
-
 test "whatever fails, track closes each part by its portal's answer" {
   with_depot(() => {
     write_denied_claims(2)
@@ -1486,12 +1455,14 @@ test "track takes up where it was cut short, and after a whole round starts from
 type Temper = answers | not_found | breaks | is_busy
 type Tempers = List<Temper> where 1 <= it.size <= 4
 type Quota = Int where 1 <= it <= 6
+type NewClaims = Int where 0 <= it <= 2
+type ClaimToClose = Int where 0 <= it <= 2
 
 test "every open claim keeps getting its turn, whichever others fail, close or are added" (
   tempers: Tempers,
   quota: Quota,
-  added_per_run: Place,
-  closed: Place?,
+  added_per_run: NewClaims,
+  closed: ClaimToClose?,
   does_list_fail: Bool,
 ) {
   with_depot(() => {
