@@ -13,7 +13,7 @@ with scenarios, Peers = FakePortals {}
 
 // ## Running the tool
 
-fn vendors_file() -> Text {
+pub fn vendors_file() -> Text {
   """
     [
       \{
@@ -30,56 +30,82 @@ fn vendors_file() -> Text {
     """
 }
 
-fn with_depot(story: fn()) {
+pub fn with_depot(story: fn()) {
   scenarios.run(main, autostart: false, files: [("vendors.json", vendors_file())], story)
 }
 
-fn set_limits(parts_per_claim: Int, requests_per_minute: Int = 3) {
+pub fn set_limits(parts_per_claim: Int, requests_per_minute: Int = 3) {
   Peers.acme.requests_per_minute = requests_per_minute
   Peers.bolt.requests_per_minute = requests_per_minute
   terms = vendors_file().replace(`minute": 3`, "minute\": {requests_per_minute}")
   write_file("vendors.json", terms.replace(`claim": 2`, "claim\": {parts_per_claim}"))
 }
 
+// ## Setting the scene
+
 // Scans drives that are well within their warranty.
-fn scan_drives(serials: [Str]) {
+pub fn scan_drives(serials: [Str]) {
   for serial in serials {
     expect run_command("scan {serial} HD-4T E12 2026-06-01").exit_code == 0
   }
 }
 
-fn refusal(message: Str) -> CommandResult {
+// Leaves a claim that the portal has filed in doubt.
+pub fn kill_during_claim() {
+  set_peer_behavior("acme", Behavior { path: "/claims", delay: 8s })
+  filing = start_command("file")
+  wait(2s)
+  filing.signal(:kill)
+  set_peer("acme", :ok)
+}
+
+// Has the portals answer that each open part of the sample queue is pending.
+pub fn set_all_pending() {
+  Peers.acme.set_status("A-2", ["SN-1,pending,", "SN-2,pending,", "SN-3,pending,"])
+  Peers.acme.set_status("A-3", ["SN-4,pending,"])
+  Peers.bolt.set_status("A-2", ["SN-55,pending,"])
+}
+
+// Files a drive in each of so many claims, all of which the portal has denied.
+pub fn write_denied_claims(count: Size) {
+  write_queue(
+    List.filled_by(count, n => filed("SN-{n} HD-4T E12 2026-06-01", "OLD-{n}", "2027-01-01"))
+  )
+  for n in 0..count { Peers.acme.set_status("OLD-{n}", ["SN-{n},denied,no"]) }
+}
+
+// Files a drive in each of so many claims, all of which are pending.
+pub fn write_pending_claims(count: Size) {
+  write_denied_claims(count)
+  for n in 0..count { Peers.acme.set_status("OLD-{n}", ["SN-{n},pending,"]) }
+}
+
+// ## Checking what happened
+
+pub fn refusal(message: Str) -> CommandResult {
   CommandResult { exit_code: 1, stderr: "rma: {message}\n" }
 }
 
+pub fn expect_turned_away(command: Str, message: Str) {
+  saved = read_file("data/queue.json")
+  expect run_command(command) == refusal(message)
+  expect read_file("data/queue.json") == saved
+}
+
+// Checks that just these drives are claimed, and that the queue has the portal's number for each.
+pub fn expect_filed(serials: [Text]) {
+  expect Peers.acme.serials().sorted() == serials
+  lines = run_command("report --since 2020-01-01").stdout.lines()
+  for one in Peers.acme.claims {
+    for serial in one.serials {
+      expect lines.any(line => {
+        line.starts_with("  {serial} ") and line.contains("acme claim {one.claim_number},")
+      })
+    }
+  }
+}
+
 // ## Scanning
-
-test "a serial is queued once, however it's spelled" {
-  with_depot(() => {
-    expect run_command("scan sn-1 hd-4t e12 2026-06-01")
-      == CommandResult { stdout: "queued SN-1\n" }
-    expect run_command("scan SN-1 MB-X9 E40 2026-07-01") == refusal("SN-1 has already been scanned")
-  })
-}
-
-test "a bad scan is turned away" {
-  with_depot(() => {
-    expect run_command("scan Ä1 HD-4T E12 2026-06-01")
-      == refusal("a serial must be ASCII, with no spaces")
-    expect run_command("scan A1 HD-4T E12 2027-03-02") == refusal("2027-03-02 is in the future")
-    expect run_command("scan A1 HD-4T E12 2026-02-30").exit_code == 2
-    expect run_command("scan A1 HD-4T E12 2027-03-01").exit_code == 0
-  })
-}
-
-test "parts are removed all together or not at all, and can then be scanned again" {
-  with_depot(() => {
-    scan_drives(["A1", "A2"])
-    expect run_command("remove A1 A3") == refusal("A3 isn't in the queue")
-    expect run_command("remove a1 A2") == CommandResult { stdout: "removed A1\nremoved A2\n" }
-    scan_drives(["A1"])
-  })
-}
 
 test "every command gives 2 for a damaged queue and leaves it as it is, but takes one with no parts" {
   with_depot(() => {
@@ -115,21 +141,6 @@ test "every command gives 2 for a damaged queue and leaves it as it is, but take
 
     write_file("data/queue.json", `{"entries":{}}`)
     expect run_command("file") == CommandResult {}
-  })
-}
-
-test "two technicians can work at once" {
-  with_depot(() => {
-    scan_drives(["A1"])
-    other = each("scan A2 MB-X9 E40 2026-07-01", "scan A3 HD-4T E12 2026-06-01", "remove A1")
-    check_concurrent("scan A2 HD-4T E12 2026-06-01", other)
-  })
-}
-
-test "whatever fails, a scan is saved whole or not at all" {
-  with_depot(() => {
-    scan_drives(["A1"])
-    check_all_or_nothing("scan A2 HD-4T E12 2026-06-01")
   })
 }
 
@@ -423,19 +434,6 @@ test "a mistake in the vendors file stops the run" {
 
 // ## Filing
 
-// Checks that just these drives are claimed, and that the queue has the portal's number for each.
-fn expect_filed(serials: [Text]) {
-  expect Peers.acme.serials().sorted() == serials
-  lines = run_command("report --since 2020-01-01").stdout.lines()
-  for one in Peers.acme.claims {
-    for serial in one.serials {
-      expect lines.any(line => {
-        line.starts_with("  {serial} ") and line.contains("acme claim {one.claim_number},")
-      })
-    }
-  }
-}
-
 test "each covered part is filed with its own vendor, and then stays in the queue" {
   with_depot(() => {
     scan_drives(["A1", "A2", "A3"])
@@ -590,15 +588,6 @@ test "a portal's wait is honored by this run, or if it's long, by later ones" {
     expect run_command("file").exit_code == 0
     expect_filed(["A1", "A2"])
   })
-}
-
-// Leaves a claim that the portal has filed in doubt.
-fn kill_during_claim() {
-  set_peer_behavior("acme", Behavior { path: "/claims", delay: 8s })
-  filing = start_command("file")
-  wait(2s)
-  filing.signal(:kill)
-  set_peer("acme", :ok)
 }
 
 test "after a kill, a part that was sent can't be removed, and the next run finds its claim" {
@@ -979,12 +968,6 @@ test "a portal that asks for one wait, or none, is otherwise served at full spee
 
 // ## Shipping
 
-fn expect_turned_away(command: Str, message: Str) {
-  saved = read_file("data/queue.json")
-  expect run_command(command) == refusal(message)
-  expect read_file("data/queue.json") == saved
-}
-
 test "a claim ships once, with a packing list of just its own parts" {
   with_depot(() => {
     write_sample_queue()
@@ -1200,12 +1183,6 @@ test "a claim that's found days later counts from the day on which it was sent" 
 
 // ## Tracking
 
-fn set_all_pending() {
-  Peers.acme.set_status("A-2", ["SN-1,pending,", "SN-2,pending,", "SN-3,pending,"])
-  Peers.acme.set_status("A-3", ["SN-4,pending,"])
-  Peers.bolt.set_status("A-2", ["SN-55,pending,"])
-}
-
 test "track closes the parts that have an outcome, shipped or not, and then stops asking" {
   with_depot(() => {
     write_sample_queue()
@@ -1303,14 +1280,6 @@ test "track honors a wait that another command was asked for, and the other vend
       and stdout == "closed SN-55: denied no\n"
       and stderr.starts_with("rma: acme isn't finished: the portal asked us to wait")
   })
-}
-
-// Files a drive in each of so many claims, all of which the portal has denied.
-fn write_denied_claims(count: Size) {
-  write_queue(
-    List.filled_by(count, n => filed("SN-{n} HD-4T E12 2026-06-01", "OLD-{n}", "2027-01-01"))
-  )
-  for n in 0..count { Peers.acme.set_status("OLD-{n}", ["SN-{n},denied,no"]) }
 }
 
 test "however many claims keep failing, they're skipped and the others go on" {
@@ -1417,12 +1386,6 @@ test "a run that waits for another says so once, after ten seconds" {
 }
 
 // ## Runs of track that are cut short
-
-// Files a drive in each of so many claims, all of which are pending.
-fn write_pending_claims(count: Size) {
-  write_denied_claims(count)
-  for n in 0..count { Peers.acme.set_status("OLD-{n}", ["SN-{n},pending,"]) }
-}
 
 // Runs track once any wait is over, at a portal that will take so many requests.
 fn track_with_quota(quota: Size?) -> CommandResult {
