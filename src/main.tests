@@ -86,6 +86,10 @@ pub fn write_pending_claims(count: Size) {
   for n in 0..count { Peers.acme.set_status("OLD-{n}", ["SN-{n},pending,"]) }
 }
 
+// What a portal's file in data/portals/ holds once it has asked for a very long wait.
+pub const fifty_years_wait =
+  `{"as_of":"2026-06-01T00:00:00.000Z","requests":0,"pause":1576800000000,"is_request_open":false}`
+
 // ## Checking what happened
 
 pub fn refusal(message: Str) -> CommandResult {
@@ -109,94 +113,6 @@ pub fn expect_filed(serials: [Text]) {
       })
     }
   }
-}
-
-// ## Scanning
-
-test "every command gives 2 for a damaged queue and leaves it as it is, but takes one with no parts" {
-  with_depot(() => {
-    scan_drives(["A1"])
-    whole = read_file("data/queue.json") else panic("the scan saved it")
-    damaged: Text = each(
-      "",
-      " \n",
-      "\0\0",
-      "null",
-      `{}`,
-      `{"entries":null}`,
-      `{"entries":`,
-      `{"entries":{"SN-1"`,
-      whole[..whole.size - 1],
-    )
-    write_file("data/queue.json", damaged)
-    command = each(
-      "scan SN-1 HD-4T E12 2026-06-01",
-      "remove SN-1",
-      "report",
-      "file",
-      "enter SN-1 P-77",
-      "ship acme A-1 1Z99",
-      "close SN-1 denied no",
-      "track",
-      "claims",
-    )
-    run = run_command(command)
-    expect run.exit_code == 2
-    expect run.stdout == "" and run.stderr.contains("is damaged")
-    expect read_file("data/queue.json") == damaged
-
-    write_file("data/queue.json", `{"entries":{}}`)
-    expect run_command("file") == CommandResult {}
-  })
-}
-
-test "a mistake in the vendors file stops the run" {
-  with_depot(() => {
-    (right, wrong, message): (Text, Text, Text) = each(
-      (`"bolt"`, `"acme"`, "two vendors are named acme"),
-      (`"bolt"`, `"../bolt"`, "lower-case letters"),
-      ("MB-X9", "HD-4T", "two vendors list HD-4T"),
-      ("DROPPED", "dropped", "ASCII capitals"),
-      (peer_address("bolt"), "{peer_address("acme")}/", "another vendor has the portal of bolt"),
-      (peer_address("bolt"), "nowhere", "isn't an HTTP address"),
-      (`minute": 3`, `minute": 0`, "requests_per_minute"),
-      (`"settle_seconds": 30`, `"ship_days": -1`, "ship_days"),
-      (`"settle_seconds": 30`, `"answer_days": 36501`, "answer_days"),
-      ("settle_seconds", "setle_seconds", "setle_seconds"),
-    )
-    write_file("vendors.json", vendors_file().replace(right, wrong))
-    run = run_command("report")
-    expect run.exit_code == 2 and run.stderr.contains(message)
-  })
-}
-
-// ## Old saved text
-
-// This has a part in each status, in the layout of the first version of the program.
-const first_queue: [u8] = embed "end_to_end/first_queue.json"
-
-test "a queue that the first version saved still opens" {
-  with_depot(() => {
-    write_file("data/queue.json", first_queue)
-    expected = """
-      RMA report for 2027-03-01
-
-      Filed since 2026-06-03: 1
-        SN-4  HD-4T  E7  2026-03-01  acme claim A-3, 2026-06-03
-
-      Refused: 1
-        SN-2  HD-4T  NFF  2026-06-01  acme refused it: seal broken
-
-      Waiting: 2
-        SN-1  HD-4T  E12  2026-06-01  not yet sent to acme, 92 days left
-        SN-3  MB-X9  E40  2026-06-01  sent to bolt, but not confirmed
-
-      Unknown to the depot: 0
-
-      """
-    expect run_command("report --since 2026-06-03") == CommandResult { stdout: expected }
-    expect run_command("claims").stdout.contains("  2026-07-03  acme  A-3  SN-4  late\n")
-  })
 }
 
 // ## Filing
@@ -247,77 +163,6 @@ test "a portal that's down doesn't hold up the others" {
       stdout: "bolt: filed B1 in claim BOLT-1\n",
       stderr: "rma: acme isn't finished: the portal answered with status 500\n",
     }
-  })
-}
-
-// What a run meets at one vendor.
-type Situation = no_parts | working | down | long_wait | damaged_usage
-
-const fifty_years_wait =
-  `{"as_of":"2026-06-01T00:00:00.000Z","requests":0,"pause":1576800000000,"is_request_open":false}`
-
-test "the exit code is 3 just if some vendor is unfinished, whichever it is" {
-  with_depot(() => {
-    var entries = List<queues.Entry>(), unfinished = List<Str>()
-    for (name, part_number) in [("acme", "HD-4T"), ("bolt", "MB-X9")] {
-      situation = each(Situation.all)
-      if situation is :no_parts { continue }
-
-      // The vendor has a part to file, and two claims to track.
-      entries.push(queued("{name}-0 {part_number} E40 2026-06-01"))
-      for n in 1..=2 {
-        entries.push(filed("{name}-{n} {part_number} E40 2026-06-01", "R-{n}", "2027-01-01", name))
-        edit fake = if name == "acme" { Peers.acme } else { Peers.bolt }
-        fake.set_status("R-{n}", ["{name}-{n},pending,"])
-      }
-
-      match situation {
-        :no_parts | :working => continue
-        :down => set_peer(name, :status(500))
-        :long_wait => write_file("data/portals/{name}.json", fifty_years_wait)
-        :damaged_usage => write_file("data/portals/{name}.json", "")
-      }
-
-      unfinished.push(name)
-    }
-
-    if not entries.is_empty() { write_queue(entries) }
-    run = run_command(each("file", "report", "track"))
-    expect run.exit_code == if unfinished.is_empty() { 0 } else { 3 }
-    expect ["acme", "bolt"].all(name => run.stderr.contains("rma: {name}") == unfinished.has(name))
-  })
-}
-
-test "a damaged queue gives 2, whenever it's damaged and whatever happens at the portals" {
-  with_depot(() => {
-    write_sample_queue()
-    set_all_pending()
-    is_damaged_at_start = each(true, false)
-    match each(Situation.all) {
-      :no_parts if is_damaged_at_start => write_file("vendors.json", "[]")
-      :no_parts | :working => {}
-      :down => set_peer_behavior("acme", Behavior { response: :status(500) }, optional: true)
-      :long_wait => write_file("data/portals/acme.json", fifty_years_wait)
-      :damaged_usage => write_file("data/portals/acme.json", "")
-    }
-
-    // Bolt is still being asked when the damage is done, and its answer changes no part.
-    expect run_command("scan B1 MB-X9 E40 2026-07-01").exit_code == 0
-    set_peer_behavior("bolt", Behavior { delay: 8s }, optional: true)
-    if each(false, true) { Peers.bolt.quota = 0 }
-
-    if is_damaged_at_start { write_file("data/queue.json", "") }
-    command = each("file", "track", "report")
-    (run, _) = tasks.all(
-      () => run_command(command),
-      () => {
-        _ = tasks.sleep(4s)
-        write_file("data/queue.json", "")
-      },
-    )
-
-    expect run.exit_code == 2 and run.stderr.contains("is damaged")
-    expect read_file("data/queue.json") == ""
   })
 }
 
