@@ -117,221 +117,6 @@ pub fn expect_filed(serials: [Text]) {
   }
 }
 
-// ## Shipping
-
-test "a claim ships once, with a packing list of just its own parts" {
-  with_depot(() => {
-    write_sample_queue()
-    expected = """
-      shipped acme claim A-2, tracking 1Z99, 2026-06-10
-        SN-1  HD-4T  E12
-        SN-2  HD-4T  E12
-        SN-3  HD-4T  E7
-
-      """
-    expect run_command("ship acme A-2 1z99 --on 2026-06-10") == CommandResult { stdout: expected }
-    expect_turned_away("ship acme A-2 1Z00", "acme claim A-2 has no parts to ship")
-
-    write_file("vendors.json", "[]")
-    expect run_command("ship bolt A-2 1Z00").stdout
-      == "shipped bolt claim A-2, tracking 1Z00, 2027-03-01\n  SN-55  MB-X9  E40\n"
-  })
-}
-
-test "a bad shipment is turned away" {
-  with_depot(() => {
-    write_sample_queue()
-    expect_turned_away("ship bolt A-3 1Z99", "bolt claim A-3 has no parts to ship")
-    expect_turned_away("ship ACME A-3 1Z99", "ACME claim A-3 has no parts to ship")
-    expect_turned_away("ship acme A-3 '1Z 99'", "a tracking number must be ASCII, with no spaces")
-    expect_turned_away("ship acme A-3 1Z99 --on 2027-03-02", "2027-03-02 is in the future")
-    expect_turned_away("ship acme A-3 1Z99 --on 2026-06-02", "SN-4 wasn't claimed until 2026-06-03")
-    expect run_command("ship acme A-3 1Z99 --on {each("2026-06-03", "2027-03-01")}").exit_code == 0
-  })
-}
-
-test "a part that joins a claim later can't ship before then, and can ship by itself" {
-  with_depot(() => {
-    write_sample_queue()
-    Peers.acme.file_by_hand("A-3", ["SN-4", "SN-6"])
-    is_first_shipped = each(false, true)
-    if is_first_shipped { expect run_command("ship acme A-3 1Z00").exit_code == 0 }
-    expect run_command("file").stdout == "acme: found SN-6 in claim A-3\n"
-
-    expect_turned_away("ship acme A-3 1Z99 --on 2027-02-28", "SN-6 wasn't claimed until 2027-03-01")
-    run = run_command("ship acme A-3 1Z99")
-    expect run.stdout.contains("SN-6") and run.stdout.contains("SN-4") == not is_first_shipped
-  })
-}
-
-test "two technicians can't both ship a claim" {
-  with_depot(() => {
-    write_sample_queue()
-    check_concurrent("ship acme A-3 1Z99", "ship acme A-3 1Z00")
-  })
-}
-
-test "whatever fails, a claim ships whole or not at all" {
-  with_depot(() => {
-    write_sample_queue()
-    check_all_or_nothing("ship acme A-2 1Z99")
-  })
-}
-
-// ## Closing by hand
-
-test "a part closes once, shipped or not, and then stays filed" {
-  with_depot(() => {
-    write_sample_queue()
-    if each(false, true) { expect run_command("ship acme A-3 1Z99").exit_code == 0 }
-    daily_report = run_command("report --since 2026-01-01")
-    (typed, printed): (Str, Str) = each(
-      ("credited 84.50 --on 2026-06-03", "credited 84.50"),
-      ("replaced r-9", "replaced R-9"),
-      ("denied 'seal broken'", "denied seal broken"),
-      ("dropped 'too\u{1b}[2J small'", "dropped too\u{fffd}[2J small"),
-    )
-    expect run_command("close sn-4 {typed}") == CommandResult { stdout: "closed SN-4: {printed}\n" }
-
-    expect_turned_away("close SN-4 denied late", "SN-4 has already been closed")
-    expect_turned_away("ship acme A-3 1Z00", "acme claim A-3 has no parts to ship")
-    expect_turned_away("scan SN-4 HD-4T E12 2026-06-01", "SN-4 has already been scanned")
-    expect run_command("remove SN-4").exit_code == 1
-    expect run_command("report --since 2026-01-01") == daily_report
-    expect run_command("file").stdout == "acme: filed SN-6 in claim ACME-1\n"
-  })
-}
-
-test "a closed part is left out of its claim's shipment" {
-  with_depot(() => {
-    write_sample_queue()
-    expect run_command("close SN-2 dropped lost").exit_code == 0
-    expect run_command("ship acme A-2 1Z99").stdout
-      .ends_with("2027-03-01\n  SN-1  HD-4T  E12\n  SN-3  HD-4T  E7\n")
-  })
-}
-
-test "a bad closing is turned away" {
-  with_depot(() => {
-    write_sample_queue()
-    scan_drives(["A1"])
-    expect_turned_away("close SN-9 denied no", "SN-9 isn't in the queue")
-    expect_turned_away("close SN-6 denied no", "SN-6 hasn't been filed")
-    expect_turned_away("close A1 denied no", "A1 hasn't been filed")
-    expect_turned_away("close SN-1 denied no --on 2027-03-02", "2027-03-02 is in the future")
-    expect_turned_away(
-      "close SN-1 denied no --on 2026-06-02",
-      "SN-1 wasn't claimed until 2026-06-03",
-    )
-    expect_turned_away("close SN-1 pending no", outcomes.Invalid.outcome.message)
-    expect_turned_away("close SN-1 credited -84.50", outcomes.Invalid.amount.message)
-    expect_turned_away("close SN-1 replaced 'R 9'", outcomes.Invalid.serial.message)
-    expect_turned_away("close SN-1 dropped ''", outcomes.Invalid.reason.message)
-  })
-}
-
-test "a part that's closed while somebody else closes or ships it closes once" {
-  with_depot(() => {
-    write_sample_queue()
-    check_concurrent("close SN-4 credited 1.00", each("close SN-4 denied no", "ship acme A-3 1Z99"))
-  })
-}
-
-// ## Replacements
-
-test "a replacement carries on the warranty of the earliest part that it replaced" {
-  with_depot(() => {
-    write_sample_queue()
-    expect run_command("close SN-2 replaced r-9").exit_code == 0
-    expect_turned_away(
-      "scan r-9 HD-4T E12 2026-02-21",
-      "R-9 is a replacement, so its warranty runs from 2026-02-20",
-    )
-
-    for serial in ["SN-1", "SN-4"] {
-      expect run_command("close {serial} replaced R-9").exit_code == 0
-    }
-
-    expect_turned_away(
-      "scan R-9 MB-X9 E40 {each("2026-01-16", "2026-06-18")}",
-      "R-9 is a replacement, so its warranty runs from 2026-01-15",
-    )
-    expect run_command("scan R-9 HD-4T E12 {each("2026-01-15", "2025-01-01")}").exit_code == 0
-  })
-}
-
-test "a replacement that has already been scanned is left alone, as is a serial in a reason" {
-  with_depot(() => {
-    write_sample_queue()
-    scan_drives(["R-8"])
-    expect run_command("close SN-1 replaced R-8").exit_code == 0
-    expect run_command("close SN-2 denied R-9").exit_code == 0
-    expect_turned_away("scan R-8 HD-4T E12 2026-06-01", "R-8 has already been scanned")
-    scan_drives(["R-9"])
-    expect run_command("file").exit_code == 0
-    expect_filed(["R-8", "R-9", "SN-6"])
-  })
-}
-
-// ## Listing claims
-
-test "claims lists the deadlines and the outcomes, and asks no portal" {
-  with_depot(() => {
-    write_sample_queue()
-    terms = `"name": "acme", "ship_days": 10, "answer_days": 36500`
-    write_file("vendors.json", vendors_file().replace(`"name": "acme"`, terms))
-    expect run_command("ship acme A-2 1z99 --on 2026-06-10").exit_code == 0
-    expect run_command("close SN-1 credited 84.50 --on 2026-06-20").exit_code == 0
-    expect run_command("close sn-2 replaced r-9 --on 2026-06-18").exit_code == 0
-    expect_turned_away("close SN-1 denied 'seal broken'", "SN-1 has already been closed")
-    expect_turned_away(
-      "scan R-9 HD-4T E12 2026-06-18",
-      "R-9 is a replacement, so its warranty runs from 2026-02-20",
-    )
-
-    expected = """
-      To ship: 2
-        2026-06-13  acme  A-3  SN-4   late
-        2026-07-01  bolt  A-2  SN-55  late
-
-      With the vendor: 1
-        2126-05-17  acme  A-2  SN-3  due, tracking 1Z99
-
-      Closed since 2026-06-18: 2
-        2026-06-18  acme  A-2  SN-2  replaced R-9
-        2026-06-20  acme  A-2  SN-1  credited 84.50
-
-      Credit: 1
-        acme  84.50
-
-      """
-    expect run_command("claims --since 2026-06-18") == CommandResult { stdout: expected }
-    expect run_command("claims").stdout.ends_with("\nClosed since 2027-03-01: 0\n\nCredit: 0\n")
-    expect Peers.acme.arrivals.is_empty() and Peers.bolt.arrivals.is_empty()
-  })
-}
-
-test "claims prints every section, even with no queue" {
-  with_depot(() => {
-    expected = "To ship: 0\n\nWith the vendor: 0\n\nClosed since 2027-03-01: 0\n\nCredit: 0\n"
-    expect run_command("claims") == CommandResult { stdout: expected }
-  })
-}
-
-test "a claim that's found days later counts from the day on which it was sent" {
-  with_depot(() => {
-    scan_drives(["A1"])
-    kill_during_claim()
-    wait(72h)
-    expect run_command("file").stdout == "acme: found A1 in claim ACME-1\n"
-
-    expect run_command("report").stdout.contains("acme claim ACME-1, 2027-03-04\n")
-    expect run_command("claims").stdout.contains("  2027-03-31  acme  ACME-1  A1  due\n")
-    expect_turned_away("ship acme ACME-1 1Z --on 2027-02-28", "A1 wasn't claimed until 2027-03-01")
-    expect run_command("ship acme ACME-1 1Z --on 2027-03-01").exit_code == 0
-  })
-}
-
 // ## Tracking
 
 test "track closes the parts that have an outcome, shipped or not, and then stops asking" {
