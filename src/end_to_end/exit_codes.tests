@@ -65,6 +65,15 @@ test "a mistake in the vendors file stops the run" {
   })
 }
 
+test "nothing is filed while two vendors have one portal, however it's spelled" {
+  with_depot(() => {
+    terms = vendors_file().replace(peer_address("acme"), "http://acme.example")
+    write_file("vendors.json", terms.replace(peer_address("bolt"), "https://ACME.example/"))
+    expect run_command("file")
+      == CommandResult { exit_code: 2, stderr: "rma: another vendor has the portal of bolt\n" }
+  })
+}
+
 test "every command gives 2 for a damaged queue and leaves it as it is, but takes one with no parts" {
   with_depot(() => {
     scan_drives(["A1"])
