@@ -25,7 +25,7 @@ pub fn Filer.file_all(self) {
   var failed_claims = List<List<Code>>()
   @file_batches(edit failed_claims) catch Trouble(trouble) {
     // A part can't be removed while it's in doubt, and one that breaks the portal would always be.
-    if trouble.suspects_parts { @clear_up_doubt(failed_claims) }
+    if trouble.kind.suspects_parts { @clear_up_doubt(failed_claims) }
     fail trouble
   }
 }
@@ -39,7 +39,7 @@ fn Filer.clear_up_doubt(self, failed_claims: [List<Code>]) {
     {
       while retrying(() => @look_up_unconfirmed(latest)) {}
     } catch Trouble(trouble) {
-      if trouble.is_passing or not trouble.suspects_parts { fail trouble }
+      if trouble.kind is not :rejected { fail trouble }
     }
   }
 }
@@ -55,11 +55,16 @@ fn Filer.look_up_unconfirmed(self, serials: [Code]) -> Bool {
 
 fn Filer.file_batches(self, edit failed_claims: List<List<Code>>) {
   var set_aside = Map<Code, Trouble>()
-  while retrying(() => @file_next_batch(edit set_aside, edit failed_claims)) {}
+
+  // The parts of a rejected batch are split up or set aside, so a later batch may get through.
+  while retrying(
+    even_if_rejected: true,
+    () => @file_next_batch(edit set_aside, edit failed_claims),
+  ) {}
   if set_aside.values().first() is some(trouble) { fail trouble }
 }
 
-// Returns false if there was nothing left to do. A part that the portal turns away by itself is set
+// Returns false if there was nothing left to do. A part that the portal rejects by itself is set
 // aside for the rest of the run.
 fn Filer.file_next_batch(
   self,
@@ -68,11 +73,8 @@ fn Filer.file_next_batch(
 ) -> Bool {
   batch = store.load(@folder).next_batch(@vendor, @today(), set_aside.keys()) else return false
   @file_batch(batch, edit failed_claims) catch Trouble(trouble) {
-    if trouble.is_passing or not trouble.suspects_parts { fail trouble }
-
-    // These parts would only be turned away again, but other batches may not be.
-    if batch.serials is [serial] { set_aside[serial] = trouble }
-    fail Trouble { ..trouble, is_passing: true }
+    if trouble.kind is :rejected and batch.serials is [serial] { set_aside[serial] = trouble }
+    fail trouble
   }
 
   true
@@ -190,7 +192,7 @@ fn Filer.search(self, batch: Batch) -> Finding {
     }
     :respelled(number) => {
       message = "a search found claim {number}, but under another serial"
-      trouble = Trouble { message, suspects_parts: true }
+      trouble = Trouble { kind: :rejected, message }
       @record_failure(batch.serials, trouble)
       fail trouble
     }
@@ -326,7 +328,7 @@ fn Filer.record_answer(self, claimed: [Part], status_of: fn(Code) -> Status) {
 
 // A portal that also fails a request that names no part is down, which isn't these parts' fault.
 fn Filer.record_failure_or_outage(self, serials: [Code], trouble: Trouble) {
-  if not trouble.suspects_parts { return }
+  if not trouble.kind.suspects_parts { return }
   if portal.check_for_outage() is none {
     @record_failure(serials, trouble)
   } else {
@@ -338,7 +340,7 @@ fn Filer.record_failure_or_outage(self, serials: [Code], trouble: Trouble) {
 }
 
 fn Filer.record_failure(self, serials: [Code], trouble: Trouble) {
-  if not trouble.suspects_parts { return }
+  if not trouble.kind.suspects_parts { return }
   store.change(
     @folder,
     (edit queue) => queue.record_failure(@vendor.name, serials, trouble.message),

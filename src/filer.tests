@@ -13,9 +13,10 @@ shared type FakePortal {
   search_faults: Map<Text, Trouble> = Map(),  // the same for a search, once the serial has a claim
 }
 
-const no_answer = Trouble { message: "timed out", is_passing: true }
-const status_400 = Trouble { message: "status 400", suspects_parts: true }
-const status_500 = Trouble { message: "status 500", is_passing: true, suspects_parts: true }
+const no_answer = Trouble { kind: :unavailable, message: "timed out" }
+const status_400 = Trouble { kind: :rejected, message: "status 400" }
+const status_500 = Trouble { kind: :failed, message: "status 500" }
+const stop = Trouble { kind: :stopped, message: "stop" }
 
 FakePortal is Portal {
   fn settle(self) -> Portal.settle { :settled }
@@ -54,7 +55,7 @@ FakePortal is Portal {
 
     if @answers_to_lose == 0 { return :filed(number_of("RMA-{@claim_count}")) }
     @answers_to_lose -= 1
-    :perhaps_filed(Trouble { ..no_answer, suspects_parts: true })
+    :perhaps_filed(Trouble { ..no_answer, kind: :failed })
   }
 }
 
@@ -144,7 +145,7 @@ test "a part that the portal refuses doesn't hold up the rest of its claim" {
 
 test "lasting trouble ends the work at once, with the parts still queued" {
   scan([drive("A1")])
-  Portal.file.answer_next(:not_filed(Trouble { message: "status 403" }))
+  Portal.file.answer_next(:not_filed(Trouble { kind: :stopped, message: "status 403" }))
   expect file_all() fails Trouble { message: "status 403", .. }
   expect statuses() == ["queued"]
 }
@@ -172,7 +173,7 @@ test "a warranty that ends while another run holds the queue isn't claimed" {
 
 test "a claim that's in doubt is still looked for after its warranty ends, but isn't refiled" {
   scan([drive("A1", "2026-03-01"), drive("A2", "2026-03-01")])
-  Portal.file.answer_next(:perhaps_filed(Trouble { message: "stop" }))
+  Portal.file.answer_next(:perhaps_filed(stop))
   expect file_all() fails Trouble { .. }
 
   Portal.claims["A1"] = "LATE"
@@ -183,7 +184,6 @@ test "a claim that's in doubt is still looked for after its warranty ends, but i
 
 test "nothing is sent if a wait doesn't run to its end" {
   scan([drive("A1")])
-  stop = Trouble { message: "stop" }
   Portal.wait_for_turn.answer_next(each(:trouble(stop), :canceled))
   expect file_all() fails Trouble { .. }
   expect statuses() == ["queued"] and Portal.file never called
@@ -369,7 +369,6 @@ test "parts that are searched for one by one settle once, and only failures in a
 
 test "the claim date is the day on which that claim was sent, or else the filing date" {
   scan([drive("A1")])
-  stop = Trouble { message: "stop" }
   (first_answer, is_claimed_by_then, expected): (Portal.file, Bool, Str) = each(
     (:filed("RMA-1"), true, "2027-03-01"),
     (:perhaps_filed(stop), true, "2027-03-01"),

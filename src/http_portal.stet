@@ -5,7 +5,7 @@ import web
 import ./allowance
 import ./pacing { Aftermath, Pacer }
 import ./parts { Code, Part }
-import ./portal { ClaimNumber, Listed, Page, PartStatus, Portal, Trouble }
+import ./portal { ClaimNumber, Listed, Page, PartStatus, Portal, Trouble, TroubleKind }
 import ./vendors { Vendor }
 
 pub type HttpPortal { api: web.Client, pacer: Pacer }
@@ -45,7 +45,7 @@ pub HttpPortal is Portal {
       last Clock.monotonic returned now and now >= @pacer.settled_at
     }
 
-    @pacer.settle() catch e { return :trouble(Trouble { message: "{e}" }) }
+    @pacer.settle() catch e { return :trouble(Trouble { kind: :stopped, message: "{e}" }) }
     :settled
   }
 
@@ -54,8 +54,11 @@ pub HttpPortal is Portal {
       last Clock.monotonic returned now and @pacer.allowance.is_turn(now)
     }
 
-    @pacer.leave_gap() catch e { return :trouble(Trouble { message: "{e}" }) }
-    _ = @pacer.wait_for_turn() catch e { return :trouble(Trouble { message: "{e}" }) }
+    @pacer.leave_gap() catch e { return :trouble(Trouble { kind: :stopped, message: "{e}" }) }
+    _ = @pacer.wait_for_turn() catch e {
+      return :trouble(Trouble { kind: :stopped, message: "{e}" })
+    }
+
     :ready
   }
 
@@ -230,12 +233,15 @@ fn HttpPortal.send(edit self, path: Url, request: web.Request) -> web.SendResult
   }
 
   turn = @pacer.begin_request() catch e {
-    fail Trouble { message: "{e}", is_wait: e is pacing.LongWait(_) }
+    fail Trouble {
+      kind: if e is pacing.LongWait(_) { :long_wait } else { :stopped },
+      message: "{e}",
+    }
   }
 
   sent = fetch(@api, path, request, @pacer.timeout)
   @pacer.end_request(turn, aftermath_of(sent, Clock.now())) catch e {
-    fail Trouble { message: "{e}" }
+    fail Trouble { kind: :stopped, message: "{e}" }
   }
 
   sent
@@ -363,9 +369,7 @@ fn read_wait(value: Str, now: Moment) -> Duration {
 
 // The client's own rule also trusts some other server errors, which the portal's API doesn't.
 fn did_nothing(sent: web.SendResult) -> Bool {
-  if sent is :response(response) and response.status >= 500 {
-    return response.status == 503 and response.header("retry-after") is not none
-  }
+  if sent is :response(response) and response.status >= 500 { return is_told_to_wait(response) }
 
   sent.shows_not_done()
 }
@@ -377,30 +381,18 @@ fn read_reply<T: Json + Owned>(sent: web.SendResult) -> T {
       and (json.means(json.unmarked(response.body), result) or not json.is_lossless<T>())
   }
 
-  suspects_parts = may_depend_on_parts(sent)
-  :response(response) = sent else {
-    is_lasting =
-      sent is :invalid(_) | :too_large(_, _) or sent is :not_sent(why) and why.is_lasting()
-    fail Trouble { message: sent.describe(), is_passing: not is_lasting, suspects_parts }
-  }
-
+  kind = kind_of_failure(sent)
+  :response(response) = sent else fail Trouble { kind, message: sent.describe() }
   if not response.ok() {
-    is_passing = response.status is 408 | 429 | 500..=599
-    message = "the portal answered with status {response.status}"
-    fail Trouble { message, is_passing, suspects_parts, is_wait: is_told_to_wait(response) }
+    fail Trouble { kind, message: "the portal answered with status {response.status}" }
   }
 
   if response.truncated {
-    message = "the portal's answer broke off, or is too large"
-    fail Trouble { message, is_passing: true, suspects_parts }
+    fail Trouble { kind, message: "the portal's answer broke off, or is too large" }
   }
 
   json.decode<T>(response.body) catch e {
-    fail Trouble {
-      message: "the portal's answer can't be read: {e}",
-      is_passing: true,
-      suspects_parts,
-    }
+    fail Trouble { kind, message: "the portal's answer can't be read: {e}" }
   }
 }
 
@@ -408,13 +400,20 @@ fn is_told_to_wait(response: web.Response) -> Bool {
   response.status == 429 or (response.status == 503 and response.header("retry-after") is not none)
 }
 
-// A failure says nothing about the parts if they never reached the portal, or if it was just busy.
-fn may_depend_on_parts(sent: web.SendResult) -> Bool {
+// Returns the kind of trouble that it is if this result has no reply that we can use.
+fn kind_of_failure(sent: web.SendResult) -> TroubleKind {
   match sent {
-    :not_sent(_) | :invalid(_) | :canceled(_) => false
-    :response(response) if response.status == 503 => response.header("retry-after") is none
-    :response(_) | :too_large(_, _) | :truncated(_, _) => sent.status() is not some(408 | 429)
-    :lost(_) | :timed_out => true
+    :response(response) if is_told_to_wait(response) => :told_to_wait
+    :response(response) => match response.status {
+      408 => :unavailable
+      200..=299 | 500..=599 => :failed
+      else => :rejected
+    }
+    :too_large(408 | 429, _) | :invalid(_) => :stopped
+    :too_large(_, _) => :rejected
+    :truncated(408 | 429, _) | :canceled(_) => :unavailable
+    :truncated(_, _) | :lost(_) | :timed_out => :failed
+    :not_sent(why) => if why.is_lasting() { :stopped } else { :unavailable }
   }
 }
 

@@ -71,7 +71,7 @@ test "a claim with no clear answer may have been filed, and is left to settle" {
   )
   heard = with_script([answer, reply(200, no_claims)], (edit connection) => {
     with Portal = edit connection {
-      expect Portal.file([drive("A1")]) is :perhaps_filed(Trouble { is_passing: true, .. })
+      expect Portal.file([drive("A1")]) is :perhaps_filed(Trouble { kind: :failed, .. })
       expect Portal.settle() == :settled
       expect Portal.search(["A1"]) is :found(_)
     }
@@ -89,7 +89,7 @@ test "a portal that throttles gets the wait that it asks for, or else a whole wi
   )
   heard = with_script([answer, reply(200, no_claims)], (edit connection) => {
     with Portal = edit connection {
-      expect Portal.file([drive("A1")]) is :not_filed(Trouble { is_passing: true, .. })
+      expect Portal.file([drive("A1")]) is :not_filed(Trouble { kind: :told_to_wait, .. })
       expect Portal.search(["A1"]) is :found(_)
     }
   })
@@ -102,7 +102,7 @@ test "a very long wait ends the run's work, whether it's given as seconds or as 
   _ = with_script([asks_to_wait(429, wait)], (edit connection) => with Portal = edit connection {
     expect Portal.search(["A1"]) is :trouble(_)
     expect Portal.search(["A1"]) is :trouble(trouble)
-      and not trouble.is_passing
+      and trouble.kind is :long_wait
       and trouble.message.contains("asked us to wait")
   })
 
@@ -114,7 +114,7 @@ test "a refusal counts only if it names one of the parts" {
   _ = with_script([refusal, refusal], (edit connection) => with Portal = edit connection {
     expect Portal.file([drive("A1"), drive("A2")]) is :refused(reasons)
       and reasons.get("A2") == "seal broken"
-    expect Portal.file([drive("A1")]) is :not_filed(Trouble { is_passing: false, .. })
+    expect Portal.file([drive("A1")]) is :not_filed(Trouble { kind: :rejected, .. })
   })
 }
 
@@ -251,21 +251,23 @@ test "whatever the answer, and wherever it breaks off, the portal gets the wait 
 }
 
 test "the parts are suspected of any failure, unless the portal was busy or never got them" {
-  (answer, is_suspected) = each(
-    (reply(400, ""), true),
-    (reply(500, ""), true),
-    (reply(503, ""), true),
-    (reply(200, "<html>"), true),
-    (silence, true),
-    (reply(408, ""), false),
-    (reply(429, ""), false),
-    (asks_to_wait(503, "5"), false),
+  (answer, kind, is_suspected): (List<Step>, TroubleKind, Bool) = each(
+    (reply(400, ""), :rejected, true),
+    (reply(500, ""), :failed, true),
+    (reply(503, ""), :failed, true),
+    (reply(200, "<html>"), :failed, true),
+    (silence, :failed, true),
+    (reply(408, ""), :unavailable, false),
+    (reply(429, ""), :told_to_wait, false),
+    (asks_to_wait(503, "5"), :told_to_wait, false),
   )
   _ = with_script([answer], (edit connection) => with Portal = edit connection {
-    expect Portal.search(["A1"]) is :trouble(trouble) and trouble.suspects_parts == is_suspected
+    expect Portal.search(["A1"]) is :trouble(trouble)
+      and trouble.kind == kind
+      and trouble.kind.suspects_parts == is_suspected
   })
 
-  expect not may_depend_on_parts(:not_sent(:denied))
+  expect not kind_of_failure(:not_sent(:denied)).suspects_parts
 }
 
 test "of the server's errors, only a 503 that asks for a wait shows that nothing was filed" {

@@ -21,16 +21,18 @@ pub fn ClaimNumber.is_called(self, text: Str) -> Bool {
   Str(self) == text or unicode.format_table([[@text()]], []).trim() == text
 }
 
-// Why a request didn't do its job. If the trouble is passing, it's worth trying again in this run.
-pub data Trouble {
-  message: Text,
-  is_passing: Bool = false,
-  suspects_parts: Bool = false,  // one of the parts in the request may be the cause
-  is_wait: Bool = false,         // the portal only asked us to come back later
-}
+// Why a request didn't do its job.
+pub data Trouble { kind: TroubleKind, message: Text }
 
-// Whether the portal has asked for a longer wait than a run sits through.
-pub fn Trouble.is_long_wait(self) -> Bool { @is_wait and not @is_passing }
+// The column says whether one of the parts in the request may be the cause.
+pub table TroubleKind | suspects_parts: Bool {
+  told_to_wait        | false  // The portal asked us to come back later.
+  long_wait           | false  // Nothing was sent, since that wait is longer than a run sits through.
+  unavailable         | false  // The portal was busy or out of reach, which may pass.
+  failed              | true  // The portal broke, or gave no answer that we could read, which may pass.
+  rejected            | true  // The portal would answer the same request in the same way again.
+  stopped             | false  // Nothing that this run could send would do any better.
+}
 
 pub Trouble is Shown {
   fn text(self) -> Text { @message }
@@ -77,28 +79,40 @@ pub port Portal {
 // After this many failures in a row, or this many waits, the work is left to a later run.
 const max_attempts = 5
 
-// Repeats a step while it fails with passing trouble. The pacer adds the portal's own waits.
-pub fn retrying<T: Owned, E>(step: fn() -> T fails Trouble | E) -> T {
+// Repeats a step while it fails with trouble that may pass. The pacer adds the portal's own waits.
+// A step that makes a different request after one is rejected can be repeated then too.
+pub fn retrying<T: Owned, E>(
+  even_if_rejected: Bool = false,
+  step: fn() -> T fails Trouble | E,
+) -> T {
   // It takes a few waits to learn a portal's gap, and they mustn't use up the tries.
   var failures = 0, waits = 0
   loop {
     return step() catch Trouble(trouble) {
-      if trouble.is_wait {
-        waits += 1
-      } else {
-        failures += 1
-        waits = 0
+      attempt = match trouble.kind {
+        :long_wait | :stopped => fail trouble
+        :rejected if not even_if_rejected => fail trouble
+        :told_to_wait => {
+          waits += 1
+          waits
+        }
+        :unavailable | :failed | :rejected => {
+          waits = 0
+          failures += 1
+          failures
+        }
       }
 
-      attempt = if trouble.is_wait { waits } else { failures }
-      if not trouble.is_passing or attempt == max_attempts { fail trouble }
+      if attempt == max_attempts { fail trouble }
       if tasks.sleep(1s * attempt) is not :woke { fail interrupted() }
       continue
     }
   }
 }
 
-pub fn interrupted() -> Trouble { Trouble { message: "the work was interrupted" } }
+pub fn interrupted() -> Trouble {
+  Trouble { kind: :stopped, message: "the work was interrupted" }
+}
 
 pub fn wait_for_turn() {
   match Portal.wait_for_turn() {
@@ -112,7 +126,10 @@ pub fn wait_for_turn() {
 // straight after a request that failed, so if it's told to wait, it's sent once more.
 pub fn check_for_outage() -> Trouble? {
   var answer = Portal.list(none)
-  if answer is :trouble(trouble) and trouble.is_wait { answer = Portal.list(none) }
+  if answer is :trouble(trouble) and trouble.kind is :told_to_wait | :long_wait {
+    answer = Portal.list(none)
+  }
+
   match answer {
     :page(_) => none
     :trouble(trouble) => trouble
@@ -134,7 +151,7 @@ pub fn read_list(edit listed: List<Listed>) {
     listed.extend(page.listed)
     next = page.next else return
     if not seen_cursors.add(next) {
-      fail Trouble { message: "the portal's list goes in a circle" }
+      fail Trouble { kind: :stopped, message: "the portal's list goes in a circle" }
     }
 
     cursor = next

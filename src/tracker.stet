@@ -59,14 +59,14 @@ fn Tracker.track_claim(self, number: ClaimNumber, serials: [Code]) -> Bool {
 
   var own_failure: Trouble? = none
   answer = retrying(() => ask(number) catch Trouble(trouble) {
-    if trouble.suspects_parts { own_failure = trouble }
+    if trouble.kind.suspects_parts { own_failure = trouble }
     fail trouble
   }) catch Trouble(trouble) {
     // A portal that's busy, out of reach or down would fail the other claims too. But a claim that
     // has failed until the portal's quota ran out has had its turn.
     failure = own_failure else fail trouble
-    outage: Trouble? = if trouble.suspects_parts { portal.check_for_outage() } else { trouble }
-    if outage is some(cause) and not cause.is_long_wait() { fail trouble }
+    outage: Trouble? = if trouble.kind.suspects_parts { portal.check_for_outage() } else { trouble }
+    if outage is some(cause) and cause.kind is not :long_wait { fail trouble }
     @complain("claim {number} was skipped: {failure}")
     return false
   }
