@@ -329,7 +329,7 @@ fn Filer.record_answer(self, claimed: [Part], status_of: fn(Code) -> Status) {
 // A portal that also fails a request that names no part is down, which isn't these parts' fault.
 fn Filer.record_failure_or_outage(self, serials: [Code], trouble: Trouble) {
   if not trouble.kind.suspects_parts { return }
-  if portal.check_for_outage() is none {
+  if portal.check_health() is :working {
     @record_failure(serials, trouble)
   } else {
     store.change(

@@ -122,19 +122,25 @@ pub fn wait_for_turn() {
   }
 }
 
-// Makes a request that names no part, and returns none if the portal gives its answer. This comes
-// straight after a request that failed, so if it's told to wait, it's sent once more.
-pub fn check_for_outage() -> Trouble? {
-  var answer = Portal.list(none)
-  if answer is :trouble(trouble) and trouble.kind is :told_to_wait | :long_wait {
-    answer = Portal.list(none)
-  }
+// A portal is out of quota if it has asked for a longer wait than a run sits through.
+pub type Health = working | out_of_quota | down
 
-  match answer {
-    :page(_) => none
-    :trouble(trouble) => trouble
-    :timed_out | :canceled | :malformed => interrupted()
+// Makes a request that names no part. This comes straight after a request that failed, so if it's
+// told to wait, it's sent once more.
+pub fn check_health() -> Health {
+  var trouble = list_trouble()
+  if trouble is some(:told_to_wait | :long_wait) { trouble = list_trouble() }
+  match trouble {
+    none => :working
+    some(:long_wait) => :out_of_quota
+    some(_) => :down
   }
+}
+
+// Returns none if the portal gives the first page of its list.
+fn list_trouble() -> TroubleKind? {
+  _ = read_page(none) catch Trouble(trouble) { return trouble.kind }
+  none
 }
 
 // Adds the portal's whole list to `listed`. If it fails, that has the pages that it did get.

@@ -57,19 +57,7 @@ fn Tracker.track_claim(self, number: ClaimNumber, serials: [Code]) -> Bool {
       and closure.date == today
   }
 
-  var own_failure: Trouble? = none
-  answer = retrying(() => ask(number) catch Trouble(trouble) {
-    if trouble.kind.suspects_parts { own_failure = trouble }
-    fail trouble
-  }) catch Trouble(trouble) {
-    // A portal that's busy, out of reach or down would fail the other claims too. But a claim that
-    // has failed until the portal's quota ran out has had its turn.
-    failure = own_failure else fail trouble
-    outage: Trouble? = if trouble.kind.suspects_parts { portal.check_for_outage() } else { trouble }
-    if outage is some(cause) and cause.kind is not :long_wait { fail trouble }
-    @complain("claim {number} was skipped: {failure}")
-    return false
-  }
+  answer = @ask_or_skip(number) else return false
 
   // Most answers have no news, and then the queue needn't be read or saved.
   news = news_in(answer, serials)
@@ -84,6 +72,39 @@ fn Tracker.track_claim(self, number: ClaimNumber, serials: [Code]) -> Bool {
   }
 
   recorded.all(item => item.verdict is :closed(_))
+}
+
+// Returns none if the claim has to be skipped, and fails if the other claims would do no better.
+fn Tracker.ask_or_skip(self, number: ClaimNumber) -> List<PartStatus>? {
+  var own_failure: Trouble? = none
+  retrying(() => ask(number, edit own_failure)) catch Trouble(trouble) {
+    failure = own_failure else fail trouble
+    if not has_had_its_turn(trouble) { fail trouble }
+    @complain("claim {number} was skipped: {failure}")
+    none
+  }
+}
+
+// `own_failure` keeps the latest trouble that this claim may have caused.
+fn ask(number: ClaimNumber, edit own_failure: Trouble?) -> List<PartStatus> {
+  match Portal.status(number) {
+    :parts(answer) => answer
+    :trouble(trouble) => {
+      if trouble.kind.suspects_parts { own_failure = trouble }
+      fail trouble
+    }
+    :timed_out | :canceled | :malformed => fail interrupted()
+  }
+}
+
+// A failing claim has had its turn if the portal works, or if its tries used up the portal's quota.
+// A portal that's busy, out of reach or down would fail the other claims too.
+fn has_had_its_turn(last_try: Trouble) -> Bool {
+  match last_try.kind {
+    :failed | :rejected => portal.check_health() is :working | :out_of_quota
+    :long_wait => true
+    :told_to_wait | :unavailable | :stopped => false
+  }
 }
 
 // Whether the answer lists this serial just once, with this outcome, which a portal may give.
@@ -111,14 +132,6 @@ fn Tracker.record(self, edit queue: Queue, number: ClaimNumber, news: [News]) ->
 fn Tracker.today(self) -> Date { @time_zone.to_local(Clock.now()).date }
 
 fn Tracker.complain(self, message: Str) { messages.complain("{@vendor}: {message}") }
-
-fn ask(number: ClaimNumber) -> List<PartStatus> {
-  match Portal.status(number) {
-    :parts(answer) => answer
-    :trouble(trouble) => fail trouble
-    :timed_out | :canceled | :malformed => fail interrupted()
-  }
-}
 
 // What an answer says of one part, unless that's pending.
 data News { serial: Code, verdict: Verdict }
