@@ -8,7 +8,7 @@ import time { Date }
 import zone { Zone }
 import ./depot { Batch, Filing, Status }
 import ./parts { Code, Part }
-import ./portal { ClaimNumber, Portal, Trouble, interrupted, retrying, wait_for_turn }
+import ./portal { ClaimNumber, Portal, Trouble, retrying }
 import ./store
 import ./vendors { Vendor }
 
@@ -117,7 +117,7 @@ fn Filer.file_batch(self, batch: Batch, edit failed_claims: List<List<Code>>) {
   if not @look_up(batch) { return }
 
   // The wait comes first, so that the warranties are checked on the day that the claim is sent.
-  wait_for_turn()
+  portal.wait_for_turn()
   claimed = @start_claim(batch.serials)
   if claimed.is_empty() { return }
 
@@ -160,7 +160,7 @@ fn Filer.look_up(self, batch: Batch) -> Bool {
   }
 
   // A search that came sooner could miss a claim that's still on its way.
-  if batch.is_in_doubt { settle() }
+  if batch.is_in_doubt { portal.settle() }
 
   finding = @search(batch)
   if finding is :ambiguous { @search_one_by_one(batch.serials) }
@@ -175,7 +175,12 @@ spec fn is_new(filing: Filing, vendor: Str) -> Bool {
 type Finding = unclaimed | claimed | ambiguous
 
 fn Filer.search(self, batch: Batch) -> Finding {
-  match Portal.search(batch.serials) {
+  answer = portal.search(batch.serials) catch Trouble(trouble) {
+    @record_failure_or_outage(batch.serials, trouble)
+    fail trouble
+  }
+
+  match answer {
     // The others need another search, since these claims may have them under another spelling.
     :found(claims) if batch.serials.any(serial => claims.has(serial)) => {
       @record_found(batch.serials, claims)
@@ -196,18 +201,13 @@ fn Filer.search(self, batch: Batch) -> Finding {
       @record_failure(batch.serials, trouble)
       fail trouble
     }
-    :trouble(trouble) => {
-      @record_failure_or_outage(batch.serials, trouble)
-      fail trouble
-    }
-    :timed_out | :canceled | :malformed => fail interrupted()
   }
 }
 
 // These parts are in doubt, and have had the wait to settle.
 fn Filer.search_one_by_one(self, serials: [Code]) {
   // If the first search came too early, the next step would begin again with all of them.
-  wait_for_turn()
+  portal.wait_for_turn()
   for at, serial in serials {
     _ = @search(Batch { serials: [serial], is_in_doubt: true }) catch Trouble(trouble) {
       // Once some have left doubt, this step has done some good, and the next will take the rest.
@@ -276,7 +276,7 @@ fn Filer.send_claim(self, claimed: [Part]) {
         and after Portal.file(_) returned _ { Portal.list called })
   }
 
-  match Portal.file(claimed) {
+  match portal.file(claimed) {
     :filed(number) => {
       @record_answer(claimed, _ => @filed_as(number))
       for part in claimed { @say("filed {part.serial} in claim {number}") }
@@ -313,7 +313,6 @@ fn Filer.send_claim(self, claimed: [Part]) {
 
       fail trouble
     }
-    :timed_out | :canceled | :malformed => fail interrupted()
   }
 }
 
@@ -355,12 +354,4 @@ fn Filer.today(self) -> Date { @time_zone.to_local(Clock.now()).date }
 
 fn Filer.say(self, news: Str) {
   Console.print("{@vendor.name}: {printf.replace_control_chars(news)}")
-}
-
-fn settle() {
-  match Portal.settle() {
-    :settled => {}
-    :trouble(trouble) => fail trouble
-    :timed_out | :canceled | :malformed => fail interrupted()
-  }
 }

@@ -76,6 +76,77 @@ pub port Portal {
   status(claim_number: ClaimNumber) within forever -> parts(List<PartStatus>) | trouble(Trouble)
 }
 
+// ## Calling the port
+//
+// Each operation has a function here, which fails with its trouble or if it's interrupted. The rest
+// of the program calls these, and so sees only the portal's answers.
+
+fn interrupted() -> Trouble {
+  Trouble { kind: :stopped, message: "the work was interrupted" }
+}
+
+pub fn settle() {
+  match Portal.settle() {
+    :settled => {}
+    :trouble(trouble) => fail trouble
+    :timed_out | :canceled | :malformed => fail interrupted()
+  }
+}
+
+pub fn wait_for_turn() {
+  match Portal.wait_for_turn() {
+    :ready => {}
+    :trouble(trouble) => fail trouble
+    :timed_out | :canceled | :malformed => fail interrupted()
+  }
+}
+
+pub type SearchAnswer = found(Map<Text, ClaimNumber>) | respelled(ClaimNumber)
+
+pub fn search(serials: [Code]) -> SearchAnswer {
+  match Portal.search(serials) {
+    :found(claims) => :found(claims)
+    :respelled(number) => :respelled(number)
+    :trouble(trouble) => fail trouble
+    :timed_out | :canceled | :malformed => fail interrupted()
+  }
+}
+
+// A claim's trouble is part of its answer, since the caller has to know whether it may be filed.
+pub type ClaimAnswer =
+  | filed(ClaimNumber)
+  | refused(Map<Text, Text>)
+  | not_filed(Trouble)
+  | perhaps_filed(Trouble)
+
+pub fn file(claimed: [Part]) -> ClaimAnswer {
+  match Portal.file(claimed) {
+    :filed(number) => :filed(number)
+    :refused(reasons) => :refused(reasons)
+    :not_filed(trouble) => :not_filed(trouble)
+    :perhaps_filed(trouble) => :perhaps_filed(trouble)
+    :timed_out | :canceled | :malformed => fail interrupted()
+  }
+}
+
+fn read_page(cursor: Str?) -> Page {
+  match Portal.list(cursor) {
+    :page(page) => page
+    :trouble(trouble) => fail trouble
+    :timed_out | :canceled | :malformed => fail interrupted()
+  }
+}
+
+pub fn status(claim_number: ClaimNumber) -> List<PartStatus> {
+  match Portal.status(claim_number) {
+    :parts(answer) => answer
+    :trouble(trouble) => fail trouble
+    :timed_out | :canceled | :malformed => fail interrupted()
+  }
+}
+
+// ## Making several requests
+
 // After this many failures in a row, or this many waits, the work is left to a later run.
 const max_attempts = 5
 
@@ -107,18 +178,6 @@ pub fn retrying<T: Owned, E>(
       if tasks.sleep(1s * attempt) is not :woke { fail interrupted() }
       continue
     }
-  }
-}
-
-pub fn interrupted() -> Trouble {
-  Trouble { kind: :stopped, message: "the work was interrupted" }
-}
-
-pub fn wait_for_turn() {
-  match Portal.wait_for_turn() {
-    :ready => {}
-    :trouble(trouble) => fail trouble
-    :timed_out | :canceled | :malformed => fail interrupted()
   }
 }
 
@@ -161,13 +220,5 @@ pub fn read_list(edit listed: List<Listed>) {
     }
 
     cursor = next
-  }
-}
-
-fn read_page(cursor: Str?) -> Page {
-  match Portal.list(cursor) {
-    :page(page) => page
-    :trouble(trouble) => fail trouble
-    :timed_out | :canceled | :malformed => fail interrupted()
   }
 }

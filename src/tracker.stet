@@ -5,7 +5,7 @@ import ./depot { Closure, Queue }
 import ./messages
 import ./outcomes { Outcome }
 import ./parts { Code }
-import ./portal { ClaimNumber, PartStatus, Portal, Trouble, interrupted, retrying, wait_for_turn }
+import ./portal { ClaimNumber, PartStatus, Portal, Trouble, retrying }
 import ./rota
 import ./store
 import ./vendors { Name }
@@ -25,7 +25,7 @@ pub fn Tracker.track_all(self) -> Bool {
   turns = rota.load(@folder, @vendor).resume(Set.of(open.keys()))
 
   // A run that can't send anything yet leaves the rota as it is.
-  if not open.is_empty() { wait_for_turn() }
+  if not open.is_empty() { portal.wait_for_turn() }
 
   var is_finished = true
   for at, number in turns.claims {
@@ -87,13 +87,9 @@ fn Tracker.ask_or_skip(self, number: ClaimNumber) -> List<PartStatus>? {
 
 // `own_failure` keeps the latest trouble that this claim may have caused.
 fn ask(number: ClaimNumber, edit own_failure: Trouble?) -> List<PartStatus> {
-  match Portal.status(number) {
-    :parts(answer) => answer
-    :trouble(trouble) => {
-      if trouble.kind.suspects_parts { own_failure = trouble }
-      fail trouble
-    }
-    :timed_out | :canceled | :malformed => fail interrupted()
+  portal.status(number) catch Trouble(trouble) {
+    if trouble.kind.suspects_parts { own_failure = trouble }
+    fail trouble
   }
 }
 
