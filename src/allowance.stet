@@ -7,9 +7,6 @@ pub const window = 1m
 // Added to each wait, in case the portal's clock is coarser or slower than ours.
 pub const margin = 1s
 
-// A run doesn't sit through a longer wait than this. It leaves the work to a later run.
-pub const patience = 5m
-
 // A request reaches the portal at some time from `sent` to `ended`, and we don't know which.
 pub data Span { sent: MonotonicTime, ended: MonotonicTime }
 

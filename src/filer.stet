@@ -97,8 +97,8 @@ fn Filer.file_batch(self, batch: Batch, edit failed_claims: List<List<Code>>) {
   }
 
   claim before Portal.file(_) {
-    Portal.wait_for_turn returned :ready
-      and after Portal.wait_for_turn() returned _ { Filer.today called }
+    Portal.wait_for_gap_and_turn returned :ready
+      and after Portal.wait_for_gap_and_turn() returned _ { Filer.today called }
   }
 
   claim before Portal.file(_) {
@@ -117,7 +117,7 @@ fn Filer.file_batch(self, batch: Batch, edit failed_claims: List<List<Code>>) {
   if not @look_up(batch) { return }
 
   // The wait comes first, so that the warranties are checked on the day that the claim is sent.
-  portal.wait_for_turn()
+  portal.wait_for_gap_and_turn()
   claimed = @start_claim(batch.serials)
   if claimed.is_empty() { return }
 
@@ -207,7 +207,7 @@ fn Filer.search(self, batch: Batch) -> Finding {
 // These parts are in doubt, and have had the wait to settle.
 fn Filer.search_one_by_one(self, serials: [Code]) {
   // If the first search came too early, the next step would begin again with all of them.
-  portal.wait_for_turn()
+  portal.wait_for_gap_and_turn()
   for at, serial in serials {
     _ = @search(Batch { serials: [serial], is_in_doubt: true }) catch Trouble(trouble) {
       // Once some have left doubt, this step has done some good, and the next will take the rest.

@@ -21,7 +21,7 @@ const stop = Trouble { kind: :stopped, message: "stop" }
 FakePortal is Portal {
   fn settle(self) -> Portal.settle { :settled }
 
-  fn wait_for_turn(self) -> Portal.wait_for_turn {
+  fn wait_for_gap_and_turn(self) -> Portal.wait_for_gap_and_turn {
     Clock.ms += @turn_takes.ms()
     :ready
   }
@@ -184,7 +184,7 @@ test "a claim that's in doubt is still looked for after its warranty ends, but i
 
 test "nothing is sent if a wait doesn't run to its end" {
   scan([drive("A1")])
-  Portal.wait_for_turn.answer_next(each(:trouble(stop), :canceled))
+  Portal.wait_for_gap_and_turn.answer_next(each(:trouble(stop), :canceled))
   expect file_all() fails Trouble { .. }
   expect statuses() == ["queued"] and Portal.file never called
 

@@ -49,13 +49,12 @@ pub HttpPortal is Portal {
     :settled
   }
 
-  fn wait_for_turn(self) -> Portal.wait_for_turn {
+  fn wait_for_gap_and_turn(self) -> Portal.wait_for_gap_and_turn {
     claim if result is :ready {
       last Clock.monotonic returned now and @pacer.allowance.is_turn(now)
     }
 
-    @pacer.leave_gap() catch e { return :trouble(Trouble { kind: :stopped, message: "{e}" }) }
-    _ = @pacer.wait_for_turn() catch e {
+    @pacer.wait_for_gap_and_turn() catch e {
       return :trouble(Trouble { kind: :stopped, message: "{e}" })
     }
 

@@ -8,10 +8,13 @@ import io
 import json { Json }
 import tasks
 import time
-import ./allowance { Allowance, Span, margin, patience }
+import ./allowance { Allowance, Span, margin }
 import ./messages
 import ./spacing { Spacing }
 import ./vendors { Count, Name, Vendor }
+
+// A run doesn't sit through a longer wait than this. It leaves the work to a later run.
+pub const patience = 5m
 
 // What one run leaves for the next.
 data Usage {
@@ -78,7 +81,7 @@ pub type Pacer {
   pub readonly settle_time: Duration,
   // By this time, the portal has done all that it ever will for our requests so far.
   pub readonly settled_at: MonotonicTime,
-  spacing: Spacing = Spacing.new(),
+  spacing: Spacing = Spacing.new(longest_gap: patience),
 }
   // No request or wait is forgotten.
   claim every method {
@@ -182,10 +185,14 @@ pub fn Pacer.settle(self) {
   sleep_until(@settled_at)
 }
 
-// Waits out the gap that the portal has been seen to want after a request, if any.
-pub fn Pacer.leave_gap(self) { sleep_until(@spacing.ready_at()) }
+// Waits out any gap that the portal has been seen to want after a request, and then for a turn.
+pub fn Pacer.wait_for_gap_and_turn(self) {
+  sleep_until(@spacing.ready_at())
+  _ = @wait_for_turn()
+}
 
-// Returns the time once a request may be sent at once. It counts nothing.
+// Waits until the limit and the portal's waits allow a request, and returns the time. It leaves no
+// gap, and counts nothing.
 pub fn Pacer.wait_for_turn(self) -> MonotonicTime {
   pause = @allowance.paused_until - Clock.monotonic()
   if pause > patience + margin { fail LongWait { until: Clock.now() + pause } }

@@ -56,7 +56,7 @@ pub port Portal {
   // Waits until the next request would be sent at once, and until any gap that the portal wants
   // between requests is over. Use it where the request before would be wasted if this one came
   // early.
-  wait_for_turn() within forever -> ready | trouble(Trouble)
+  wait_for_gap_and_turn() within forever -> ready | trouble(Trouble)
 
   // Finds the claim of each of these serials that has one. It may miss one that the portal spells
   // oddly, but only if it finds another. If the portal returns claims, and none has any of these
@@ -93,8 +93,8 @@ pub fn settle() {
   }
 }
 
-pub fn wait_for_turn() {
-  match Portal.wait_for_turn() {
+pub fn wait_for_gap_and_turn() {
+  match Portal.wait_for_gap_and_turn() {
     :ready => {}
     :trouble(trouble) => fail trouble
     :timed_out | :canceled | :malformed => fail interrupted()

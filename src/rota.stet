@@ -30,8 +30,10 @@ pub fn Rota.resume(self, open: Set<ClaimNumber>) -> Rota {
     return Rota { claims, false_starts: 0 }
   }
 
-  kept = Rota { claims, false_starts: @false_starts }
-  if @false_starts < max_false_starts { kept } else { kept.cut_short_at(1) }
+  if @false_starts < max_false_starts { return Rota { claims, false_starts: @false_starts } }
+
+  // The first claim has held up the others for long enough, so it goes to the back.
+  Rota { claims: rotated(claims, 1), false_starts: 0 }
 }
 
 // Returns what's left for the next run, if this one gets no further than the claim at this place.
@@ -39,10 +41,14 @@ pub fn Rota.cut_short_at(self, at: Size) -> Rota {
   require at <= @claims.size
   claim every number: ClaimNumber { result.claims.has(number) == @claims.has(number) }
 
-  Rota {
-    claims: @claims[at..] + @claims[..at],
-    false_starts: if at == 0 { @false_starts + 1 } else { 0 },
-  }
+  Rota { claims: rotated(@claims, at), false_starts: if at == 0 { @false_starts + 1 } else { 0 } }
+}
+
+// Returns the claims with so many of the first ones moved to the back.
+fn rotated(claims: [ClaimNumber], count: Size) -> List<ClaimNumber> {
+  require count <= claims.size
+
+  claims[count..] + claims[..count]
 }
 
 // The callers of these hold the portal's lock. Losing a rota only changes the next run's order, so

@@ -1,7 +1,9 @@
+import ./pacing { patience }
+
 // Has the portal take each request, or else ask for so many seconds' wait. Each is sent as soon as
 // the gap and the wait allow. Returns the gap after the last.
 fn gap_after(answers: [Int?]) -> Duration {
-  var spacing = Spacing.new(), now = Clock.monotonic()
+  var spacing = Spacing.new(longest_gap: patience), now = Clock.monotonic()
   for answer in answers {
     now = max(now, spacing.ready_at())
     wait = answer.map(seconds => 1s * seconds)

@@ -25,7 +25,7 @@ pub fn Tracker.track_all(self) -> Bool {
   turns = rota.load(@folder, @vendor).resume(Set.of(open.keys()))
 
   // A run that can't send anything yet leaves the rota as it is.
-  if not open.is_empty() { portal.wait_for_turn() }
+  if not open.is_empty() { portal.wait_for_gap_and_turn() }
 
   var is_finished = true
   for at, number in turns.claims {
