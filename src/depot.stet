@@ -10,9 +10,12 @@ import ./warranty { Refusal }
 // A warranty's verdict isn't saved, since it changes with the date and with the vendors file.
 pub type Status =
   | queued
-  | sent(vendor: Name)  // It's in a claim that this vendor's portal may or may not have filed.
+  | in_doubt(vendor: Name)  // It's in a claim that this vendor's portal may or may not have filed.
   | filed(Filing)
   | refused(vendor: Name, reason: Text)
+
+// Saved queues call a part in doubt "sent", and so do the messages that technicians see.
+pub Status is Json { in_doubt as "sent" }
 
 pub data Filing {
   vendor: Name,
@@ -70,7 +73,7 @@ pub type Queue { pub readonly entries: Map<Code, Entry> = Map() }
         :filed(filing) => @entries.get(serial)?.status is some(:filed(now))
           and @entries.get(serial) == Entry { ..entry, status: :filed(now) }
           and now.follows(filing)
-        :sent(_) => @entries.has(serial)
+        :in_doubt(_) => @entries.has(serial)
         :queued | :refused(_, _) => true
       }
     }
@@ -82,7 +85,7 @@ pub type Queue { pub readonly entries: Map<Code, Entry> = Map() }
   // Only `record` takes a part out of doubt.
   claim every method except [record] {
     every serial, entry in old @entries {
-      if entry.status is :sent(_) { @entries.get(serial)?.status == entry.status }
+      if entry.status is :in_doubt(_) { @entries.get(serial)?.status == entry.status }
     }
   }
   // A part gets a claim number only from its portal, or by phone.
@@ -194,7 +197,7 @@ pub fn Queue.remove(edit self, serials: [Code]) {
 
   for serial in serials {
     entry = @entries.get(serial) else fail Problem.not_scanned(serial)
-    if entry.status is :sent(_) | :filed(_) { fail Problem.claimed(serial) }
+    if entry.status is :in_doubt(_) | :filed(_) { fail Problem.claimed(serial) }
   }
 
   unwanted = Set.of(serials)
@@ -202,12 +205,16 @@ pub fn Queue.remove(edit self, serials: [Code]) {
 }
 
 // Returns the serials whose claim this vendor's portal hasn't answered.
-pub fn Queue.unconfirmed(self, vendor: Name) -> List<Code> {
+pub fn Queue.serials_in_doubt(self, vendor: Name) -> List<Code> {
   claim every serial: Code {
-    result.has(serial) == (@entries.get(serial)?.status == :sent(vendor))
+    result.has(serial) == (@entries.get(serial)?.status == :in_doubt(vendor))
   }
 
-  @entries.filter_map((serial, entry) => if entry.status == :sent(vendor) { serial } else { none })
+  @entries.filter_map((serial, entry) => if entry.status == :in_doubt(vendor) {
+    serial
+  } else {
+    none
+  })
 }
 
 // Some parts to search for together, and then to claim. Either all are in doubt, or none is.
@@ -245,7 +252,7 @@ pub fn Queue.next_batch(self, vendor: Vendor, today: Date, set_aside: [Code] = [
       @entries.get(serial) is some(entry)
         and entry.is_pending(vendor, today)
         and not set_aside.has(serial)
-        and batch.is_in_doubt == (entry.status is :sent(_))
+        and batch.is_in_doubt == (entry.status is :in_doubt(_))
     }
   }
 
@@ -315,7 +322,7 @@ fn foremost(candidates: [Candidate]) -> List<Candidate> {
 pub spec fn Entry.is_pending(self, vendor: Vendor, today: Date) -> Bool {
   match @status {
     :queued => vendor.warranty.covers(@part, today)
-    :sent(name) => name == vendor.name
+    :in_doubt(name) => name == vendor.name
     :filed(_) | :refused(_, _) => false
   }
 }
@@ -325,14 +332,14 @@ pub spec fn Entry.is_pending(self, vendor: Vendor, today: Date) -> Bool {
 fn Entry.days_left(self, vendor: Vendor, today: Date) -> Int? {
   claim (result is not none) == @is_pending(vendor, today)
 
-  if not @is_open_to(vendor.name) { return none }
+  if not @is_unfiled_for(vendor.name) { return none }
   match vendor.warranty.check(@part, today) {
     :covered(days_left) => days_left
     :refused(_) => if @status is :queued { none } else { 0 }
   }
 }
 
-// Marks these serials as sent, and returns their parts. It leaves out any that has stopped being
+// Puts these serials in doubt, and returns their parts. It leaves out any that has stopped being
 // ready since it was chosen, because it was removed or its warranty ended.
 pub fn Queue.start_claim(edit self, vendor: Vendor, serials: [Code], today: Date) -> List<Part> {
   claim every part in result {
@@ -343,7 +350,8 @@ pub fn Queue.start_claim(edit self, vendor: Vendor, serials: [Code], today: Date
     (old @entries).get(part.serial) is some(entry)
       and entry.part == part
       and entry.status is :queued
-      and @entries.get(part.serial) == Entry { ..entry, status: :sent(vendor.name), sent_on: today }
+      and @entries.get(part.serial)
+        == Entry { ..entry, status: :in_doubt(vendor.name), sent_on: today }
   }
 
   claim every part in result { result.count(other => other.serial == part.serial) == 1 }
@@ -363,7 +371,7 @@ pub fn Queue.start_claim(edit self, vendor: Vendor, serials: [Code], today: Date
         and entry.part == part
         and entry.status is :queued
         and @entries.get(part.serial)
-          == Entry { ..entry, status: :sent(vendor.name), sent_on: today }
+          == Entry { ..entry, status: :in_doubt(vendor.name), sent_on: today }
     }
 
     invariant every other, entry in old @entries {
@@ -378,7 +386,7 @@ pub fn Queue.start_claim(edit self, vendor: Vendor, serials: [Code], today: Date
 
     edit entry = @entries.get(serial) else continue
     if entry.status is :queued and vendor.warranty.check(entry.part, today) is :covered(_) {
-      entry.status = :sent(vendor.name)
+      entry.status = :in_doubt(vendor.name)
       entry.sent_on = today
       claimed.push(entry.part)
     }
@@ -395,7 +403,7 @@ pub fn Queue.record(edit self, vendor: Name, serial: Code, status: Status) {
   }
 
   claim @entries.get(serial) == match (old @entries).get(serial) {
-    some(entry) if entry.status is :queued or entry.status == :sent(vendor) => Entry {
+    some(entry) if entry.status is :queued or entry.status == :in_doubt(vendor) => Entry {
       ..entry,
       status,
       sent_on: if status is :filed(_) { entry.sent_on } else { none },
@@ -404,7 +412,7 @@ pub fn Queue.record(edit self, vendor: Name, serial: Code, status: Status) {
   }
 
   edit entry = @entries.get(serial) else return
-  if not entry.is_open_to(vendor) { return }
+  if not entry.is_unfiled_for(vendor) { return }
   entry.status = status
 
   // That claim came to nothing, so its day says nothing about one that's found later.
@@ -416,18 +424,19 @@ pub fn Queue.record_failure(edit self, vendor: Name, serials: [Code], reason: St
   claim every serial, entry in old @entries { @entries.get(serial)?.status == entry.status }
   claim every serial, entry in old @entries {
     @entries.get(serial) is some(now)
-      and if serials.has(serial) and (entry.status is :queued or entry.status == :sent(vendor)) {
-        now.has_failed_since(entry, reason, serials.size)
-      } else {
-        now == entry
-      }
+      and if serials.has(serial)
+          and (entry.status is :queued or entry.status == :in_doubt(vendor)) {
+            now.has_failed_since(entry, reason, serials.size)
+          } else {
+            now == entry
+          }
   }
 
   for at, serial in serials {
     invariant every other, entry in old @entries {
       @entries.get(other) is some(now)
         and now.status == entry.status
-        and if serials[..at].has(other) and entry.is_open_to(vendor) {
+        and if serials[..at].has(other) and entry.is_unfiled_for(vendor) {
           now.has_failed_since(entry, reason, serials.size)
         } else {
           now == entry
@@ -435,7 +444,7 @@ pub fn Queue.record_failure(edit self, vendor: Name, serials: [Code], reason: St
     }
 
     edit entry = @entries.get(serial) else continue
-    if entry.is_open_to(vendor) {
+    if entry.is_unfiled_for(vendor) {
       entry.setback = Setback { failures: entry.failures() + 1, reason, batch_size: serials.size }
       entry.outage = none
     }
@@ -462,7 +471,7 @@ pub fn Queue.record_outage(edit self, vendor: Name, serials: [Code], reason: Str
 
   // These parts have the reason, and the others are left alone.
   claim every serial, entry in old @entries {
-    if serials.has(serial) and (entry.status is :queued or entry.status == :sent(vendor)) {
+    if serials.has(serial) and (entry.status is :queued or entry.status == :in_doubt(vendor)) {
       @entries.get(serial)?.outage == FailedRequest { reason, batch_size: serials.size }
     } else {
       @entries.get(serial) == entry
@@ -471,7 +480,7 @@ pub fn Queue.record_outage(edit self, vendor: Name, serials: [Code], reason: Str
 
   for serial in serials {
     edit entry = @entries.get(serial) else continue
-    if entry.is_open_to(vendor) {
+    if entry.is_unfiled_for(vendor) {
       entry.outage = FailedRequest { reason, batch_size: serials.size }
 
       // A lone failure before this one may have been the start of the outage.
@@ -535,7 +544,7 @@ pub fn Queue.enter(
     :filed(_) => fail Problem.already_filed(serial)
 
     // The portal may have filed it, and nobody would search for that claim again.
-    :sent(vendor) => fail Problem.in_doubt(serial, vendor)
+    :in_doubt(vendor) => fail Problem.in_doubt(serial, vendor)
   }
 
   part = entry.part
@@ -624,15 +633,17 @@ fn Entry.is_to_ship_in(self, vendor: Str, claim_number: Str) -> Bool {
   claim result == @awaits_shipping(vendor, claim_number)
 
   :filed(filing) = @status else return false
-  filing.vendor == vendor
-    and filing.closure is none
+  filing.is_open_with(vendor)
     and filing.shipment is none
     and filing.claim_number.is_called(claim_number)
 }
 
+// A filed part is open until it has an outcome.
+fn Filing.is_open_with(self, vendor: Str) -> Bool { @vendor == vendor and @closure is none }
+
 // Two portals may use the same number for different claims.
 fn Filing.is_open_in(self, vendor: Str, claim_number: ClaimNumber) -> Bool {
-  @vendor == vendor and @claim_number == claim_number and @closure is none
+  @is_open_with(vendor) and @claim_number == claim_number
 }
 
 // Closes a part by hand.
@@ -674,7 +685,7 @@ pub fn Queue.open_claims(self, vendor: Name) -> Map<ClaimNumber, List<Code>> {
           and one.awaits_outcome(vendor, number))
     }
 
-    if entry.status is :filed(filing) and filing.vendor == vendor and filing.closure is none {
+    if entry.status is :filed(filing) and filing.is_open_with(vendor) {
       claims.get_or_insert(filing.claim_number, []).push(serial)
     }
   }
@@ -715,6 +726,9 @@ fn Entry.check_claimed_by(self, date: Date) {
   }
 }
 
-fn Entry.is_open_to(self, vendor: Name) -> Bool { @status is :queued or @status == :sent(vendor) }
+// Whether the part is queued, or in doubt with this vendor.
+fn Entry.is_unfiled_for(self, vendor: Name) -> Bool {
+  @status is :queued or @status == :in_doubt(vendor)
+}
 
 fn Entry.failures(self) -> Size { @setback?.failures else 0 }

@@ -22,5 +22,5 @@ test "one vendor's search says nothing about a part that has been sent to anothe
 
   queue.record("acme", "A1", :queued)
   expect queue.start_claim(acme(), ["A1"], today).is_empty()
-  expect queue.unconfirmed("bolt") == ["A1"] and queue.unconfirmed("acme").is_empty()
+  expect queue.serials_in_doubt("bolt") == ["A1"] and queue.serials_in_doubt("acme").is_empty()
 }

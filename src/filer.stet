@@ -37,7 +37,7 @@ fn Filer.clear_up_doubt(self, failed_claims: [List<Code>]) {
   for serials in reverse failed_claims {
     latest = serials.filter(serial => seen.add(serial))
     {
-      while retrying(() => @look_up_unconfirmed(latest)) {}
+      while retrying(() => @look_up_doubts(latest)) {}
     } catch Trouble(trouble) {
       if trouble.kind is not :rejected { fail trouble }
     }
@@ -45,11 +45,12 @@ fn Filer.clear_up_doubt(self, failed_claims: [List<Code>]) {
 }
 
 // Returns false if none of these parts was in doubt.
-fn Filer.look_up_unconfirmed(self, serials: [Code]) -> Bool {
-  unconfirmed = store.load(@folder).unconfirmed(@vendor.name).filter(serial => serials.has(serial))
-  if unconfirmed.is_empty() { return false }
+fn Filer.look_up_doubts(self, serials: [Code]) -> Bool {
+  in_doubt =
+    store.load(@folder).serials_in_doubt(@vendor.name).filter(serial => serials.has(serial))
+  if in_doubt.is_empty() { return false }
 
-  _ = @look_up(Batch { serials: unconfirmed, is_in_doubt: true })
+  _ = @look_up(Batch { serials: in_doubt, is_in_doubt: true })
   true
 }
 
@@ -105,7 +106,7 @@ fn Filer.file_batch(self, batch: Batch, edit failed_claims: List<List<Code>>) {
     after io.lock(_, _, _) returned _ { Filer.today called }
   }
 
-  // The queue marked just these parts as sent, and a save has succeeded since.
+  // The queue put just these parts in doubt, and a save has succeeded since.
   claim before Portal.file(claimed) {
     last depot.Queue.start_claim returned marked and marked == claimed
   }

@@ -75,7 +75,7 @@ fn file_all(parts_per_claim: vendors.Count = 2) {
 fn statuses() -> List<Text> {
   store.load("data").entries.map((_, entry) => match entry.status {
     :queued => "queued"
-    :sent(_) => "sent"
+    :in_doubt(_) => "in doubt"
     :filed(filing) => filing.claim_number.text()
     :refused(_, reason) => reason
   })
@@ -123,7 +123,7 @@ test "while searches fail, a claim that's in doubt stays in doubt" {
   Portal.search.answer_next(:found(Map()))
   for _ in 0..4 { Portal.search.answer_next(:trouble(no_answer)) }
   expect file_all() fails Trouble { .. }
-  expect statuses() == ["sent"] and Portal.file.calls.size == 1
+  expect statuses() == ["in doubt"] and Portal.file.calls.size == 1
 
   file_all()
   expect statuses() == ["RMA-1"]
@@ -192,7 +192,7 @@ test "nothing is sent if a wait doesn't run to its end" {
   expect file_all() fails Trouble { .. }
   Portal.settle.answer_next(each(:trouble(stop), :canceled))
   expect file_all() fails Trouble { .. }
-  expect statuses() == ["sent"] and Portal.file.calls.size == 1
+  expect statuses() == ["in doubt"] and Portal.file.calls.size == 1
 }
 
 // ## Parts that a portal fails on
@@ -289,7 +289,7 @@ test "whichever parts can't be searched for, a run leaves those that break the p
       :breaks_portal => Portal.faults[serial] = :perhaps_filed(status_500)
       :gets_stuck => Portal.search_faults[serial] = status_400
       :stuck(is_passing) => {
-        store.change("data", (edit queue) => queue.record("acme", serial, :sent("acme")))
+        store.change("data", (edit queue) => queue.record("acme", serial, :in_doubt("acme")))
         Portal.claims[serial] = "OLD"
         Portal.search_faults[serial] = if is_passing { status_500 } else { status_400 }
       }
@@ -352,7 +352,7 @@ test "parts that are searched for one by one settle once, and only failures in a
   scan(drives)
   store.change(
     "data",
-    (edit queue) => for part in drives { queue.record("acme", part.serial, :sent("acme")) },
+    (edit queue) => for part in drives { queue.record("acme", part.serial, :in_doubt("acme")) },
   )
   for n in 0..6 {
     Portal.search.answer_next(:respelled("ANY"))

@@ -28,11 +28,11 @@ fn standing(entry: Entry, all_vendors: [Vendor], today: Date) -> (Group, Text) {
         :refused(reason) => (:refused, reason.text())
       }
     }
-    :sent(name) if all_vendors.any(vendor => vendor.name == name) => {
+    :in_doubt(name) if all_vendors.any(vendor => vendor.name == name) => {
       failure = entry.latest_failure() else return (:waiting, "sent to {name}, but not confirmed")
       (:waiting, "sent to {name}, but not confirmed; {describe(failure)}")
     }
-    :sent(name) => (:waiting, "sent to {name}, which has to be put back in the vendors file")
+    :in_doubt(name) => (:waiting, "sent to {name}, which has to be put back in the vendors file")
     :filed(filing) => (:filed, "{filing.vendor} claim {filing.claim_number}, {filing.recorded}")
     :refused(vendor, reason) => (:refused, "{vendor} refused it: {reason}")
   }
@@ -42,7 +42,7 @@ fn standing(entry: Entry, all_vendors: [Vendor], today: Date) -> (Group, Text) {
 spec fn group_of(entry: Entry, all_vendors: [Vendor], today: Date) -> Group {
   match entry.status {
     :filed(_) => :filed
-    :sent(_) => :waiting
+    :in_doubt(_) => :waiting
     :refused(_, _) => :refused
     :queued => if vendors.vendor_of(all_vendors, entry.part) is some(vendor)
         and entry.is_pending(vendor, today) {
@@ -65,7 +65,7 @@ spec fn gives_reason(note: Str, entry: Entry, all_vendors: [Vendor], today: Date
   match entry.status {
     :filed(filing) => note.contains(Str(filing.claim_number))
     :refused(_, reason) => note.ends_with(reason)
-    :sent(name) => has_setback or not all_vendors.any(vendor => vendor.name == name)
+    :in_doubt(name) => has_setback or not all_vendors.any(vendor => vendor.name == name)
     :queued => match vendors.vendor_of(all_vendors, entry.part)?.warranty.check(entry.part, today) {
       some(:covered(_)) => has_setback
       some(:refused(reason)) => note == reason.text()

@@ -23,7 +23,7 @@ test "every part is listed once, in its own group, whatever the portal wrote" (
     queue.add(drive(serial, case.purchased))
     status: Status = match case {
       :covered | :held_up | :expired | :future => :queued
-      :in_doubt => :sent("acme")
+      :in_doubt => :in_doubt("acme")
       :filed =>
         :filed(Filing { vendor: "acme", claim_number: number_of("RMA\n{reason}"), recorded: today })
       :turned_down => :refused("acme", "no\n\n{reason}")
