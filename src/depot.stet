@@ -28,15 +28,23 @@ pub data Filing {
 pub data Shipment { date: Date, tracking: Code }
 pub data Closure { date: Date, outcome: Outcome }
 
-// The failed requests that count against a part. A portal doesn't say which part it failed on, if
-// any.
-pub data Setback {
-  failures: Size,
-  reason: Text,      // why the latest one failed
+pub data FailedRequest {
+  reason: Text,
   batch_size: Size,  // how many parts were in it
 }
 
-pub data FailedRequest { reason: Text, batch_size: Size }
+// How many failed requests count against a part, and the latest of them. A portal doesn't say which
+// part it failed on, if any. That request's fields are spelled out because they're saved so, and
+// only the two methods below convert it.
+pub data Setback { failures: Size, reason: Text, batch_size: Size }
+
+fn Setback.new(failures: Size, take latest: FailedRequest) -> Setback {
+  Setback { failures, reason: latest.reason, batch_size: latest.batch_size }
+}
+
+fn Setback.latest(self) -> FailedRequest {
+  FailedRequest { reason: @reason, batch_size: @batch_size }
+}
 
 pub data Entry {
   part: Part,
@@ -57,11 +65,7 @@ fn Entry.outcome(self) -> Outcome? {
   filing.closure?.outcome
 }
 
-pub fn Entry.latest_failure(self) -> FailedRequest? {
-  if @outage is some(request) { return request }
-  setback = try @setback
-  FailedRequest { reason: setback.reason, batch_size: setback.batch_size }
-}
+pub fn Entry.latest_failure(self) -> FailedRequest? { @outage else @setback?.latest() }
 
 pub type Queue { pub readonly entries: Map<Code, Entry> = Map() }
   // A serial has one entry, and so it has at most one claim.
@@ -445,7 +449,8 @@ pub fn Queue.record_failure(edit self, vendor: Name, serials: [Code], reason: St
 
     edit entry = @entries.get(serial) else continue
     if entry.is_unfiled_for(vendor) {
-      entry.setback = Setback { failures: entry.failures() + 1, reason, batch_size: serials.size }
+      entry.setback =
+        Setback.new(entry.failures() + 1, FailedRequest { reason, batch_size: serials.size })
       entry.outage = none
     }
   }
