@@ -1,4 +1,6 @@
 // The depot's queue: every part that has been scanned, and how far its claim has got.
+part depot/batches, depot/failures, depot/problems
+
 import json { Json }
 import time { Date }
 import ./outcomes { Outcome }
@@ -28,24 +30,6 @@ pub data Filing {
 pub data Shipment { date: Date, tracking: Code }
 pub data Closure { date: Date, outcome: Outcome }
 
-pub data FailedRequest {
-  reason: Text,
-  batch_size: Size,  // how many parts were in it
-}
-
-// How many failed requests count against a part, and the latest of them. A portal doesn't say which
-// part it failed on, if any. That request's fields are spelled out because they're saved so, and
-// only the two methods below convert it.
-pub data Setback { failures: Size, reason: Text, batch_size: Size }
-
-fn Setback.new(failures: Size, take latest: FailedRequest) -> Setback {
-  Setback { failures, reason: latest.reason, batch_size: latest.batch_size }
-}
-
-fn Setback.latest(self) -> FailedRequest {
-  FailedRequest { reason: @reason, batch_size: @batch_size }
-}
-
 pub data Entry {
   part: Part,
   status: Status,
@@ -64,8 +48,6 @@ fn Entry.outcome(self) -> Outcome? {
   :filed(filing) = @status else return none
   filing.closure?.outcome
 }
-
-pub fn Entry.latest_failure(self) -> FailedRequest? { @outage else @setback?.latest() }
 
 pub type Queue { pub readonly entries: Map<Code, Entry> = Map() }
   // A serial has one entry, and so it has at most one claim.
@@ -120,48 +102,6 @@ spec fn Filing.follows(self, earlier: Filing) -> Bool {
 pub Queue is Json { is_saved = true }
 
 pub fn Queue.new() -> Queue { Queue {} }
-
-pub type Problem =
-  | already_scanned(Code)
-  | replaces_older(serial: Code, purchased: Date)
-  | not_scanned(Code)
-  | claimed(Code)
-  | nothing_to_ship(vendor: Text, claim_number: Text)
-  | not_filed(Code)
-  | already_closed(Code)
-  | before_claim(serial: Code, claim_date: Date)
-  | already_filed(Code)
-  | in_doubt(serial: Code, vendor: Name)
-  | not_covered(part: Part, date: Date, refusal: Refusal)
-
-pub Problem is Shown {
-  fn text(self) -> Text {
-    match self {
-      :already_scanned(serial) => "{serial} has already been scanned"
-      :replaces_older(serial, purchased) =>
-        "{serial} is a replacement, so its warranty runs from {purchased}"
-      :not_scanned(serial) => "{serial} isn't in the queue"
-      :claimed(serial) => "{serial} has been sent to its vendor, so it has to stay in the queue"
-      :nothing_to_ship(vendor, number) => "{vendor} claim {number} has no parts to ship"
-      :not_filed(serial) => "{serial} hasn't been filed"
-      :already_closed(serial) => "{serial} has already been closed"
-      :before_claim(serial, claim_date) => "{serial} wasn't claimed until {claim_date}"
-      :already_filed(serial) => "{serial} already has a claim number"
-      :in_doubt(serial, vendor) =>
-        "{serial} was sent to {vendor} and may already have a claim, so run `file` to find out"
-      :not_covered(part, date, refusal) => {
-        // A refusal's own words take its date for today.
-        why = match refusal {
-          :not_yet_bought => "it wasn't bought until {part.purchased}"
-          :expired(days) => "the warranty had ended {days.with_noun("day", "days")} earlier"
-          :unlisted_part | :excluded_failure => refusal.text()
-        }
-
-        "{part.serial} wasn't covered on {date}: {why}"
-      }
-    }
-  }
-}
 
 pub fn Queue.add(edit self, part: Part) {
   // A replacement can't have a later purchase date than any part that it replaced.
@@ -219,128 +159,6 @@ pub fn Queue.serials_in_doubt(self, vendor: Name) -> List<Code> {
   } else {
     none
   })
-}
-
-// Some parts to search for together, and then to claim. Either all are in doubt, or none is.
-pub data Batch { serials: List<Code>, is_in_doubt: Bool }
-
-// Only parts of the same rank share a batch, and the lowest rank goes first.
-data Rank { strikes: Int, is_queued: Bool, batch_limit: Count }
-Rank is Ordered
-
-// A portal may fail on every request that has one certain part. So parts that keep failing go
-// behind the others, in batches half as large each time, until that one is left by itself.
-fn Entry.rank(self, vendor: Vendor) -> Rank {
-  is_queued = @status is :queued
-
-  // One failure is most likely chance, and isn't held against them.
-  if @setback is some(setback) and setback.failures > 1 {
-    half = setback.batch_size.ceil_div(2).clamp(1, vendor.parts_per_claim)
-    return Rank { strikes: setback.failures - 1, is_queued, batch_limit: half }
-  }
-
-  Rank { strikes: 0, is_queued, batch_limit: vendor.parts_per_claim }
-}
-
-data Candidate { serial: Code, rank: Rank, days_left: Int }
-
-// Returns this vendor's next batch. Within a rank, the warranties that end soonest go first.
-pub fn Queue.next_batch(self, vendor: Vendor, today: Date, set_aside: [Code] = []) -> Batch? {
-  // No part that has work to be done is overlooked.
-  claim (result is none) == every serial, entry in @entries {
-    set_aside.has(serial) or not entry.is_pending(vendor, today)
-  }
-
-  claim if result is some(batch) {
-    1 <= batch.serials.size <= vendor.parts_per_claim and every serial in batch.serials {
-      @entries.get(serial) is some(entry)
-        and entry.is_pending(vendor, today)
-        and not set_aside.has(serial)
-        and batch.is_in_doubt == (entry.status is :in_doubt(_))
-    }
-  }
-
-  // A part that keeps failing holds up none that has failed less, and its batches keep shrinking.
-  claim if result is some(batch) {
-    every serial in batch.serials {
-      if @entries.get(serial)?.setback is some(setback) and setback.failures > 1 {
-        batch.serials.size <= max((setback.batch_size + 1) / 2, 1)
-          and every other, entry in @entries {
-            if entry.is_pending(vendor, today) and not set_aside.has(other) {
-              entry.setback is some(its_own) and its_own.failures >= setback.failures
-            }
-          }
-      }
-    }
-  }
-
-  chosen = foremost(@candidates(vendor, today, set_aside))
-  rank = (try chosen.first()).rank
-  Batch { serials: chosen.map(candidate => candidate.serial), is_in_doubt: not rank.is_queued }
-}
-
-fn Queue.candidates(self, vendor: Vendor, today: Date, set_aside: [Code]) -> List<Candidate> {
-  claim every candidate in result {
-    @entries.get(candidate.serial) is some(entry)
-      and entry.is_pending(vendor, today)
-      and not set_aside.has(candidate.serial)
-      and candidate.rank == entry.rank(vendor)
-  }
-
-  claim every serial, entry in @entries {
-    if entry.is_pending(vendor, today) and not set_aside.has(serial) {
-      any candidate in result { candidate.serial == serial }
-    }
-  }
-
-  var candidates = List<Candidate>()
-  for serial, entry in @entries {
-    if entry.days_left(vendor, today) is some(days_left) and not set_aside.has(serial) {
-      candidates.push(Candidate { serial, rank: entry.rank(vendor), days_left })
-    }
-  }
-
-  candidates
-}
-
-// Returns as many of the lowest rank as fit in a batch.
-fn foremost(candidates: [Candidate]) -> List<Candidate> {
-  claim result.is_empty() == candidates.is_empty()
-  claim every chosen in result {
-    candidates.has(chosen)
-      and chosen.rank == result[0].rank
-      and result.size <= chosen.rank.batch_limit
-  }
-
-  claim every chosen in result {
-    every other in candidates { chosen.rank.strikes <= other.rank.strikes }
-  }
-
-  lowest = candidates.min_by(candidate => candidate.rank) else return []
-  var peers = candidates.filter(candidate => candidate.rank == lowest.rank)
-  peers.sort_by_int(candidate => candidate.days_left)
-  copy peers.first_items(lowest.rank.batch_limit)
-}
-
-// Whether a part is waiting to be filed with this vendor, or to be searched for at its portal.
-pub spec fn Entry.is_pending(self, vendor: Vendor, today: Date) -> Bool {
-  match @status {
-    :queued => vendor.warranty.covers(@part, today)
-    :in_doubt(name) => name == vendor.name
-    :filed(_) | :refused(_, _) => false
-  }
-}
-
-// Returns none unless there's something to ask of this vendor's portal. A part that's in doubt has
-// to be searched for even if its warranty has ended.
-fn Entry.days_left(self, vendor: Vendor, today: Date) -> Int? {
-  claim (result is not none) == @is_pending(vendor, today)
-
-  if not @is_unfiled_for(vendor.name) { return none }
-  match vendor.warranty.check(@part, today) {
-    :covered(days_left) => days_left
-    :refused(_) => if @status is :queued { none } else { 0 }
-  }
 }
 
 // Puts these serials in doubt, and returns their parts. It leaves out any that has stopped being
@@ -421,85 +239,6 @@ pub fn Queue.record(edit self, vendor: Name, serial: Code, status: Status) {
 
   // That claim came to nothing, so its day says nothing about one that's found later.
   if status is not :filed(_) { entry.sent_on = none }
-}
-
-// Records that a request about these serials failed, and counts that against them.
-pub fn Queue.record_failure(edit self, vendor: Name, serials: [Code], reason: Str) {
-  claim every serial, entry in old @entries { @entries.get(serial)?.status == entry.status }
-  claim every serial, entry in old @entries {
-    @entries.get(serial) is some(now)
-      and if serials.has(serial)
-          and (entry.status is :queued or entry.status == :in_doubt(vendor)) {
-            now.has_failed_since(entry, reason, serials.size)
-          } else {
-            now == entry
-          }
-  }
-
-  for at, serial in serials {
-    invariant every other, entry in old @entries {
-      @entries.get(other) is some(now)
-        and now.status == entry.status
-        and if serials[..at].has(other) and entry.is_unfiled_for(vendor) {
-          now.has_failed_since(entry, reason, serials.size)
-        } else {
-          now == entry
-        }
-    }
-
-    edit entry = @entries.get(serial) else continue
-    if entry.is_unfiled_for(vendor) {
-      entry.setback =
-        Setback.new(entry.failures() + 1, FailedRequest { reason, batch_size: serials.size })
-      entry.outage = none
-    }
-  }
-}
-
-spec fn Entry.has_failed_since(self, earlier: Entry, reason: Str, batch_size: Int) -> Bool {
-  @setback is some(setback)
-    and setback.reason == reason
-    and setback.batch_size == batch_size
-    and setback.failures > (earlier.setback?.failures else 0)
-    and @outage is none
-}
-
-// Records that a request about these serials failed while the portal was down.
-pub fn Queue.record_outage(edit self, vendor: Name, serials: [Code], reason: Str) {
-  // No part's place in the order or size of batch changes.
-  claim every serial, entry in old @entries {
-    @entries.get(serial) is some(now)
-      and now.status == entry.status
-      and now.failures() <= entry.failures()
-      and every any_vendor: Vendor { now.rank(any_vendor) == entry.rank(any_vendor) }
-  }
-
-  // These parts have the reason, and the others are left alone.
-  claim every serial, entry in old @entries {
-    if serials.has(serial) and (entry.status is :queued or entry.status == :in_doubt(vendor)) {
-      @entries.get(serial)?.outage == FailedRequest { reason, batch_size: serials.size }
-    } else {
-      @entries.get(serial) == entry
-    }
-  }
-
-  for serial in serials {
-    edit entry = @entries.get(serial) else continue
-    if entry.is_unfiled_for(vendor) {
-      entry.outage = FailedRequest { reason, batch_size: serials.size }
-
-      // A lone failure before this one may have been the start of the outage.
-      if entry.failures() == 1 { entry.setback = none }
-    }
-  }
-}
-
-pub fn Queue.has_any_failed(self, serials: [Code]) -> Bool {
-  claim result or every serial in serials {
-    @entries.get(serial)?.setback is none and @entries.get(serial)?.outage is none
-  }
-
-  serials.any(serial => @entries.get(serial) is some(entry) and entry.latest_failure() is not none)
 }
 
 // Files a part under a number that we were given by phone, and returns its vendor.
@@ -735,5 +474,3 @@ fn Entry.check_claimed_by(self, date: Date) {
 fn Entry.is_unfiled_for(self, vendor: Name) -> Bool {
   @status is :queued or @status == :in_doubt(vendor)
 }
-
-fn Entry.failures(self) -> Size { @setback?.failures else 0 }
