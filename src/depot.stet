@@ -1,5 +1,6 @@
-// The depot's queue: every part that has been scanned, and how far its claim has got.
-part depot/batches, depot/failures, depot/problems
+// The depot's queue: every part that has been scanned, and how far its claim has got. This file has
+// what's saved, the rules that every change keeps, and adding and removing parts.
+part depot/batches, depot/closing, depot/failures, depot/filing, depot/problems, depot/shipping
 
 import json { Json }
 import time { Date }
@@ -42,6 +43,16 @@ pub data Entry {
 pub fn Entry.claim_date(self) -> Date? {
   :filed(filing) = @status else return none
   @sent_on else filing.recorded
+}
+
+fn Entry.check_claimed_by(self, date: Date) {
+  if @claim_date() is some(claim_date) and date < claim_date {
+    fail Problem.before_claim(@part.serial, claim_date)
+  }
+}
+
+spec fn Entry.was_claimed_by(self, date: Date) -> Bool {
+  @status is :filed(filing) and (@sent_on else filing.recorded) <= date
 }
 
 fn Entry.outcome(self) -> Outcome? {
@@ -146,331 +157,4 @@ pub fn Queue.remove(edit self, serials: [Code]) {
 
   unwanted = Set.of(serials)
   @entries.retain((serial, _) => not unwanted.has(serial))
-}
-
-// Returns the serials whose claim this vendor's portal hasn't answered.
-pub fn Queue.serials_in_doubt(self, vendor: Name) -> List<Code> {
-  claim every serial: Code {
-    result.has(serial) == (@entries.get(serial)?.status == :in_doubt(vendor))
-  }
-
-  @entries.filter_map((serial, entry) => if entry.status == :in_doubt(vendor) {
-    serial
-  } else {
-    none
-  })
-}
-
-// Puts these serials in doubt, and returns their parts. It leaves out any that has stopped being
-// ready since it was chosen, because it was removed or its warranty ended.
-pub fn Queue.start_claim(edit self, vendor: Vendor, serials: [Code], today: Date) -> List<Part> {
-  claim every part in result {
-    serials.has(part.serial) and vendor.warranty.covers(part, today)
-  }
-
-  claim every part in result {
-    (old @entries).get(part.serial) is some(entry)
-      and entry.part == part
-      and entry.status is :queued
-      and @entries.get(part.serial)
-        == Entry { ..entry, status: :in_doubt(vendor.name), sent_on: today }
-  }
-
-  claim every part in result { result.count(other => other.serial == part.serial) == 1 }
-
-  claim every serial in serials {
-    if (old @entries).get(serial) is some(entry)
-        and entry.status is :queued
-        and vendor.warranty.covers(entry.part, today) {
-      result.has(entry.part)
-    }
-  }
-
-  var claimed = List<Part>()
-  for at, serial in serials {
-    invariant every part in claimed {
-      (old @entries).get(part.serial) is some(entry)
-        and entry.part == part
-        and entry.status is :queued
-        and @entries.get(part.serial)
-          == Entry { ..entry, status: :in_doubt(vendor.name), sent_on: today }
-    }
-
-    invariant every other, entry in old @entries {
-      @entries.get(other) == entry or claimed.has(entry.part)
-    }
-
-    invariant every done in serials[..at] {
-      if @entries.get(done) is some(entry) and entry.status is :queued {
-        not vendor.warranty.covers(entry.part, today)
-      }
-    }
-
-    edit entry = @entries.get(serial) else continue
-    if entry.status is :queued and vendor.warranty.check(entry.part, today) is :covered(_) {
-      entry.status = :in_doubt(vendor.name)
-      entry.sent_on = today
-      claimed.push(entry.part)
-    }
-  }
-
-  claimed
-}
-
-// Records what this vendor's portal said of a serial. A part that was only queued may have been
-// removed since we asked, or scanned again and sent to another vendor, and is then left alone.
-pub fn Queue.record(edit self, vendor: Name, serial: Code, status: Status) {
-  claim every other: Code {
-    other == serial or @entries.get(other) == (old @entries).get(other)
-  }
-
-  claim @entries.get(serial) == match (old @entries).get(serial) {
-    some(entry) if entry.status is :queued or entry.status == :in_doubt(vendor) => Entry {
-      ..entry,
-      status,
-      sent_on: if status is :filed(_) { entry.sent_on } else { none },
-    }
-    else => (old @entries).get(serial)
-  }
-
-  edit entry = @entries.get(serial) else return
-  if not entry.is_unfiled_for(vendor) { return }
-  entry.status = status
-
-  // That claim came to nothing, so its day says nothing about one that's found later.
-  if status is not :filed(_) { entry.sent_on = none }
-}
-
-// Files a part under a number that we were given by phone, and returns its vendor.
-pub fn Queue.enter(
-  edit self,
-  all_vendors: [Vendor],
-  serial: Code,
-  claim_number: ClaimNumber,
-  called_on: Date,
-  today: Date,
-) -> Name {
-  // It takes a part that has no claim and isn't in doubt, and that was covered on that day.
-  claim succeeds
-    == ((old @entries).get(serial) is some(entry)
-      and entry.status is :queued | :refused(_, _)
-      and vendors.vendor_of(all_vendors, entry.part) is some(vendor)
-      and vendor.warranty.covers(entry.part, called_on))
-
-  // The part is then waiting to ship, with no trace of a refusal or a failure.
-  claim if succeeds {
-    (old @entries).get(serial) is some(entry)
-      and @entries.get(serial) == Entry {
-        part: entry.part,
-        status: :filed(Filing { vendor: result, claim_number, recorded: today }),
-        sent_on: called_on,
-      }
-  }
-
-  // The vendor that it's filed with covered it on its claim date.
-  claim if succeeds {
-    @entries.get(serial) is some(entry)
-      and entry.status is :filed(filing)
-      and entry.claim_date() is some(claim_date)
-      and any vendor in all_vendors {
-        vendor.name == filing.vendor and vendor.warranty.covers(entry.part, claim_date)
-      }
-  }
-
-  // No other part changes, and nor does this one if it's turned away.
-  claim every other: Code {
-    (succeeds and other == serial) or @entries.get(other) == (old @entries).get(other)
-  }
-
-  edit entry = @entries.get(serial) else fail Problem.not_scanned(serial)
-  match entry.status {
-    :queued | :refused(_, _) => {}
-    :filed(_) => fail Problem.already_filed(serial)
-
-    // The portal may have filed it, and nobody would search for that claim again.
-    :in_doubt(vendor) => fail Problem.in_doubt(serial, vendor)
-  }
-
-  part = entry.part
-  vendor = vendors.vendor_of(all_vendors, part)
-    else fail Problem.not_covered(part, called_on, :unlisted_part)
-  if vendor.warranty.check(part, called_on) is :refused(refusal) {
-    fail Problem.not_covered(part, called_on, refusal)
-  }
-
-  filing = Filing { vendor: vendor.name, claim_number, recorded: today }
-  entry = Entry { part, status: :filed(filing), sent_on: called_on }
-  filing.vendor
-}
-
-// Marks all of this claim's parts that are still to ship, or else none, and returns them.
-pub fn Queue.ship(edit self, vendor: Str, claim_number: Str, shipment: Shipment) -> List<Part> {
-  // It takes a part to ship, and a date that's before none of their claim dates.
-  claim succeeds
-    == ((any _, entry in old @entries { entry.awaits_shipping(vendor, claim_number) })
-      and every _, entry in old @entries {
-        if entry.awaits_shipping(vendor, claim_number) { entry.was_claimed_by(shipment.date) }
-      })
-
-  claim every serial, entry in old @entries {
-    @entries.get(serial) == match entry.status {
-      :filed(filing) if succeeds and entry.awaits_shipping(vendor, claim_number) => Entry {
-        ..entry,
-        status: :filed(Filing { ..filing, shipment }),
-      }
-      else => entry
-    }
-  }
-
-  claim if succeeds {
-    every part: Part {
-      result.has(part)
-        == ((old @entries).get(part.serial) is some(entry)
-          and entry.part == part
-          and entry.awaits_shipping(vendor, claim_number))
-    }
-  }
-
-  var shipped = List<Part>()
-  for _, entry in @entries {
-    invariant every part in shipped {
-      @entries.get(part.serial) is some(its_own)
-        and its_own.part == part
-        and its_own.awaits_shipping(vendor, claim_number)
-    }
-
-    if entry.is_to_ship_in(vendor, claim_number) {
-      entry.check_claimed_by(shipment.date)
-      shipped.push(entry.part)
-    }
-  }
-
-  if shipped.is_empty() { fail Problem.nothing_to_ship(vendor, claim_number) }
-  for _, edit entry in @entries {
-    if entry.is_to_ship_in(vendor, claim_number) and edit entry.status is :filed(filing) {
-      filing.shipment = shipment
-    }
-  }
-
-  shipped
-}
-
-// Whether the part is in this claim, and has no outcome.
-pub spec fn Entry.awaits_outcome(self, vendor: Str, claim_number: ClaimNumber) -> Bool {
-  @status is :filed(filing)
-    and filing.vendor == vendor
-    and filing.claim_number == claim_number
-    and filing.closure is none
-}
-
-spec fn Entry.awaits_shipping(self, vendor: Str, claim_number: Str) -> Bool {
-  @status is :filed(Filing { shipment: none, claim_number: number, .. })
-    and @awaits_outcome(vendor, number)
-    and number.is_called(claim_number)
-}
-
-spec fn Entry.was_claimed_by(self, date: Date) -> Bool {
-  @status is :filed(filing) and (@sent_on else filing.recorded) <= date
-}
-
-fn Entry.is_to_ship_in(self, vendor: Str, claim_number: Str) -> Bool {
-  claim result == @awaits_shipping(vendor, claim_number)
-
-  :filed(filing) = @status else return false
-  filing.is_open_with(vendor)
-    and filing.shipment is none
-    and filing.claim_number.is_called(claim_number)
-}
-
-// A filed part is open until it has an outcome.
-fn Filing.is_open_with(self, vendor: Str) -> Bool { @vendor == vendor and @closure is none }
-
-// Two portals may use the same number for different claims.
-fn Filing.is_open_in(self, vendor: Str, claim_number: ClaimNumber) -> Bool {
-  @is_open_with(vendor) and @claim_number == claim_number
-}
-
-// Closes a part by hand.
-pub fn Queue.close(edit self, serial: Code, closure: Closure) {
-  claim succeeds
-    == ((old @entries).get(serial) is some(entry)
-      and entry.status is :filed(Filing { closure: none, .. })
-      and entry.was_claimed_by(closure.date))
-  claim every other, entry in old @entries {
-    @entries.get(other)
-      == if succeeds and other == serial { entry.closed_by(closure) } else { entry }
-  }
-
-  edit entry = @entries.get(serial) else fail Problem.not_scanned(serial)
-  :filed(filing) = entry.status else fail Problem.not_filed(serial)
-  if filing.closure is not none { fail Problem.already_closed(serial) }
-  entry.check_claimed_by(closure.date)
-  entry.status = :filed(Filing { ..filing, closure })
-}
-
-spec fn Entry.closed_by(self, closure: Closure) -> Entry? {
-  :filed(filing) = @status else return none
-  Entry { ..self, status: :filed(Filing { ..filing, closure }) }
-}
-
-// Returns the open parts of each of this vendor's claims that has any.
-pub fn Queue.open_claims(self, vendor: Name) -> Map<ClaimNumber, List<Code>> {
-  claim every number: ClaimNumber, serial: Code {
-    (result.get(number) is some(serials) and serials.has(serial))
-      == (@entries.get(serial) is some(entry) and entry.awaits_outcome(vendor, number))
-  }
-
-  var claims = Map<ClaimNumber, List<Code>>()
-  for serial, entry in @entries {
-    invariant every number: ClaimNumber, done: Code {
-      (claims.get(number) is some(serials) and serials.has(done))
-        == (not _rest.has(done)
-          and @entries.get(done) is some(one)
-          and one.awaits_outcome(vendor, number))
-    }
-
-    if entry.status is :filed(filing) and filing.is_open_with(vendor) {
-      claims.get_or_insert(filing.claim_number, []).push(serial)
-    }
-  }
-
-  claims
-}
-
-pub fn Queue.is_open_in(self, vendor: Name, claim_number: ClaimNumber, serial: Code) -> Bool {
-  @entries.get(serial)?.status is some(:filed(filing)) and filing.is_open_in(vendor, claim_number)
-}
-
-// Records what this vendor's portal said of a part of this claim. Any other part is left alone.
-pub fn Queue.record_outcome(
-  edit self,
-  vendor: Name,
-  claim_number: ClaimNumber,
-  serial: Code,
-  closure: Closure,
-) {
-  claim every other, entry in old @entries {
-    @entries.get(other)
-      == if other == serial and entry.awaits_outcome(vendor, claim_number) {
-        entry.closed_by(closure)
-      } else {
-        entry
-      }
-  }
-
-  edit entry = @entries.get(serial) else return
-  if edit entry.status is :filed(filing) and filing.is_open_in(vendor, claim_number) {
-    filing.closure = closure
-  }
-}
-
-fn Entry.check_claimed_by(self, date: Date) {
-  if @claim_date() is some(claim_date) and date < claim_date {
-    fail Problem.before_claim(@part.serial, claim_date)
-  }
-}
-
-// Whether the part is queued, or in doubt with this vendor.
-fn Entry.is_unfiled_for(self, vendor: Name) -> Bool {
-  @status is :queued or @status == :in_doubt(vendor)
 }
