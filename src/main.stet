@@ -203,86 +203,61 @@ fn load_vendors() -> List<Vendor> {
   all_vendors
 }
 
-// Fails if the queue can't be read before the work or after it. To the work itself, that's only
-// trouble with one vendor, so that it doesn't cut off a request to another.
-fn with_sound_queue(folder: Path, work: fn() -> List<Bool>) -> List<Bool> {
-  _ = store.load(folder)
-  finished = work()
-  _ = store.load(folder)
-  finished
-}
+// The commands that go through the queue with each vendor's portal.
+type Job = file | track
 
-fn file_claims(folder: Path, time_zone: Zone) -> u8 {
+fn run_job(job: Job, folder: Path, time_zone: Zone) -> u8 {
   // The code is 3 just if some vendor isn't finished.
   claim if succeeds {
     last load_vendors returned all_vendors
-      and last file_with_each returned finished
+      and last run_with_each(job, _, _, _) returned finished
       and finished.size == all_vendors.size
       and result == if finished.all(is_finished => is_finished) { 0 } else { 3 }
   }
 
   // It's neither unless the queue could still be read once the portals were done with.
   claim if succeeds {
-    after file_with_each(_, _, _) returned _ { store.load(folder) returned _ }
+    after run_with_each(_, _, _, _) returned _ { store.load(folder) returned _ }
   }
 
   all_vendors = load_vendors()
-  finished = with_sound_queue(folder, () => file_with_each(folder, all_vendors, time_zone))
+
+  // A damaged queue has to give 2. But `run_with` catches every failure, so that it never cuts off
+  // a request to another vendor, and the damage would pass for an outage. So the queue is also read
+  // here, where a failure ends the command: before the job, and in case it's damaged meanwhile,
+  // after.
+  _ = store.load(folder)
+  finished = run_with_each(job, folder, all_vendors, time_zone)
+  _ = store.load(folder)
+
   if finished.has(false) { 3 } else { 0 }
 }
 
 // The vendors are served side by side, and trouble with one doesn't stop the others.
-fn file_with_each(folder: Path, all_vendors: [Vendor], time_zone: Zone) -> List<Bool> {
-  tasks.map(all_vendors, vendor => file_with(folder, vendor, time_zone))
+fn run_with_each(job: Job, folder: Path, all_vendors: [Vendor], time_zone: Zone) -> List<Bool> {
+  tasks.map(all_vendors, vendor => run_with(job, folder, vendor, time_zone))
 }
 
-// Returns whether the work with this vendor is finished.
-fn file_with(folder: Path, vendor: Vendor, time_zone: Zone) -> Bool {
-  claim result == any Filer.file_all(filer) returned _ { identical(filer.vendor, vendor) }
-
-  {
-    with Portal = HttpPortal.open(folder, vendor) { Filer { folder, vendor, time_zone }.file_all() }
-  } catch e {
-    complain("{vendor.name} isn't finished: {e}")
-    return false
+// Returns whether the job is finished with this vendor.
+fn run_with(job: Job, folder: Path, vendor: Vendor, time_zone: Zone) -> Bool {
+  claim result == match job {
+    :file => any Filer.file_all(filer) returned _ { identical(filer.vendor, vendor) }
+    :track => any Tracker.track_all(tracker) returned true { tracker.vendor == vendor.name }
   }
-
-  true
-}
-
-fn track_claims(folder: Path, time_zone: Zone) -> u8 {
-  // The code is 3 just if some vendor isn't finished.
-  claim if succeeds {
-    last load_vendors returned all_vendors
-      and last track_with_each returned finished
-      and finished.size == all_vendors.size
-      and result == if finished.all(is_finished => is_finished) { 0 } else { 3 }
-  }
-
-  // It's neither unless the queue could still be read once the portals were done with.
-  claim if succeeds {
-    after track_with_each(_, _, _) returned _ { store.load(folder) returned _ }
-  }
-
-  all_vendors = load_vendors()
-  finished = with_sound_queue(folder, () => track_with_each(folder, all_vendors, time_zone))
-  if finished.has(false) { 3 } else { 0 }
-}
-
-fn track_with_each(folder: Path, all_vendors: [Vendor], time_zone: Zone) -> List<Bool> {
-  tasks.map(all_vendors, vendor => track_with(folder, vendor, time_zone))
-}
-
-// Returns whether this vendor's portal gave a clear answer for every open part.
-fn track_with(folder: Path, vendor: Vendor, time_zone: Zone) -> Bool {
-  claim result == any Tracker.track_all(tracker) returned true { tracker.vendor == vendor.name }
 
   // It asks that vendor's own portal.
   claim before HttpPortal.open(_, opened) { identical(opened, vendor) }
 
-  tracker = Tracker { folder, vendor: vendor.name, time_zone }
   {
-    with Portal = HttpPortal.open(folder, vendor) { tracker.track_all() }
+    with Portal = HttpPortal.open(folder, vendor) {
+      match job {
+        :file => {
+          Filer { folder, vendor, time_zone }.file_all()
+          true
+        }
+        :track => Tracker { folder, vendor: vendor.name, time_zone }.track_all()
+      }
+    }
   } catch e {
     complain("{vendor.name} isn't finished: {e}")
     false
@@ -351,7 +326,7 @@ fn run(options: Options) -> u8 {
       scan(folder, part, today)
     }
     :remove(serials) => remove(folder, serials.map(serial => code(serial, "serial")))
-    :file => return file_claims(folder, time_zone)
+    :file => return run_job(:file, folder, time_zone)
     :enter(serial, number, chosen) =>
       enter(folder, code(serial, "serial"), parse_claim_number(number), chosen.on else today, today)
     :report(chosen) => return print_report(folder, chosen.since else today, time_zone)
@@ -367,7 +342,7 @@ fn run(options: Options) -> u8 {
       closure = Closure { date: chosen.on else today, outcome: outcomes.parse(outcome, detail) }
       close(folder, code(serial, "serial"), closure, today)
     }
-    :track => return track_claims(folder, time_zone)
+    :track => return run_job(:track, folder, time_zone)
     :claims(chosen) => print_claims(folder, chosen.since else today, today)
   }
 
