@@ -4,8 +4,8 @@
 // answer was lost, and also one that somebody filed by hand.
 import io
 import printf
-import time { Date }
 import zone { Zone }
+import ./calendar { today_in }
 import ./depot { Batch, Filing, Status }
 import ./parts { Code, Part }
 import ./portal { ClaimNumber, Portal, Trouble, retrying }
@@ -72,7 +72,8 @@ fn Filer.file_next_batch(
   edit set_aside: Map<Code, Trouble>,
   edit failed_claims: List<List<Code>>,
 ) -> Bool {
-  batch = store.load(@folder).next_batch(@vendor, @today(), set_aside.keys()) else return false
+  batch = store.load(@folder).next_batch(@vendor, today_in(@time_zone), set_aside.keys())
+    else return false
   @file_batch(batch, edit failed_claims) catch Trouble(trouble) {
     if trouble.kind is :rejected and batch.serials is [serial] { set_aside[serial] = trouble }
     fail trouble
@@ -93,17 +94,18 @@ fn Filer.file_batch(self, batch: Batch, edit failed_claims: List<List<Code>>) {
   // Its parts are under warranty, by a date that was read after the waits for its turn and for the
   // queue.
   claim before Portal.file(claimed) {
-    last Filer.today returned today
+    last today_in(time_zone) returned today
+      and identical(time_zone, @time_zone)
       and every part in claimed { @vendor.warranty.covers(part, today) }
   }
 
   claim before Portal.file(_) {
     Portal.wait_for_gap_and_turn returned :ready
-      and after Portal.wait_for_gap_and_turn() returned _ { Filer.today called }
+      and after Portal.wait_for_gap_and_turn() returned _ { today_in called }
   }
 
   claim before Portal.file(_) {
-    after io.lock(_, _, _) returned _ { Filer.today called }
+    after io.lock(_, _, _) returned _ { today_in called }
   }
 
   // The queue put just these parts in doubt, and a save has succeeded since.
@@ -242,7 +244,7 @@ fn Filer.record_unclaimed(self, serials: [Code]) {
 
 // This is saved before the claim is sent, so that a run that dies leaves the parts in doubt.
 fn Filer.start_claim(self, serials: [Code]) -> List<Part> {
-  store.change(@folder, (edit queue) => queue.start_claim(@vendor, serials, @today()))
+  store.change(@folder, (edit queue) => queue.start_claim(@vendor, serials, today_in(@time_zone)))
 }
 
 fn Filer.send_claim(self, claimed: [Part]) {
@@ -348,10 +350,8 @@ fn Filer.record_failure(self, serials: [Code], trouble: Trouble) {
 }
 
 fn Filer.filed_as(self, claim_number: ClaimNumber) -> Status {
-  :filed(Filing { vendor: @vendor.name, claim_number, recorded: @today() })
+  :filed(Filing { vendor: @vendor.name, claim_number, recorded: today_in(@time_zone) })
 }
-
-fn Filer.today(self) -> Date { @time_zone.to_local(Clock.now()).date }
 
 fn Filer.say(self, news: Str) {
   Console.print("{@vendor.name}: {printf.replace_control_chars(news)}")

@@ -9,6 +9,7 @@ import tasks
 import time
 import web
 import zone { Zone }
+import ./calendar { today_in }
 import ./depot { Closure, Shipment }
 import ./filer { Filer }
 import ./follow_up
@@ -124,11 +125,15 @@ fn code(text: Str, name: Str) -> Code {
   parts.parse_code(text) else fail Mistake { message: "a {name} must be ASCII, with no spaces" }
 }
 
-// A claim number is spelled like a serial, but keeps its case.
-fn parse_claim_number(text: Str) -> ClaimNumber {
+// A number that's being entered is spelled like a serial, but keeps its case.
+fn parse_new_claim_number(text: Str) -> ClaimNumber {
   _ = code(text, "claim number")
   ClaimNumber.read(text) else panic("a code isn't blank")
 }
+
+// A number that's being looked up may be whatever `claims` shows of a portal's, even nothing at
+// all.
+fn parse_shown_claim_number(text: Str) -> Str { text.trim() }
 
 fn check_not_future(date: time.Date, today: time.Date) {
   if date > today { fail Mistake { message: "{date} is in the future" } }
@@ -264,7 +269,7 @@ fn run_with(job: Job, folder: Path, vendor: Vendor, time_zone: Zone) -> Bool {
   }
 }
 
-fn list_claims(folder: Path, vendor: Vendor) -> report.Listing {
+fn read_listing(folder: Path, vendor: Vendor) -> report.Listing {
   var listed = List<portal.Listed>()
   {
     with Portal = HttpPortal.open(folder, vendor) { portal.read_list(edit listed) }
@@ -297,7 +302,7 @@ fn print_report(folder: Path, since: time.Date, time_zone: Zone) -> u8 {
   }
 
   all_vendors = load_vendors()
-  listings = tasks.map(all_vendors, vendor => list_claims(folder, vendor))
+  listings = tasks.map(all_vendors, vendor => read_listing(folder, vendor))
 
   // The queue is read last, so that a part that was scanned and filed meanwhile isn't unknown.
   latest = store.load(folder)
@@ -327,16 +332,18 @@ fn run(options: Options) -> u8 {
     }
     :remove(serials) => remove(folder, serials.map(serial => code(serial, "serial")))
     :file => return run_job(:file, folder, time_zone)
-    :enter(serial, number, chosen) =>
-      enter(folder, code(serial, "serial"), parse_claim_number(number), chosen.on else today, today)
+    :enter(serial, number, chosen) => {
+      called_on = chosen.on else today
+      enter(folder, code(serial, "serial"), parse_new_claim_number(number), called_on, today)
+    }
     :report(chosen) => return print_report(folder, chosen.since else today, time_zone)
-    :ship(vendor, claim_number, tracking, chosen) => {
+    :ship(vendor, number, tracking, chosen) => {
       shipment = Shipment {
         date: chosen.on else today,
         tracking: code(tracking, "tracking number"),
       }
 
-      ship(folder, vendor, claim_number.trim(), shipment, today)
+      ship(folder, vendor, parse_shown_claim_number(number), shipment, today)
     }
     :close(serial, outcome, detail, chosen) => {
       closure = Closure { date: chosen.on else today, outcome: outcomes.parse(outcome, detail) }
@@ -348,8 +355,6 @@ fn run(options: Options) -> u8 {
 
   0
 }
-
-fn today_in(time_zone: Zone) -> time.Date { time_zone.to_local(Clock.now()).date }
 
 fn main() -> u8 {
   options = cli.read<Options>("rma") catch e { return cli.report(e) }

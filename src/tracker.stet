@@ -1,6 +1,6 @@
 // Asks one vendor's portal about each claim that has an open part, and records the outcomes.
-import time { Date }
 import zone { Zone }
+import ./calendar { today_in }
 import ./depot { Closure, Queue }
 import ./messages
 import ./outcomes { Outcome }
@@ -53,7 +53,8 @@ fn Tracker.track_claim(self, number: ClaimNumber, serials: [Code]) -> Bool {
       and last Portal.status(asked) returned :parts(answer)
       and asked == number
       and gives(answer, serial, closure.outcome)
-      and last Tracker.today returned today
+      and last today_in(time_zone) returned today
+      and identical(time_zone, @time_zone)
       and closure.date == today
   }
 
@@ -115,7 +116,7 @@ spec fn gives(answer: [PartStatus], serial: Code, outcome: Outcome) -> Bool {
 // Leaves out the news of any part that somebody has closed since we asked, and returns the rest.
 fn Tracker.record(self, edit queue: Queue, number: ClaimNumber, news: [News]) -> List<News> {
   current = news.filter(item => queue.is_open_in(@vendor, number, item.serial))
-  today = @today()
+  today = today_in(@time_zone)
   for item in current {
     if item.verdict is :closed(outcome) {
       queue.record_outcome(@vendor, number, item.serial, Closure { date: today, outcome })
@@ -124,8 +125,6 @@ fn Tracker.record(self, edit queue: Queue, number: ClaimNumber, news: [News]) ->
 
   current
 }
-
-fn Tracker.today(self) -> Date { @time_zone.to_local(Clock.now()).date }
 
 fn Tracker.complain(self, message: Str) { messages.complain("{@vendor}: {message}") }
 
