@@ -1,9 +1,9 @@
 // What `claims` prints: each open part's deadline, and the parts that have been closed.
 import time { Date }
 import ./depot { Entry, Filing, Queue }
+import ./layout { section }
 import ./outcomes { Money }
 import ./parts { Code }
-import ./report { section }
 import ./vendors { Name, Term, Vendor }
 
 type Stage = to_ship | with_vendor | closed
@@ -14,11 +14,13 @@ data Row { stage: Stage, date: Date, serial: Code, filing: Filing }
 pub fn render(queue: Queue, all_vendors: [Vendor], since: Date, today: Date) -> Text {
   rows = shown_rows(queue, all_vendors, since)
   totals: List<List<Text>> = credit_by_vendor(rows).map((vendor, total) => [vendor, "{total}"])
-  var text: Text = section("To ship", table_of(rows, :to_ship, today)).trim_prefix("\n")
-  text.add(section("With the vendor", table_of(rows, :with_vendor, today)))
-  text.add(section("Closed since {since}", table_of(rows, :closed, today)))
-  text.add(section("Credit", totals.sorted()))
-  text
+  sections = [
+    section("To ship", table_of(rows, :to_ship, today)),
+    section("With the vendor", table_of(rows, :with_vendor, today)),
+    section("Closed since {since}", table_of(rows, :closed, today)),
+    section("Credit", totals.sorted()),
+  ]
+  sections.join("\n")
 }
 
 fn shown_rows(queue: Queue, all_vendors: [Vendor], since: Date) -> List<Row> {

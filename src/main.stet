@@ -14,6 +14,7 @@ import ./depot { Closure, Shipment }
 import ./filer { Filer }
 import ./follow_up
 import ./http_portal { HttpPortal }
+import ./layout
 import ./messages { complain }
 import ./outcomes
 import ./pacing
@@ -187,7 +188,7 @@ fn ship(folder: Path, vendor: Str, claim_number: Str, shipment: Shipment, today:
   number = printf.replace_control_chars(claim_number)
   Console.print("shipped {vendor} claim {number}, tracking {shipment.tracking}, {shipment.date}")
   rows: List<List<Text>> = shipped.map(part => [part.serial, part.part_number, part.failure_code])
-  io.write_stdout(report.indented_table(rows.sorted()))
+  io.write_stdout(layout.indented_table(rows.sorted()))
 }
 
 fn close(folder: Path, serial: Code, closure: Closure, today: time.Date) {

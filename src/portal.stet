@@ -1,6 +1,6 @@
 // What can be asked of one vendor's portal.
 import tasks
-import unicode
+import ./layout
 import ./parts { Code, Part }
 
 // The spaces, tabs and line ends around a number don't count. They're dropped as it's read, from a
@@ -15,10 +15,9 @@ pub ClaimNumber is Shown, FromText {
   fn read(text: Str) -> ClaimNumber? { ClaimNumber.of(text.trim()) }
 }
 
-// Whether the text is this number, either as it is or as a table shows it. A table replaces control
-// characters, and leaves out some marks that can't be seen.
+// Whether the text is this number, either as it is or as the tables of `claims` show it.
 pub fn ClaimNumber.is_called(self, text: Str) -> Bool {
-  Str(self) == text or unicode.format_table([[@text()]], []).trim() == text
+  Str(self) == text or layout.as_shown(@text()) == text
 }
 
 // Why a request didn't do its job.

@@ -1,7 +1,7 @@
 // The daily report.
 import time { Date }
-import unicode
 import ./depot { Entry, FailedRequest, Queue }
+import ./layout { section }
 import ./parts { Code }
 import ./portal { ClaimNumber, Listed }
 import ./vendors { Name, Vendor }
@@ -94,29 +94,31 @@ pub fn render(
     and identical(listed, queue)
     and from == since
     and day == today
-    and result.contains(section("Filed since {since}", rows.filed))
-    and result.contains(section("Refused", rows.refused))
-    and result.contains(section("Waiting", rows.waiting))
+    and result.contains(next_section("Filed since {since}", rows.filed))
+    and result.contains(next_section("Refused", rows.refused))
+    and result.contains(next_section("Waiting", rows.waiting))
 
   claim last disagreements(ours, lists, refused) returned rows
     and identical(ours, queue)
     and lists == listings
     and last rows_by_group returned groups
     and refused == groups.refused
-    and (rows.is_empty() or result.ends_with(section("Disagreements", rows)))
+    and (rows.is_empty() or result.ends_with(next_section("Disagreements", rows)))
 
   rows = rows_by_group(queue, all_vendors, since, today)
   var text = "RMA report for {today}\n"
-  text.add(section("Filed since {since}", rows.filed))
-  text.add(section("Refused", rows.refused))
-  text.add(section("Waiting", rows.waiting))
-  text.add(section("Unknown to the depot", unknown_serials(queue, listings)))
+  text.add(next_section("Filed since {since}", rows.filed))
+  text.add(next_section("Refused", rows.refused))
+  text.add(next_section("Waiting", rows.waiting))
+  text.add(next_section("Unknown to the depot", unknown_serials(queue, listings)))
   text.add(unchecked_portals(listings))
 
   disputed = disagreements(queue, listings, rows.refused)
-  if not disputed.is_empty() { text.add(section("Disagreements", disputed)) }
+  if not disputed.is_empty() { text.add(next_section("Disagreements", disputed)) }
   text
 }
+
+fn next_section(title: Str, rows: [List<Text>]) -> Text { "\n{section(title, rows)}" }
 
 fn unchecked_portals(listings: [Listing]) -> Text {
   unchecked = listings.filter(listing => not listing.is_whole)
@@ -262,15 +264,4 @@ fn claims_by_serial(listings: [Listing]) -> Map<Text, Set<ClaimId>> {
   }
 
   claims
-}
-
-pub fn section(title: Str, rows: [List<Text>]) -> Text {
-  "\n{title}: {rows.size}\n{indented_table(rows)}"
-}
-
-// A cell may hold a portal's text, which the table makes safe to show.
-pub fn indented_table(rows: [List<Text>]) -> Text {
-  var text = ""
-  for line in unicode.format_table(rows, []).lines() { text.add("  {line}\n") }
-  text
 }
