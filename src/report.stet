@@ -38,6 +38,17 @@ fn standing(entry: Entry, all_vendors: [Vendor], today: Date) -> (Group, Text) {
   }
 }
 
+fn is_refused(entry: Entry, all_vendors: [Vendor], today: Date) -> Bool {
+  claim result == (group_of(entry, all_vendors, today) is :refused)
+
+  match entry.status {
+    :refused(_, _) => true
+    :queued => vendors.vendor_of(all_vendors, entry.part)?.warranty.check(entry.part, today)
+      is not some(:covered(_))
+    :in_doubt(_) | :filed(_) => false
+  }
+}
+
 // A part is waiting just if a filer has work to do on it, or it's in doubt.
 spec fn group_of(entry: Entry, all_vendors: [Vendor], today: Date) -> Group {
   match entry.status {
@@ -98,11 +109,11 @@ pub fn render(
     and result.contains(next_section("Refused", rows.refused))
     and result.contains(next_section("Waiting", rows.waiting))
 
-  claim last disagreements(ours, lists, refused) returned rows
+  claim last disagreements(ours, terms, lists, day) returned rows
     and identical(ours, queue)
+    and identical(terms, all_vendors)
     and lists == listings
-    and last rows_by_group returned groups
-    and refused == groups.refused
+    and day == today
     and (rows.is_empty() or result.ends_with(next_section("Disagreements", rows)))
 
   rows = rows_by_group(queue, all_vendors, since, today)
@@ -113,7 +124,7 @@ pub fn render(
   text.add(next_section("Unknown to the depot", unknown_serials(queue, listings)))
   text.add(unchecked_portals(listings))
 
-  disputed = disagreements(queue, listings, rows.refused)
+  disputed = disagreements(queue, all_vendors, listings, today)
   if not disputed.is_empty() { text.add(next_section("Disagreements", disputed)) }
   text
 }
@@ -134,18 +145,18 @@ data Rows {
 fn rows_by_group(queue: Queue, all_vendors: [Vendor], since: Date, today: Date) -> Rows {
   // Every part has a row in its own group, with its reason, unless it was filed before `since`.
   claim every serial, entry in queue.entries {
-    not is_due(entry, since) or any row in result.of(group_of(entry, all_vendors, today)) {
+    not is_shown(entry, since) or any row in result.of(group_of(entry, all_vendors, today)) {
       row.size == 5 and row[0] == serial and gives_reason(row[4], entry, all_vendors, today)
     }
   }
 
   // There are no other rows.
-  claim result.size() == queue.entries.entry_list().count(one => is_due(one.value, since))
+  claim result.size() == queue.entries.entry_list().count(one => is_shown(one.value, since))
 
   var rows = Rows {}
   for serial, entry in queue.entries {
-    invariant rows.size() + _rest.entry_list().count(other => is_due(other.value, since))
-      == queue.entries.entry_list().count(other => is_due(other.value, since))
+    invariant rows.size() + _rest.entry_list().count(other => is_shown(other.value, since))
+      == queue.entries.entry_list().count(other => is_shown(other.value, since))
 
     // A refused part is listed until somebody removes it, so that it can't be overlooked.
     if entry.status is :filed(filing) and filing.recorded < since { continue }
@@ -163,7 +174,7 @@ fn rows_by_group(queue: Queue, all_vendors: [Vendor], since: Date, today: Date) 
   rows
 }
 
-spec fn is_due(entry: Entry, since: Date) -> Bool {
+spec fn is_shown(entry: Entry, since: Date) -> Bool {
   if entry.status is :filed(filing) { filing.recorded >= since } else { true }
 }
 
@@ -177,13 +188,17 @@ spec fn Rows.of(self, group: Group) -> [List<Text>] {
   }
 }
 
+// A portal may list text that isn't a serial at all.
+fn entry_of(queue: Queue, listed_serial: Str) -> read Entry? {
+  queue.entries.get(try Code.of(listed_serial))
+}
+
 fn unknown_serials(queue: Queue, listings: [Listing]) -> List<List<Text>> {
   var rows = List<List<Text>>()
   for listing in listings {
     if not listing.is_whole { continue }
     for serial, number in Map.of(listing.listed, one => (one.serial, one.claim_number)) {
-      is_known = Code.of(serial) is some(code) and queue.entries.has(code)
-      if not is_known { rows.push([serial, "{listing.vendor} claim {number}"]) }
+      if entry_of(queue, serial) is none { rows.push([serial, "{listing.vendor} claim {number}"]) }
     }
   }
 
@@ -203,13 +218,24 @@ spec fn has_claim(listed: [Listed], serial: Str, number: ClaimNumber) -> Bool {
   any one in listed { one.serial == serial and one.claim_number == number }
 }
 
-// `refused` is the rows of that group, each of which begins with its serial.
-fn disagreements(queue: Queue, listings: [Listing], refused: [List<Text>]) -> List<List<Text>> {
-  // A serial has a row if it's in two claims, or if it's refused and in one.
+fn disagreements(
+  queue: Queue,
+  all_vendors: [Vendor],
+  listings: [Listing],
+  today: Date,
+) -> List<List<Text>> {
+  // A serial has a row if it's in two claims.
   claim every serial: Text, id: ClaimId, other: ClaimId {
-    if is_listed(listings, serial, id)
-        and is_listed(listings, serial, other)
-        and (id != other or any row in refused { row.first() == serial }) {
+    if is_listed(listings, serial, id) and is_listed(listings, serial, other) and id != other {
+      any row in result { row.first() == serial }
+    }
+  }
+
+  // So has a refused part that's in one.
+  claim every serial: Code, id: ClaimId {
+    if queue.entries.get(serial) is some(entry)
+        and group_of(entry, all_vendors, today) is :refused
+        and is_listed(listings, serial, id) {
       any row in result { row.first() == serial }
     }
   }
@@ -223,17 +249,15 @@ fn disagreements(queue: Queue, listings: [Listing], refused: [List<Text>]) -> Li
     }
   }
 
-  refused_serials = Set.of(refused.map(row => row[0]))
   var rows = List<List<Text>>()
   for serial, ids in claims_by_serial(listings) {
     theirs = ids.map(id => "{id.vendor} claim {id.number}").join(", ")
+    entry = entry_of(queue, serial)
 
     // Only the numbers are compared, since a vendor may have been renamed.
-    if Code.of(serial) is some(code)
-        and queue.entries.get(code)?.status is some(:filed(ours))
-        and ids.all(id => id.number != ours.claim_number) {
+    if entry?.status is some(:filed(ours)) and ids.all(id => id.number != ours.claim_number) {
       rows.push([serial, "{theirs}; we have {ours.vendor} claim {ours.claim_number}"])
-    } else if ids.size > 1 or refused_serials.has(serial) {
+    } else if ids.size > 1 or (entry is some(known) and is_refused(known, all_vendors, today)) {
       rows.push([serial, theirs])
     }
   }
