@@ -1,36 +1,64 @@
 # rma
-Queues a repair depot's failed parts, checks their warranties, and files RMA claims with each
-vendor's portal under its request limit. It searches the portal by serial before every claim, so a
-timeout never leads to a serial being claimed twice. It then follows each claim until the vendor
+A repair depot returns failed drives and boards to their vendors, and `rma` makes the warranty claims
+(RMAs) for them. Technicians scan parts into a queue. `rma` checks their warranties, and files claims
+through each vendor's portal within its request limit. It searches the portal by serial before every
+claim, so that a timeout doesn't get a serial claimed twice. It then follows each claim until the vendor
 makes good.
 
 ## Try it
-`stet build` writes the program to tmp/main. demo/ has a simulated portal, which leaves every second
-claim unanswered.
+Run `stet build`, which writes the program to tmp/main, and then run these lines in the same folder.
+They start a simulated portal, which leaves every second claim unanswered, and scan and file some parts.
 
-    cd demo
-    python3 portal.py &
-    rma() { ../tmp/main --data ../tmp/demo "$@"; }
+    python3 demo/portal.py &
+    rm -rf tmp/demo    # Start with an empty queue.
+    rma() { tmp/main --data tmp/demo --vendors demo/vendors.json "$@"; }
     rma scan SN-1001 HD-4T E12 2026-06-01    # serial, part number, failure code, purchase date
     rma scan SN-1002 HD-4T E12 2026-07-15
-    rma scan SN-1003 HD-4T NFF 2026-09-30    # The portal will refuse this one.
-    rma scan SN-1004 MB-X9 E40 2024-01-10    # This one is out of warranty.
+    rma scan SN-1003 HD-4T NFF 2026-09-30
+    rma scan SN-1004 HD-4T DROPPED 2026-10-12
     rma file
     rma report
-    rma remove SN-1004
-    rma ship acme RMA-2 1Z99                 # vendor, claim number, tracking number
-    rma track                                # The portal has credited SN-1001.
-    rma close SN-1002 replaced SN-2002
-    rma enter SN-1003 P-77                   # The vendor gave us this number by phone.
-    rma claims
     kill $!
+
+After about five seconds, they have printed this, with your own date in place of 2027-01-07.
+
+    queued SN-1001
+    queued SN-1002
+    queued SN-1003
+    queued SN-1004
+    acme: sent SN-1001, but it isn't confirmed: no response in time
+    acme: sent SN-1002, but it isn't confirmed: no response in time
+    acme: found SN-1001 in claim RMA-2
+    acme: found SN-1002 in claim RMA-2
+    acme: refused SN-1003: no fault found
+    RMA report for 2027-01-07
+
+    Filed since 2027-01-07: 2
+      SN-1001  HD-4T  E12  2026-06-01  acme claim RMA-2, 2027-01-07
+      SN-1002  HD-4T  E12  2026-07-15  acme claim RMA-2, 2027-01-07
+
+    Refused: 2
+      SN-1003  HD-4T  NFF      2026-09-30  acme refused it: no fault found
+      SN-1004  HD-4T  DROPPED  2026-10-12  the warranty excludes this failure code
+
+    Waiting: 0
+
+    Unknown to the depot: 1
+      SN-0042  acme claim RMA-1
+
+The first claim timed out, so its parts were *in doubt*: the portal might or might not have filed them.
+`file` then found the claim by a search, and didn't send it again.
+
+## Filing and reporting
+`scan` queues a part, and `file` claims every queued part that its warranty covers. The queue is kept in
+the folder that `--data` names, which is data/ by default. Any commands may run at once, if they use the
+same folder.
 
 `report` lists the parts filed today (or `--since DATE`), all that are refused or waiting, with the
 reasons, and the serials that a portal has and the queue doesn't. It ends with any disagreements:
 serials that the portals list in two or more claims, refused parts that have a claim, and filed parts
 that they list only under other numbers than ours. `remove` takes out parts that were refused or
-mistyped, or that a portal keeps failing on, but none that's filed or in doubt. Any commands may run at
-once, if they use the same `--data` folder.
+mistyped, or that a portal keeps failing on, but none that's filed or in doubt.
 
 The exit code is 1 for a scan, removal, entry, shipment or closing that's turned away, which changes
 nothing, 2 for a bad option or file, and 3 if the work with some portal couldn't be finished. A damaged

@@ -7,7 +7,7 @@
     "timeout_seconds": 2,
     "settle_seconds": 3,
     "warranty": {
-      "days": {"HD-4T": 1825, "MB-X9": 365},
+      "days": {"HD-4T": 36500, "MB-X9": 365},
       "excluded_failures": ["DROPPED"]
     }
   }
