@@ -41,8 +41,8 @@ SPEC.md and README.md give the rest.
 - A search whose claims have none of our serials means that the portal spells one differently. Parts in
   doubt are then searched for one by one, and any other part waits with that reason.
 - A failed search or claim counts against all of its parts, unless the portal was busy, out of reach or
-  down. From their second failure on, even urgent parts go behind those that have failed less, in claims
-  half as large each time. They're never refused for it, and each run tries them again.
+  down. From their second failure on, they go behind the parts that have failed less, in claims half
+  as large each time. They're never refused for it, and each run tries them again.
 - A part that's turned away by itself, with an answer that a retry wouldn't change, is left for a later
   run. Before a run gives up on failing parts, it searches for those in doubt, so they can be removed.
 

@@ -111,27 +111,49 @@ vendors.json, or the file that `--vendors` names, is a list like [the demo's](de
 | `ship_days`, `answer_days` | How long a part has to ship, from its claim date, and to be answered, from its shipping. Each is from 0 to 36500. The default is 30, also for a vendor that has left the file |
 
 ## Take care
-- **Renaming a vendor can drop a wait.** A vendor's name identifies its portal, so the count of
-  requests and any wait that the portal asked for stay with the old name.
-- **Setting the clock forward can drop a wait** too, since it's all that one run has from the last.
-- **A data folder serves one account on one machine.** Only the account that made a portal's lock file
-  can use it, and over NFS or SMB the locks may not hold.
-- **A portal is trusted to return no near matches.** If a search for one part in doubt returns claims,
-  and none has our spelling, the part is recorded under the first. A near match would give it another
-  part's claim. The report still lists the portal's spelling, such as SN0 for SN-0, as unknown.
-- **An outage is recognized by the portal's list.** A failure doesn't change its parts' order or the
-  size of their claims if `GET /claims` then fails too. So a portal that fails every claim or search,
-  but still gives its list, gets its claims split as if the parts were bad. And while its list fails,
-  a bad part isn't picked out, and holds up the others. A claim that `track` can't get then holds up
-  the others for up to three runs.
-- **A claim by phone isn't checked against the portal.** `enter` can't tell if somebody has already
-  claimed the part there, though the next report shows it. And until the number is entered, `file` may
-  claim a waiting part again, unless the portal's search shows the claim by phone.
-- **`track` matches serials only apart from case and the spaces around them.** If a portal spells one
-  in some other way, such as SN0 for SN-0, the part counts as missing until it's closed by hand.
-- **`file` and `track` say nothing of a vendor that has left the vendors file.** Its parts in doubt stay
+These are the known gaps.
+
+**The data folder**
+- A scan from the wrong folder, or with a mistyped `--data`, starts a second queue with no warning.
+- A data folder serves one account on one machine. Only the account that made a portal's lock file can
+  use it, and over NFS or SMB the locks may not hold.
+- Setting the clock forward can drop a wait that a portal asked for. So can renaming a vendor, since its
+  waits and its count of requests stay with the old name.
+- `file` and `track` say nothing of a vendor that has left the vendors file. Its parts in doubt stay
   with it until it's put back, and its open parts stay in `claims` until they're closed by hand.
-- **`track` makes a request for each open claim,** and `file` and `report` wait for it at that portal.
+- If a part in doubt has moved to another vendor, `file` may settle the doubt and exit with 0, and send
+  the part only in the next run.
+
+**Claims by phone**
+- If you phone in a part that's in doubt, `enter` turns it away, and `file` may then claim it a second
+  time. If its portal always fails the search for it, it can never be entered or removed.
+- `enter` can't tell if somebody has already claimed the part at the portal, though the next report
+  shows it. And until the number is entered, `file` may claim a waiting part again, unless the portal's
+  search shows the claim by phone.
+- If `file` finds a phoned claim before it's entered, its deadline counts from that day, and is too late.
+
+**Portals**
+- A portal is trusted to return no near matches. If a search for one part in doubt returns claims, and
+  none has our spelling, the part is recorded for good under the first, which may be another part's.
+- `track` matches serials only apart from case and the spaces around them. If a portal spells SN-0 as
+  SN0, the report lists that as unknown, and the part counts as missing until it's closed by hand.
+- A failure is taken for an outage only if `GET /claims` then fails too. So a portal that gives its list
+  but fails everything else has its claims split, as if the parts were bad. And while its list fails, a
+  bad part holds up the others, as a claim that `track` can't get does for up to three runs.
+- A few bad parts can use up whole runs, and an urgent part goes behind the backlog after two timeouts,
+  so a warranty can end meanwhile.
+- A refusal whose reason can't be read counts as a failure, and the reason is lost.
+- If an answer's headers break off, any longer wait that they asked for is cut to a minute.
+- An answer of over 16 MiB always counts as broken. So does an HTTPS answer with no length, if the
+  server then hangs up without closing TLS.
+- `track` makes a request for each open claim, and `file` and `report` wait for it at that portal. If
+  those requests keep failing, that can take hours.
+
+**Lists and follow-up**
+- A packing list can't be printed again, even if `ship` couldn't write it.
+- A part that's filed after one day's report is in the next only with `--since`. Nor does `claims` show
+  a closing that's dated back without it.
+- A replacement that was scanned before it was recorded keeps its own purchase date.
 
 ## The portal's API
 A portal needs no sign-in, and takes these requests.
