@@ -30,8 +30,9 @@ SPEC.md and README.md give the rest.
   its last day. It's worked out afresh at each run, from the vendors file.
 - A portal's refusal stands until the part is entered, or removed and scanned again. Of several reasons
   for one part, the last is kept.
-- A part's filing date is the day on which we learned its claim number. A part in doubt keeps the day
-  on which it was sent as its claim date, whichever claim it's found in.
+- A part's filing date is the day on which we learned its claim number. That's its claim date too, if
+  somebody else filed it. A part in doubt keeps the vendor that it was sent to, and that day as its
+  claim date, whichever claim it's found in.
 - A queue file that's empty, cut short or has no `entries` is damaged, and no command writes over it.
 
 ### Filing

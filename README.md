@@ -113,7 +113,7 @@ vendors.json, or the file that `--vendors` names, is a list like [the demo's](de
 ## Take care
 These are the known gaps.
 
-**The data folder**
+**The data folder and the vendors file**
 - A scan from the wrong folder, or with a mistyped `--data`, starts a second queue with no warning.
 - A data folder serves one account on one machine. Only the account that made a portal's lock file can
   use it, and over NFS or SMB the locks may not hold.
@@ -121,6 +121,7 @@ These are the known gaps.
   waits and its count of requests stay with the old name.
 - `file` and `track` say nothing of a vendor that has left the vendors file. Its parts in doubt stay
   with it until it's put back, and its open parts stay in `claims` until they're closed by hand.
+- Two host names for one portal get a limit each.
 - If a part in doubt has moved to another vendor, `file` may settle the doubt and exit with 0, and send
   the part only in the next run.
 
@@ -133,6 +134,7 @@ These are the known gaps.
 - If `file` finds a phoned claim before it's entered, its deadline counts from that day, and is too late.
 
 **Portals**
+- A claim that somebody else files between our search and our claim is missed.
 - A portal is trusted to return no near matches. If a search for one part in doubt returns claims, and
   none has our spelling, the part is recorded for good under the first, which may be another part's.
 - `track` matches serials only apart from case and the spaces around them. If a portal spells SN-0 as
@@ -169,116 +171,30 @@ A 4xx, or a 503 with Retry-After, means that nothing was done. Any answer may ha
 portal may spread its limit over the minute. `file` then learns its gap from the first few waits, and
 leaves that between each search and its claim.
 
-## What's proved, and what's tested
-The numbers are those of the rules in NOTES.md. These are only tested, for all of the rules:
-- **The ends of each command:** reading its arguments, working out today's date, and printing. Where a
-  row is proved to be made, it's only tested that it's printed.
-- **Saving:** that a change to the queue reaches its file, whole, and that runs share the file safely.
-- **That anything is filed at all,** since a filer that never sent a request would keep the rules.
+## What's proved, and what's only tested
+These rules are proved for every input.
 
-The tests use simulated portals with lost answers, late requests, parts that always fail, outages, limits
-that are spread out, kills, power cuts, disk faults and several runs at once, and check that each covered
-serial ends up in exactly one claim.
+- **We send no second claim.** Each claim follows a search that found none for its serials, and its parts
+  are saved as in doubt before it's sent. They leave doubt only if the claim never left, the portal
+  clearly answers it, a search finds it, or a search finds nothing after `settle_seconds`. We trust the
+  portal to act within that time, and to find what it has. Nothing proves this of a claim by phone.
+- **Only covered parts are claimed.** The date is read just before a claim is sent, so one could still
+  leave just after midnight. An entered part was covered on the day of the call.
+- **No part goes missing.** Only `remove` takes a part out of the queue, and never one that's filed or in
+  doubt. The report makes a row for every part but those filed before `--since`, in the right group.
+- **Double claims are reported.** The report makes a row for each disagreement in the pages that were
+  read. That every page is read, and reaches the report, is only tested.
+- **A run keeps a portal's limit and its waits.** Every request waits for its turn, and no minute has
+  more than the limit. That a request also fits the limiter's own count is checked on every call. That
+  runs take turns, and that the file passes their counts and waits on, is only tested.
+- **A part ships once and closes once.** It closes only by hand, or as its portal's answer about its own
+  claim says. `claims` makes one row for each open part, with the right deadline.
 
-**We send no second claim (1, 2, 8).** Proved:
-- Every claim that's sent follows a search of its own for its serials, whose answer had no claim in
-  it at all, so it doesn't matter how the answer spells them.
-- A claim is made only of parts that were queued, each once. They're marked as sent first, which puts
-  them in doubt, and a save has succeeded since.
-- A part leaves doubt only if its claim never left, if the portal answers that claim with a number, a
-  4xx or a 503 with Retry-After, if a search finds it, or if a search finds nothing after the wait to
-  settle.
-- That wait is set to end exactly `settle_seconds` after the latest of these: a request's end, its
-  timeout, and one timeout after this run got the portal to itself.
-- Unless it was entered, a part's claim number is one that the portal's answer gave for it. A search
-  finds it whatever the serial's case, and whatever spaces are around it. A claim that doesn't have
-  the serial counts only if the part is in doubt, was searched for alone, and that claim came first.
-- A serial has one entry in the queue. A filed part changes only by shipping or closing. A part that's
-  filed or in doubt is never dropped, and any other only by `remove`.
-- An answer is taken as the HTTP client read it, with nothing lost or added.
+The rest is only tested, or proved only in part. In particular, tests alone show that anything gets filed
+at all, that every doubt is settled, that bad parts are picked out and that `track` reaches every claim.
+They also cover reading the arguments and the date, printing, saving each change whole while other runs
+share the queue, and sending each request just once and to the right address. They use simulated portals
+with lost answers, outages and spread-out limits, and add kills, power cuts and disk faults.
 
-Only tested: that requests go to the right vendor's address, that every doubt gets settled, and that
-reading a claim number drops just its padding. It's assumed that the portal acts within
-`settle_seconds`, and that its search finds a serial that somebody filed in another spelling.
-**Nothing proves that a claim by phone is a part's only one.**
-
-**Warranties (3).** It's proved that every part in a claim that we send is under warranty on a date
-that's read after any wait for the portal or the queue. Two saves still come between that and the
-request, so a claim could leave just after midnight.
-
-**Entering a part (3, 8, 11).** Proved:
-- A number is taken if the part is scanned, has none, isn't in doubt, and was covered on the day of
-  the call by the vendor that lists it. Otherwise no part changes.
-- The part is then filed with that vendor, under that number, with no refusal or failure left. Its
-  claim date is the day of the call, which isn't in the future, and its filing date is today.
-- `enter` asks no portal, and saves every other part just as it read it.
-
-**No part goes missing (4).** Proved:
-- The queue that's read is what its file holds, and is new only if there's no file. Every save has all
-  the parts that were just read, except those that `remove` took out.
-- A portal's refusal of a part is noticed if the whole answer is as the API says, in UTF-8, and spells
-  the serial as we do, apart from case and spaces around it. The reason that's recorded is one that it
-  gave for that serial.
-- The report makes a row for every part, except those filed before `--since`, in the right group. The
-  row has the claim number, or the portal's or the warranty's reason for a refusal. A warranty's reason
-  is true on a date that's read after the queue.
-- A waiting part's row has the reason that was recorded for its latest failure, unless its vendor has
-  left the vendors file.
-- `file` counts a vendor as finished only if the queue had nothing left to send it or ask it.
-- A part with two or more failures against it is never chosen ahead of one that has fewer and is still
-  to be tried in that run. Its next batch is at most half as large as in the last of them, rounded up.
-- A failed request counts against its parts only if the portal gave its list afterwards, if it's a
-  claim none of whose parts had failed before, or if it's a search that found another spelling.
-  Recording an outage changes no part's place in the order, or its size of batch.
-
-Only tested: which failures are recorded, that claims are full again after an outage, that the other
-parts do get filed and the bad one can be removed, the order by warranty, and the unknown serials.
-
-**Double claims are reported (7).** It's proved that no serial or claim is dropped from the pages of a
-portal's list that were read, and that a row is made for each serial that the lists have in two claims,
-each refused part that they have in one, and each filed part that they have under another number.
-
-Only tested: that every page is read, that each vendor's list gets to the report, which claims a row
-names, the order, and that there are no other rows.
-
-**Limits and waits (5, 6).** Proved:
-- Every request waits for its turn first, and is counted afterwards.
-- In a run, no minute has more requests than the limit, however late each one arrives before it's
-  answered or has settled. That a request which had its turn still fits in the limiter's own count
-  is checked on every call.
-- A run gives no turn until every Retry-After that it has received is over, by both clocks if it's a
-  date. It gives none for a minute after one that it can't read, a 429 that has none, or headers that
-  broke off. The wait that's set is exactly the longest of those, and one second more.
-- The record that a run leaves gives the next one its count and its waits, unless the wall clock is
-  set forward. A request is noted there before it's sent.
-
-Only tested: that the record survives being written and read back, with the right times, that runs
-take turns, that each portal has just one count, that a run goes on as soon as its waits and any gap are
-over, how a gap is learned, and that the HTTP client doesn't resend a request by itself.
-
-**Each part ships and closes once (9, 10, 12).** Proved:
-- A closed part never changes, and every save has it just as it was read. A part's shipment is never
-  replaced.
-- Shipping takes just the claim's open, unshipped parts, and closing by hand just the one open part.
-  Neither can be dated in the future. Apart from that, each is refused only if there's no such part, or
-  the date is before a claim date, and then no part changes.
-- Otherwise a part closes only if its vendor's fresh answer about its own claim lists it exactly once,
-  with that outcome, which isn't `dropped`.
-- `track` counts a vendor as finished only if it went through each claim that had an open part.
-- A part that's marked as sent gets that day as its claim date, and loses it if it's queued again or
-  refused.
-- Once a replacement is recorded, it can't be scanned with a later purchase date than any part that it
-  replaced. One that was scanned earlier isn't checked.
-- `claims` makes one row for each filed part, except those closed before `--since`, in its own state
-  and with its deadline or closing date. Credits are added up correctly for each vendor.
-
-Only tested: that the credits which are added up are those of the rows shown, how amounts are read,
-that `ship` matches a number as `claims` shows it, that a valid answer does close its part, the
-complaints, skipping a claim that fails, that every claim gets its turn when runs are cut short, which
-date a refused scan names, and `late` and `due`.
-
-**Exit code 3.** It's proved that `file` and `track` give 0 or 3 only if the queue could be read once
-they were done with the portals. They then choose 3 exactly when some vendor is unfinished, and `report`
-when some list is incomplete. Only vendors in the vendors file count, so parts that are open or in doubt
-with one that has left don't cause it. That each result is its own vendor's, which files count as
-damaged, and the other exit codes, are only tested.
+`stet prove --list-claims` lists all that's proved, and `stet test --scripts` runs the tests. Those that
+run whole commands are in src/end_to_end/. NOTES.md has the finer rules.
