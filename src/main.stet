@@ -228,10 +228,9 @@ fn run_job(job: Job, folder: Path, time_zone: Zone) -> u8 {
 
   all_vendors = load_vendors()
 
-  // A damaged queue has to give 2. But `run_with` catches every failure, so that it never cuts off
-  // a request to another vendor, and the damage would pass for an outage. So the queue is also read
-  // here, where a failure ends the command: before the job, and in case it's damaged meanwhile,
-  // after.
+  // A damaged queue has to give 2, but `run_with` would count it as one unfinished vendor, which
+  // gives 3. So the queue is read here too, where a failure ends the command. The second read
+  // catches damage that was done during the job.
   _ = store.load(folder)
   finished = run_with_each(job, folder, all_vendors, time_zone)
   _ = store.load(folder)
@@ -244,7 +243,8 @@ fn run_with_each(job: Job, folder: Path, all_vendors: [Vendor], time_zone: Zone)
   tasks.map(all_vendors, vendor => run_with(job, folder, vendor, time_zone))
 }
 
-// Returns whether the job is finished with this vendor.
+// Returns whether the job is finished with this vendor. It never fails, since that would cut off
+// the requests to the other vendors.
 fn run_with(job: Job, folder: Path, vendor: Vendor, time_zone: Zone) -> Bool {
   claim result == match job {
     :file => any Filer.file_all(filer) returned _ { identical(filer.vendor, vendor) }

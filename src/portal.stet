@@ -26,10 +26,10 @@ pub data Trouble { kind: TroubleKind, message: Text }
 // The column says whether one of the parts in the request may be the cause.
 pub table TroubleKind | suspects_parts: Bool {
   told_to_wait        | false  // The portal asked us to come back later.
-  long_wait           | false  // Nothing was sent, since that wait is longer than a run sits through.
-  unavailable         | false  // The portal was busy or out of reach, which may pass.
-  failed              | true  // The portal broke, or gave no answer that we could read, which may pass.
-  rejected            | true  // The portal would answer the same request in the same way again.
+  long_wait           | false  // We sent nothing, since that wait is too long for a run.
+  unavailable         | false  // It was busy or out of reach, which may pass.
+  failed              | true   // It gave an error or no usable answer, which may pass.
+  rejected            | true   // It would turn the same request away again.
   stopped             | false  // Nothing that this run could send would do any better.
 }
 

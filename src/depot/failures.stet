@@ -7,8 +7,8 @@ pub data FailedRequest {
 }
 
 // How many failed requests count against a part, and the latest of them. A portal doesn't say which
-// part it failed on, if any. That request's fields are spelled out because they're saved so, and
-// only the two methods below convert it.
+// part it failed on, if any. Saved queues have the request's fields beside the count, so the two
+// methods below convert to and from a FailedRequest.
 pub data Setback { failures: Size, reason: Text, batch_size: Size }
 
 fn Setback.new(failures: Size, take latest: FailedRequest) -> Setback {
